@@ -1,0 +1,99 @@
+// A show's marks, and what it takes for one show to stand in for another. Lengths are whole
+// millimetres throughout the program.
+
+must not panic
+
+// A few characters can describe a huge show, so the format bounds what a code may expand into.
+pub const max_dancers = 5_000
+pub const max_formations = 1_000
+pub const max_number = 999_999_999
+pub const max_coordinate = 1_000_000
+
+// The number that the choreographer gave to a dancer or a formation.
+pub type Number = Int where 0 <= it <= max_number
+
+// A dancer's position in `Show.dancers`.
+pub type Dancer = Int where 0 <= it < max_dancers
+
+pub type Coordinate = Int where -max_coordinate <= it <= max_coordinate
+pub type Distance = Int where 0 <= it <= max_coordinate
+
+pub data Mark { x: Coordinate, y: Coordinate }
+
+// Both lists of numbers ascend. `marks[f][d]` is where `dancers[d]` stands in `formations[f]`.
+pub data Show { dancers: List<Number>, formations: List<Number>, marks: List<List<Mark>> }
+
+pub data Rules { tolerance: Distance, spacing: Distance }
+
+// Returns none if the point is off the floor.
+pub fn Mark.at(x: Int, y: Int) -> Mark? {
+  Mark { x: try Coordinate.of(x), y: try Coordinate.of(y) }
+}
+
+pub fn Mark.squared_distance(self, other: Mark) -> Int {
+  (across, along) = (@x - other.x, @y - other.y)
+  across * across + along * along
+}
+
+pub fn Rules.is_near(self, intended: Mark, given: Mark) -> Bool {
+  claim result == (squared_gap(intended, given) <= @tolerance * @tolerance)
+
+  intended.squared_distance(given) <= @tolerance * @tolerance
+}
+
+pub fn Rules.are_apart(self, a: Mark, b: Mark) -> Bool {
+  claim result == (squared_gap(a, b) >= @spacing * @spacing)
+
+  a.squared_distance(b) >= @spacing * @spacing
+}
+
+spec fn squared_gap(a: Mark, b: Mark) -> Int {
+  (a.x - b.x) * (a.x - b.x) + (a.y - b.y) * (a.y - b.y)
+}
+
+// Everyone has one mark, within tolerance, and each pair that had its spacing still has it.
+pub spec fn keeps_formation(rules: Rules, intended: [Mark], given: [Mark]) -> Bool {
+  given.size == intended.size and every a in 0..intended.size {
+    squared_gap(intended[a], given[a]) <= rules.tolerance * rules.tolerance and every b in 0..a {
+      squared_gap(intended[a], intended[b]) < rules.spacing * rules.spacing
+        or squared_gap(given[a], given[b]) >= rules.spacing * rules.spacing
+    }
+  }
+}
+
+pub spec fn keeps_show(rules: Rules, intended: Show, given: Show) -> Bool {
+  given.dancers == intended.dancers
+    and given.formations == intended.formations
+    and given.marks.size == intended.marks.size
+    and every f in 0..intended.marks.size {
+      keeps_formation(rules, intended.marks[f], given.marks[f])
+    }
+}
+
+fn Rules.accept_formation(self, intended: [Mark], given: [Mark]) -> Bool {
+  claim result == keeps_formation(self, intended, given)
+
+  if given.size != intended.size { return false }
+  for a in 0..intended.size {
+    if not @is_near(intended[a], given[a]) { return false }
+    for b in 0..a {
+      if not @are_apart(given[a], given[b]) and @are_apart(intended[a], intended[b]) {
+        return false
+      }
+    }
+  }
+
+  true
+}
+
+pub fn Rules.accept(self, intended: Show, given: Show) -> Bool {
+  claim result == keeps_show(self, intended, given)
+
+  if given.dancers != intended.dancers or given.formations != intended.formations { return false }
+  if given.marks.size != intended.marks.size { return false }
+  for f in 0..intended.marks.size {
+    if not @accept_formation(intended.marks[f], given.marks[f]) { return false }
+  }
+
+  true
+}

@@ -1,0 +1,30 @@
+const rules = Rules { tolerance: 100, spacing: 500 }
+
+// Dancer 1 is at the origin, and dancer 2 is at (x, y).
+fn duet(x: Coordinate, y: Coordinate) -> Show {
+  Show { dancers: [1, 2], formations: [1], marks: [[Mark { x: 0, y: 0 }, Mark { x, y }]] }
+}
+
+test "the tolerance is a circle, and includes its edge" {
+  expect rules.accept(duet(2000, 0), duet(2060, 80))
+  expect not rules.accept(duet(2000, 0), duet(2061, 80))
+}
+
+test "a pair may come as close as the spacing, and no closer" {
+  expect rules.accept(duet(550, 0), duet(500, 0))
+  expect not rules.accept(duet(500, 0), duet(499, 0))
+}
+
+test "a pair that was meant to be close may stay close" {
+  expect rules.accept(duet(499, 0), duet(450, 0))
+  expect rules.accept(duet(0, 0), duet(0, 0))
+}
+
+test "nobody may be dropped, renumbered or swapped" {
+  intended = duet(2000, 0)
+  expect not rules.accept(intended, Show { ..intended, dancers: [1, 3] })
+  expect not rules.accept(intended, Show { ..intended, formations: [2] })
+  expect not rules.accept(intended, Show { ..intended, marks: [] })
+  expect not rules.accept(intended, Show { ..intended, marks: [[Mark { x: 0, y: 0 }]] })
+  expect not rules.accept(intended, Show { ..intended, marks: [intended.marks[0].reversed()] })
+}
