@@ -1,0 +1,43 @@
+fn parse_rows(rows: Str) -> Show { parse("formation,dancer,x,y\n{rows}") }
+
+test "rows and columns may come in any order, and other columns are ignored" {
+  routine =
+    parse("\u{feff}Dancer, X ,Y,name,Formation\r\n9,1.5,-2,Ann,20\r\n,,,,\r\n4, 0 ,.25,Bo,20\r\n")
+  expect format(routine) == "formation,dancer,x,y\n20,4,0,0.25\n20,9,1.5,-2\n"
+  expect format(routine, only: 9) == "formation,dancer,x,y\n20,9,1.5,-2\n"
+}
+
+test "a mark is read to the nearest millimetre" {
+  expect parse_rows("1,1,0.70710678,-1.2e-16").marks == [[Mark { x: 707, y: 0 }]]
+}
+
+test "any mark reads back as it was written" (number: Number, mark: Mark) {
+  routine = Show { dancers: [number], formations: [number], marks: [[mark]] }
+  expect parse(format(routine)) == routine
+}
+
+test "every dancer needs exactly one mark in every formation" {
+  expect parse_rows("1,1,0,0\n1,2,1,0\n2,2,0,0") fails Problem.no_mark(2, 1)
+  expect parse_rows("1,1,0,0\n1,1,0,0") fails Problem.second_mark(3, 1, 1)
+  expect parse_rows("") fails Problem.empty
+}
+
+test "a bad cell is named" {
+  expect parse("formation,dancer,x\n") fails Problem.no_column("y")
+  for cell in ["", "-1", "1.5", "1000000000"] {
+    expect parse_rows("1,{cell},0,0") fails Problem.bad_number(2, "dancer")
+  }
+
+  for cell in ["", "left", "nan", "inf", "1e300", "1000.001"] {
+    expect parse_rows("1,1,0,{cell}") fails Problem.bad_coordinate(2, "y")
+  }
+}
+
+test "a sheet that no code could hold is refused" {
+  dancers = List.filled_by(max_dancers + 1, number => "1,{number},0,0")
+  expect parse_rows(dancers[1..].join("\n")).dancers.size == max_dancers
+  expect parse_rows(dancers.join("\n")) fails Problem.too_large
+
+  formations = List.filled_by(max_formations + 1, number => "{number},1,0,0")
+  expect parse_rows(formations.join("\n")) fails Problem.too_large
+}
