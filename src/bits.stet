@@ -1,0 +1,146 @@
+// Whole numbers as bits, packed highest bit first into the symbols of a code.
+//
+//   below(n)    one of 0..n, in truncated binary. It takes no bits when n is 1
+//   natural(k)  0 or more, in the exponential Golomb code of order k
+//   signed(k)   0, -1, 1, -2, 2… as the naturals 0, 1, 2, 3, 4…
+
+import ./typing { Symbol }
+
+pub const symbol_bits = 5
+pub const max_order = 15
+const max_value = 1 << 32
+const max_width = 48
+
+pub type Order = Int where 0 <= it <= max_order
+pub type Natural = Int where 0 <= it <= max_value
+pub type Signed = Int where -max_value / 2 <= it <= max_value / 2
+type Width = Int where 0 <= it <= max_width
+
+// The bits end too soon, or describe something impossible.
+pub type Malformed {}
+
+Malformed is Shown {
+  fn text(self) -> Text { "the code doesn't describe a show" }
+}
+
+// The same functions write a description and price it, so that a price is never out of date.
+pub trait Sink { put(edit self, value: Size, width: Width) }
+
+pub data Counter { bits: Int = 0 }
+
+pub Counter is Sink {
+  fn put(edit self, _value: Size, width: Width) { @bits += width }
+}
+
+pub type Writer { pub readonly symbols: List<Symbol>, spare_bits: Int }
+  where 0 <= spare_bits < symbol_bits
+
+pub fn Writer.new() -> Writer { Writer { symbols: [], spare_bits: 0 } }
+
+pub Writer is Sink {
+  fn put(edit self, value: Size, width: Width) {
+    for place in reverse 0..width {
+      if @spare_bits == 0 { @symbols.push(0) }
+      @spare_bits = (@spare_bits + symbol_bits - 1) % symbol_bits
+      @symbols[@symbols.size - 1] |= u8((value >> place) & 1) << @spare_bits
+    }
+  }
+}
+
+// Returns how many bits `write` writes.
+pub fn count(write: fn(edit Counter)) -> Int {
+  var counter = Counter {}
+  write(edit counter)
+  counter.bits
+}
+
+pub fn put_flag<S: Sink>(edit out: S, flag: Bool) { out.put(Int(flag), 1) }
+
+pub fn put_below<S: Sink>(edit out: S, value: Natural, bound: Natural) {
+  require value < bound
+
+  (width, short) = short_codes(bound)
+  if value < short { out.put(value, width) } else { out.put(value + short, width + 1) }
+}
+
+// Returns the width of the shorter codes for numbers below `bound`, and how many numbers have one.
+fn short_codes(bound: Natural) -> (Width, Int) {
+  require bound >= 1
+  claim result.0 <= 32 and 1 << result.0 <= bound and result.1 == (2 << result.0) - bound
+
+  width = bound.bit_width() - 1
+  (width, (2 << width) - bound)
+}
+
+pub fn put_natural<S: Sink>(edit out: S, value: Natural, order: Order) {
+  biased = value + (1 << order)
+  out.put(0, biased.bit_width() - 1 - order)
+  out.put(biased, biased.bit_width())
+}
+
+pub fn put_signed<S: Sink>(edit out: S, value: Signed, order: Order) {
+  put_natural(edit out, if value < 0 { -2 * value - 1 } else { 2 * value }, order)
+}
+
+pub type Reader { symbols: [Symbol], position: Size } where position <= symbols.size * symbol_bits
+
+pub fn Reader.new(symbols: [Symbol]) -> Reader { Reader { symbols, position: 0 } }
+
+pub fn Reader.flag(edit self) -> Bool {
+  symbol = @symbols.get(@position / symbol_bits) else fail Malformed {}
+  place = symbol_bits - 1 - @position % symbol_bits
+  @position += 1
+  (symbol >> place) & 1 == 1
+}
+
+fn Reader.unsigned(edit self, width: Width) -> Size {
+  claim if succeeds { result < 1 << width }
+
+  var value: Size = 0
+  for done in 0..width {
+    invariant value < 1 << done
+
+    value = 2 * value + Int(@flag())
+  }
+
+  value
+}
+
+pub fn Reader.below(edit self, bound: Natural) -> Natural {
+  require bound >= 1
+  claim if succeeds { result < bound }
+
+  (width, short) = short_codes(bound)
+  value = @unsigned(width)
+  if value < short { value } else { 2 * value + Int(@flag()) - short }
+}
+
+// Fails if the number is above `most`.
+pub fn Reader.natural(edit self, order: Order, most: Natural) -> Natural {
+  claim if succeeds { result <= most }
+
+  var width: Width = order
+  while not @flag() {
+    if width == max_width { fail Malformed {} }
+    width += 1
+  }
+
+  value = (1 << width) + @unsigned(width) - (1 << order)
+  if value > most { fail Malformed {} }
+  value
+}
+
+// Fails if the number is further from zero than `most`.
+pub fn Reader.signed(edit self, order: Order, most: Natural) -> Signed {
+  require most <= max_value / 2
+  claim if succeeds { -most <= result <= most }
+
+  folded = @natural(order, 2 * most)
+  if folded % 2 == 1 { -(folded + 1) / 2 } else { folded / 2 }
+}
+
+// Fails unless all that's left is the zeros that fill the last symbol.
+pub fn Reader.finish(edit self) {
+  left = @symbols.size * symbol_bits - @position
+  if left >= symbol_bits or @unsigned(left) != 0 { fail Malformed {} }
+}
