@@ -17,7 +17,7 @@ pub type Signed = Int where -max_value / 2 <= it <= max_value / 2
 type Width = Int where 0 <= it <= max_width
 
 // The bits end too soon, or describe something impossible.
-pub type Malformed {}
+pub data Malformed {}
 
 Malformed is Shown {
   fn text(self) -> Text { "the code doesn't describe a show" }

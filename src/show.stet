@@ -25,6 +25,12 @@ pub data Show { dancers: List<Number>, formations: List<Number>, marks: List<Lis
 
 pub data Rules { tolerance: Distance, spacing: Distance }
 
+pub fn everyone(count: Size) -> List<Dancer> {
+  require count <= max_dancers
+
+  List.filled_by(count, dancer => dancer)
+}
+
 // Returns none if the point is off the floor.
 pub fn Mark.at(x: Int, y: Int) -> Mark? {
   Mark { x: try Coordinate.of(x), y: try Coordinate.of(y) }
