@@ -1,0 +1,27 @@
+import ./show { Mark }
+import ./staging { checked_code, crowd }
+
+test "any marks get a code that keeps any rules" (first: Mark, more: List<Mark>, rules: Rules) {
+  marks: List<Mark> = [first] + more
+  _ = checked_code([marks, marks.reversed()], rules)
+}
+
+test "a crush gets a code" (seed: Int, tolerance: u8, spacing: u8) {
+  _ = checked_code([crowd(30, 400, seed)], Rules { tolerance, spacing })
+}
+
+test "with no tolerance, every mark comes back exactly" {
+  marks = crowd(40, 1_000_000)
+  expect decode(checked_code([marks], Rules { tolerance: 0, spacing: 500 })).marks == [marks]
+}
+
+test "a straggler isn't rounded into a neighbor's space" {
+  // The nearest points of the grid, (0, 0) and (300, 300), are only 424 apart.
+  pair: List<Mark> = [Mark { x: -40, y: -40 }, Mark { x: 340, y: 340 }]
+  _ = checked_code([pair])
+}
+
+test "a code that's cut short anywhere is refused" {
+  code = checked_code([crowd(20, 5000)])
+  for size in 0..code.size { expect decode(code[..size]) fails }
+}

@@ -1,0 +1,44 @@
+// Helpers that stage formations and judge their codes.
+import random
+import ./coder
+import ./show { Mark, Rules, Show }
+
+pub const usual = Rules { tolerance: 100, spacing: 500 }
+
+pub fn show_of(take marks: List<List<Mark>>) -> Show {
+  Show {
+    dancers: List.filled_by(marks[0].size, at => at + 1),
+    formations: List.filled_by(marks.size, at => at + 1),
+    marks,
+  }
+}
+
+// Returns marks with no pattern, up to `reach` from the origin each way.
+pub fn crowd(count: Size, reach: Int, seed: Int = 1) -> List<Mark> {
+  var rng = random.new(seed)
+  List.filled_by(count, _ => Mark { x: rng.between(-reach, reach), y: rng.between(-reach, reach) })
+}
+
+fn distance(a: Mark, b: Mark) -> F64 { (F64(a.x - b.x).powi(2) + F64(a.y - b.y).powi(2)).sqrt() }
+
+// Encodes the formations, and judges the code by the spec's words, with none of the coder's checks.
+pub fn checked_code(formations: List<List<Mark>>, rules: Rules = usual) -> Text {
+  intended = show_of(formations)
+  code = coder.encode(intended, rules)
+  given = coder.decode(code)
+  expect given.dancers == intended.dancers and given.formations == intended.formations
+  expect given.marks.map(marks => marks.size) == formations.map(marks => marks.size)
+  for f, before in formations {
+    after = given.marks[f]
+    for a in 0..before.size {
+      expect distance(before[a], after[a]) <= F64(rules.tolerance)
+      for b in 0..a {
+        if distance(after[a], after[b]) < F64(rules.spacing) {
+          expect distance(before[a], before[b]) < F64(rules.spacing)
+        }
+      }
+    }
+  }
+
+  code
+}
