@@ -35,6 +35,15 @@ pub fn spell(symbols: [Symbol]) -> Text {
   text
 }
 
+pub fn in_blocks(code: Str) -> Text {
+  code.bytes.chunks(5).map(block => block.utf8_lossy()).join(" ")
+}
+
+// A text message holds 160 characters, or 153 when it's one part of a longer one.
+pub fn message_count(length: Size) -> Int {
+  if length <= 160 { 1 } else { length.ceil_div(153) }
+}
+
 // Ignores case, white space and hyphens, and reads O as 0, and I and L as 1.
 pub fn parse(text: Str) -> List<Symbol> {
   var symbols = List<Symbol>()

@@ -26,3 +26,6 @@ test "text that's no code is refused" {
   expect parse("ABU") fails :bad_character('U')
   expect parse("ABé") fails :bad_character('é')
 }
+
+expect in_blocks("0123456789AB") == "01234 56789 AB"
+expect [160, 161, 306, 307].map(length => message_count(length)) == [1, 2, 2, 3]
