@@ -4,10 +4,14 @@
 //   formation   groups, until no dancer is left waiting
 //   group       a roster of picks from the dancers still waiting, the kind of shape, and the shape
 //   stragglers  a grid, a column of x, and a column of y
+//   row         a grid, the first mark, the span to the last, and gaps
+//   arc         a grid, the center, the radius, a unit of angle, the start, the sweep, and gaps
+//   gaps        whether they're even, and if not, a column of them
 //
 // A shape's lengths are multiples of its grid, so round numbers take fewer bits. Since a roster
 // can only pick from those who are waiting, no code can place a dancer twice or leave one out.
-import ./bits { Malformed, Reader, Sink, Writer, put_below }
+import ./bits { Malformed, Reader, Sink, Writer, put_below, put_flag, put_natural, put_signed }
+import ./geometry { Arc, Gap, Point, Row, full_turn, max_length }
 import ./plan { Group, Plan, Shape }
 import ./roster
 import ./series
@@ -17,6 +21,12 @@ import ./typing { Symbol }
 pub type Grid = Int where 1 <= it <= 1000
 
 pub const grids: [Grid; 12] = [1000, 500, 250, 200, 100, 50, 25, 20, 10, 5, 2, 1]
+
+pub type AngleUnit = Int where 1 <= it <= 90_000
+
+pub const angle_units: [AngleUnit; 8] = [90_000, 15_000, 5000, 1000, 250, 50, 10, 1]
+
+type Kind = stragglers | row | arc
 
 pub fn write(planned: Plan) -> List<Symbol> {
   var out = Writer()
@@ -71,11 +81,19 @@ fn put_group<S: Sink>(edit out: S, group: Group, waiting: [Dancer]) {
   roster.put(edit out, picks, waiting.size)
   match group.shape {
     :stragglers(marks) => put_stragglers(edit out, marks)
+    :along(:row(row), gaps) => put_row(edit out, row, gaps)
+    :along(:arc(arc), gaps) => put_arc(edit out, arc, gaps)
   }
 }
 
+fn put_kind<S: Sink>(edit out: S, kind: Kind) { put_below(edit out, Int(kind), Kind.all.size) }
+
 fn read_shape(edit input: Reader, members: [Dancer]) -> Shape {
-  :stragglers(read_stragglers(edit input, members.size))
+  match Kind.all[input.below(Kind.all.size)] {
+    :stragglers => :stragglers(read_stragglers(edit input, members.size))
+    :row => :along(:row(read_row(edit input)), read_gaps(edit input, members.size))
+    :arc => :along(:arc(read_arc(edit input)), read_gaps(edit input, members.size))
+  }
 }
 
 // Writes the coarsest of the units that divides all the values, and returns it.
@@ -89,6 +107,7 @@ fn put_unit<S: Sink>(edit out: S, units: [Int], values: [Int]) -> Int {
 fn read_grid(edit input: Reader) -> Grid { grids[input.below(grids.size)] }
 
 fn put_stragglers<S: Sink>(edit out: S, marks: [Mark]) {
+  put_kind(edit out, :stragglers)
   grid = put_unit(edit out, grids, marks.map(mark => Int(mark.x)) + marks.map(mark => Int(mark.y)))
   series.put_column(edit out, marks.map(mark => mark.x / grid))
   series.put_column(edit out, marks.map(mark => mark.y / grid))
@@ -99,4 +118,70 @@ fn read_stragglers(edit input: Reader, count: roster.Pool) -> List<Mark> {
   xs = series.read_column(edit input, count)
   ys = series.read_column(edit input, count)
   List.filled_by(count, at => Mark.at(xs[at] * grid, ys[at] * grid) else fail Malformed {})
+}
+
+fn put_row<S: Sink>(edit out: S, row: Row, gaps: [Gap]) {
+  put_kind(edit out, :row)
+  grid = put_unit(edit out, grids, [row.first.x, row.first.y, row.span.x, row.span.y])
+  put_point(edit out, row.first, grid)
+  put_point(edit out, row.span, grid)
+  put_gaps(edit out, gaps)
+}
+
+fn read_row(edit input: Reader) -> Row {
+  grid = read_grid(edit input)
+  Row { first: read_point(edit input, grid), span: read_point(edit input, grid) }
+}
+
+fn put_arc<S: Sink>(edit out: S, arc: Arc, gaps: [Gap]) {
+  put_kind(edit out, :arc)
+  grid = put_unit(edit out, grids, [arc.center.x, arc.center.y, arc.radius])
+  put_point(edit out, arc.center, grid)
+  put_natural(edit out, arc.radius / grid, length_order(grid))
+  unit = put_unit(edit out, angle_units, [arc.start, arc.sweep])
+  put_below(edit out, arc.start / unit, full_turn / unit)
+  put_below(edit out, (arc.sweep + full_turn) / unit, 2 * full_turn / unit + 1)
+  put_gaps(edit out, gaps)
+}
+
+fn read_arc(edit input: Reader) -> Arc {
+  grid = read_grid(edit input)
+  center = read_point(edit input, grid)
+  radius = input.natural(length_order(grid), max_length / grid) * grid
+  unit = read_angle_unit(edit input)
+  start = input.below(full_turn / unit) * unit
+  sweep = input.below(2 * full_turn / unit + 1) * unit - full_turn
+  Arc { center, radius, start, sweep }
+}
+
+fn read_angle_unit(edit input: Reader) -> AngleUnit { angle_units[input.below(angle_units.size)] }
+
+fn put_gaps<S: Sink>(edit out: S, gaps: [Gap]) {
+  put_flag(edit out, plan.are_even(gaps))
+  if not plan.are_even(gaps) { series.put_column(edit out, gaps) }
+}
+
+fn read_gaps(edit input: Reader, member_count: Size) -> List<Gap> {
+  if member_count < 2 { fail Malformed {} }
+  if input.flag() { return List.filled(member_count - 1, 1) }
+  series.read_column(edit input, member_count - 1).map(gap => Gap.of(gap) else fail Malformed {})
+}
+
+// Returns the code that suits lengths of a few metres.
+fn length_order(grid: Grid) -> bits.Order { (8000 / grid).bit_width() }
+
+// A zero takes one bit, since figures are often centered or square to the stage.
+fn put_point<S: Sink>(edit out: S, point: Point, grid: Grid) {
+  for length in [point.x, point.y] {
+    put_flag(edit out, length != 0)
+    if length != 0 { put_signed(edit out, length / grid, length_order(grid)) }
+  }
+}
+
+fn read_point(edit input: Reader, grid: Grid) -> Point {
+  Point { x: read_length(edit input, grid), y: read_length(edit input, grid) }
+}
+
+fn read_length(edit input: Reader, grid: Grid) -> geometry.Length {
+  if input.flag() { input.signed(length_order(grid), max_length / grid) * grid } else { 0 }
 }
