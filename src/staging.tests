@@ -19,6 +19,40 @@ pub fn crowd(count: Size, reach: Int, seed: Int = 1) -> List<Mark> {
   List.filled_by(count, _ => Mark { x: rng.between(-reach, reach), y: rng.between(-reach, reach) })
 }
 
+pub fn mark_at(x: F64, y: F64) -> Mark {
+  Mark {
+    x: x.round().to_int() else panic("x is finite"),
+    y: y.round().to_int() else panic("y is finite"),
+  }
+}
+
+pub fn row(count: Size, first: (Int, Int), step: (Int, Int)) -> List<Mark> {
+  List.filled_by(count, at => Mark { x: first.0 + at * step.0, y: first.1 + at * step.1 })
+}
+
+// Returns an arc about the origin. The angles are in degrees.
+pub fn arc(count: Size, radius: F64, start: F64, step: F64) -> List<Mark> {
+  List.filled_by(count, at => {
+    angle = (start + F64(at) * step).to_radians()
+    mark_at(radius * angle.cos(), radius * angle.sin())
+  })
+}
+
+// Moves each mark a little, as if it were placed by hand.
+pub fn jittered(marks: [Mark], reach: Int = 30, seed: Int = 2) -> List<Mark> {
+  errors = crowd(marks.size, reach, seed)
+  List.filled_by(marks.size, at => Mark {
+    x: marks[at].x + errors[at].x,
+    y: marks[at].y + errors[at].y,
+  })
+}
+
+pub fn shuffled(take marks: List<Mark>, seed: Int = 3) -> List<Mark> {
+  var rng = random.new(seed)
+  rng.shuffle(edit marks)
+  marks
+}
+
 fn distance(a: Mark, b: Mark) -> F64 { (F64(a.x - b.x).powi(2) + F64(a.y - b.y).powi(2)).sqrt() }
 
 // Encodes the formations, and judges the code by the spec's words, with none of the coder's checks.
