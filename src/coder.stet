@@ -1,5 +1,6 @@
 // From a show to its code, and back.
-import ./draft { Draft, Goal }
+import ./chooser
+import ./draft { Goal }
 import ./format
 import ./plan { Group, Plan }
 import ./show { Rules, Show }
@@ -21,9 +22,7 @@ pub fn decode(code: Str) -> Show { format.read(typing.parse(code)).expand() }
 fn describe(intended: Show, rules: Rules) -> Plan {
   var groups = List<List<Group>>()
   for marks in intended.marks {
-    goal = Goal(rules, marks)
-    var chosen = Draft(goal)
-    chosen.add_stragglers(goal, chosen.waiting)
+    chosen = chooser.describe(Goal(rules, marks))
     groups.push(chosen.groups)
   }
 

@@ -12,6 +12,9 @@ pub type Goal {
   pub readonly rules: Rules,
   pub readonly intended: [Mark],
 
+  // About what it takes to pick one point of the floor that the formation covers.
+  pub readonly bits_per_straggler: Int,
+
   // For each dancer, those who have their spacing but could lose it if both were moved.
   at_risk: List<List<Dancer>>,
 }
@@ -24,51 +27,96 @@ pub fn Goal.new(rules: Rules, intended: [Mark]) -> Goal {
       and rules.are_apart(mark, intended[other])
   }))
 
-  Goal { rules, intended, at_risk }
+  grid = straggler_grid(rules)
+  points =
+    (extent(intended, mark => mark.x) / grid + 1) * (extent(intended, mark => mark.y) / grid + 1)
+  Goal { rules, intended, bits_per_straggler: points.bit_width(), at_risk }
 }
 
-fn Goal.allows(self, dancer: Dancer, mark: Mark, standing: [Mark]) -> Bool {
+fn extent(marks: [Mark], coordinate: fn(Mark) -> Int) -> Int {
+  values = marks.map(coordinate).sorted()
+  values[values.size - 1] - values[0]
+}
+
+// How far a search lets a mark be from a pattern. The marks are themselves rounded to millimetres.
+pub fn Goal.slack(self) -> F64 { F64(@rules.tolerance + 1) }
+
+fn Goal.allows(self, dancer: Dancer, mark: Mark, placed: [Mark?]) -> Bool {
   @rules.is_near(@intended[dancer], mark)
-    and @at_risk[dancer].all(other => @rules.are_apart(mark, standing[other]))
+    and @at_risk[dancer].all(other => @rules.are_apart(mark, placed[other] else @intended[other]))
 }
 
 pub type Draft {
   pub readonly groups: List<Group>,
   pub readonly bits: Int,
   pub readonly waiting: List<Dancer>,
-  standing: List<Mark>,
+  pub readonly placed: List<Mark?>,
 }
 
 pub fn Draft.new(goal: Goal) -> Draft {
-  Draft { groups: [], bits: 0, waiting: show.everyone(goal.intended.size), standing: goal.intended }
+  size = goal.intended.size
+  Draft { groups: [], bits: 0, waiting: show.everyone(size), placed: List.filled(size, none) }
 }
 
-fn Draft.add(edit self, take group: Group) {
-  for at, mark in group.marks() {
-    @standing[group.members[at]] = mark else panic("the group was checked")
+pub fn Draft.is_waiting(self, dancer: Dancer) -> Bool { @placed[dancer] is none }
+
+// Returns the members whom the group would put out of tolerance, or if there are none, those whom
+// it would bring too close to someone.
+pub fn Draft.misfits(self, goal: Goal, group: Group) -> List<Dancer> {
+  marks = group.marks()
+  astray =
+    members_failing(group, marks, (member, mark) => goal.rules.is_near(goal.intended[member], mark))
+  if not astray.is_empty() { return astray }
+
+  var after = copy @placed
+  for at, member in group.members { after[member] = marks[at] }
+  members_failing(group, marks, (member, mark) => goal.allows(member, mark, after))
+}
+
+fn members_failing(group: Group, marks: [Mark?], passes: fn(Dancer, Mark) -> Bool) -> List<Dancer> {
+  var failing = List<Dancer>()
+  for at, member in group.members {
+    if not (marks[at] is some(mark) and passes(member, mark)) { failing.push(member) }
   }
 
+  failing
+}
+
+pub fn Draft.add(edit self, goal: Goal, take group: Group) {
+  require group.members.all(member => @is_waiting(member)), @misfits(goal, group).is_empty()
+
+  for at, mark in group.marks() { @placed[group.members[at]] = mark }
   @bits += format.price(group, @waiting)
   format.remove_members(edit @waiting, group.members)
   @groups.push(group)
 }
 
-// Lists these dancers individually, each on the coarsest grid that has a point for them.
-pub fn Draft.add_stragglers(edit self, goal: Goal, take dancers: List<Dancer>) {
+// Estimates the draft's size if those who are waiting became stragglers.
+pub fn Draft.bits_with_stragglers(self, goal: Goal) -> Int {
+  if @waiting.is_empty() { return @bits }
+  grid = straggler_grid(goal.rules)
+  marks = @waiting.map(dancer => nearest_grid_point(goal.intended[dancer], grid))
+  @bits + format.price(Group { members: @waiting, shape: :stragglers(marks) }, @waiting)
+}
+
+fn nearest_grid_point(mark: Mark, grid: Grid) -> Mark {
+  Mark { x: (mark.x + grid / 2).round_down(grid), y: (mark.y + grid / 2).round_down(grid) }
+}
+
+// Lists those who are waiting individually, each on the coarsest grid that has a point for them.
+pub fn Draft.add_stragglers(edit self, goal: Goal) {
   for grid in format.grids {
     if grid > straggler_grid(goal.rules) { continue }
-    var members = List<Dancer>(), marks = List<Mark>()
-    for dancer in dancers {
+    var members = List<Dancer>(), marks = List<Mark>(), after = copy @placed
+    for dancer in @waiting {
       choices = grid_points_around(goal.intended[dancer], grid)
-      mark = choices.first_where(choice => goal.allows(dancer, choice, @standing)) else continue
-      @standing[dancer] = mark
+      mark = choices.first_where(choice => goal.allows(dancer, choice, after)) else continue
+      after[dancer] = mark
       members.push(dancer)
       marks.push(mark)
     }
 
-    if members.is_empty() { continue }
-    format.remove_members(edit dancers, members)
-    @add(Group { members, shape: :stragglers(marks) })
+    if not members.is_empty() { @add(goal, Group { members, shape: :stragglers(marks) }) }
   }
 }
 

@@ -31,6 +31,15 @@ fn marks_along(curve: Curve, gaps: [Gap]) -> List<Mark?> {
   stops.map(passed => curve.mark(passed, total))
 }
 
+pub fn Shape.title(self) -> Str {
+  match self {
+    :stragglers(_) => "stragglers"
+    :along(:row(_), gaps) => if are_even(gaps) { "row" } else { "uneven row" }
+    :along(:arc(arc), _) if arc.is_ring() => "ring"
+    :along(:arc(_), gaps) => if are_even(gaps) { "arc" } else { "uneven arc" }
+  }
+}
+
 pub fn are_even(gaps: [Gap]) -> Bool { gaps.all(gap => gap == 1) }
 
 pub fn Plan.expand(self) -> Show fails Malformed {

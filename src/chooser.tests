@@ -1,0 +1,62 @@
+import ./format
+import ./show { Mark, Rules }
+import ./staging { arc, checked_code, crowd, jittered, row, shuffled, usual }
+import ./typing
+
+// Returns the kinds and sizes of the last formation's groups, in alphabetical order.
+fn chosen(formations: List<List<Mark>>, rules: Rules = usual) -> List<Text> {
+  planned = format.read(typing.parse(checked_code(formations, rules)))
+  planned.groups[formations.size - 1]
+    .map(group => "{group.shape.title()} {group.members.size}")
+    .sorted()
+}
+
+test "each figure gets its own description, and the rest are stragglers" {
+  marks = row(30, (-9000, -9500), (650, 20))
+    + arc(24, 8000.0, 0.0, 15.0)
+    + arc(15, 12_000.0, 40.0, 7.0)
+    + crowd(6, 4000)
+  expect chosen([jittered(marks)]) == ["arc 15", "ring 24", "row 30", "stragglers 6"]
+}
+
+test "figures are still worth describing when their numbers are shuffled" {
+  marks = row(30, (-9000, -9500), (650, 20)) + arc(40, 8000.0, 10.0, 5.0)
+  expect chosen([shuffled(marks)]) == ["arc 40", "row 30"]
+}
+
+test "an uneven row is worth describing" {
+  var marks = row(60, (0, 0), (600, 450))
+  marks.retain(mark => (mark.x / 600).pow(3) % 61 < 36)
+  expect chosen([marks]) == ["uneven row {marks.size}"]
+}
+
+test "a dancer at the point of a V belongs to only one of its rows" {
+  expect chosen([row(21, (-14_000, 14_000), (700, -700)) + row(20, (700, 700), (700, 700))])
+    == ["row 20", "row 21"]
+}
+
+test "a row that would crowd a bystander is rejected, though it's within tolerance" {
+  // The middle dancer stands 80 back from the row, to keep 500 from someone in front of it.
+  var marks = row(41, (-20_000, 0), (1000, 0)) + [Mark { x: 0, y: 420 }]
+  marks[20].y = -80
+  expect chosen([marks], Rules { ..usual, spacing: 400 }) == ["row 41", "stragglers 1"]
+  expect chosen([marks])[..2] == ["row 20", "row 20"]
+}
+
+test "a row at exactly the spacing stays a row" {
+  expect chosen([row(40, (-7000, 1250), (500, 0))]) == ["row 40"]
+}
+
+test "figures that cross and jostle keep the rules" (seed: Int, tolerance: u8, jitter: u8) {
+  marks =
+    row(12, (-3000, -100), (505, 20)) + row(12, (30, -3000), (0, 500)) + arc(12, 1000.0, 3.0, 30.0)
+  _ = checked_code([jittered(marks, jitter / 4, seed)], Rules { tolerance, spacing: 500 })
+}
+
+test "figures at the edge of the floor keep the rules" {
+  edge = row(9, (-1_000_000, 1_000_000), (250_000, 0)) + arc(12, 1_000_000.0, 0.0, 30.0)
+  _ = checked_code([edge], Rules {
+    tolerance: each(0, 100, 1_000_000),
+    spacing: each(0, 1_000_000),
+  })
+}

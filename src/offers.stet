@@ -1,0 +1,85 @@
+// Turns a pattern that a search found into groups that a draft could accept, with their prices.
+import ./curve_fit { Bend, Pace }
+import ./draft { Draft, Goal }
+import ./format { Grid }
+import ./plan { Group, Shape }
+import ./show { Dancer }
+import ./vector
+
+// A lead is only a suggestion, and may overlap others.
+pub type Lead = chain(List<Dancer>)
+
+// `lead` is the part of the original lead that this group describes.
+pub data Offer { lead: Lead, group: Group, bits: Int }
+
+const min_members = 3
+
+// Returns what can be made of a lead from the dancers who are still waiting.
+pub fn make(lead: Lead, goal: Goal, current: Draft) -> List<Offer> {
+  match lead {
+    :chain(chain) => from_chain(chain, goal, current)
+  }
+}
+
+// A chain that's rejected is cut at the dancers who were at fault, and its pieces are tried.
+fn from_chain(chain: [Dancer], goal: Goal, current: Draft) -> List<Offer> {
+  var made = List<Offer>(), pieces = cut(chain, dancer => not current.is_waiting(dancer))
+  while pieces.pop() is some(members) {
+    match cheapest_curve(members, goal, current) {
+      :accepted(group, bits) => made.push(Offer { lead: :chain(members), group, bits })
+      :rejected([]) => {}
+      :rejected(misfits) => pieces.append(cut(members, dancer => misfits.has(dancer)))
+    }
+  }
+
+  made
+}
+
+fn cut(chain: [Dancer], is_left_out: fn(Dancer) -> Bool) -> List<List<Dancer>> {
+  var pieces = List<List<Dancer>>()
+  for piece in chain.split_where(is_left_out) {
+    if piece.size >= min_members { pieces.push(piece) }
+  }
+
+  pieces
+}
+
+// There are no misfits if there wasn't even a shape to try.
+type Verdict = accepted(Group, bits: Int) | rejected(misfits: List<Dancer>)
+
+fn Verdict.is_better_than(self, other: Verdict) -> Bool {
+  match (self, other) {
+    (:accepted(_, bits), :accepted(_, other_bits)) => bits < other_bits
+    (:accepted(_, _), :rejected(_)) | (:rejected(_), :rejected([])) => true
+    (:rejected(_), :accepted(_, _)) => false
+    (:rejected(misfits), :rejected(others)) => 0 < misfits.size < others.size
+  }
+}
+
+fn cheapest_curve(members: [Dancer], goal: Goal, current: Draft) -> Verdict {
+  points = members.map(member => vector.of(goal.intended[member]))
+  var best = Verdict.rejected([])
+  for pace in Pace.all {
+    for bend in Bend.all {
+      fit = curve_fit.fit(points, bend, pace, goal.slack()) else continue
+      verdict = coarsest(members, goal, current, grid => fit.rounded(grid))
+      if verdict.is_better_than(best) { best = verdict }
+    }
+  }
+
+  best
+}
+
+// Rounds a shape to finer and finer grids, until it keeps the rules.
+fn coarsest(members: [Dancer], goal: Goal, current: Draft, rounded: fn(Grid) -> Shape?) -> Verdict {
+  var misfits = List<Dancer>()
+  for grid in format.grids {
+    group = Group { members, shape: rounded(grid) else continue }
+    misfits = current.misfits(goal, group)
+    if misfits.is_empty() {
+      return :accepted(group, format.price(group, current.waiting))
+    }
+  }
+
+  :rejected(misfits)
+}
