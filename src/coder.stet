@@ -3,7 +3,7 @@ import ./chooser
 import ./draft { Goal }
 import ./format
 import ./plan { Group, Plan }
-import ./show { Rules, Show }
+import ./show { Mark, Rules, Show }
 import ./typing
 
 pub fn encode(intended: Show, rules: Rules) -> Text {
@@ -20,10 +20,11 @@ pub fn encode(intended: Show, rules: Rules) -> Text {
 pub fn decode(code: Str) -> Show { format.read(typing.parse(code)).expand() }
 
 fn describe(intended: Show, rules: Rules) -> Plan {
-  var groups = List<List<Group>>()
+  var groups = List<List<Group>>(), earlier = List<List<Mark>>()
   for marks in intended.marks {
-    chosen = chooser.describe(Goal(rules, marks))
+    chosen = chooser.describe(Goal(rules, marks, earlier))
     groups.push(chosen.groups)
+    earlier.push(chosen.placed.map(mark => mark else panic("a finished draft places everyone")))
   }
 
   Plan { dancers: intended.dancers, formations: intended.formations, groups }

@@ -12,6 +12,9 @@ pub type Goal {
   pub readonly rules: Rules,
   pub readonly intended: [Mark],
 
+  // These are the marks as they'll be decoded, so that errors can't build up from copy to copy.
+  pub readonly earlier: [List<Mark>],
+
   // About what it takes to pick one point of the floor that the formation covers.
   pub readonly bits_per_straggler: Int,
 
@@ -19,7 +22,7 @@ pub type Goal {
   at_risk: List<List<Dancer>>,
 }
 
-pub fn Goal.new(rules: Rules, intended: [Mark]) -> Goal {
+pub fn Goal.new(rules: Rules, intended: [Mark], earlier: [List<Mark>]) -> Goal {
   reach = rules.spacing + 2 * rules.tolerance
   cast = show.everyone(intended.size)
   at_risk = intended.map(mark => cast.filter(other => {
@@ -30,7 +33,7 @@ pub fn Goal.new(rules: Rules, intended: [Mark]) -> Goal {
   grid = straggler_grid(rules)
   points =
     (extent(intended, mark => mark.x) / grid + 1) * (extent(intended, mark => mark.y) / grid + 1)
-  Goal { rules, intended, bits_per_straggler: points.bit_width(), at_risk }
+  Goal { rules, intended, earlier, bits_per_straggler: points.bit_width(), at_risk }
 }
 
 fn extent(marks: [Mark], coordinate: fn(Mark) -> Int) -> Int {
@@ -63,7 +66,7 @@ pub fn Draft.is_waiting(self, dancer: Dancer) -> Bool { @placed[dancer] is none 
 // Returns the members whom the group would put out of tolerance, or if there are none, those whom
 // it would bring too close to someone.
 pub fn Draft.misfits(self, goal: Goal, group: Group) -> List<Dancer> {
-  marks = group.marks()
+  marks = group.marks(goal.earlier, @placed)
   astray =
     members_failing(group, marks, (member, mark) => goal.rules.is_near(goal.intended[member], mark))
   if not astray.is_empty() { return astray }
@@ -82,11 +85,16 @@ fn members_failing(group: Group, marks: [Mark?], passes: fn(Dancer, Mark) -> Boo
   failing
 }
 
+pub fn Draft.price(self, goal: Goal, group: Group) -> Int {
+  context = format.Context { cast_size: goal.intended.size, formations_before: goal.earlier.size }
+  format.price(group, @waiting, context)
+}
+
 pub fn Draft.add(edit self, goal: Goal, take group: Group) {
   require group.members.all(member => @is_waiting(member)), @misfits(goal, group).is_empty()
 
-  for at, mark in group.marks() { @placed[group.members[at]] = mark }
-  @bits += format.price(group, @waiting)
+  for at, mark in group.marks(goal.earlier, @placed) { @placed[group.members[at]] = mark }
+  @bits += @price(goal, group)
   format.remove_members(edit @waiting, group.members)
   @groups.push(group)
 }
@@ -96,7 +104,7 @@ pub fn Draft.bits_with_stragglers(self, goal: Goal) -> Int {
   if @waiting.is_empty() { return @bits }
   grid = straggler_grid(goal.rules)
   marks = @waiting.map(dancer => nearest_grid_point(goal.intended[dancer], grid))
-  @bits + format.price(Group { members: @waiting, shape: :stragglers(marks) }, @waiting)
+  @bits + @price(goal, Group { members: @waiting, shape: :stragglers(marks) })
 }
 
 fn nearest_grid_point(mark: Mark, grid: Grid) -> Mark {

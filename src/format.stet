@@ -7,12 +7,16 @@
 //   row         a grid, the first mark, the span to the last, and gaps
 //   arc         a grid, the center, the radius, a unit of angle, the start, the sweep, and gaps
 //   gaps        whether they're even, and if not, a column of them
+//   copy        how many formations back, the sources, and a transform
+//   sources     the members themselves, or the first source and a direction for the rest to follow
+//               the members' numbers in, or a roster of picks from the whole cast
+//   transform   whether it's mirrored, a turn if any, a scale if any, a grid, and the shift
 //
 // A shape's lengths are multiples of its grid, so round numbers take fewer bits. Since a roster
 // can only pick from those who are waiting, no code can place a dancer twice or leave one out.
 import ./bits { Malformed, Reader, Sink, Writer, put_below, put_flag, put_natural, put_signed }
-import ./geometry { Arc, Gap, Point, Row, full_turn, max_length }
-import ./plan { Group, Plan, Shape }
+import ./geometry { Arc, Gap, Point, Row, Transform, full_turn, max_length, max_scale, same_size }
+import ./plan { Group, Original, Plan, Shape }
 import ./roster
 import ./series
 import ./show { Dancer, Mark }
@@ -26,16 +30,22 @@ pub type AngleUnit = Int where 1 <= it <= 90_000
 
 pub const angle_units: [AngleUnit; 8] = [90_000, 15_000, 5000, 1000, 250, 50, 10, 1]
 
-type Kind = stragglers | row | arc
+type Kind = stragglers | row | arc | copied
+
+// What the reader knows as it comes to a formation.
+pub data Context { cast_size: roster.Pool, formations_before: FormationCount }
+
+pub type FormationCount = Int where 0 <= it <= show.max_formations
 
 pub fn write(planned: Plan) -> List<Symbol> {
   var out = Writer()
   series.put_numbers(edit out, planned.dancers)
   series.put_numbers(edit out, planned.formations)
-  for groups in planned.groups {
+  for formations_before, groups in planned.groups {
+    context = Context { cast_size: planned.dancers.size, formations_before }
     var waiting = show.everyone(planned.dancers.size)
     for group in groups {
-      put_group(edit out, group, waiting)
+      put_group(edit out, group, waiting, context)
       remove_members(edit waiting, group.members)
     }
   }
@@ -48,25 +58,28 @@ pub fn read(symbols: [Symbol]) -> Plan fails Malformed {
   dancers = series.read_numbers(edit input, show.max_dancers)
   formations = series.read_numbers(edit input, show.max_formations)
   var groups = List<List<Group>>()
-  for _ in formations { groups.push(read_formation(edit input, dancers.size)) }
+  for formations_before in 0..formations.size {
+    groups.push(read_formation(edit input, Context { cast_size: dancers.size, formations_before }))
+  }
+
   input.finish()
   Plan { dancers, formations, groups }
 }
 
-fn read_formation(edit input: Reader, cast_size: roster.Pool) -> List<Group> {
-  var groups = List<Group>(), waiting = show.everyone(cast_size)
+fn read_formation(edit input: Reader, context: Context) -> List<Group> {
+  var groups = List<Group>(), waiting = show.everyone(context.cast_size)
   while not waiting.is_empty() {
     members = roster.read(edit input, waiting.size).map(pick => waiting[pick])
     remove_members(edit waiting, members)
-    groups.push(Group { shape: read_shape(edit input, members), members })
+    groups.push(Group { shape: read_shape(edit input, members, context), members })
   }
 
   groups
 }
 
 // Returns the bits that a group takes, if it's written while these dancers are waiting.
-pub fn price(group: Group, waiting: [Dancer]) -> Int {
-  bits.count((edit counter) => put_group(edit counter, group, waiting))
+pub fn price(group: Group, waiting: [Dancer], context: Context) -> Int {
+  bits.count((edit counter) => put_group(edit counter, group, waiting, context))
 }
 
 pub fn remove_members(edit waiting: List<Dancer>, members: [Dancer]) {
@@ -75,7 +88,7 @@ pub fn remove_members(edit waiting: List<Dancer>, members: [Dancer]) {
   waiting.retain(dancer => not is_member[dancer])
 }
 
-fn put_group<S: Sink>(edit out: S, group: Group, waiting: [Dancer]) {
+fn put_group<S: Sink>(edit out: S, group: Group, waiting: [Dancer], context: Context) {
   picks: List<Dancer> =
     group.members.map(member => waiting.partition_point(dancer => dancer < member))
   roster.put(edit out, picks, waiting.size)
@@ -83,16 +96,18 @@ fn put_group<S: Sink>(edit out: S, group: Group, waiting: [Dancer]) {
     :stragglers(marks) => put_stragglers(edit out, marks)
     :along(:row(row), gaps) => put_row(edit out, row, gaps)
     :along(:arc(arc), gaps) => put_arc(edit out, arc, gaps)
+    :copied(original) => put_copy(edit out, original, group.members, context)
   }
 }
 
 fn put_kind<S: Sink>(edit out: S, kind: Kind) { put_below(edit out, Int(kind), Kind.all.size) }
 
-fn read_shape(edit input: Reader, members: [Dancer]) -> Shape {
+fn read_shape(edit input: Reader, members: [Dancer], context: Context) -> Shape {
   match Kind.all[input.below(Kind.all.size)] {
     :stragglers => :stragglers(read_stragglers(edit input, members.size))
     :row => :along(:row(read_row(edit input)), read_gaps(edit input, members.size))
     :arc => :along(:arc(read_arc(edit input)), read_gaps(edit input, members.size))
+    :copied => :copied(read_copy(edit input, members, context))
   }
 }
 
@@ -165,6 +180,111 @@ fn read_gaps(edit input: Reader, member_count: Size) -> List<Gap> {
   if member_count < 2 { fail Malformed {} }
   if input.flag() { return List.filled(member_count - 1, 1) }
   series.read_column(edit input, member_count - 1).map(gap => Gap.of(gap) else fail Malformed {})
+}
+
+fn put_copy<S: Sink>(edit out: S, original: Original, members: [Dancer], context: Context) {
+  put_kind(edit out, :copied)
+  put_natural(edit out, original.back, 1)
+  put_sources(edit out, original.sources, members, context.cast_size)
+  put_transform(edit out, original.transform)
+}
+
+fn read_copy(edit input: Reader, members: [Dancer], context: Context) -> Original {
+  Original {
+    back: input.natural(1, context.formations_before),
+    sources: read_sources(edit input, members, context.cast_size),
+    transform: read_transform(edit input),
+  }
+}
+
+type Sources = themselves | in_step | in_reverse | picked
+
+fn sources_style(sources: [Dancer], members: [Dancer]) -> Sources {
+  if sources == members { return :themselves }
+  if members.size.all_below(at => sources[at] - sources[0] == members[at] - members[0]) {
+    return :in_step
+  }
+
+  if members.size.all_below(at => sources[at] - sources[0] == members[0] - members[at]) {
+    return :in_reverse
+  }
+
+  :picked
+}
+
+fn put_sources<S: Sink>(edit out: S, sources: [Dancer], members: [Dancer], cast_size: roster.Pool) {
+  style = sources_style(sources, members)
+  put_below(edit out, Int(style), Sources.all.size)
+  match style {
+    :themselves => {}
+    :in_step | :in_reverse => put_below(edit out, sources[0], cast_size)
+    :picked => roster.put(edit out, sources, cast_size)
+  }
+}
+
+fn read_sources(edit input: Reader, members: [Dancer], cast_size: roster.Pool) -> List<Dancer> {
+  sources: List<Dancer> = match Sources.all[input.below(Sources.all.size)] {
+    :themselves => members
+    :in_step => read_following(edit input, members, 1, cast_size)
+    :in_reverse => read_following(edit input, members, -1, cast_size)
+    :picked => roster.read(edit input, cast_size)
+  }
+
+  if sources.size != members.size { fail Malformed {} }
+  sources
+}
+
+fn read_following(
+  edit input: Reader,
+  members: [Dancer],
+  direction: Int,
+  cast_size: roster.Pool,
+) -> List<Dancer> {
+  first = input.below(cast_size)
+  var sources = List<Dancer>()
+  for member in members {
+    source = first + direction * (member - members[0])
+    if not 0 <= source < cast_size { fail Malformed {} }
+    sources.push(source)
+  }
+
+  sources
+}
+
+fn put_transform<S: Sink>(edit out: S, transform: Transform) {
+  put_flag(edit out, transform.is_mirrored)
+  put_flag(edit out, transform.turn != 0)
+  if transform.turn != 0 {
+    unit = put_unit(edit out, angle_units, [transform.turn])
+    put_below(edit out, transform.turn / unit, full_turn / unit)
+  }
+
+  put_flag(edit out, transform.scale != same_size)
+  if transform.scale != same_size {
+    unit = put_unit(edit out, grids, [transform.scale])
+    put_natural(edit out, transform.scale / unit, (same_size / unit).bit_width())
+  }
+
+  grid = put_unit(edit out, grids, [transform.shift.x, transform.shift.y])
+  put_point(edit out, transform.shift, grid)
+}
+
+fn read_transform(edit input: Reader) -> Transform {
+  is_mirrored = input.flag()
+  turn = if input.flag() { read_turn(edit input) } else { 0 }
+  scale = if input.flag() { read_scale(edit input) } else { same_size }
+  grid = read_grid(edit input)
+  Transform { is_mirrored, turn, scale, shift: read_point(edit input, grid) }
+}
+
+fn read_turn(edit input: Reader) -> geometry.Bearing {
+  unit = read_angle_unit(edit input)
+  input.below(full_turn / unit) * unit
+}
+
+fn read_scale(edit input: Reader) -> geometry.Scale {
+  unit = read_grid(edit input)
+  input.natural((same_size / unit).bit_width(), max_scale / unit) * unit
 }
 
 // Returns the code that suits lengths of a few metres.

@@ -1,3 +1,21 @@
+const step_right = Transform {
+  is_mirrored: false,
+  turn: 0,
+  scale: same_size,
+  shift: Point { x: 500, y: 0 },
+}
+
+const twist = Transform {
+  is_mirrored: true,
+  turn: 45_000,
+  scale: 1250,
+  shift: Point { x: 0, y: -3 },
+}
+
+fn copy_group(members: [Dancer], back: Size, sources: [Dancer], transform: Transform) -> Group {
+  Group { members, shape: :copied(Original { back, sources, transform }) }
+}
+
 fn sample_plan() -> Plan {
   pair = Group {
     members: [2, 0],
@@ -11,16 +29,31 @@ fn sample_plan() -> Plan {
     [pair, solo],
     [Group { members: [1, 0, 2], shape: :along(:row(row), [1, 2]) }],
     [Group { members: [0, 1, 2], shape: :along(:arc(arc), [1, 1]) }],
+    [copy_group([0], 2, [0], step_right), copy_group([1, 2], 0, [0, 1], step_right)],
+    [copy_group([0, 1, 2], 1, [2, 1, 0], twist)],
+    [copy_group([0, 1, 2], 3, [1, 2, 0], twist)],
   ]
 
   Plan { dancers: [1, 2, 40], formations: List.filled_by(groups.size, at => 10 * at), groups }
 }
+
+fn expanded(symbols: [Symbol]) -> show.Show { read(symbols).expand() }
 
 test "a plan reads back" { expect read(write(sample_plan())) == sample_plan() }
 
 test "members take a shape's marks in order" {
   expect sample_plan().expand().marks[0].map(mark => mark.x) == [0, -1_000_000, 500]
   expect sample_plan().expand().marks[1].map(mark => mark.x) == [-1000, 0, -3000]
+}
+
+test "a copy may repeat its own earlier members" {
+  expect sample_plan().expand().marks[3].map(mark => mark.x) == [-500, 0, 500]
+}
+
+test "a copy of marks that nobody has yet is refused" {
+  circular = copy_group([0, 1], each(0, 1), [1, 0], step_right)
+  symbols = write(Plan { dancers: [1, 2], formations: [1], groups: [[circular]] })
+  expect expanded(symbols) fails Malformed {}
 }
 
 test "symbols that are cut short anywhere, or that run on, are refused" {
@@ -35,7 +68,7 @@ test "damaged symbols are refused, or give everyone one mark in each formation" 
   var symbols = write(sample_plan())
   for (at, symbol) in changes {
     symbols[Int(at) % symbols.size] = symbol
-    routine = (read(symbols).expand()) catch _ { continue }
+    routine = expanded(symbols) catch _ { continue }
     expect routine.marks.size == routine.formations.size
     expect routine.marks.all(marks => marks.size == routine.dancers.size)
   }

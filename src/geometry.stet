@@ -49,6 +49,26 @@ pub fn Curve.mark(self, passed: GapTotal, total: GapTotal) -> Mark? {
 
 pub fn Arc.is_ring(self) -> Bool { @sweep.abs() == full_turn }
 
+// Scales are in thousandths.
+pub const same_size = 1000
+pub const max_scale = 16 * same_size
+
+pub type Scale = Int where 0 <= it <= max_scale
+
+// The steps apply in this order, about the origin. Mirroring negates x.
+pub data Transform { is_mirrored: Bool, turn: Bearing, scale: Scale, shift: Point }
+
+// Returns none if the mark ends up off the floor.
+pub fn Transform.apply(self, mark: Mark) -> Mark? {
+  (cos, sin) = direction(@turn)
+  (along, across) = (divide(cos * @scale, same_size), divide(sin * @scale, same_size))
+  x = if @is_mirrored { -mark.x } else { mark.x }
+  Mark.at(
+    @shift.x + divide(x * along - mark.y * across, one),
+    @shift.y + divide(x * across + mark.y * along, one),
+  )
+}
+
 // Rounds to the nearest whole number, and halves upward.
 inline fn divide(dividend: Int, divisor: Int) -> Int {
   require -(1 << 62) <= dividend <= 1 << 62, 0 < divisor <= 1 << 62

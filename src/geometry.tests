@@ -13,6 +13,18 @@ test "an arc ends at its sweep, and a ring one gap short of it" {
   expect Curve.arc(Arc { ..arc, radius: max_length }).mark(0, 1) is none
 }
 
+test "a transform mirrors, turns, scales and then shifts" {
+  transform = Transform {
+    is_mirrored: true,
+    turn: 90_000,
+    scale: 1500,
+    shift: Point { x: 1, y: 2 },
+  }
+
+  expect transform.apply(Mark { x: 1000, y: 200 }) == Mark { x: -299, y: -1498 }
+  expect transform.apply(Mark { x: 1_000_000, y: 0 }) is none
+}
+
 test "every direction is accurate, and stays as it is so that old codes keep their meaning" {
   var digest = 0
   for angle in 0..full_turn {

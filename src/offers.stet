@@ -76,9 +76,7 @@ fn coarsest(members: [Dancer], goal: Goal, current: Draft, rounded: fn(Grid) -> 
   for grid in format.grids {
     group = Group { members, shape: rounded(grid) else continue }
     misfits = current.misfits(goal, group)
-    if misfits.is_empty() {
-      return :accepted(group, format.price(group, current.waiting))
-    }
+    if misfits.is_empty() { return :accepted(group, current.price(goal, group)) }
   }
 
   :rejected(misfits)

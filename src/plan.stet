@@ -1,11 +1,17 @@
 // A show as a code describes it, and how that expands into marks.
 import ./bits { Malformed }
-import ./geometry { Curve, Gap, GapTotal }
+import ./geometry { Curve, Gap, GapTotal, Transform }
 import ./show { Dancer, Mark, Number, Show }
 
 pub type Shape =
   | stragglers(List<Mark>)
   | along(Curve, gaps: List<Gap>)  // There's a gap between each member and the next.
+  | copied(Original)
+
+// Each member takes the transformed mark of one source, from `back` formations ago. If that's 0,
+// the source has to be placed already, perhaps as an earlier member of the same group. So one
+// group can repeat a row into a block, or a spoke into a wheel.
+pub data Original { back: Size, sources: List<Dancer>, transform: Transform }
 
 // The members take the shape's marks in order.
 pub data Group { members: List<Dancer>, shape: Shape }
@@ -13,12 +19,31 @@ pub data Group { members: List<Dancer>, shape: Shape }
 // `groups[f]` describes `formations[f]`, and has each dancer exactly once.
 pub data Plan { dancers: List<Number>, formations: List<Number>, groups: List<List<Group>> }
 
-// Returns each member's mark, or none if it would be off the floor.
-pub fn Group.marks(self) -> List<Mark?> {
+// Returns each member's mark, or none if it's off the floor or has no source. `placed` has the
+// marks that this formation's earlier groups gave.
+pub fn Group.marks(self, earlier: [List<Mark>], placed: [Mark?]) -> List<Mark?> {
   match @shape {
     :stragglers(marks) => marks.map(mark => some(mark))
     :along(curve, gaps) => marks_along(curve, gaps)
+    :copied(original) if original.back == 0 => repeated_marks(original, @members, placed)
+    :copied(original) => {
+      formation = earlier[earlier.size - original.back]
+      original.sources.map(source => original.transform.apply(formation[source]))
+    }
   }
+}
+
+fn repeated_marks(original: Original, members: [Dancer], placed: [Mark?]) -> List<Mark?> {
+  var known = copy placed
+  for at, source in original.sources {
+    known[members[at]] = if known[source] is some(mark) {
+      original.transform.apply(mark)
+    } else {
+      none
+    }
+  }
+
+  members.map(member => known[member])
 }
 
 fn marks_along(curve: Curve, gaps: [Gap]) -> List<Mark?> {
@@ -37,6 +62,7 @@ pub fn Shape.title(self) -> Str {
     :along(:row(_), gaps) => if are_even(gaps) { "row" } else { "uneven row" }
     :along(:arc(arc), _) if arc.is_ring() => "ring"
     :along(:arc(_), gaps) => if are_even(gaps) { "arc" } else { "uneven arc" }
+    :copied(original) => if original.transform.is_mirrored { "mirror" } else { "copy" }
   }
 }
 
@@ -47,7 +73,7 @@ pub fn Plan.expand(self) -> Show fails Malformed {
   for groups in @groups {
     var placed: List<Mark?> = List.filled(@dancers.size, none)
     for group in groups {
-      for at, mark in group.marks() {
+      for at, mark in group.marks(earlier, placed) {
         if mark is none or placed[group.members[at]] is not none { fail Malformed {} }
         placed[group.members[at]] = mark
       }
