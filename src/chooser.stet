@@ -1,16 +1,13 @@
 // Chooses the groups that describe a formation. Finding the very best choice is a set cover
 // problem, so this is greedy: it takes the offer that saves the most bits, again and again.
-import ./curve_search
+import parallel
 import ./draft { Draft, Goal }
-import ./layout { Layout }
 import ./offers { Lead, Offer }
 
-pub fn describe(goal: Goal) -> Draft {
-  floor = Layout(goal.intended)
-  leads = curve_search.find_chains(floor, goal.slack()).map(chain => Lead.chain(chain))
+pub fn choose(goal: Goal, leads: [Lead]) -> Draft {
   blank = Draft(goal)
-  opening = leads.flat_map(lead => offers.make(lead, goal, blank))
-  drafts = Priority.all.map(priority => complete(blank, goal, opening, priority))
+  opening = parallel.map(leads, lead => offers.make(lead, goal, blank)).join([])
+  drafts = parallel.map(Priority.all, priority => complete(blank, goal, opening, priority))
   drafts.min_by(finished => finished.bits) else panic("there's a draft for each priority")
 }
 

@@ -1,6 +1,8 @@
 import ./format
 import ./show { Mark, Rules }
-import ./staging { arc, checked_code, crowd, jittered, row, shuffled, usual }
+import ./staging {
+  arc, checked_code, crowd, jittered, mirrored, moved, row, shuffled, turned, usual,
+}
 import ./typing
 
 // Returns the kinds and sizes of the last formation's groups, in alphabetical order.
@@ -59,4 +61,36 @@ test "figures at the edge of the floor keep the rules" {
     tolerance: each(0, 100, 1_000_000),
     spacing: each(0, 1_000_000),
   })
+}
+
+test "a formation that's moved, turned, spread or mirrored is one copy" {
+  first = crowd(60, 8000)
+  expect chosen([first, moved(first, 1234, -500)]) == ["copy 60"]
+  expect chosen([first, turned(first, 37.0, scale: 1.2)]) == ["copy 60"]
+  expect chosen([first, moved(turned(mirrored(first), 100.0), 0, 3000)]) == ["mirror 60"]
+}
+
+test "groups that go their own ways are copied one by one" {
+  first = crowd(60, 8000)
+  second = List.filled_by(60, at => moved(first, if at % 2 == 0 { 20_000 } else { -20_000 }, 0)[at])
+  expect chosen([first, second[..56] + crowd(4, 3000)]) == ["copy 28", "copy 28", "stragglers 4"]
+}
+
+test "a reprise of a much earlier formation is a copy" {
+  formations = List.filled_by(12, seed => crowd(20, 5000, seed))
+  expect chosen(formations + [mirrored(formations[0])]) == ["mirror 20"]
+}
+
+test "errors don't build up through copies of copies" {
+  first = crowd(20, 3000)
+  _ = checked_code(List.filled_by(20, step => turned(first, 7.3 * F64(step), 1.07.powi(step))))
+}
+
+test "a copy that would crowd a bystander leaves out the dancer at fault" {
+  // The first dancer is rounded to x = 0, which is too near to where the bystander goes next.
+  first: List<Mark> = [Mark { x: 40, y: 0 }] + moved(crowd(30, 4000), 9000, 0)
+  bystander = row(1, (-460, 0), (0, 0))
+  formations: List<List<Mark>> = [first + moved(bystander, -9000, 0), first + bystander]
+  expect chosen(formations, Rules { ..usual, spacing: 400 }) == ["copy 31", "stragglers 1"]
+  expect chosen(formations) == ["copy 30", "stragglers 2"]
 }

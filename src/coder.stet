@@ -1,7 +1,12 @@
 // From a show to its code, and back.
+import parallel
 import ./chooser
+import ./copy_search { Search }
+import ./curve_search
 import ./draft { Goal }
 import ./format
+import ./layout { Layout }
+import ./offers { Lead }
 import ./plan { Group, Plan }
 import ./show { Mark, Rules, Show }
 import ./typing
@@ -19,13 +24,31 @@ pub fn encode(intended: Show, rules: Rules) -> Text {
 
 pub fn decode(code: Str) -> Show { format.read(typing.parse(code)).expand() }
 
+// Patterns are found among the intended marks, which rounding hasn't blurred. A copy is then fitted
+// to the marks that the earlier choices gave.
 fn describe(intended: Show, rules: Rules) -> Plan {
+  layouts = parallel.map(intended.marks, marks => Layout(marks))
   var groups = List<List<Group>>(), earlier = List<List<Mark>>()
-  for marks in intended.marks {
-    chosen = chooser.describe(Goal(rules, marks, earlier))
+  for at, marks in intended.marks {
+    goal = Goal(rules, marks, earlier)
+    chosen = chooser.choose(goal, find_leads(layouts[..at + 1], goal.slack()))
     groups.push(chosen.groups)
     earlier.push(chosen.placed.map(mark => mark else panic("a finished draft places everyone")))
   }
 
   Plan { dancers: intended.dancers, formations: intended.formations, groups }
+}
+
+// Returns the patterns in the last of the layouts.
+fn find_leads(layouts: [Layout], slack: F64) -> List<Lead> {
+  last = layouts.size - 1
+  (chains, likenesses) = parallel.both_complete(
+    () => curve_search.find_chains(layouts[last], slack),
+    () => parallel.filled_by(last, at => {
+      Search { target: layouts[last], source: layouts[at], back: last - at, slack }.likenesses()
+    }),
+  )
+
+  chains.map(chain => Lead.chain(chain))
+    + likenesses.join([]).map(likeness => Lead.likeness(likeness))
 }

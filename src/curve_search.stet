@@ -13,8 +13,6 @@ table Pass        | by_number: Bool | pace: Pace | shortest: Int {
   nearby_uneven   | false           | :uneven    | 8
 }
 
-const seed_neighbors = 6
-
 // In a lattice, lines run every way through everyone. This keeps the search to the first few.
 const max_chains_per_dancer = 4
 
@@ -22,11 +20,10 @@ const max_chains_per_dancer = 4
 const min_turn_cosine = 0.45
 
 pub fn find_chains(floor: Layout, slack: F64) -> List<List<Dancer>> {
-  pairs = seed_pairs(floor)
   var found = Set<List<Dancer>>()
   for pass in Pass.all {
     var chains_of = List.filled(floor.points.size, List<Int>())
-    for id, (a, b) in pairs {
+    for id, (a, b) in floor.seed_pairs {
       if max(chains_of[a].size, chains_of[b].size) >= max_chains_per_dancer { continue }
       if chains_of[a].any(chain => chains_of[b].has(chain)) { continue }
 
@@ -44,22 +41,6 @@ pub fn find_chains(floor: Layout, slack: F64) -> List<List<Dancer>> {
   }
 
   found.keys()
-}
-
-// The likeliest pairs come first, since one that's already in a chain is skipped.
-fn seed_pairs(floor: Layout) -> List<(Dancer, Dancer)> {
-  var pairs = List<(Dancer, Dancer)>()
-  for stride in 1..=2 {
-    for dancer in stride..floor.points.size { pairs.push((dancer - stride, dancer)) }
-  }
-
-  for rank in 0..seed_neighbors {
-    for dancer, neighbors in floor.neighbors {
-      if neighbors.get(rank) is some(neighbor) { pairs.push((dancer, neighbor)) }
-    }
-  }
-
-  pairs
 }
 
 // Adds dancers to the chain's end for as long as all of it fits one curve.

@@ -2,19 +2,30 @@
 import ./show { Dancer, Mark }
 import ./vector { Vector }
 
-pub const neighbor_count = 16
+const neighbor_count = 16
+const seed_neighbors = 6
+const companion_numbers = 4
 
 pub type Layout {
   pub readonly points: List<Vector>,
 
   // The dancers who stand nearest to each one, nearest first.
   pub readonly neighbors: List<List<Dancer>>,
+
+  // Those who are likeliest to share a group with each dancer: its neighbors by place or number.
+  pub readonly companions: List<List<Dancer>>,
+
+  // Pairs from which a group may be grown, with the likeliest first.
+  pub readonly seed_pairs: List<(Dancer, Dancer)>,
 }
 
 pub fn Layout.new(marks: [Mark]) -> Layout {
+  neighbors = List.filled_by(marks.size, dancer => nearest_to(dancer, marks))
   Layout {
     points: marks.map(mark => vector.of(mark)),
-    neighbors: List.filled_by(marks.size, dancer => nearest_to(dancer, marks)),
+    companions: List.filled_by(marks.size, dancer => companions_of(dancer, neighbors)),
+    seed_pairs: likely_pairs(neighbors),
+    neighbors,
   }
 }
 
@@ -29,4 +40,31 @@ fn nearest_to(dancer: Dancer, marks: [Mark]) -> List<Dancer> {
   }
 
   nearest.map(entry => entry.1)
+}
+
+fn companions_of(dancer: Dancer, neighbors: [List<Dancer>]) -> List<Dancer> {
+  var companions = neighbors[dancer]
+  for other in max(dancer - companion_numbers, 0)..min(
+    dancer + companion_numbers + 1,
+    neighbors.size,
+  ) {
+    if other != dancer { companions.push_unique(other) }
+  }
+
+  companions
+}
+
+fn likely_pairs(neighbors: [List<Dancer>]) -> List<(Dancer, Dancer)> {
+  var pairs = Set<(Dancer, Dancer)>()
+  for stride in 1..=2 {
+    for dancer in stride..neighbors.size { pairs.add((dancer - stride, dancer)) }
+  }
+
+  for rank in 0..seed_neighbors {
+    for dancer, nearest in neighbors {
+      if nearest.get(rank) is some(other) { pairs.add((min(dancer, other), max(dancer, other))) }
+    }
+  }
+
+  pairs.keys()
 }

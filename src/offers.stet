@@ -1,13 +1,15 @@
 // Turns a pattern that a search found into groups that a draft could accept, with their prices.
+import ./copy_fit { Sums }
+import ./copy_search { Likeness }
 import ./curve_fit { Bend, Pace }
 import ./draft { Draft, Goal }
 import ./format { Grid }
-import ./plan { Group, Shape }
+import ./plan { Group, Original, Shape }
 import ./show { Dancer }
 import ./vector
 
 // A lead is only a suggestion, and may overlap others.
-pub type Lead = chain(List<Dancer>)
+pub type Lead = chain(List<Dancer>) | likeness(Likeness)
 
 // `lead` is the part of the original lead that this group describes.
 pub data Offer { lead: Lead, group: Group, bits: Int }
@@ -18,6 +20,7 @@ const min_members = 3
 pub fn make(lead: Lead, goal: Goal, current: Draft) -> List<Offer> {
   match lead {
     :chain(chain) => from_chain(chain, goal, current)
+    :likeness(likeness) => from_likeness(likeness, goal, current)
   }
 }
 
@@ -44,6 +47,20 @@ fn cut(chain: [Dancer], is_left_out: fn(Dancer) -> Bool) -> List<List<Dancer>> {
   pieces
 }
 
+// A copy that's rejected is tried again without the dancers who were at fault.
+fn from_likeness(take likeness: Likeness, goal: Goal, current: Draft) -> List<Offer> {
+  likeness.pairs.retain(pair => current.is_waiting(pair.member))
+  while likeness.pairs.size >= min_members {
+    match cheapest_copy(likeness, goal, current) {
+      :accepted(group, bits) => return [Offer { lead: :likeness(likeness), group, bits }]
+      :rejected([]) => break
+      :rejected(misfits) => likeness.pairs.retain(pair => not misfits.has(pair.member))
+    }
+  }
+
+  []
+}
+
 // There are no misfits if there wasn't even a shape to try.
 type Verdict = accepted(Group, bits: Int) | rejected(misfits: List<Dancer>)
 
@@ -68,6 +85,23 @@ fn cheapest_curve(members: [Dancer], goal: Goal, current: Draft) -> Verdict {
   }
 
   best
+}
+
+fn cheapest_copy(likeness: Likeness, goal: Goal, current: Draft) -> Verdict {
+  Likeness { back, is_mirrored, pairs } = likeness
+  var sums = Sums(is_mirrored)
+  for pair in pairs {
+    from = goal.earlier[goal.earlier.size - back][pair.source]
+    sums.add(vector.of(from), vector.of(goal.intended[pair.member]))
+  }
+
+  fit = sums.fit()
+  (members, sources) = (pairs.map(pair => pair.member), pairs.map(pair => pair.source))
+  coarsest(members, goal, current, grid => :copied(Original {
+    back,
+    sources,
+    transform: try fit.rounded(grid),
+  }))
 }
 
 // Rounds a shape to finer and finer grids, until it keeps the rules.

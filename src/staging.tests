@@ -47,6 +47,19 @@ pub fn jittered(marks: [Mark], reach: Int = 30, seed: Int = 2) -> List<Mark> {
   })
 }
 
+pub fn moved(marks: [Mark], x: Int, y: Int) -> List<Mark> {
+  marks.map(mark => Mark { x: mark.x + x, y: mark.y + y })
+}
+
+pub fn mirrored(marks: [Mark]) -> List<Mark> { marks.map(mark => Mark { ..mark, x: -mark.x }) }
+
+pub fn turned(marks: [Mark], degrees: F64, scale: F64 = 1.0) -> List<Mark> {
+  (cos, sin) = (scale * degrees.to_radians().cos(), scale * degrees.to_radians().sin())
+  marks.map(
+    mark => mark_at(F64(mark.x) * cos - F64(mark.y) * sin, F64(mark.x) * sin + F64(mark.y) * cos)
+  )
+}
+
 pub fn shuffled(take marks: List<Mark>, seed: Int = 3) -> List<Mark> {
   var rng = random.new(seed)
   rng.shuffle(edit marks)

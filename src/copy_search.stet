@@ -1,0 +1,106 @@
+// Finds groups that stand as a transformed copy of others. Two pairs of marks suggest a transform,
+// which is tried on their companions, and then on everyone if that goes well.
+import ./copy_fit { Sums }
+import ./layout { Layout }
+import ./show { Dancer }
+
+pub data Pair { member: Dancer, source: Dancer }
+
+// The pairs are in the order of their members.
+pub data Likeness { back: Size, is_mirrored: Bool, pairs: List<Pair> }
+
+// `source` is the formation that came `back` before `target`.
+pub data Search { target: read Layout, source: read Layout, back: Size, slack: F64 }
+
+// Older formations get a quick look for large groups, so that long shows stay quick to encode.
+const recent_formations = 8
+const quick_seeds = 16
+
+// However unsure a fit is, a miss of three times the slack is too much.
+const max_doubt = 9.0
+
+// How a member's source is found. By number, it's `offset + direction * member`.
+type Pairing = by_number(offset: Int, direction: Int)
+
+const own_marks = Pairing.by_number(0, 1)
+
+data Guess { pairing: Pairing, is_mirrored: Bool, sums: Sums, hits: Int = 0 }
+
+pub fn Search.likenesses(self) -> List<Likeness> { @moved_groups(false) + @moved_groups(true) }
+
+// Finds groups whose members copy their own marks.
+fn Search.moved_groups(self, is_mirrored: Bool) -> List<Likeness> {
+  seeds = @target.seed_pairs
+  seed_count = if @back <= recent_formations { seeds.size } else { min(seeds.size, quick_seeds) }
+  var found = List<Likeness>()
+  var largest_with: List<Int?> = List.filled(@target.points.size, none)
+  for at in 0..seed_count {
+    (a, b) = seeds[at * seeds.size / seed_count]
+    if largest_with[a] is not none and largest_with[a] == largest_with[b] { continue }
+    (first, second) = (Pair { member: a, source: a }, Pair { member: b, source: b })
+    likeness = @follow(@guess(own_marks, is_mirrored, first, second) else continue)
+    for pair in likeness.pairs {
+      if largest_with[pair.member] is some(id) and found[id].pairs.size >= likeness.pairs.size {
+        continue
+      }
+
+      largest_with[pair.member] = found.size
+    }
+
+    found.push(likeness)
+  }
+
+  found
+}
+
+// Returns none unless some of the first member's companions bear the two pairs out.
+fn Search.guess(self, pairing: Pairing, is_mirrored: Bool, first: Pair, second: Pair) -> Guess? {
+  var guess = Guess { pairing, is_mirrored, sums: Sums(is_mirrored) }
+  for pair in [first, second] {
+    guess.sums.add(@source.points[pair.source], @target.points[pair.member])
+  }
+
+  @try_on(edit guess, @target.companions[first.member])
+  if guess.hits >= 3 { guess } else { none }
+}
+
+// Counts the members that agree with a guess, and refines it by each one.
+fn Search.try_on(self, edit guess: Guess, members: [Dancer]) {
+  var fit = guess.sums.fit()
+  limit = @slack * @slack
+  for member in members {
+    from = @source.points[@source_of(member, guess.pairing) else continue]
+    miss = fit.squared_miss(from, @target.points[member])
+    if miss <= limit * max_doubt and miss <= limit * fit.doubt(from) {
+      guess.sums.add(from, @target.points[member])
+      guess.hits += 1
+      fit = guess.sums.fit()
+    }
+  }
+}
+
+fn Search.source_of(self, member: Dancer, pairing: Pairing) -> Dancer? {
+  match pairing {
+    :by_number(offset, direction) => {
+      source = offset + direction * member
+      if 0 <= source < @source.points.size { source } else { none }
+    }
+  }
+}
+
+// Returns everyone who agrees with a guess, once it has been refined by all of them.
+fn Search.follow(self, first_guess: Guess) -> Likeness {
+  var guess = first_guess
+  cast = show.everyone(@target.points.size)
+  @try_on(edit guess, cast)
+  fit = guess.sums.fit()
+  var pairs = List<Pair>()
+  for member in cast {
+    source = @source_of(member, guess.pairing) else continue
+    if fit.squared_miss(@source.points[source], @target.points[member]) <= @slack * @slack {
+      pairs.push(Pair { member, source })
+    }
+  }
+
+  Likeness { back: @back, is_mirrored: guess.is_mirrored, pairs }
+}
