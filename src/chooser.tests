@@ -94,3 +94,8 @@ test "a copy that would crowd a bystander leaves out the dancer at fault" {
   expect chosen(formations, Rules { ..usual, spacing: 400 }) == ["copy 31", "stragglers 1"]
   expect chosen(formations) == ["copy 30", "stragglers 2"]
 }
+
+test "two teams that trade figures are copies of each other" {
+  (left, right) = (moved(crowd(30, 4000), -6000, 0), moved(crowd(30, 4000, seed: 5), 6000, 0))
+  expect chosen([left + right, turned(right, 10.0) + left.reversed()]) == ["copy 30", "copy 30"]
+}

@@ -16,6 +16,10 @@ pub data Search { target: read Layout, source: read Layout, back: Size, slack: F
 const recent_formations = 8
 const quick_seeds = 16
 
+// A copy of other dancers' marks is found if it includes one of these evenly spread anchors.
+const max_anchors = 40
+const guesses_per_anchor = 3
+
 // However unsure a fit is, a miss of three times the slack is too much.
 const max_doubt = 9.0
 
@@ -26,7 +30,12 @@ const own_marks = Pairing.by_number(0, 1)
 
 data Guess { pairing: Pairing, is_mirrored: Bool, sums: Sums, hits: Int = 0 }
 
-pub fn Search.likenesses(self) -> List<Likeness> { @moved_groups(false) + @moved_groups(true) }
+pub fn Search.likenesses(self) -> List<Likeness> {
+  var found = Set<Likeness>()
+  found.extend(@moved_groups(false) + @moved_groups(true))
+  if @back <= recent_formations { found.extend(@borrowed_groups()) }
+  found.keys()
+}
 
 // Finds groups whose members copy their own marks.
 fn Search.moved_groups(self, is_mirrored: Bool) -> List<Likeness> {
@@ -51,6 +60,58 @@ fn Search.moved_groups(self, is_mirrored: Bool) -> List<Likeness> {
   }
 
   found
+}
+
+// Finds groups whose members copy the marks of others.
+fn Search.borrowed_groups(self) -> List<Likeness> {
+  cast_size = @target.points.size
+  var found = List<Likeness>()
+
+  // The stride is odd, since odd and even numbers often make up the two sides of the stage.
+  for anchor in 1..cast_size by cast_size.ceil_div(max_anchors) | 1 {
+    for guess in @guesses_by_number(anchor) { found.push(@follow(guess)) }
+  }
+
+  found
+}
+
+// Tries everyone as the anchor's source, with the sources' numbers running either way from there.
+fn Search.guesses_by_number(self, anchor: Dancer) -> List<Guess> {
+  var guesses = List<Guess>(), partners: List<Dancer> = [anchor - 1]
+  partners.push_unique(@target.neighbors[anchor][0])
+  for source in 0..@source.points.size {
+    first = Pair { member: anchor, source }
+    for direction in [1, -1] {
+      pairing = Pairing.by_number(source - direction * anchor, direction)
+      for partner in partners {
+        second = Pair { member: partner, source: @source_of(partner, pairing) else continue }
+        if @rigid_guess(pairing, first, second) is some(guess) {
+          guesses.push(guess)
+          break
+        }
+      }
+    }
+  }
+
+  guesses.sort_by_int(guess => -guess.hits)
+  guesses.truncate(guesses_per_anchor)
+  guesses
+}
+
+// Returns the better of the plain and the mirrored guess, if the pairs are equally far apart.
+fn Search.rigid_guess(self, pairing: Pairing, first: Pair, second: Pair) -> Guess? {
+  before = @source.distance(first.source, second.source)
+  if (@target.distance(first.member, second.member) - before).abs() > 2.0 * @slack { return none }
+  var best: Guess? = none
+  for is_mirrored in [false, true] {
+    var guess = @guess(pairing, is_mirrored, first, second) else continue
+
+    // In a block, many guesses suit the companions. The sample tells which of them go furthest.
+    @try_on(edit guess, @target.sample)
+    if guess.hits > (best?.hits else 0) { best = guess }
+  }
+
+  best
 }
 
 // Returns none unless some of the first member's companions bear the two pairs out.

@@ -5,6 +5,7 @@ import ./vector { Vector }
 const neighbor_count = 16
 const seed_neighbors = 6
 const companion_numbers = 4
+const sample_size = 24
 
 pub type Layout {
   pub readonly points: List<Vector>,
@@ -15,19 +16,26 @@ pub type Layout {
   // Those who are likeliest to share a group with each dancer: its neighbors by place or number.
   pub readonly companions: List<List<Dancer>>,
 
+  // Dancers from all through the cast.
+  pub readonly sample: List<Dancer>,
+
   // Pairs from which a group may be grown, with the likeliest first.
   pub readonly seed_pairs: List<(Dancer, Dancer)>,
 }
 
 pub fn Layout.new(marks: [Mark]) -> Layout {
   neighbors = List.filled_by(marks.size, dancer => nearest_to(dancer, marks))
+  sampled = min(marks.size, sample_size)
   Layout {
     points: marks.map(mark => vector.of(mark)),
     companions: List.filled_by(marks.size, dancer => companions_of(dancer, neighbors)),
+    sample: List.filled_by(sampled, at => at * marks.size / sampled),
     seed_pairs: likely_pairs(neighbors),
     neighbors,
   }
 }
+
+pub fn Layout.distance(self, a: Dancer, b: Dancer) -> F64 { @points[a].minus(@points[b]).length() }
 
 fn nearest_to(dancer: Dancer, marks: [Mark]) -> List<Dancer> {
   var nearest = List<(Int, Dancer)>(), cutoff = Int.max_value()
