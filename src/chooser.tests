@@ -1,16 +1,6 @@
-import ./format
 import ./show { Mark, Rules }
 import ./staging {
-  arc, checked_code, crowd, jittered, mirrored, moved, row, shuffled, turned, usual,
-}
-import ./typing
-
-// Returns the kinds and sizes of the last formation's groups, in alphabetical order.
-fn chosen(formations: List<List<Mark>>, rules: Rules = usual) -> List<Text> {
-  planned = format.read(typing.parse(checked_code(formations, rules)))
-  planned.groups[formations.size - 1]
-    .map(group => "{group.shape.title()} {group.members.size}")
-    .sorted()
+  arc, checked_code, chosen, crowd, jittered, mirrored, moved, row, shuffled, turned, usual,
 }
 
 test "each figure gets its own description, and the rest are stragglers" {
@@ -42,7 +32,13 @@ test "a row that would crowd a bystander is rejected, though it's within toleran
   var marks = row(41, (-20_000, 0), (1000, 0)) + [Mark { x: 0, y: 420 }]
   marks[20].y = -80
   expect chosen([marks], Rules { ..usual, spacing: 400 }) == ["row 41", "stragglers 1"]
-  expect chosen([marks])[..2] == ["row 20", "row 20"]
+  expect not chosen([marks]).has("row 41")
+
+  goal = Goal(usual, marks, [])
+  whole_row = offers.make(:chain(show.everyone(41)), goal, Draft(goal))
+  groups = place_ready(Draft(goal), goal, whole_row).groups
+  expect groups[..2].map(group => "{group.shape.title()} {group.members.size}")
+    == ["row 20", "row 20"]
 }
 
 test "a row at exactly the spacing stays a row" {

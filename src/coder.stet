@@ -1,6 +1,6 @@
 // From a show to its code, and back.
 import parallel
-import ./chooser
+import ./arranger
 import ./copy_search { Search }
 import ./curve_search
 import ./draft { Goal }
@@ -31,7 +31,7 @@ fn describe(intended: Show, rules: Rules) -> Plan {
   var groups = List<List<Group>>(), earlier = List<List<Mark>>()
   for at, marks in intended.marks {
     goal = Goal(rules, marks, earlier)
-    chosen = chooser.choose(goal, find_leads(layouts[..at + 1], goal.slack()))
+    chosen = arranger.arrange(goal, find_leads(layouts[..at + 1], goal.slack()))
     groups.push(chosen.groups)
     earlier.push(chosen.placed.map(mark => mark else panic("a finished draft places everyone")))
   }
@@ -44,7 +44,7 @@ fn find_leads(layouts: [Layout], slack: F64) -> List<Lead> {
   last = layouts.size - 1
   (chains, likenesses) = parallel.both_complete(
     () => curve_search.find_chains(layouts[last], slack),
-    () => parallel.filled_by(last, at => {
+    () => parallel.filled_by(layouts.size, at => {
       Search { target: layouts[last], source: layouts[at], back: last - at, slack }.likenesses()
     }),
   )

@@ -9,7 +9,10 @@ pub data Pair { member: Dancer, source: Dancer }
 // The pairs are in the order of their members.
 pub data Likeness { back: Size, is_mirrored: Bool, pairs: List<Pair> }
 
-// `source` is the formation that came `back` before `target`.
+pub fn Likeness.members(self) -> List<Dancer> { @pairs.map(pair => pair.member) }
+pub fn Likeness.sources(self) -> List<Dancer> { @pairs.map(pair => pair.source) }
+
+// `source` is the formation that came `back` before `target`, and for 0 is the same one.
 pub data Search { target: read Layout, source: read Layout, back: Size, slack: F64 }
 
 // Older formations get a quick look for large groups, so that long shows stay quick to encode.
@@ -32,7 +35,7 @@ data Guess { pairing: Pairing, is_mirrored: Bool, sums: Sums, hits: Int = 0 }
 
 pub fn Search.likenesses(self) -> List<Likeness> {
   var found = Set<Likeness>()
-  found.extend(@moved_groups(false) + @moved_groups(true))
+  if @back > 0 { found.extend(@moved_groups(false) + @moved_groups(true)) }
   if @back <= recent_formations { found.extend(@borrowed_groups()) }
   found.keys()
 }
@@ -143,8 +146,10 @@ fn Search.try_on(self, edit guess: Guess, members: [Dancer]) {
 fn Search.source_of(self, member: Dancer, pairing: Pairing) -> Dancer? {
   match pairing {
     :by_number(offset, direction) => {
+      // Within one formation, a source has to come before its member, so that it's placed first.
+      end = if @back == 0 { member } else { @source.points.size }
       source = offset + direction * member
-      if 0 <= source < @source.points.size { source } else { none }
+      if 0 <= source < end { source } else { none }
     }
   }
 }

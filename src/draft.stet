@@ -44,6 +44,10 @@ fn extent(marks: [Mark], coordinate: fn(Mark) -> Int) -> Int {
 // How far a search lets a mark be from a pattern. The marks are themselves rounded to millimetres.
 pub fn Goal.slack(self) -> F64 { F64(@rules.tolerance + 1) }
 
+pub fn Goal.context(self) -> format.Context {
+  format.Context { cast_size: @intended.size, formations_before: @earlier.size }
+}
+
 fn Goal.allows(self, dancer: Dancer, mark: Mark, placed: [Mark?]) -> Bool {
   @rules.is_near(@intended[dancer], mark)
     and @at_risk[dancer].all(other => @rules.are_apart(mark, placed[other] else @intended[other]))
@@ -52,16 +56,47 @@ fn Goal.allows(self, dancer: Dancer, mark: Mark, placed: [Mark?]) -> Bool {
 pub type Draft {
   pub readonly groups: List<Group>,
   pub readonly bits: Int,
-  pub readonly waiting: List<Dancer>,
   pub readonly placed: List<Mark?>,
+  waiting: List<Dancer>,
+
+  // Each placed dancer's share of the bits that its group took.
+  pub readonly shares: List<F64>,
+
+  // A waiting dancer may be held back until those whom it could copy have been placed.
+  is_held: List<Bool>,
 }
 
 pub fn Draft.new(goal: Goal) -> Draft {
   size = goal.intended.size
-  Draft { groups: [], bits: 0, waiting: show.everyone(size), placed: List.filled(size, none) }
+  Draft {
+    groups: [],
+    bits: 0,
+    waiting: show.everyone(size),
+    placed: List.filled(size, none),
+    shares: List.filled(size, 0.0),
+    is_held: List.filled(size, false),
+  }
 }
 
-pub fn Draft.is_waiting(self, dancer: Dancer) -> Bool { @placed[dancer] is none }
+pub fn Draft.is_ready(self, dancer: Dancer) -> Bool {
+  @placed[dancer] is none and not @is_held[dancer]
+}
+
+pub fn Draft.ready(self) -> List<Dancer> { @waiting.filter(dancer => @is_ready(dancer)) }
+
+pub fn Draft.hold(edit self, dancers: [Dancer]) {
+  for dancer in dancers { @is_held[dancer] = true }
+}
+
+pub fn Draft.release(edit self, dancers: [Dancer]) {
+  for dancer in dancers { @is_held[dancer] = false }
+}
+
+// Returns where a dancer stood `back` formations ago, or for 0, stands or is meant to stand.
+pub fn Draft.expected_mark(self, goal: Goal, dancer: Dancer, back: Size) -> Mark {
+  if back > 0 { return goal.earlier[goal.earlier.size - back][dancer] }
+  @placed[dancer] else goal.intended[dancer]
+}
 
 // Returns the members whom the group would put out of tolerance, or if there are none, those whom
 // it would bring too close to someone.
@@ -86,37 +121,39 @@ fn members_failing(group: Group, marks: [Mark?], passes: fn(Dancer, Mark) -> Boo
 }
 
 pub fn Draft.price(self, goal: Goal, group: Group) -> Int {
-  context = format.Context { cast_size: goal.intended.size, formations_before: goal.earlier.size }
-  format.price(group, @waiting, context)
+  format.price(group, @waiting, goal.context())
 }
 
 pub fn Draft.add(edit self, goal: Goal, take group: Group) {
-  require group.members.all(member => @is_waiting(member)), @misfits(goal, group).is_empty()
+  require group.members.all(member => @is_ready(member)), @misfits(goal, group).is_empty()
 
   for at, mark in group.marks(goal.earlier, @placed) { @placed[group.members[at]] = mark }
-  @bits += @price(goal, group)
+  price = @price(goal, group)
+  @bits += price
+  for member in group.members { @shares[member] = F64(price) / F64(group.members.size) }
   format.remove_members(edit @waiting, group.members)
   @groups.push(group)
 }
 
-// Estimates the draft's size if those who are waiting became stragglers.
+// Estimates the draft's size if those who are ready became stragglers.
 pub fn Draft.bits_with_stragglers(self, goal: Goal) -> Int {
-  if @waiting.is_empty() { return @bits }
+  members = @ready()
+  if members.is_empty() { return @bits }
   grid = straggler_grid(goal.rules)
-  marks = @waiting.map(dancer => nearest_grid_point(goal.intended[dancer], grid))
-  @bits + @price(goal, Group { members: @waiting, shape: :stragglers(marks) })
+  marks = members.map(dancer => nearest_grid_point(goal.intended[dancer], grid))
+  @bits + @price(goal, Group { members, shape: :stragglers(marks) })
 }
 
 fn nearest_grid_point(mark: Mark, grid: Grid) -> Mark {
   Mark { x: (mark.x + grid / 2).round_down(grid), y: (mark.y + grid / 2).round_down(grid) }
 }
 
-// Lists those who are waiting individually, each on the coarsest grid that has a point for them.
+// Lists those who are ready individually, each on the coarsest grid that has a point for them.
 pub fn Draft.add_stragglers(edit self, goal: Goal) {
   for grid in format.grids {
     if grid > straggler_grid(goal.rules) { continue }
     var members = List<Dancer>(), marks = List<Mark>(), after = copy @placed
-    for dancer in @waiting {
+    for dancer in @ready() {
       choices = grid_points_around(goal.intended[dancer], grid)
       mark = choices.first_where(choice => goal.allows(dancer, choice, after)) else continue
       after[dancer] = mark

@@ -58,6 +58,13 @@ pub type Scale = Int where 0 <= it <= max_scale
 // The steps apply in this order, about the origin. Mirroring negates x.
 pub data Transform { is_mirrored: Bool, turn: Bearing, scale: Scale, shift: Point }
 
+pub const unchanged = Transform {
+  is_mirrored: false,
+  turn: 0,
+  scale: same_size,
+  shift: Point { x: 0, y: 0 },
+}
+
 // Returns none if the mark ends up off the floor.
 pub fn Transform.apply(self, mark: Mark) -> Mark? {
   (cos, sin) = direction(@turn)

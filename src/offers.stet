@@ -14,9 +14,14 @@ pub type Lead = chain(List<Dancer>) | likeness(Likeness)
 // `lead` is the part of the original lead that this group describes.
 pub data Offer { lead: Lead, group: Group, bits: Int }
 
-const min_members = 3
+// Returns about how many more bits the members would take as stragglers.
+pub fn Offer.saving(self, goal: Goal) -> Int {
+  @group.members.size * goal.bits_per_straggler - @bits
+}
 
-// Returns what can be made of a lead from the dancers who are still waiting.
+pub const min_members = 3
+
+// Returns what can be made of a lead from the dancers who are ready.
 pub fn make(lead: Lead, goal: Goal, current: Draft) -> List<Offer> {
   match lead {
     :chain(chain) => from_chain(chain, goal, current)
@@ -26,7 +31,7 @@ pub fn make(lead: Lead, goal: Goal, current: Draft) -> List<Offer> {
 
 // A chain that's rejected is cut at the dancers who were at fault, and its pieces are tried.
 fn from_chain(chain: [Dancer], goal: Goal, current: Draft) -> List<Offer> {
-  var made = List<Offer>(), pieces = cut(chain, dancer => not current.is_waiting(dancer))
+  var made = List<Offer>(), pieces = cut(chain, dancer => not current.is_ready(dancer))
   while pieces.pop() is some(members) {
     match cheapest_curve(members, goal, current) {
       :accepted(group, bits) => made.push(Offer { lead: :chain(members), group, bits })
@@ -49,7 +54,7 @@ fn cut(chain: [Dancer], is_left_out: fn(Dancer) -> Bool) -> List<List<Dancer>> {
 
 // A copy that's rejected is tried again without the dancers who were at fault.
 fn from_likeness(take likeness: Likeness, goal: Goal, current: Draft) -> List<Offer> {
-  likeness.pairs.retain(pair => current.is_waiting(pair.member))
+  likeness.pairs.retain(pair => current.is_ready(pair.member))
   while likeness.pairs.size >= min_members {
     match cheapest_copy(likeness, goal, current) {
       :accepted(group, bits) => return [Offer { lead: :likeness(likeness), group, bits }]
@@ -91,12 +96,12 @@ fn cheapest_copy(likeness: Likeness, goal: Goal, current: Draft) -> Verdict {
   Likeness { back, is_mirrored, pairs } = likeness
   var sums = Sums(is_mirrored)
   for pair in pairs {
-    from = goal.earlier[goal.earlier.size - back][pair.source]
+    from = current.expected_mark(goal, pair.source, back)
     sums.add(vector.of(from), vector.of(goal.intended[pair.member]))
   }
 
   fit = sums.fit()
-  (members, sources) = (pairs.map(pair => pair.member), pairs.map(pair => pair.source))
+  (members, sources) = (likeness.members(), likeness.sources())
   coarsest(members, goal, current, grid => :copied(Original {
     back,
     sources,

@@ -1,7 +1,9 @@
 // Helpers that stage formations and judge their codes.
 import random
 import ./coder
+import ./format
 import ./show { Mark, Rules, Show }
+import ./typing
 
 pub const usual = Rules { tolerance: 100, spacing: 500 }
 
@@ -88,4 +90,12 @@ pub fn checked_code(formations: List<List<Mark>>, rules: Rules = usual) -> Text 
   }
 
   code
+}
+
+// Returns the kinds and sizes of the last formation's groups, in alphabetical order.
+pub fn chosen(formations: List<List<Mark>>, rules: Rules = usual) -> List<Text> {
+  planned = format.read(typing.parse(checked_code(formations, rules)))
+  planned.groups[formations.size - 1]
+    .map(group => "{group.shape.title()} {group.members.size}")
+    .sorted()
 }
