@@ -1,5 +1,5 @@
 import ./show { Mark, Rules }
-import ./staging { checked_code, chosen, crowd, jittered, mirrored, moved, row, turned }
+import ./staging { checked_code, chosen, crowd, jittered, mirrored, moved, row, shuffled, turned }
 
 // These crowds have pairs that only just keep their spacing, which is tested elsewhere.
 const no_spacing = Rules { tolerance: 100, spacing: 0 }
@@ -11,6 +11,11 @@ test "one side mirrors the other, in each usual way of numbering them" {
   alternating = List.filled_by(60, at => if at % 2 == 0 { right[at / 2] } else { left[at / 2] })
   marks = each(right + left, right + left.reversed(), alternating)
   expect chosen([moved(marks, 12_345, 0)], no_spacing) == ["mirror 30", "stragglers 30"]
+}
+
+test "a mirror or a copy is found even when the numbers are shuffled" {
+  expect chosen([shuffled(wing() + mirrored(wing()))], no_spacing) == ["mirror 30", "stragglers 30"]
+  expect chosen([wing(), shuffled(turned(wing(), 25.0))], no_spacing) == ["copy 30"]
 }
 
 test "a quarter is mirrored into a half, and that into the whole" {
@@ -36,5 +41,8 @@ test "a pinwheel is a spoke and its repeats" {
 test "a crush that's nearly symmetrical keeps the rules" (seed: Int, tolerance: u8, jitter: u8) {
   side = crowd(15, 1000, seed)
   marks = jittered(side + mirrored(side), jitter / 4, seed)
-  _ = checked_code([marks, turned(marks, 50.0, 0.9)], Rules { tolerance, spacing: 500 })
+  _ = checked_code([marks, turned(marks, 50.0, 0.9), shuffled(marks, seed)], Rules {
+    tolerance,
+    spacing: 500,
+  })
 }

@@ -22,9 +22,10 @@ test "an uneven row is worth describing" {
   expect chosen([marks]) == ["uneven row {marks.size}"]
 }
 
-test "a dancer at the point of a V belongs to only one of its rows" {
-  expect chosen([row(21, (-14_000, 14_000), (700, -700)) + row(20, (700, 700), (700, 700))])
-    == ["row 20", "row 21"]
+test "a dancer at the point of a V belongs to only one of its arms" {
+  left = row(21, (-14_000, 14_000), (700, -700))
+  expect chosen([left + row(20, (700, 700), (700, 700))]) == ["mirror 20", "row 21"]
+  expect chosen([left + row(20, (1300, 700), (1300, 700))]) == ["row 20", "row 21"]
 }
 
 test "a row that would crowd a bystander is rejected, though it's within tolerance" {

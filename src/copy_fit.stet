@@ -66,6 +66,12 @@ pub fn Fit.squared_miss(self, source: Vector, target: Vector) -> F64 {
   miss.dot(miss)
 }
 
+// Returns the point that the fit takes to this target.
+pub fn Fit.source_for(self, target: Vector) -> Vector {
+  inverse = Vector { x: @factor.x, y: -@factor.y }.scaled(1.0 / @factor.dot(@factor))
+  flip(multiply(target.minus(@target_mean), inverse).plus(@source_mean), @is_mirrored)
+}
+
 // Returns how much to widen a squared miss's limit at this source, since a fit to a few points is
 // less sure the further it is from them.
 pub fn Fit.doubt(self, source: Vector) -> F64 {

@@ -1,6 +1,6 @@
 // Finds groups that stand as a transformed copy of others. Two pairs of marks suggest a transform,
 // which is tried on their companions, and then on everyone if that goes well.
-import ./copy_fit { Sums }
+import ./copy_fit { Fit, Sums }
 import ./layout { Layout }
 import ./show { Dancer }
 
@@ -22,14 +22,25 @@ const quick_seeds = 16
 // A copy of other dancers' marks is found if it includes one of these evenly spread anchors.
 const max_anchors = 40
 const guesses_per_anchor = 3
+const lookalikes_per_anchor = 4
 
 // However unsure a fit is, a miss of three times the slack is too much.
 const max_doubt = 9.0
 
-// How a member's source is found. By number, it's `offset + direction * member`.
-type Pairing = by_number(offset: Int, direction: Int)
+// Pairs a member with the source `offset + direction * member`.
+data Numbering { offset: Int, direction: Int }
 
-const own_marks = Pairing.by_number(0, 1)
+// By place, a member's source is whoever stands where the transform says. That finds a figure
+// however it's numbered, but each source then has to be named.
+type Pairing = by_number(Numbering) | by_place
+
+const own_marks = Pairing.by_number(Numbering { offset: 0, direction: 1 })
+
+// In a crowd, someone often stands in the right place by chance.
+table min_hits(pairing: Pairing) -> Int {
+  :by_number(_) => 3
+  :by_place     => 6
+}
 
 data Guess { pairing: Pairing, is_mirrored: Bool, sums: Sums, hits: Int = 0 }
 
@@ -72,7 +83,9 @@ fn Search.borrowed_groups(self) -> List<Likeness> {
 
   // The stride is odd, since odd and even numbers often make up the two sides of the stage.
   for anchor in 1..cast_size by cast_size.ceil_div(max_anchors) | 1 {
-    for guess in @guesses_by_number(anchor) { found.push(@follow(guess)) }
+    for guess in @guesses_by_number(anchor) + @guesses_by_place(anchor) {
+      found.push(@follow(guess))
+    }
   }
 
   found
@@ -85,10 +98,14 @@ fn Search.guesses_by_number(self, anchor: Dancer) -> List<Guess> {
   for source in 0..@source.points.size {
     first = Pair { member: anchor, source }
     for direction in [1, -1] {
-      pairing = Pairing.by_number(source - direction * anchor, direction)
+      numbering = Numbering { offset: source - direction * anchor, direction }
       for partner in partners {
-        second = Pair { member: partner, source: @source_of(partner, pairing) else continue }
-        if @rigid_guess(pairing, first, second) is some(guess) {
+        second = Pair {
+          member: partner,
+          source: @numbered_source(partner, numbering) else continue,
+        }
+
+        if @rigid_guess(:by_number(numbering), first, second) is some(guess) {
           guesses.push(guess)
           break
         }
@@ -96,8 +113,27 @@ fn Search.guesses_by_number(self, anchor: Dancer) -> List<Guess> {
     }
   }
 
+  strongest(guesses, guesses_per_anchor)
+}
+
+// Tries those whose surroundings are like the anchor's as its source.
+fn Search.guesses_by_place(self, anchor: Dancer) -> List<Guess> {
+  var guesses = List<Guess>()
+  partner = @target.neighbors[anchor][0]
+  for source in @source.lookalikes(@target, anchor, 2.0 * @slack)
+      .first_items(lookalikes_per_anchor) {
+    for beside in @source.neighbors[source].first_items(layout.surrounding_count) {
+      (first, second) = (Pair { member: anchor, source }, Pair { member: partner, source: beside })
+      if @rigid_guess(:by_place, first, second) is some(guess) { guesses.push(guess) }
+    }
+  }
+
+  strongest(guesses, 1)
+}
+
+fn strongest(take guesses: List<Guess>, count: Size) -> List<Guess> {
   guesses.sort_by_int(guess => -guess.hits)
-  guesses.truncate(guesses_per_anchor)
+  guesses.truncate(count)
   guesses
 }
 
@@ -125,7 +161,7 @@ fn Search.guess(self, pairing: Pairing, is_mirrored: Bool, first: Pair, second: 
   }
 
   @try_on(edit guess, @target.companions[first.member])
-  if guess.hits >= 3 { guess } else { none }
+  if guess.hits >= min_hits(pairing) { guess } else { none }
 }
 
 // Counts the members that agree with a guess, and refines it by each one.
@@ -133,7 +169,7 @@ fn Search.try_on(self, edit guess: Guess, members: [Dancer]) {
   var fit = guess.sums.fit()
   limit = @slack * @slack
   for member in members {
-    from = @source.points[@source_of(member, guess.pairing) else continue]
+    from = @source.points[@source_of(member, guess.pairing, fit) else continue]
     miss = fit.squared_miss(from, @target.points[member])
     if miss <= limit * max_doubt and miss <= limit * fit.doubt(from) {
       guess.sums.add(from, @target.points[member])
@@ -143,15 +179,21 @@ fn Search.try_on(self, edit guess: Guess, members: [Dancer]) {
   }
 }
 
-fn Search.source_of(self, member: Dancer, pairing: Pairing) -> Dancer? {
+fn Search.source_of(self, member: Dancer, pairing: Pairing, fit: Fit) -> Dancer? {
   match pairing {
-    :by_number(offset, direction) => {
-      // Within one formation, a source has to come before its member, so that it's placed first.
-      end = if @back == 0 { member } else { @source.points.size }
-      source = offset + direction * member
-      if 0 <= source < end { source } else { none }
+    :by_number(numbering) => @numbered_source(member, numbering)
+    :by_place => {
+      source = try @source.dancer_at(fit.source_for(@target.points[member]), 2.0 * @slack)
+      if @back == 0 and source == member { none } else { source }
     }
   }
+}
+
+// Within one formation, a source has to come before its member, so that it's placed first.
+fn Search.numbered_source(self, member: Dancer, numbering: Numbering) -> Dancer? {
+  end = if @back == 0 { member } else { @source.points.size }
+  source = numbering.offset + numbering.direction * member
+  if 0 <= source < end { source } else { none }
 }
 
 // Returns everyone who agrees with a guess, once it has been refined by all of them.
@@ -162,11 +204,24 @@ fn Search.follow(self, first_guess: Guess) -> Likeness {
   fit = guess.sums.fit()
   var pairs = List<Pair>()
   for member in cast {
-    source = @source_of(member, guess.pairing) else continue
+    source = @source_of(member, guess.pairing, fit) else continue
     if fit.squared_miss(@source.points[source], @target.points[member]) <= @slack * @slack {
       pairs.push(Pair { member, source })
     }
   }
 
+  if guess.pairing is :by_place { @drop_reused(edit pairs) }
   Likeness { back: @back, is_mirrored: guess.is_mirrored, pairs }
+}
+
+// A roster can name a source only once. Within one formation a source mustn't be a member either,
+// or two dancers could each wait for the other's mark.
+fn Search.drop_reused(self, edit pairs: List<Pair>) {
+  var is_used = List.filled(@source.points.size, false)
+  pairs.retain(pair => {
+    if is_used[pair.source] or (@back == 0 and is_used[pair.member]) { return false }
+    is_used[pair.source] = true
+    if @back == 0 { is_used[pair.member] = true }
+    true
+  })
 }

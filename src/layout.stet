@@ -5,6 +5,7 @@ import ./vector { Vector }
 const neighbor_count = 16
 const seed_neighbors = 6
 const companion_numbers = 4
+pub const surrounding_count = 4
 const sample_size = 24
 
 pub type Layout {
@@ -21,6 +22,11 @@ pub type Layout {
 
   // Pairs from which a group may be grown, with the likeliest first.
   pub readonly seed_pairs: List<(Dancer, Dancer)>,
+
+  left_to_right: List<Dancer>,
+
+  // Each dancer's distances to its nearest few, which no move, turn or mirror changes.
+  surroundings: List<List<F64>>,
 }
 
 pub fn Layout.new(marks: [Mark]) -> Layout {
@@ -31,11 +37,43 @@ pub fn Layout.new(marks: [Mark]) -> Layout {
     companions: List.filled_by(marks.size, dancer => companions_of(dancer, neighbors)),
     sample: List.filled_by(sampled, at => at * marks.size / sampled),
     seed_pairs: likely_pairs(neighbors),
+    left_to_right: show.everyone(marks.size).sorted_by(dancer => marks[dancer].x),
+    surroundings: List.filled_by(marks.size, dancer => {
+      nearest = neighbors[dancer].first_items(surrounding_count)
+      nearest.map(other => F64(marks[dancer].squared_distance(marks[other])).sqrt())
+    }),
     neighbors,
   }
 }
 
 pub fn Layout.distance(self, a: Dancer, b: Dancer) -> F64 { @points[a].minus(@points[b]).length() }
+
+// Returns the dancer who's nearest to a point, if anyone is within reach of it.
+pub fn Layout.dancer_at(self, point: Vector, reach: F64) -> Dancer? {
+  start = @left_to_right.partition_point(dancer => @points[dancer].x < point.x - reach)
+  var nearest: Dancer? = none, least = reach * reach
+  for dancer in @left_to_right[start..] {
+    offset = @points[dancer].minus(point)
+    if offset.x > reach { break }
+    if offset.dot(offset) < least { (nearest, least) = (dancer, offset.dot(offset)) }
+  }
+
+  nearest
+}
+
+// Returns the dancers here whose surroundings are like those of a dancer in another layout, with
+// the most alike first.
+pub fn Layout.lookalikes(self, other: Layout, dancer: Dancer, margin: F64) -> List<Dancer> {
+  wanted = other.surroundings[dancer]
+  var alike = List<(F64, Dancer)>()
+  for candidate, distances in @surroundings {
+    var difference = 0.0
+    for at, distance in distances { difference = max(difference, (distance - wanted[at]).abs()) }
+    if difference <= margin { alike.push((difference, candidate)) }
+  }
+
+  alike.sorted_by(entry => entry.0).map(entry => entry.1)
+}
 
 fn nearest_to(dancer: Dancer, marks: [Mark]) -> List<Dancer> {
   var nearest = List<(Int, Dancer)>(), cutoff = Int.max_value()
