@@ -22,7 +22,9 @@ pub fn encode(intended: Show, rules: Rules) -> Text {
   code
 }
 
-pub fn decode(code: Str) -> Show { format.read(typing.parse(code)).expand() }
+pub fn decode(code: Str) -> Show { read_plan(code).expand() }
+
+pub fn read_plan(code: Str) -> Plan { format.read(typing.parse(code)) }
 
 // Patterns are found among the intended marks, which rounding hasn't blurred. A copy is then fitted
 // to the marks that the earlier choices gave.

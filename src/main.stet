@@ -3,6 +3,7 @@ import cli
 import io
 import system
 import ./coder
+import ./explain
 import ./sheet { Metres }
 import ./show { Number, Rules }
 import ./typing
@@ -13,6 +14,7 @@ data Options { command: Command }
 type Command =
   | encode(sheet: cli.FileOrDash, Encode)  // turn a CSV of formation,dancer,x,y into a code
   | decode(code: List<Text>, Decode)  // turn a code, given here or on standard input, into marks
+  | explain(code: List<Text>)  // list a code's groups, and the bits that each takes
 
 data Encode {
   tolerance: Margin = 0.1,  // how far a mark may move
@@ -75,10 +77,17 @@ fn run_decode(words: [Text], options: Decode) {
   io.write_stdout(sheet.format(given, only: options.dancer))
 }
 
+fn run_explain(words: [Text]) {
+  planned = coder.read_plan(read_code(words))
+  _ = planned.expand()  // This refuses the same codes that `decode` does.
+  io.write_stdout(explain.report(planned))
+}
+
 fn run(command: Command) {
   match command {
     :encode(file, options) => run_encode(file, options)
     :decode(words, options) => run_decode(words, options)
+    :explain(words) => run_explain(words)
   }
 }
 

@@ -55,3 +55,27 @@ test "bad input exits with 1, and a bad command line or file with 2" with scenar
     expect run_command("encode duet.csv --spacing 1001").exit_code == 2
   })
 }
+
+const finale: [u8] = embed "../examples/finale.csv"
+
+test "the example is explained as it was drawn" with scenarios {
+  with_tool(() => {
+    code = run_command("encode -", input: finale).stdout
+    expect run_command("explain", input: code).stdout == """
+      formation 1
+          34 bits  1-8: row from (-3.5, 0) to (3.5, 0)
+          26 bits  9-24: copy of 1-16, moved by (0, 1.5)
+      formation 2
+          34 bits  1-15: arc of radius 5 about (0, 0), from 0° through 180°
+          41 bits  16-23: copy of 1-8 in formation 1, scaled by 1.2, moved by (0, -2)
+          22 bits  24: stragglers
+      formation 3
+         204 bits  1-12: stragglers
+          20 bits  13-24: mirror of 1-12
+      formation 4
+          28 bits  1-24: copy of formation 3, turned 30°, moved by (0, 2)
+
+      """
+    expect run_command("explain {code[1..]}") == refusal(1, "the code is mistyped or incomplete")
+  })
+}

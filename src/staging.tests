@@ -1,9 +1,7 @@
 // Helpers that stage formations and judge their codes.
 import random
 import ./coder
-import ./format
 import ./show { Mark, Rules, Show }
-import ./typing
 
 pub const usual = Rules { tolerance: 100, spacing: 500 }
 
@@ -94,7 +92,7 @@ pub fn checked_code(formations: List<List<Mark>>, rules: Rules = usual) -> Text 
 
 // Returns the kinds and sizes of the last formation's groups, in alphabetical order.
 pub fn chosen(formations: List<List<Mark>>, rules: Rules = usual) -> List<Text> {
-  planned = format.read(typing.parse(checked_code(formations, rules)))
+  planned = coder.read_plan(checked_code(formations, rules))
   planned.groups[formations.size - 1]
     .map(group => "{group.shape.title()} {group.members.size}")
     .sorted()
