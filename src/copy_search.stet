@@ -47,7 +47,12 @@ data Guess { pairing: Pairing, is_mirrored: Bool, sums: Sums, hits: Int = 0 }
 pub fn Search.likenesses(self) -> List<Likeness> {
   var found = Set<Likeness>()
   if @back > 0 { found.extend(@moved_groups(false) + @moved_groups(true)) }
-  if @back <= recent_formations { found.extend(@borrowed_groups()) }
+  if @back <= recent_formations {
+    found.extend(@borrowed_groups())
+  } else {
+    found.retain(likeness => likeness.pairs.size >= @target.points.size / 4)
+  }
+
   found.keys()
 }
 
@@ -202,10 +207,13 @@ fn Search.follow(self, first_guess: Guess) -> Likeness {
   cast = show.everyone(@target.points.size)
   @try_on(edit guess, cast)
   fit = guess.sums.fit()
+
+  // The source will have been moved too, perhaps in the member's favor.
+  reach = 2.0 * @slack
   var pairs = List<Pair>()
   for member in cast {
     source = @source_of(member, guess.pairing, fit) else continue
-    if fit.squared_miss(@source.points[source], @target.points[member]) <= @slack * @slack {
+    if fit.squared_miss(@source.points[source], @target.points[member]) <= reach * reach {
       pairs.push(Pair { member, source })
     }
   }

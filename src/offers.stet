@@ -36,7 +36,10 @@ fn from_chain(chain: [Dancer], goal: Goal, current: Draft) -> List<Offer> {
     match cheapest_curve(members, goal, current) {
       :accepted(group, bits) => made.push(Offer { lead: :chain(members), group, bits })
       :rejected([]) => {}
-      :rejected(misfits) => pieces.append(cut(members, dancer => misfits.has(dancer)))
+      :rejected(misfits) => {
+        at_fault = Set.of(misfits)
+        pieces.append(cut(members, dancer => at_fault.has(dancer)))
+      }
     }
   }
 
@@ -59,7 +62,10 @@ fn from_likeness(take likeness: Likeness, goal: Goal, current: Draft) -> List<Of
     match cheapest_copy(likeness, goal, current) {
       :accepted(group, bits) => return [Offer { lead: :likeness(likeness), group, bits }]
       :rejected([]) => break
-      :rejected(misfits) => likeness.pairs.retain(pair => not misfits.has(pair.member))
+      :rejected(misfits) => {
+        at_fault = Set.of(misfits)
+        likeness.pairs.retain(pair => not at_fault.has(pair.member))
+      }
     }
   }
 
@@ -111,12 +117,14 @@ fn cheapest_copy(likeness: Likeness, goal: Goal, current: Draft) -> Verdict {
 
 // Rounds a shape to finer and finer grids, until it keeps the rules.
 fn coarsest(members: [Dancer], goal: Goal, current: Draft, rounded: fn(Grid) -> Shape?) -> Verdict {
-  var misfits = List<Dancer>()
+  var nearest = Verdict.rejected([])
   for grid in format.grids {
     group = Group { members, shape: rounded(grid) else continue }
     misfits = current.misfits(goal, group)
     if misfits.is_empty() { return :accepted(group, current.price(goal, group)) }
+    verdict = Verdict.rejected(misfits)
+    if verdict.is_better_than(nearest) { nearest = verdict }
   }
 
-  :rejected(misfits)
+  nearest
 }

@@ -39,7 +39,7 @@ def crowd(count, reach):
 
 
 def by_hand(marks):
-    return [mark + error for mark, error in zip(marks, crowd(len(marks), 30))]
+    return [mark + error for mark, error in zip(marks, crowd(len(marks), 60))]
 
 
 def production_number():
