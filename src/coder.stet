@@ -22,7 +22,17 @@ pub fn encode(intended: Show, rules: Rules) -> Text {
   code
 }
 
-pub fn decode(code: Str) -> Show { read_plan(code).expand() }
+pub fn decode(code: Str) -> Show {
+  claim never panics
+
+  // Whatever the text, every dancer gets one mark in every formation, or nobody gets any.
+  claim if succeeds {
+    result.marks.size == result.formations.size
+      and every marks in result.marks { marks.size == result.dancers.size }
+  }
+
+  read_plan(code).expand()
+}
 
 pub fn read_plan(code: Str) -> Plan { format.read(typing.parse(code)) }
 

@@ -54,6 +54,8 @@ pub fn write(planned: Plan) -> List<Symbol> {
 }
 
 pub fn read(symbols: [Symbol]) -> Plan fails Malformed {
+  claim never panics
+
   var input = Reader(symbols)
   dancers = series.read_numbers(edit input, show.max_dancers)
   formations = series.read_numbers(edit input, show.max_formations)

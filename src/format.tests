@@ -73,3 +73,16 @@ test "damaged symbols are refused, or give everyone one mark in each formation" 
     expect routine.marks.all(marks => marks.size == routine.dancers.size)
   }
 }
+
+test "a plan that drops a dancer, or places one twice or from nowhere, doesn't expand" {
+  first = Group { members: [0], shape: :stragglers([Mark { x: 0, y: 0 }]) }
+  second = copy_group([1], 0, [0], step_right)
+  groups: List<Group> = each(
+    [first],
+    [first, second, second],
+    [first, copy_group([1], 0, [2], step_right)],
+    [first, copy_group([1], 1, [0], step_right)],
+  )
+
+  expect Plan { dancers: [1, 2], formations: [1], groups: [groups] }.expand() fails Malformed {}
+}

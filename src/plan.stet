@@ -47,8 +47,14 @@ fn repeated_marks(original: Original, members: [Dancer], placed: [Mark?]) -> Lis
 }
 
 fn marks_along(curve: Curve, gaps: [Gap]) -> List<Mark?> {
+  require 0 < gaps.size <= show.max_dancers
+  claim never panics
+  claim result.size == gaps.size + 1
+
   var stops: List<GapTotal> = [0], total = 0
-  for gap in gaps {
+  for at, gap in gaps {
+    invariant at <= total <= at * geometry.max_length
+
     total += gap
     stops.push(total)
   }
@@ -69,18 +75,46 @@ pub fn Shape.title(self) -> Str {
 pub fn are_even(gaps: [Gap]) -> Bool { gaps.all(gap => gap == 1) }
 
 pub fn Plan.expand(self) -> Show fails Malformed {
+  claim never panics
+
   var earlier = List<List<Mark>>()
   for groups in @groups {
-    var placed: List<Mark?> = List.filled(@dancers.size, none)
-    for group in groups {
-      for at, mark in group.marks(earlier, placed) {
-        if mark is none or placed[group.members[at]] is not none { fail Malformed {} }
-        placed[group.members[at]] = mark
-      }
-    }
+    invariant every marks in earlier { marks.size == @dancers.size }
 
-    earlier.push(placed.map(mark => mark else fail Malformed {}))
+    earlier.push(expand_formation(groups, earlier, @dancers.size))
   }
 
   Show { dancers: @dancers, formations: @formations, marks: earlier }
+}
+
+fn expand_formation(groups: [Group], earlier: [List<Mark>], cast_size: Size) -> List<Mark> {
+  proved require every marks in earlier { marks.size == cast_size }
+  claim never panics
+  claim if succeeds { result.size == cast_size }
+
+  if cast_size > show.max_dancers { fail Malformed {} }
+  var placed: List<Mark?> = List.filled(cast_size, none)
+  for group in groups {
+    if not group.is_well_formed(cast_size, earlier.size) { fail Malformed {} }
+    for at, mark in group.marks(earlier, placed) {
+      if mark is none or placed[group.members[at]] is not none { fail Malformed {} }
+      placed[group.members[at]] = mark
+    }
+  }
+
+  placed.map(mark => mark else fail Malformed {})
+}
+
+// Whether the shape has a mark for each member, and names only dancers and formations that exist.
+fn Group.is_well_formed(self, cast_size: Size, formations_before: Size) -> Bool {
+  if @members.size > cast_size or not @members.all(member => member < cast_size) { return false }
+  match @shape {
+    :stragglers(marks) => marks.size == @members.size
+    :along(_, gaps) => gaps.size > 0 and gaps.size == @members.size - 1
+    :copied(original) => {
+      original.back <= formations_before
+        and original.sources.size == @members.size
+        and original.sources.all(source => source < cast_size)
+    }
+  }
 }

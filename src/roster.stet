@@ -128,6 +128,10 @@ fn put_listed<S: Sink>(edit out: S, picks: [Dancer], pool: Pool) {
 }
 
 fn read_listed(edit input: Reader, pool: Pool) -> List<Dancer> {
+  claim if succeeds {
+    result.size > 0 and every pick in result { pick < pool }
+  }
+
   count = input.below(pool) + 1
   var picks = List<Dancer>(), left = show.everyone(pool)
   for _ in 0..count { picks.push(left.remove(input.below(left.size))) }
