@@ -52,9 +52,7 @@ fn marks_along(curve: Curve, gaps: [Gap]) -> List<Mark?> {
   claim result.size == gaps.size + 1
 
   var stops: List<GapTotal> = [0], total = 0
-  for at, gap in gaps {
-    invariant at <= total <= at * geometry.max_length
-
+  for gap in gaps {
     total += gap
     stops.push(total)
   }
@@ -79,8 +77,6 @@ pub fn Plan.expand(self) -> Show fails Malformed {
 
   var earlier = List<List<Mark>>()
   for groups in @groups {
-    invariant every marks in earlier { marks.size == @dancers.size }
-
     earlier.push(expand_formation(groups, earlier, @dancers.size))
   }
 

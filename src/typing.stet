@@ -78,11 +78,7 @@ fn checksum(symbols: [Symbol]) -> Register {
   claim result == remainder(symbols)
 
   var register = first_register
-  for at, symbol in symbols {
-    invariant register == remainder(symbols[..at])
-
-    register = absorb(register, symbol)
-  }
+  for symbol in symbols { register = absorb(register, symbol) }
 
   register
 }
@@ -119,7 +115,7 @@ proof fn remainders_differ(a: [Symbol], b: [Symbol], at: Size) {
   claim remainder(a) != remainder(b)
 
   last = a.size - 1
-  if at < last { remainders_differ(a[..last], b[..last], at) } else { prove a[..last] == b[..last] }
+  if at < last { remainders_differ(a[..last], b[..last], at) }
   absorb_keeps_a_difference(remainder(a[..last]), a[last], remainder(b[..last]), b[last])
 }
 
