@@ -86,3 +86,13 @@ test "a plan that drops a dancer, or places one twice or from nowhere, doesn't e
 
   expect Plan { dancers: [1, 2], formations: [1], groups: [groups] }.expand() fails Malformed {}
 }
+
+// If this fails, codes that have been sent would change their meaning. A new format needs a new
+// `first_register` in typing.stet.
+test "a code with every kind of group keeps its meaning" {
+  code =
+    "JTGKDCGMGMGMGMGNXGA2Q8Q50Y003T2BZ7FH9GPQ22V2QG2R1SJ9ZZ00A6G0W8E83H1YY9TVXG0ADFYWKNQV00MHTAA"
+  expect typing.spell(write(sample_plan())) == code
+  expect expanded(typing.parse(code)).marks[5].map(mark => (mark.x, mark.y))
+    == [(2436, -692), (-640, 2355), (-1742, -1832)]
+}
