@@ -13,3 +13,14 @@
 4. If I mistype a character, or the message is cut short, I'm told so, and not sent to a wrong mark.
 5. Every valid sheet gets a code, however crowded or irregular its formations are.
 6. A code means the same marks on every machine, and in every later release.
+
+## Other rules
+- Marks are read to the nearest millimetre, and the tolerance and the spacing are measured from there. Both options take at most three decimal places, from 0 to 1000 m.
+- A mark exactly at the tolerance is within it, and a pair exactly at the spacing has it.
+- Stragglers keep the spacing too, though the spec asks that only of groups.
+- A rejected group is tried again more precisely, and then without the dancers who were at fault.
+- Formations are danced in the order of their numbers, whatever the order of the sheet's rows. Numbers run from 0 to 999,999,999, and may have gaps.
+- The sheet's columns may be in any order and any case. Other columns and empty rows are ignored.
+- A code holds at most 5,000 dancers and 1,000 formations, with x and y within 1,000 m of the origin. The spec gives no limits, but without them a few characters could fill the decoder's memory.
+- A code stands alone. A revision is a whole new code, and needs no earlier one.
+- In `explain`, a copy is mirrored (x becomes -x), turned, scaled and moved in that order, about the origin. Angles run from +x towards +y.
