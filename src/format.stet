@@ -14,6 +14,9 @@
 //
 // A shape's lengths are multiples of its grid, so round numbers take fewer bits. Since a roster
 // can only pick from those who are waiting, no code can place a dancer twice or leave one out.
+//
+// Codes that have been sent must keep their meaning, so every table and constant that the reader
+// uses is frozen. test/old_codes.py holds them.
 import ./bits { Malformed, Reader, Sink, Writer, put_below, put_flag, put_natural, put_signed }
 import ./geometry { Arc, Gap, Point, Row, Transform, full_turn, max_length, max_scale, same_size }
 import ./plan { Group, Original, Plan, Shape }

@@ -96,3 +96,24 @@ test "a code with every kind of group keeps its meaning" {
   expect expanded(typing.parse(code)).marks[5].map(mark => (mark.x, mark.y))
     == [(2436, -692), (-640, 2355), (-1742, -1832)]
 }
+
+// A code names a grid or a unit of angle by its place in these tables.
+expect grids == [1000, 500, 250, 200, 100, 50, 25, 20, 10, 5, 2, 1]
+expect angle_units == [90_000, 15_000, 5000, 1000, 250, 50, 10, 1]
+
+test "the first release's code for an arc of twelve keeps its meaning" {
+  expect expanded(typing.parse("VY3J0T85RWNEJK")).marks[0].map(mark => (mark.x, mark.y)) == [
+    (9848, 1736),
+    (8660, 5000),
+    (6428, 7660),
+    (3420, 9397),
+    (0, 10_000),
+    (-3420, 9397),
+    (-6428, 7660),
+    (-8660, 5000),
+    (-9848, 1736),
+    (-9848, -1736),
+    (-8660, -5000),
+    (-6428, -7660),
+  ]
+}
