@@ -1,5 +1,5 @@
 import ./show { Mark }
-import ./staging { checked_code, crowd }
+import ./staging { arc, checked_code, crowd, mirrored, moved, row, turned }
 
 test "any marks get a code that keeps any rules" (first: Mark, more: List<Mark>, rules: Rules) {
   marks: List<Mark> = [first] + more
@@ -24,4 +24,24 @@ test "a straggler isn't rounded into a neighbor's space" {
 test "a code that's cut short anywhere is refused" {
   code = checked_code([crowd(20, 5000)])
   for size in 0..code.size { expect decode(code[..size]) fails }
+}
+
+// A row, an arc, stragglers and a mirror, and then a turned copy of them all.
+fn patterned_code() -> Text {
+  side = row(9, (1000, 0), (700, 300))
+    + moved(arc(9, 3000.0, 0.0, 20.0), 5000, 6000)
+    + moved(crowd(3, 2000), 4000, -5000)
+  checked_code([side + mirrored(side), turned(side + mirrored(side), 35.0)])
+}
+
+test "no slip of one character in a patterned code gives any marks" {
+  code = patterned_code()
+  for at in 0..code.size {
+    (before, right, after) = (code[..at], code[at..at + 1], code[at + 1..])
+    expect decode(before + after) fails
+    for wrong in "0123456789ABCDEFGHJKMNPQRSTUVWXYZ.".char_list() {
+      expect decode("{before}{wrong}{right}{after}") fails
+      if "{wrong}" != right { expect decode("{before}{wrong}{after}") fails }
+    }
+  }
 }

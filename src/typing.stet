@@ -3,6 +3,8 @@
 
 must not panic
 
+part lemmas/typing
+
 pub type Symbol = u8 where it < 32
 
 pub type Typo = bad_character(Char) | failed_check
@@ -46,8 +48,19 @@ pub fn message_count(length: Size) -> Int {
 
 // Ignores case, white space and hyphens, and reads O as 0, and I and L as 1.
 pub fn parse(text: Str) -> List<Symbol> {
+  claim succeeds == (is_legible(text) and is_intact(symbols_in(text)))
+  claim if succeeds {
+    result == symbols_in(text)[..symbols_in(text).size - check_size]
+  }
+
   var symbols = List<Symbol>()
-  for character in text.chars {
+  typed = text.char_list()
+  spec points = utf8_chars(text)
+  for at, character in typed {
+    invariant symbols == points[..at].flat_map(point => symbols_for(point))
+    invariant every i in 0..at { is_separator(points[i]) or value_of(points[i]) is not none }
+
+    prove points[at] == Int(character)
     if character.is_space() or character == '-' { continue }
     symbols.push(to_symbol(character) else fail Typo.bad_character(character))
   }
@@ -58,6 +71,8 @@ pub fn parse(text: Str) -> List<Symbol> {
 }
 
 fn to_symbol(character: Char) -> Symbol? {
+  claim result == value_of(Int(character))
+
   match character.upper_ascii() {
     'O' => 0
     'I' | 'L' => 1
@@ -66,6 +81,8 @@ fn to_symbol(character: Char) -> Symbol? {
 }
 
 fn passes_check(symbols: [Symbol]) -> Bool {
+  claim result == is_intact(symbols)
+
   end = symbols.size - check_size
   end >= 0 and symbols[end..] == check_symbols(checksum(symbols[..end]))
 }
@@ -92,33 +109,42 @@ fn absorb(register: Register, symbol: Symbol) -> Register {
   next
 }
 
+// The symbols that a text stands for, with the check symbols.
+pub spec fn symbols_in(text: [u8]) -> [Symbol] {
+  utf8_chars(text).flat_map(point => symbols_for(point))
+}
+
+pub spec fn is_legible(text: [u8]) -> Bool {
+  every point in utf8_chars(text) { is_separator(point) or value_of(point) is not none }
+}
+
+spec fn symbols_for(point: Int) -> [Symbol] {
+  if value_of(point) is some(symbol) { [symbol] } else { [] }
+}
+
+// A hyphen, or Unicode's white space.
+spec fn is_separator(point: Int) -> Bool {
+  point is 0x2D | 0x09..=0x0D | 0x20 | 0x85 | 0xA0 | 0x1680 | 0x2000..=0x200A | 0x2028 | 0x2029
+    | 0x202F | 0x205F | 0x3000
+}
+
+// Crockford's base 32, stated without `alphabet`.
+spec fn value_of(point: Int) -> Symbol? {
+  upper = if 'a' <= point <= 'z' { point - 32 } else { point }
+  if '0' <= upper <= '9' { return u8(upper - '0') }
+  if upper == 'O' { return 0 }
+  if upper == 'I' or upper == 'L' { return 1 }
+  if not 'A' <= upper <= 'Z' or upper == 'U' { return none }
+  skipped = Int(upper > 'I') + Int(upper > 'L') + Int(upper > 'O') + Int(upper > 'U')
+  u8(10 + upper - 'A' - skipped)
+}
+
+pub spec fn is_intact(symbols: [Symbol]) -> Bool {
+  end = symbols.size - check_size
+  end >= 0 and symbols[end..] == check_symbols(remainder(symbols[..end]))
+}
+
 spec fn remainder(symbols: [Symbol]) -> Register {
   last = symbols.last() else return first_register
   absorb(remainder(symbols[..symbols.size - 1]), last)
-}
-
-// However long a code is, changing any one of its symbols makes it fail the check.
-pub proof fn one_wrong_symbol_is_caught(sent: [Symbol], typed: [Symbol], at: Size) {
-  require differ_only_at(sent, typed, at)
-  claim not (passes_check(sent) and passes_check(typed))
-
-  end = sent.size - check_size
-  if at < end { remainders_differ(sent[..end], typed[..end], at) }
-}
-
-pub spec fn differ_only_at(a: [Symbol], b: [Symbol], at: Int) -> Bool {
-  a.size == b.size and 0 <= at < a.size and every i in 0..a.size { (a[i] != b[i]) == (i == at) }
-}
-
-proof fn remainders_differ(a: [Symbol], b: [Symbol], at: Size) {
-  require differ_only_at(a, b, at)
-  claim remainder(a) != remainder(b)
-
-  last = a.size - 1
-  if at < last { remainders_differ(a[..last], b[..last], at) }
-  absorb_keeps_a_difference(remainder(a[..last]), a[last], remainder(b[..last]), b[last])
-}
-
-proof fn absorb_keeps_a_difference(a: Register, x: Symbol, b: Register, y: Symbol) {
-  claim if (a == b) != (x == y) { absorb(a, x) != absorb(b, y) } by bits
 }

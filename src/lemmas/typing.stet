@@ -1,0 +1,121 @@
+part of typing
+
+pub proof fn symbols_in_parts(text: Str, first: Str, second: Str, third: Str) {
+  require text == first + second + third
+  claim symbols_in(text) == symbols_in(first) + symbols_in(second) + symbols_in(third)
+
+  utf8_chars_join(first, second)
+  utf8_chars_join(first.bytes + second.bytes, third)
+}
+
+// However long a code is, any change within four neighboring symbols makes it fail the check.
+pub proof fn short_burst_is_caught(sent: [Symbol], typed: [Symbol], start: Int) {
+  require sent.size == typed.size, is_intact(sent), is_intact(typed)
+  require every at in 0..sent.size { sent[at] == typed[at] or start <= at < start + check_size }
+  claim sent == typed
+
+  from = max(0, min(start, sent.size - check_size))
+  end = from + check_size
+  intact_leaves_no_remainder(sent)
+  intact_leaves_no_remainder(typed)
+  same_ending_keeps_a_difference(sent, typed, end)
+  prove sent[..from] == typed[..from]
+  remainder_of_four_more(sent, from)
+  remainder_of_four_more(typed, from)
+  register = remainder(sent[..from])
+  flush_keeps_a_difference(register ^ packed(sent, from), register ^ packed(typed, from))
+  mixing_keeps_a_difference(register, packed(sent, from), packed(typed, from))
+  prove every at in from..end { sent[at] == typed[at] }
+}
+
+spec fn packed(symbols: [Symbol], from: Int) -> Register {
+  require 0 <= from <= symbols.size - check_size
+
+  pack(symbols[from], symbols[from + 1], symbols[from + 2], symbols[from + 3])
+}
+
+spec fn pack(a: Symbol, b: Symbol, c: Symbol, d: Symbol) -> Register {
+  u32(a) * 32_768 + u32(b) * 1024 + u32(c) * 32 + u32(d)
+}
+
+spec fn flush(register: Register) -> Register {
+  absorb(absorb(absorb(absorb(register, 0), 0), 0), 0)
+}
+
+proof fn intact_leaves_no_remainder(symbols: [Symbol]) {
+  require is_intact(symbols)
+  claim remainder(symbols) == 0
+
+  end = symbols.size - check_size
+  remainder_of_four_more(symbols, end)
+  prove packed(symbols, end) == remainder(symbols[..end])
+  prove symbols[..symbols.size] == symbols
+  nothing_flushes_to_nothing(remainder(symbols[..end]))
+}
+
+proof fn remainder_of_four_more(symbols: [Symbol], from: Int) {
+  require 0 <= from <= symbols.size - check_size
+  claim remainder(symbols[..from + check_size])
+    == flush(remainder(symbols[..from]) ^ packed(symbols, from))
+
+  prove every at in from..from + check_size {
+    remainder(symbols[..at + 1]) == absorb(remainder(symbols[..at]), symbols[at])
+  }
+
+  absorb_four(
+    remainder(symbols[..from]),
+    symbols[from],
+    symbols[from + 1],
+    symbols[from + 2],
+    symbols[from + 3],
+  )
+}
+
+// Four symbols may as well be mixed into the register all at once, and followed by zeros.
+proof fn absorb_four(register: Register, a: Symbol, b: Symbol, c: Symbol, d: Symbol) {
+  claim absorb(absorb(absorb(absorb(register, a), b), c), d) == flush(register ^ pack(a, b, c, d))
+
+  absorb_first(register, a, b, c, d)
+  absorb_first(absorb(register, a), b, c, d, 0)
+  absorb_first(absorb(absorb(register, a), b), c, d, 0, 0)
+  absorb_first(absorb(absorb(absorb(register, a), b), c), d, 0, 0, 0)
+}
+
+proof fn absorb_first(register: Register, a: Symbol, b: Symbol, c: Symbol, d: Symbol) {
+  claim absorb(register ^ pack(a, b, c, d), 0) == absorb(register, a) ^ pack(b, c, d, 0) by bits
+}
+
+proof fn same_ending_keeps_a_difference(a: [Symbol], b: [Symbol], end: Int) {
+  require 0 <= end <= a.size, a.size == b.size, every at in end..a.size { a[at] == b[at] }
+  claim if remainder(a) == remainder(b) { remainder(a[..end]) == remainder(b[..end]) }
+
+  last = a.size - 1
+  if end <= last {
+    same_ending_keeps_a_difference(a[..last], b[..last], end)
+    absorb_keeps_a_difference(remainder(a[..last]), a[last], remainder(b[..last]), b[last])
+  }
+}
+
+proof fn flush_keeps_a_difference(a: Register, b: Register) {
+  claim if flush(a) == flush(b) { a == b }
+
+  prove every x: Register {
+    every y: Register {
+      if absorb(x, 0) == absorb(y, 0) { x == y }
+    }
+  } by {
+    absorb_keeps_a_difference(x, 0, y, 0)
+  }
+}
+
+proof fn mixing_keeps_a_difference(register: Register, a: Register, b: Register) {
+  claim if register ^ a == register ^ b { a == b } by bits
+}
+
+proof fn absorb_keeps_a_difference(a: Register, x: Symbol, b: Register, y: Symbol) {
+  claim if (a == b) != (x == y) { absorb(a, x) != absorb(b, y) } by bits
+}
+
+proof fn nothing_flushes_to_nothing(register: Register) {
+  claim flush(register ^ register) == 0 by bits
+}
