@@ -6,6 +6,8 @@ pub type Metres = Decimal(3)
 
 pub type Problem =
   | no_column(Text)
+  | second_column(Text)
+  | wrong_cell_count(line: Int)
   | bad_number(line: Int, column: Text)
   | bad_coordinate(line: Int, column: Text)
   | second_mark(line: Int, formation: Number, dancer: Number)
@@ -18,6 +20,9 @@ Problem is Shown {
     reach = metres(show.max_coordinate)
     match self {
       :no_column(name) => "the sheet has no column named {name}"
+      :second_column(name) => "the sheet has two columns named {name}"
+      :wrong_cell_count(line) =>
+        "line {line}: the row has a different number of cells than the header"
       :bad_number(line, column) =>
         "line {line}: {column} must be a whole number from 0 to {show.max_number}"
       :bad_coordinate(line, column) =>
@@ -32,42 +37,59 @@ Problem is Shown {
 }
 
 pub fn parse(text: Str) -> Show {
-  var reader = csv.named_reader(text, ',')
-  reader.rename_columns(name => name.trim().lower_ascii())
+  var reader = csv.reader(text, ',')
+  header: List<Text> = if advance(edit reader) {
+    reader.row.map(name => name.trim().lower_ascii())
+  } else {
+    []
+  }
+
   for name in ["formation", "dancer", "x", "y"] {
-    if not reader.names.has(name) { fail Problem.no_column(name) }
+    if not header.has(name) { fail Problem.no_column(name) }
+    if header.count(other => other == name) > 1 { fail Problem.second_column(name) }
   }
 
   var marks = Map<(Number, Number), Mark>()
-  while reader.next() {
-    // A spreadsheet saves an empty row as a line of commas.
-    if reader.row.all(cell => cell.is_blank()) { continue }
-    (formation, dancer) = (read_number(reader, "formation"), read_number(reader, "dancer"))
+  while advance(edit reader) {
+    // A decimal comma, or a missing cell, would shift the rest into the wrong columns.
+    if reader.row.size != header.size { fail Problem.wrong_cell_count(reader.line) }
+    (formation, dancer) =
+      (read_number(reader, header, "formation"), read_number(reader, header, "dancer"))
     if marks.has((formation, dancer)) { fail Problem.second_mark(reader.line, formation, dancer) }
     marks[(formation, dancer)] = Mark {
-      x: read_coordinate(reader, "x"),
-      y: read_coordinate(reader, "y"),
+      x: read_coordinate(reader, header, "x"),
+      y: read_coordinate(reader, header, "y"),
     }
   }
 
   arrange(marks)
 }
 
-fn read_cell(reader: csv.Reader, column: Str) -> Str {
-  cell = reader.get(column) else panic("the header has every column")
-  cell.trim()
+// Moves to the next row that isn't empty. A spreadsheet saves an empty row as a line of commas.
+fn advance(edit reader: csv.Reader) -> Bool {
+  while reader.next() {
+    if not reader.row.all(cell => cell.is_blank()) { return true }
+  }
+
+  false
 }
 
-fn read_number(reader: csv.Reader, column: Str) -> Number {
-  if read_cell(reader, column).to_int() is some(value) and Number.of(value) is some(number) {
+fn read_cell(reader: csv.Reader, header: [Text], column: Str) -> Str {
+  reader.row[header.find(column) else panic("the header has every column")].trim()
+}
+
+fn read_number(reader: csv.Reader, header: [Text], column: Str) -> Number {
+  if read_cell(reader, header, column).to_int() is some(value)
+      and Number.of(value) is some(number) {
     return number
   }
 
   fail Problem.bad_number(reader.line, column)
 }
 
-fn read_coordinate(reader: csv.Reader, column: Str) -> Coordinate {
-  parse_coordinate(read_cell(reader, column)) else fail Problem.bad_coordinate(reader.line, column)
+fn read_coordinate(reader: csv.Reader, header: [Text], column: Str) -> Coordinate {
+  parse_coordinate(read_cell(reader, header, column))
+    else fail Problem.bad_coordinate(reader.line, column)
 }
 
 fn parse_coordinate(cell: Str) -> Coordinate? {

@@ -7,6 +7,17 @@ test "rows and columns may come in any order, and other columns are ignored" {
   expect format(routine, only: 9) == "formation,dancer,x,y\n20,9,1.5,-2\n"
 }
 
+test "other columns may share a name, and empty rows may be anywhere and of any width" {
+  routine = parse(",,\n\nnote,formation,dancer,x,y,Note\n \n,,\nlift,1,2,3,4,\n,,,,,,,,\n")
+  expect format(routine) == "formation,dancer,x,y\n1,2,3,4\n"
+}
+
+test "a sheet is refused if it's unclear which cell holds a mark" {
+  expect parse("formation,dancer,x,y,X\n1,1,0,0,5") fails Problem.second_column("x")
+  expect parse_rows(each("1,1,0,5,2", "1,1,0")) fails Problem.wrong_cell_count(2)
+  expect parse("") fails Problem.no_column("formation")
+}
+
 test "a mark is read to the nearest millimetre" {
   expect parse_rows("1,1,0.70710678,-1.2e-16").marks == [[Mark { x: 707, y: 0 }]]
 }
