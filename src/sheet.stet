@@ -4,6 +4,8 @@ import ./show { Coordinate, Mark, Number, Show, max_dancers, max_formations }
 
 pub type Metres = Decimal(3)
 
+pub data Row { formation: Number, dancer: Number, mark: Mark }
+
 pub type Problem =
   | no_column(Text)
   | second_column(Text)
@@ -37,6 +39,19 @@ Problem is Shown {
 }
 
 pub fn parse(text: Str) -> Show {
+  claim if succeeds { is_show_of(result, read_rows(text).0) }
+
+  // No sheet whose rows can be read is refused without a reason.
+  claim if read_rows(text) returns read { succeeds == is_complete(read.0) }
+
+  (rows, lines) = read_rows(text)
+  arrange(rows, lines)
+}
+
+// Returns the rows in the sheet's order, and the line that each is on.
+pub fn read_rows(text: Str) -> (List<Row>, List<Int>) {
+  claim if succeeds { result.0.size == result.1.size }
+
   var reader = csv.reader(text, ',')
   header: List<Text> = if advance(edit reader) {
     reader.row.map(name => name.trim().lower_ascii())
@@ -49,20 +64,22 @@ pub fn parse(text: Str) -> Show {
     if header.count(other => other == name) > 1 { fail Problem.second_column(name) }
   }
 
-  var marks = Map<(Number, Number), Mark>()
+  var rows = List<Row>(), lines = List<Int>()
   while advance(edit reader) {
     // A decimal comma, or a missing cell, would shift the rest into the wrong columns.
     if reader.row.size != header.size { fail Problem.wrong_cell_count(reader.line) }
-    (formation, dancer) =
-      (read_number(reader, header, "formation"), read_number(reader, header, "dancer"))
-    if marks.has((formation, dancer)) { fail Problem.second_mark(reader.line, formation, dancer) }
-    marks[(formation, dancer)] = Mark {
-      x: read_coordinate(reader, header, "x"),
-      y: read_coordinate(reader, header, "y"),
-    }
+    lines.push(reader.line)
+    rows.push(Row {
+      formation: read_number(reader, header, "formation"),
+      dancer: read_number(reader, header, "dancer"),
+      mark: Mark {
+        x: read_coordinate(reader, header, "x"),
+        y: read_coordinate(reader, header, "y"),
+      },
+    })
   }
 
-  arrange(marks)
+  (rows, lines)
 }
 
 // Moves to the next row that isn't empty. A spreadsheet saves an empty row as a line of commas.
@@ -97,18 +114,153 @@ fn parse_coordinate(cell: Str) -> Coordinate? {
   Coordinate.of(length.units)
 }
 
-// The keys are a formation's number and a dancer's.
-fn arrange(by_numbers: Map<(Number, Number), Mark>) -> Show {
-  if by_numbers.is_empty() { fail Problem.empty }
-  formations = Set.of(by_numbers.map((key, _) => key.0)).keys().sorted()
-  dancers = Set.of(by_numbers.map((key, _) => key.1)).keys().sorted()
+fn arrange(rows: [Row], lines: [Int]) -> Show {
+  require lines.size == rows.size
+  claim if succeeds { is_show_of(result, rows) }
+  claim succeeds == is_complete(rows)
+
+  by_numbers = index_marks(rows, lines)
+  if rows.is_empty() { fail Problem.empty }
+  formations = in_order(rows.map(row => row.formation))
+  dancers = in_order(rows.map(row => row.dancer))
   if dancers.size > max_dancers or formations.size > max_formations { fail Problem.too_large }
 
-  marks = formations.map(formation => dancers.map(dancer => {
-    by_numbers.get((formation, dancer)) else fail Problem.no_mark(formation, dancer)
-  }))
+  prove every row in rows { formations.has(row.formation) and dancers.has(row.dancer) }
+  prove every formation in formations {
+    any row in rows { row.formation == formation }
+  }
+
+  prove every dancer in dancers {
+    any row in rows { row.dancer == dancer }
+  }
+
+  prove if is_complete(rows) {
+    every formation in formations {
+      every dancer in dancers { has_mark(rows, formation, dancer) }
+    }
+  }
+
+  marks = look_up(by_numbers, formations, dancers)
+  prove every row in rows {
+    any f in 0..formations.size {
+      any d in 0..dancers.size {
+        formations[f] == row.formation and dancers[d] == row.dancer and marks[f][d] == row.mark
+      }
+    }
+  }
 
   Show { dancers, formations, marks }
+}
+
+fn look_up(
+  by_numbers: Map<(Number, Number), Mark>,
+  formations: [Number],
+  dancers: [Number],
+) -> List<List<Mark>> {
+  claim succeeds == every formation in formations {
+    every dancer in dancers { by_numbers.has((formation, dancer)) }
+  }
+
+  claim if succeeds {
+    result.size == formations.size and every f, marks in result {
+      marks.size == dancers.size
+        and every d, mark in marks { by_numbers.get((formations[f], dancers[d])) == mark }
+    }
+  }
+
+  formations.map(formation => dancers.map(dancer => {
+    by_numbers.get((formation, dancer)) else fail Problem.no_mark(formation, dancer)
+  }))
+}
+
+// The keys are a formation's number and a dancer's.
+fn index_marks(rows: [Row], lines: [Int]) -> Map<(Number, Number), Mark> {
+  require lines.size == rows.size
+  claim succeeds == has_no_repeats(rows)
+  claim if succeeds {
+    every row in rows { result.get((row.formation, row.dancer)) == row.mark }
+  }
+
+  claim if succeeds {
+    every formation: Number {
+      every dancer: Number {
+        result.has((formation, dancer)) == has_mark(rows, formation, dancer)
+      }
+    }
+  }
+
+  var marks = Map<(Number, Number), Mark>()
+  for at, row in rows {
+    invariant has_no_repeats(rows[..at])
+    invariant every i in 0..at {
+      marks.get((rows[i].formation, rows[i].dancer)) == rows[i].mark
+    }
+
+    invariant every key, _ in marks {
+      any i in 0..at { rows[i].formation == key.0 and rows[i].dancer == key.1 }
+    }
+
+    key = (row.formation, row.dancer)
+    if marks.has(key) {
+      fail Problem.second_mark(lines[at], row.formation, row.dancer)
+    }
+
+    marks[key] = row.mark
+  }
+
+  marks
+}
+
+fn in_order(numbers: [Number]) -> List<Number> {
+  claim show.ascends(result) and result.size == Set.of(numbers).size
+  claim every number in numbers { result.has(number) }
+  claim every number in result { numbers.has(number) }
+
+  Set.of(numbers).keys().sorted()
+}
+
+// A valid sheet has one row for each dancer in each formation, and isn't too large.
+pub spec fn is_complete(rows: [Row]) -> Bool {
+  rows.size > 0
+    and has_no_repeats(rows)
+    and every a in rows {
+      every b in rows { has_mark(rows, a.formation, b.dancer) }
+    }
+    and Set.of(rows.map(row => row.dancer)).size <= max_dancers
+    and Set.of(rows.map(row => row.formation)).size <= max_formations
+}
+
+pub spec fn has_mark(rows: [Row], formation: Int, dancer: Int) -> Bool {
+  any row in rows { row.formation == formation and row.dancer == dancer }
+}
+
+pub spec fn has_no_repeats(rows: [Row]) -> Bool {
+  every a in 0..rows.size {
+    every b in 0..a {
+      rows[a].formation != rows[b].formation or rows[a].dancer != rows[b].dancer
+    }
+  }
+}
+
+// The show has these rows and no others.
+pub spec fn is_show_of(routine: Show, rows: [Row]) -> Bool {
+  show.is_valid(routine)
+    and every row in rows { has_row(routine, row) }
+    and every formation in routine.formations {
+      every dancer in routine.dancers { has_mark(rows, formation, dancer) }
+    }
+}
+
+pub spec fn has_row(routine: Show, row: Row) -> Bool {
+  require show.is_rectangular(routine)
+
+  any f in 0..routine.formations.size {
+    any d in 0..routine.dancers.size {
+      routine.formations[f] == row.formation
+        and routine.dancers[d] == row.dancer
+        and routine.marks[f][d] == row.mark
+    }
+  }
 }
 
 // Returns a sheet of everyone's marks, or of one dancer's.

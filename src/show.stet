@@ -23,6 +23,27 @@ pub data Mark { x: Coordinate, y: Coordinate }
 // Both lists of numbers ascend. `marks[f][d]` is where `dancers[d]` stands in `formations[f]`.
 pub data Show { dancers: List<Number>, formations: List<Number>, marks: List<List<Mark>> }
 
+// A show that a code can hold.
+pub spec fn is_valid(routine: Show) -> Bool {
+  is_rectangular(routine)
+    and 1 <= routine.dancers.size <= max_dancers
+    and 1 <= routine.formations.size <= max_formations
+    and ascends(routine.dancers)
+    and ascends(routine.formations)
+}
+
+// Every dancer has one mark in every formation.
+pub spec fn is_rectangular(routine: Show) -> Bool {
+  routine.marks.size == routine.formations.size
+    and every marks in routine.marks { marks.size == routine.dancers.size }
+}
+
+pub spec fn ascends(numbers: [Number]) -> Bool {
+  every later in 0..numbers.size {
+    every earlier in 0..later { numbers[earlier] < numbers[later] }
+  }
+}
+
 pub data Rules { tolerance: Distance, spacing: Distance }
 
 pub fn everyone(count: Size) -> List<Dancer> {
