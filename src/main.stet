@@ -69,12 +69,23 @@ fn run_encode(file: cli.FileOrDash, options: Encode) {
 }
 
 fn run_decode(words: [Text], options: Decode) {
-  given = coder.decode(read_code(words))
-  if options.dancer is some(number) and not given.dancers.has(number) {
+  // It prints the code's own marks, under their own numbers, and nothing for a code that's refused.
+  claim before io.write_stdout(output) {
+    any read_code(given) returned code {
+      given == words and output == sheet.listing(sheet.rows_of(coder.decode(code)), options.dancer)
+    }
+  }
+
+  claim if succeeds {
+    io.write_stdout.calls.size == 1 and io.write_stdout returned _
+  }
+
+  routine = coder.decode(read_code(words))
+  if options.dancer is some(number) and not routine.dancers.has(number) {
     fail Refusal.no_such_dancer(number)
   }
 
-  io.write_stdout(sheet.format(given, only: options.dancer))
+  io.write_stdout(sheet.format(routine, only: options.dancer))
 }
 
 fn run_explain(words: [Text]) {

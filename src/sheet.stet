@@ -3,6 +3,8 @@ import csv
 import ./show { Coordinate, Mark, Number, Show, max_dancers, max_formations }
 
 pub type Metres = Decimal(3)
+type Hundredths = Decimal(2)
+type Tenths = Decimal(1)
 
 pub data Row { formation: Number, dancer: Number, mark: Mark }
 
@@ -265,9 +267,16 @@ pub spec fn has_row(routine: Show, row: Row) -> Bool {
 
 // Returns a sheet of everyone's marks, or of one dancer's.
 pub fn format(routine: Show, only: Number? = none) -> Text {
+  proved require show.is_rectangular(routine)
+  claim result == listing(rows_of(routine), only)
+
   var text = "formation,dancer,x,y\n"
   for f, formation in routine.formations {
+    invariant text == listing(rows_before(routine, f, 0), only)
+
     for d, dancer in routine.dancers {
+      invariant text == listing(rows_before(routine, f, d), only)
+
       if only is some(wanted) and dancer != wanted { continue }
       mark = routine.marks[f][d]
       text.add("{formation},{dancer},{metres(mark.x)},{metres(mark.y)}\n")
@@ -278,5 +287,61 @@ pub fn format(routine: Show, only: Number? = none) -> Text {
 }
 
 pub fn metres(millimetres: Int) -> Text {
-  Metres.units(millimetres).text().without_trailing_zeros()
+  claim result == in_metres(millimetres)
+
+  if millimetres % 1000 == 0 { return "{millimetres / 1000}" }
+  if millimetres % 100 == 0 { return Tenths.units(millimetres / 100).text() }
+  if millimetres % 10 == 0 { return Hundredths.units(millimetres / 10).text() }
+  Metres.units(millimetres).text()
+}
+
+// A header, and then a line for each of the rows, or for each that has the wanted dancer's number.
+pub spec fn listing(rows: [Row], only: Number?) -> [u8] {
+  "formation,dancer,x,y\n".bytes
+    + rows.filter(row => only is none or only == row.dancer).flat_map(row => line_for(row))
+}
+
+spec fn line_for(row: Row) -> [u8] {
+  "{row.formation},{row.dancer},".bytes
+    + in_metres(row.mark.x)
+    + ",".bytes
+    + in_metres(row.mark.y)
+    + "\n".bytes
+}
+
+// The exact length, with as few decimal places as that takes.
+spec fn in_metres(millimetres: Int) -> [u8] {
+  if millimetres % 1000 == 0 { return fixed_point_text(millimetres / 1000, 0) }
+  if millimetres % 100 == 0 { return fixed_point_text(millimetres / 100, 1) }
+  if millimetres % 10 == 0 { return fixed_point_text(millimetres / 10, 2) }
+  fixed_point_text(millimetres, 3)
+}
+
+pub spec fn rows_of(routine: Show) -> [Row] {
+  require show.is_rectangular(routine)
+
+  rows_before(routine, routine.formations.size, 0)
+}
+
+// All the rows of the first `f` formations, and the first `d` of the next.
+pub spec fn rows_before(routine: Show, f: Int, d: Int) -> [Row] {
+  require show.is_rectangular(routine),
+    0 <= f <= routine.formations.size,
+    0 <= d <= routine.dancers.size
+  require d == 0 or f < routine.formations.size
+  decreases (f, d)
+
+  if d > 0 {
+    return rows_before(routine, f, d - 1) + [row_at(routine, f, d - 1)]
+  }
+
+  if f > 0 { rows_before(routine, f - 1, routine.dancers.size) } else { [] }
+}
+
+pub spec fn row_at(routine: Show, f: Int, d: Int) -> Row {
+  require show.is_rectangular(routine),
+    0 <= f < routine.formations.size,
+    0 <= d < routine.dancers.size
+
+  Row { formation: routine.formations[f], dancer: routine.dancers[d], mark: routine.marks[f][d] }
 }

@@ -52,3 +52,12 @@ test "a sheet that no code could hold is refused" {
   formations = List.filled_by(max_formations + 1, number => "{number},1,0,0")
   expect parse_rows(formations.join("\n")) fails Problem.too_large
 }
+
+test "every coordinate is printed exactly, and reads back" {
+  set_time_limit(120s)
+  for millimetres in -show.max_coordinate..=show.max_coordinate {
+    text = metres(millimetres)
+    expect text == Metres.units(millimetres).text().without_trailing_zeros()
+    expect parse_coordinate(text) == millimetres
+  }
+}
