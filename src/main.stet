@@ -4,6 +4,7 @@ import io
 import system
 import ./coder
 import ./explain
+import ./promises
 import ./sheet { Metres }
 import ./show { Number, Rules }
 import ./typing
@@ -56,16 +57,43 @@ fn read_code(words: [Text]) -> Text {
 }
 
 fn run_encode(file: cli.FileOrDash, options: Encode) {
-  intended = sheet.parse(read_text(file.path()))
+  // The very text that's printed expands into rows that keep the rules, for the sheet that was
+  // read.
+  claim before print_code(printed) {
+    any read_text(_) returned source {
+      promises.keeps_rows(
+        Rules { tolerance: options.tolerance.units, spacing: options.spacing.units },
+        sheet.read_rows(source).0,
+        sheet.rows_of(coder.decode(printed)),
+      )
+    }
+  }
+
+  claim if succeeds { print_code.calls.size == 1 and print_code returned _ }
+
+  csv = read_text(file.path())
+  intended = sheet.parse(csv)
   rules = Rules { tolerance: options.tolerance.units, spacing: options.spacing.units }
   code = coder.encode(intended, rules)
   text = if options.blocks { typing.in_blocks(code) } else { code }
-  io.write_stdout("{text}\n")
+  proof promises.a_kept_show_keeps_its_rows(
+    rules,
+    sheet.read_rows(csv).0,
+    intended,
+    coder.decode(text),
+  )
+  print_code(text)
 
   dancers = intended.dancers.size.with_noun("dancer")
   formations = intended.formations.size.with_noun("formation")
   messages = typing.message_count(text.size).with_noun("text message")
   io.print_error("{dancers} in {formations}: {text.size} characters, {messages}")
+}
+
+fn print_code(code: Str) {
+  claim if succeeds { io.printed() == "{code}\n".bytes }
+
+  io.write_stdout("{code}\n")
 }
 
 fn run_decode(words: [Text], options: Decode) {

@@ -1,5 +1,8 @@
 // These tests run the real main on a simulated machine.
+import random
 import server/scenarios { CommandResult, run_command }
+import ./show { Mark }
+import ./staging { crowd, jittered, mirrored, row }
 
 const duet = "formation,dancer,x,y\n1,7,0,0\n1,12,1.53,-2\n2,7,3,0.5\n2,12,-4,1\n"
 const rounded_duet = "formation,dancer,x,y\n1,7,0,0\n1,12,1.5,-2\n2,7,3,0.5\n2,12,-4,1\n"
@@ -77,5 +80,78 @@ test "the example is explained as it was drawn" with scenarios {
 
       """
     expect run_command("explain {code[1..]}") == refusal(1, "the code is mistyped or incomplete")
+  })
+}
+
+// A row of a sheet, as these tests write and read it without the program's help.
+data Cue { formation: Int, dancer: Int, mark: Mark }
+
+// Writes the rows and the columns in any order, among others that don't count.
+fn untidy_sheet(cues: [Cue], seed: Int) -> Text {
+  var rng = random.new(seed), order: List<Int> = [0, 1, 2, 3, 4]
+  rng.shuffle(edit order)
+  var rows: List<List<Text>> = cues.map(cue => [
+    "{cue.formation}",
+    " {cue.dancer}",
+    "{cue.mark.x}e-3",
+    (F64(cue.mark.y) / 1000.0).to_fixed(5),
+    `"1,2"`,
+  ])
+  rows.push(["", "", "", "", ""])
+  rng.shuffle(edit rows)
+  rows.insert(0, ["Formation", "dancer", "x", " Y", "note"])
+  rows.map(cells => order.map(at => cells[at]).join(",")).join("\r\n")
+}
+
+fn printed_cues(output: Str) -> List<Cue> {
+  output.lines()[1..].map(line => {
+    cells = line.split(',').map(cell => cell.to_float() else panic("a cell is a number"))
+    numbers = cells[..2].map(cell => cell.to_int() else panic("a number is whole"))
+    Cue {
+      formation: numbers[0],
+      dancer: numbers[1],
+      mark: staging.mark_at(cells[2] * 1000.0, cells[3] * 1000.0),
+    }
+  })
+}
+
+fn squared_gap(a: Cue, b: Cue) -> Int {
+  (a.mark.x - b.mark.x).pow(2) + (a.mark.y - b.mark.y).pow(2)
+}
+
+test "each row of an untidy sheet reaches its own dancer" (
+  seed: Int,
+  tolerance: u8,
+  first_number: u16,
+  in_blocks: Bool,
+) with scenarios {
+  side = row(4, (300, 0), (400, 310)) + crowd(1, 1500, seed)
+  formations = [jittered(side + mirrored(side), 20, seed), crowd(10, 1000, seed)]
+  var cues = List<Cue>()
+  for f, marks in formations {
+    for d, mark in marks {
+      cues.push(Cue { formation: 9 + 91 * f, dancer: first_number + d * d, mark })
+    }
+  }
+
+  with_tool(() => {
+    options = "--tolerance 0.{Int(tolerance).zero_pad(3)}{if in_blocks { " --blocks" } else { "" }}"
+    code = run_command("encode - {options}", input: untidy_sheet(cues, seed)).stdout
+    given = printed_cues(run_command("decode", input: code).stdout)
+    expect given.map(cue => (cue.formation, cue.dancer))
+      == cues.map(cue => (cue.formation, cue.dancer))
+    for a, cue in cues {
+      expect squared_gap(cue, given[a]) <= Int(tolerance).pow(2)
+      for b in a - a % 10..a {
+        if squared_gap(cue, cues[b]) >= 500 * 500 {
+          expect squared_gap(given[a], given[b]) >= 500 * 500
+        }
+      }
+    }
+
+    for cue in cues[..10] {
+      own = run_command("decode --dancer {cue.dancer}", input: code).stdout
+      expect printed_cues(own) == given.filter(other => other.dancer == cue.dancer)
+    }
   })
 }

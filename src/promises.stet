@@ -1,6 +1,62 @@
-// What a dancer can count on when typing a code in. These are proofs, and none of it runs.
+// What a dancer can count on, from the sheet to the rows that `decode` prints. None of this runs.
+part lemmas/promises
+
 import ./coder { decode }
+import ./sheet { Row }
+import ./show { Rules, Show, squared_gap }
 import ./typing { is_legible, symbols_in }
+
+// `written` is the choreographer's sheet, and `printed` is what its code expands into.
+pub spec fn keeps_rows(rules: Rules, written: [Row], printed: [Row]) -> Bool {
+  is_in_dancing_order(printed)
+    and every row in written { sheet.has_mark(printed, row.formation, row.dancer) }
+    and every row in printed { sheet.has_mark(written, row.formation, row.dancer) }
+    and keeps_tolerance(rules, written, printed)
+    and keeps_spacing(rules, written, printed)
+}
+
+// The rows ascend by formation and then by dancer, so nobody has two in one formation.
+spec fn is_in_dancing_order(rows: [Row]) -> Bool {
+  every later in 0..rows.size {
+    every earlier in 0..later { comes_before(rows[earlier], rows[later]) }
+  }
+}
+
+spec fn comes_before(a: Row, b: Row) -> Bool {
+  a.formation < b.formation or (a.formation == b.formation and a.dancer < b.dancer)
+}
+
+spec fn keeps_tolerance(rules: Rules, written: [Row], printed: [Row]) -> Bool {
+  every meant in written {
+    every given in printed {
+      if same_numbers(meant, given) {
+        squared_gap(meant.mark, given.mark) <= rules.tolerance * rules.tolerance
+      }
+    }
+  }
+}
+
+spec fn keeps_spacing(rules: Rules, written: [Row], printed: [Row]) -> Bool {
+  every mine in printed {
+    every yours in printed {
+      if mine.formation == yours.formation and are_too_close(rules, mine, yours) {
+        every my_meant in written {
+          every your_meant in written {
+            if same_numbers(my_meant, mine) and same_numbers(your_meant, yours) {
+              are_too_close(rules, my_meant, your_meant)
+            }
+          }
+        }
+      }
+    }
+  }
+}
+
+spec fn same_numbers(a: Row, b: Row) -> Bool { a.formation == b.formation and a.dancer == b.dancer }
+
+spec fn are_too_close(rules: Rules, a: Row, b: Row) -> Bool {
+  squared_gap(a.mark, b.mark) < rules.spacing * rules.spacing
+}
 
 // Up to four characters in a row may be typed wrongly, anywhere in a code of any length. That
 // covers one wrong character, and two neighbors swapped. Spaces and hyphens aren't counted.

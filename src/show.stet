@@ -74,7 +74,7 @@ pub fn Rules.are_apart(self, a: Mark, b: Mark) -> Bool {
   a.squared_distance(b) >= @spacing * @spacing
 }
 
-spec fn squared_gap(a: Mark, b: Mark) -> Int {
+pub spec fn squared_gap(a: Mark, b: Mark) -> Int {
   (a.x - b.x) * (a.x - b.x) + (a.y - b.y) * (a.y - b.y)
 }
 

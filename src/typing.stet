@@ -38,7 +38,28 @@ pub fn spell(symbols: [Symbol]) -> Text {
 }
 
 pub fn in_blocks(code: Str) -> Text {
-  code.bytes.chunks(5).map(block => block.utf8_lossy()).join(" ")
+  claim symbols_in(result) == symbols_in(code) and is_legible(result) == is_legible(code)
+
+  var text = ""
+  spec points = utf8_chars(code)
+  for at, character in code.char_list() {
+    invariant symbols_in(text) == points[..at].flat_map(point => symbols_for(point))
+    invariant is_legible(text)
+      == every i in 0..at { is_separator(points[i]) or value_of(points[i]) is not none }
+
+    prove points[at] == Int(character)
+    if at > 0 and at % 5 == 0 { add_character(edit text, ' ') }
+    add_character(edit text, character)
+  }
+
+  text
+}
+
+fn add_character(edit text: Text, character: Char) {
+  claim utf8_chars(text) == utf8_chars(old text) + [Int(character)]
+
+  proof utf8_push(text, Int(character))
+  text.push_char(character)
 }
 
 // A text message holds 160 characters, or 153 when it's one part of a longer one.
