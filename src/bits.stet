@@ -4,6 +4,7 @@
 //   natural(k)  0 or more, in the exponential Golomb code of order k
 //   signed(k)   0, -1, 1, -2, 2… as the naturals 0, 1, 2, 3, 4…
 
+import ./grammar
 import ./typing { Symbol }
 
 pub const symbol_bits = 5
@@ -66,6 +67,7 @@ pub fn put_below<S: Sink>(edit out: S, value: Natural, bound: Natural) {
 // Returns the width of the shorter codes for numbers below `bound`, and how many numbers have one.
 fn short_codes(bound: Natural) -> (Width, Int) {
   require bound >= 1
+  claim result.0 == bound.bit_width() - 1
   claim result.0 <= 32 and 1 << result.0 <= bound and result.1 == (2 << result.0) - bound
 
   width = bound.bit_width() - 1
@@ -82,11 +84,21 @@ pub fn put_signed<S: Sink>(edit out: S, value: Signed, order: Order) {
   put_natural(edit out, if value < 0 { -2 * value - 1 } else { 2 * value }, order)
 }
 
-pub type Reader { symbols: [Symbol], position: Size } where position <= symbols.size * symbol_bits
+pub type Reader { pub readonly symbols: [Symbol], pub readonly position: Size }
+  where position <= symbols.size * symbol_bits
 
 pub fn Reader.new(symbols: [Symbol]) -> Reader { Reader { symbols, position: 0 } }
 
+pub spec fn Reader.bits(self) -> [Bool] { grammar.bits_of(@symbols) }
+
 pub fn Reader.flag(edit self) -> Bool {
+  spec expected = grammar.flag(old @bits(), old @position)
+  claim if succeeds {
+    expected == result and @position == old @position + 1
+  } else {
+    expected is none
+  }
+
   symbol = @symbols.get(@position / symbol_bits) else fail Malformed {}
   place = symbol_bits - 1 - @position % symbol_bits
   @position += 1
@@ -94,11 +106,19 @@ pub fn Reader.flag(edit self) -> Bool {
 }
 
 fn Reader.unsigned(edit self, width: Width) -> Size {
+  spec expected = grammar.unsigned(old @bits(), old @position, width)
   claim if succeeds { result < 1 << width }
+  claim if succeeds {
+    expected == result and @position == old @position + width
+  } else {
+    expected is none
+  }
 
   var value: Size = 0
   for done in 0..width {
     invariant value < 1 << done
+    invariant @position == old @position + done
+      and grammar.unsigned(@bits(), old @position, done) == value
 
     value = 2 * value + Int(@flag())
   }
@@ -108,7 +128,9 @@ fn Reader.unsigned(edit self, width: Width) -> Size {
 
 pub fn Reader.below(edit self, bound: Natural) -> Natural {
   require bound >= 1
+  spec expected = grammar.below(old @bits(), old @position, bound)
   claim if succeeds { result < bound }
+  claim if succeeds { @has_read(expected, result) } else { expected is none }
 
   (width, short) = short_codes(bound)
   value = @unsigned(width)
@@ -117,10 +139,19 @@ pub fn Reader.below(edit self, bound: Natural) -> Natural {
 
 // Fails if the number is above `most`.
 pub fn Reader.natural(edit self, order: Order, most: Natural) -> Natural {
+  spec expected = grammar.natural(old @bits(), old @position, order, most)
   claim if succeeds { result <= most }
+  claim if succeeds { @has_read(expected, result) } else { expected is none }
 
   var width: Width = order
   while not @flag() {
+    invariant width >= order and @position == old @position + width - order
+    invariant if grammar.zeros(@bits(), @position) is some(more) {
+      grammar.zeros(@bits(), old @position) == width - order + more
+    } else {
+      grammar.zeros(@bits(), old @position) is none
+    }
+
     if width == max_width { fail Malformed {} }
     width += 1
   }
@@ -133,7 +164,9 @@ pub fn Reader.natural(edit self, order: Order, most: Natural) -> Natural {
 // Fails if the number is further from zero than `most`.
 pub fn Reader.signed(edit self, order: Order, most: Natural) -> Signed {
   require most <= max_value / 2
+  spec expected = grammar.signed(old @bits(), old @position, order, most)
   claim if succeeds { -most <= result <= most }
+  claim if succeeds { @has_read(expected, result) } else { expected is none }
 
   folded = @natural(order, 2 * most)
   if folded % 2 == 1 { -(folded + 1) / 2 } else { folded / 2 }
@@ -141,6 +174,12 @@ pub fn Reader.signed(edit self, order: Order, most: Natural) -> Signed {
 
 // Fails unless all that's left is the zeros that fill the last symbol.
 pub fn Reader.finish(edit self) {
+  claim succeeds == grammar.is_end(@bits(), old @position)
+
   left = @symbols.size * symbol_bits - @position
   if left >= symbol_bits or @unsigned(left) != 0 { fail Malformed {} }
+}
+
+pub spec fn Reader.has_read(self, expected: grammar.Field?, value: Int) -> Bool {
+  expected is some(field) and field.value == value and field.end == @position
 }
