@@ -23,7 +23,7 @@ pub spec fn flag(bits: [Bool], at: Int) -> Bool? { bits.get(at) }
 
 pub spec fn unsigned(bits: [Bool], at: Int, width: Int) -> Int? {
   claim (result is not none) == (0 <= at and 0 <= width and at + width <= bits.size)
-  claim if result is some(value) { value >= 0 }
+  claim if result is some(value) { 0 <= value < 1 << width }
   decreases width
 
   if not (0 <= at and 0 <= width and at + width <= bits.size) { return none }
@@ -36,6 +36,8 @@ pub spec fn unsigned(bits: [Bool], at: Int, width: Int) -> Int? {
 
 pub spec fn below(bits: [Bool], at: Int, bound: Int) -> Field? {
   opaque
+
+  claim if result is some(field) { 0 <= field.value < bound }
 
   if not 1 <= bound <= 1 << 32 { return none }
   width = bound.bit_width() - 1
@@ -78,4 +80,139 @@ pub spec fn signed(bits: [Bool], at: Int, order: Int, most: Int) -> Field? {
 // All that's left is the zeros that fill the last symbol.
 pub spec fn is_end(bits: [Bool], at: Int) -> Bool {
   bits.size - at < 5 and unsigned(bits, at, bits.size - at) == 0
+}
+
+pub spec data Series { values: List<Int>, end: Int }
+
+pub spec fn preceded(first: [Int], rest: Series?) -> Series? {
+  series = try rest
+  Series { values: first + series.values, end: series.end }
+}
+
+// The numbers of the dancers, or of the formations.
+pub spec fn numbers(bits: [Bool], at: Int, most: Int) -> Series? {
+  opaque
+
+  count = try natural(bits, at, 4, most - 1)
+  number_runs(bits, count.end, count.value + 1, 0)
+}
+
+pub spec fn number_runs(bits: [Bool], at: Int, left: Int, next: Int) -> Series? {
+  decreases left
+
+  if left <= 0 { return Series { values: [], end: at } }
+  skip = try natural(bits, at, 1, 999_999_999)
+  more = if try flag(bits, skip.end) {
+    Field { value: left - 1, end: skip.end + 1 }
+  } else {
+    try natural(bits, skip.end + 1, 2, left - 1)
+  }
+
+  (first, length) = (next + skip.value, more.value + 1)
+  if first + length - 1 > 999_999_999 { return none }
+  preceded(
+    range_list(first, first + length),
+    number_runs(bits, more.end, left - length, first + length + 1),
+  )
+}
+
+pub spec fn column(bits: [Bool], at: Int, count: Int) -> Series? {
+  opaque
+
+  if count == 1 {
+    only = try signed(bits, at, 6, 1 << 26)
+    return Series { values: [only.value], end: only.end }
+  }
+
+  first = try signed(bits, at + 1, 6, 1 << 26)
+  if try flag(bits, at) {
+    spread = try natural(bits, first.end, 6, (1 << 26) - first.value)
+    return scatter(bits, spread.end, count, first.value, spread.value)
+  }
+
+  order = try natural(bits, first.end, 2, 15)
+  preceded([first.value], trail(bits, order.end, count - 1, first.value, order.value))
+}
+
+pub spec fn scatter(bits: [Bool], at: Int, left: Int, least: Int, spread: Int) -> Series? {
+  decreases left
+
+  if left <= 0 { return Series { values: [], end: at } }
+  place = try below(bits, at, spread + 1)
+  preceded([least + place.value], scatter(bits, place.end, left - 1, least, spread))
+}
+
+pub spec fn trail(bits: [Bool], at: Int, left: Int, previous: Int, order: Int) -> Series? {
+  decreases left
+
+  if left <= 0 { return Series { values: [], end: at } }
+  step = try signed(bits, at, order, 1 << 27)
+  value = previous + step.value
+  if not -(1 << 26) <= value <= 1 << 26 { return none }
+  preceded([value], trail(bits, step.end, left - 1, value, order))
+}
+
+// A roster's value is how many it picks.
+pub spec fn roster(bits: [Bool], at: Int, pool: Int) -> Field? {
+  opaque
+
+  style = try below(bits, at, 4)
+  match style.value {
+    0 => Field { value: pool, end: style.end }
+    1 => pick_runs(bits, style.end, pool, 0)
+    2 => ascending_picks(bits, style.end, pool)
+    else => listed_picks(bits, style.end, pool)
+  }
+}
+
+pub spec fn pick_runs(bits: [Bool], at: Int, pool: Int, picked: Int) -> Field? {
+  decreases pool - picked
+
+  start = try below(bits, at, pool)
+  more = try below(bits, start.end, pool - picked)
+  end = if more.value > 0 { (try signed(bits, more.end, 0, pool)).end } else { more.end }
+  total = picked + more.value + 1
+  if total >= pool { return Field { value: total, end } }
+  if try flag(bits, end) {
+    pick_runs(bits, end + 1, pool, total)
+  } else {
+    Field { value: total, end: end + 1 }
+  }
+}
+
+pub spec fn ascending_picks(bits: [Bool], at: Int, pool: Int) -> Field? {
+  if not 1 <= pool <= 5000 { return none }
+  more = try below(bits, at, pool)
+  count = more.value + 1
+  Field {
+    value: count,
+    end: try skips(bits, more.end, count, (pool / count / 3).bit_width(), pool),
+  }
+}
+
+pub spec fn listed_picks(bits: [Bool], at: Int, pool: Int) -> Field? {
+  more = try below(bits, at, pool)
+  Field { value: more.value + 1, end: try ranks(bits, more.end, more.value + 1, pool) }
+}
+
+// These return only where the part ends.
+
+pub spec fn skips(bits: [Bool], at: Int, left: Int, order: Int, most: Int) -> Int? {
+  decreases left
+
+  if left <= 0 {
+    at
+  } else {
+    skips(bits, (try natural(bits, at, order, most)).end, left - 1, order, most)
+  }
+}
+
+pub spec fn ranks(bits: [Bool], at: Int, left: Int, pool: Int) -> Int? {
+  decreases left
+
+  if left <= 0 {
+    at
+  } else {
+    ranks(bits, (try below(bits, at, pool)).end, left - 1, pool - 1)
+  }
 }

@@ -6,6 +6,7 @@
 //   ascending  how many picks, and how many are skipped before each
 //   listed     how many picks, and each one's rank among those not yet picked
 import ./bits { Malformed, Reader, Sink, put_below, put_natural, put_signed }
+import ./grammar
 import ./show { Dancer, max_dancers }
 
 pub type Pool = Int where 1 <= it <= max_dancers
@@ -42,8 +43,9 @@ fn put_in_style<S: Sink>(edit out: S, style: Style, picks: [Dancer], pool: Pool)
 }
 
 pub fn read(edit input: Reader, pool: Pool) -> List<Dancer> {
+  claim if succeeds { are_picks(result, pool) }
   claim if succeeds {
-    result.size > 0 and every pick in result { pick < pool }
+    input.has_read(grammar.roster(input.bits(), old input.position, pool), result.size)
   }
 
   match Style.all[input.below(Style.all.size)] {
@@ -74,12 +76,26 @@ fn first_run(picks: [Dancer]) -> Run {
 }
 
 fn read_runs(edit input: Reader, pool: Pool) -> List<Dancer> {
+  spec expected = grammar.pick_runs(old input.bits(), old input.position, pool, 0)
+  claim if succeeds {
+    are_picks(result, pool) and input.has_read(expected, result.size)
+  }
+
   var picks = List<Dancer>(), is_picked = List.filled(pool, false)
   loop {
+    invariant expected == grammar.pick_runs(input.bits(), input.position, pool, picks.size)
+    invariant picks.all_distinct(pick => pick)
+      and every pick in picks { pick < pool and is_picked[pick] }
+
     start = input.below(pool)
     length = input.below(pool - picks.size) + 1
     stride = if length > 1 { input.signed(0, pool) + 1 } else { 1 }
+    spec picked = picks.size
     for step in 0..length {
+      invariant picks.size == picked + step
+      invariant picks.all_distinct(pick => pick)
+        and every pick in picks { pick < pool and is_picked[pick] }
+
       pick = start + step * stride
       if not 0 <= pick < pool or is_picked[pick] { fail Malformed {} }
       is_picked[pick] = true
@@ -103,9 +119,20 @@ fn put_ascending<S: Sink>(edit out: S, picks: [Dancer], pool: Pool) {
 }
 
 fn read_ascending(edit input: Reader, pool: Pool) -> List<Dancer> {
+  spec expected = grammar.ascending_picks(old input.bits(), old input.position, pool)
+  claim if succeeds {
+    are_picks(result, pool) and input.has_read(expected, result.size)
+  }
+
   count = input.below(pool) + 1
   var picks = List<Dancer>(), next = 0
-  for _ in 0..count {
+  for done in 0..count {
+    invariant expected?.end
+      == grammar.skips(input.bits(), input.position, count - done, skip_order(count, pool), pool)
+    invariant picks.all_distinct(pick => pick)
+      and picks.size <= next <= pool
+      and every pick in picks { pick < next }
+
     pick = next + input.natural(skip_order(count, pool), pool)
     if pick >= pool { fail Malformed {} }
     picks.push(pick)
@@ -128,12 +155,31 @@ fn put_listed<S: Sink>(edit out: S, picks: [Dancer], pool: Pool) {
 }
 
 fn read_listed(edit input: Reader, pool: Pool) -> List<Dancer> {
+  spec expected = grammar.listed_picks(old input.bits(), old input.position, pool)
   claim if succeeds {
-    result.size > 0 and every pick in result { pick < pool }
+    are_picks(result, pool) and input.has_read(expected, result.size)
   }
 
   count = input.below(pool) + 1
   var picks = List<Dancer>(), left = show.everyone(pool)
-  for _ in 0..count { picks.push(left.remove(input.below(left.size))) }
+  for done in 0..count {
+    invariant left.size == pool - done and picks.size == done
+    invariant expected?.end == grammar.ranks(input.bits(), input.position, count - done, left.size)
+    invariant picks.all_distinct(pick => pick) and left.all_distinct(pick => pick)
+    invariant every pick in picks {
+      pick < pool and every other in left { other != pick }
+    }
+
+    invariant every other in left { other < pool }
+
+    picks.push(left.remove(input.below(left.size)))
+  }
+
   picks
+}
+
+pub spec fn are_picks(picks: [Dancer], pool: Int) -> Bool {
+  0 < picks.size <= pool
+    and picks.all_distinct(pick => pick)
+    and every pick in picks { pick < pool }
 }

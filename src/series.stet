@@ -3,6 +3,7 @@
 import ./bits {
   Malformed, Natural, Order, Reader, Sink, put_below, put_flag, put_natural, put_signed,
 }
+import ./grammar { Series, preceded }
 import ./show { Number, max_number }
 
 // Writes how many numbers there are, and then each run of consecutive ones: how many were skipped
@@ -22,16 +23,33 @@ pub fn put_numbers<S: Sink>(edit out: S, numbers: [Number]) {
 
 pub fn read_numbers(edit input: Reader, most: Natural) -> List<Number> {
   require most >= 1
+  spec expected = grammar.numbers(old input.bits(), old input.position, most)
   claim if succeeds { 1 <= result.size <= most }
+  claim if succeeds {
+    expected == Series { values: result, end: input.position }
+  } else {
+    expected is none
+  }
 
   count = input.natural(4, most - 1) + 1
   var numbers = List<Number>(), next = 0
   while numbers.size < count {
+    invariant expected == preceded(
+      numbers,
+      grammar.number_runs(input.bits(), input.position, count - numbers.size, next),
+    )
+
     first = next + input.natural(1, max_number)
     left = count - numbers.size
     length = if input.flag() { left } else { input.natural(2, left - 1) + 1 }
     if first + length - 1 > max_number { fail Malformed {} }
-    for number in first..first + length { numbers.push(number) }
+    spec before = numbers
+    for number in first..first + length {
+      invariant numbers == before + range_list(first, number)
+
+      numbers.push(number)
+    }
+
     next = first + length + 1
   }
 
@@ -90,18 +108,37 @@ pub type Value = Int where -max_value <= it <= max_value
 
 pub fn read_column(edit input: Reader, count: Size) -> List<Value> {
   require count > 0
+  spec expected = grammar.column(old input.bits(), old input.position, count)
   claim if succeeds { result.size == count }
+  claim if succeeds {
+    expected == Series { values: result, end: input.position }
+  } else {
+    expected is none
+  }
 
   if count == 1 { return [input.signed(value_order, max_value)] }
   var values = List<Value>()
   if input.flag() {
     least = input.signed(value_order, max_value)
     spread = input.natural(value_order, max_value - least)
-    for _ in 0..count { values.push(least + input.below(spread + 1)) }
+    for at in 0..count {
+      invariant expected == preceded(
+        values,
+        grammar.scatter(input.bits(), input.position, count - at, least, spread),
+      )
+
+      values.push(least + input.below(spread + 1))
+    }
   } else {
     values.push(input.signed(value_order, max_value))
     order = input.natural(2, bits.max_order)
     for at in 1..count {
+      invariant values.size == at
+      invariant expected == preceded(
+        values,
+        grammar.trail(input.bits(), input.position, count - at, values[at - 1], order),
+      )
+
       value = values[at - 1] + input.signed(order, 2 * max_value)
       values.push(Value.of(value) else fail Malformed {})
     }

@@ -33,3 +33,87 @@ proof fn signed_ignores_the_rest(cut: [Bool], whole: [Bool], at: Int, order: Int
     signed(whole, at, order, most) == part
   }
 }
+
+proof fn number_runs_ignore_the_rest(cut: [Bool], whole: [Bool], at: Int, left: Int, next: Int) {
+  about cut.is_prefix_of(whole), number_runs(cut, at, left, next)
+  claim if cut.is_prefix_of(whole) and number_runs(cut, at, left, next) is some(part) {
+    number_runs(whole, at, left, next) == part
+  }
+}
+
+proof fn numbers_ignore_the_rest(cut: [Bool], whole: [Bool], at: Int, most: Int) {
+  about cut.is_prefix_of(whole), numbers(cut, at, most)
+  claim if cut.is_prefix_of(whole) and numbers(cut, at, most) is some(part) {
+    numbers(whole, at, most) == part
+  }
+}
+
+proof fn scatter_ignores_the_rest(
+  cut: [Bool],
+  whole: [Bool],
+  at: Int,
+  left: Int,
+  least: Int,
+  spread: Int,
+) {
+  about cut.is_prefix_of(whole), scatter(cut, at, left, least, spread)
+  claim if cut.is_prefix_of(whole) and scatter(cut, at, left, least, spread) is some(part) {
+    scatter(whole, at, left, least, spread) == part
+  }
+}
+
+proof fn trail_ignores_the_rest(
+  cut: [Bool],
+  whole: [Bool],
+  at: Int,
+  left: Int,
+  previous: Int,
+  order: Int,
+) {
+  about cut.is_prefix_of(whole), trail(cut, at, left, previous, order)
+  claim if cut.is_prefix_of(whole) and trail(cut, at, left, previous, order) is some(part) {
+    trail(whole, at, left, previous, order) == part
+  }
+}
+
+proof fn column_ignores_the_rest(cut: [Bool], whole: [Bool], at: Int, count: Int) {
+  about cut.is_prefix_of(whole), column(cut, at, count)
+  claim if cut.is_prefix_of(whole) and column(cut, at, count) is some(part) {
+    column(whole, at, count) == part
+  }
+}
+
+proof fn pick_runs_ignore_the_rest(cut: [Bool], whole: [Bool], at: Int, pool: Int, picked: Int) {
+  about cut.is_prefix_of(whole), pick_runs(cut, at, pool, picked)
+  claim if cut.is_prefix_of(whole) and pick_runs(cut, at, pool, picked) is some(part) {
+    pick_runs(whole, at, pool, picked) == part
+  }
+}
+
+proof fn skips_ignore_the_rest(
+  cut: [Bool],
+  whole: [Bool],
+  at: Int,
+  left: Int,
+  order: Int,
+  most: Int,
+) {
+  about cut.is_prefix_of(whole), skips(cut, at, left, order, most)
+  claim if cut.is_prefix_of(whole) and skips(cut, at, left, order, most) is some(part) {
+    skips(whole, at, left, order, most) == part
+  }
+}
+
+proof fn ranks_ignore_the_rest(cut: [Bool], whole: [Bool], at: Int, left: Int, pool: Int) {
+  about cut.is_prefix_of(whole), ranks(cut, at, left, pool)
+  claim if cut.is_prefix_of(whole) and ranks(cut, at, left, pool) is some(part) {
+    ranks(whole, at, left, pool) == part
+  }
+}
+
+proof fn roster_ignores_the_rest(cut: [Bool], whole: [Bool], at: Int, pool: Int) {
+  about cut.is_prefix_of(whole), roster(cut, at, pool)
+  claim if cut.is_prefix_of(whole) and roster(cut, at, pool) is some(part) {
+    roster(whole, at, pool) == part
+  }
+}
