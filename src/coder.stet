@@ -24,6 +24,7 @@ pub fn encode(intended: Show, rules: Rules) -> Text {
 
 pub fn decode(code: Str) -> Show {
   claim never panics
+  claim terminates
 
   // Whatever the text, every dancer gets one mark in every formation, or nobody gets any.
   claim if succeeds {

@@ -1,3 +1,4 @@
+import ./bits
 import ./show { Mark }
 import ./staging { arc, checked_code, crowd, mirrored, moved, row, turned }
 
@@ -43,5 +44,15 @@ test "no slip of one character in a patterned code gives any marks" {
       expect decode("{before}{wrong}{right}{after}") fails
       if "{wrong}" != right { expect decode("{before}{wrong}{after}") fails }
     }
+  }
+}
+
+test "a patterned code that's cut short is refused, even if its checksum happens to match" {
+  code = patterned_code()
+  for size in 0..code.size { expect decode(code[..size]) fails }
+
+  symbols = typing.parse(code)
+  for size in 0..symbols.size {
+    expect decode(typing.spell(symbols[..size])) fails bits.Malformed {}
   }
 }

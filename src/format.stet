@@ -17,8 +17,11 @@
 //
 // Codes that have been sent must keep their meaning, so every table and constant that the reader
 // uses is frozen. test/old_codes.py holds them.
+part lemmas/format
+
 import ./bits { Malformed, Reader, Sink, Writer, put_below, put_flag, put_natural, put_signed }
 import ./geometry { Arc, Gap, Point, Row, Transform, full_turn, max_length, max_scale, same_size }
+import ./grammar
 import ./plan { Group, Original, Plan, Shape }
 import ./roster
 import ./series
@@ -58,12 +61,17 @@ pub fn write(planned: Plan) -> List<Symbol> {
 
 pub fn read(symbols: [Symbol]) -> Plan fails Malformed {
   claim never panics
+  claim if succeeds { grammar.is_code(symbols) }
 
   var input = Reader(symbols)
   dancers = series.read_numbers(edit input, show.max_dancers)
   formations = series.read_numbers(edit input, show.max_formations)
   var groups = List<List<Group>>()
+  spec start = input.position
   for formations_before in 0..formations.size {
+    invariant grammar.formations(input.bits(), start, formations_before, dancers.size)
+      == input.position
+
     groups.push(read_formation(edit input, Context { cast_size: dancers.size, formations_before }))
   }
 
@@ -72,9 +80,21 @@ pub fn read(symbols: [Symbol]) -> Plan fails Malformed {
 }
 
 fn read_formation(edit input: Reader, context: Context) -> List<Group> {
+  spec cast_size = context.cast_size
+  spec formations_before = context.formations_before
+  spec expected =
+    grammar.groups(old input.bits(), old input.position, cast_size, cast_size, formations_before)
+  claim if succeeds { expected == input.position }
+
   var groups = List<Group>(), waiting = show.everyone(context.cast_size)
   while not waiting.is_empty() {
+    invariant waiting.all_distinct(dancer => dancer) and waiting.size <= cast_size
+    invariant expected
+      == grammar.groups(input.bits(), input.position, waiting.size, cast_size, formations_before)
+    decreases waiting.size
+
     members = roster.read(edit input, waiting.size).map(pick => waiting[pick])
+    proof removing_members(waiting, members)
     remove_members(edit waiting, members)
     groups.push(Group { shape: read_shape(edit input, members, context), members })
   }
@@ -88,8 +108,16 @@ pub fn price(group: Group, waiting: [Dancer], context: Context) -> Int {
 }
 
 pub fn remove_members(edit waiting: List<Dancer>, members: [Dancer]) {
+  claim waiting == (old waiting).filter(dancer => not members.has(dancer))
+
   var is_member = [false; show.max_dancers]
-  for member in members { is_member[member] = true }
+  for at, member in members {
+    invariant every dancer: Dancer { is_member[dancer] == members[..at].has(dancer) }
+
+    is_member[member] = true
+  }
+
+  proof filter_same(waiting, dancer => not is_member[dancer], dancer => not members.has(dancer))
   waiting.retain(dancer => not is_member[dancer])
 }
 
@@ -108,6 +136,16 @@ fn put_group<S: Sink>(edit out: S, group: Group, waiting: [Dancer], context: Con
 fn put_kind<S: Sink>(edit out: S, kind: Kind) { put_below(edit out, Int(kind), Kind.all.size) }
 
 fn read_shape(edit input: Reader, members: [Dancer], context: Context) -> Shape {
+  claim if succeeds {
+    grammar.shape(
+      input.bits(),
+      old input.position,
+      members.size,
+      context.cast_size,
+      context.formations_before,
+    ) == input.position
+  }
+
   match Kind.all[input.below(Kind.all.size)] {
     :stragglers => :stragglers(read_stragglers(edit input, members.size))
     :row => :along(:row(read_row(edit input)), read_gaps(edit input, members.size))
@@ -124,7 +162,13 @@ fn put_unit<S: Sink>(edit out: S, units: [Int], values: [Int]) -> Int {
   units[at]
 }
 
-fn read_grid(edit input: Reader) -> Grid { grids[input.below(grids.size)] }
+fn read_grid(edit input: Reader) -> Grid {
+  claim if succeeds {
+    input.has_read(grammar.grid(input.bits(), old input.position), result)
+  }
+
+  grids[input.below(grids.size)]
+}
 
 fn put_stragglers<S: Sink>(edit out: S, marks: [Mark]) {
   put_kind(edit out, :stragglers)
@@ -134,6 +178,10 @@ fn put_stragglers<S: Sink>(edit out: S, marks: [Mark]) {
 }
 
 fn read_stragglers(edit input: Reader, count: roster.Pool) -> List<Mark> {
+  claim if succeeds {
+    grammar.stragglers(input.bits(), old input.position, count) == input.position
+  }
+
   grid = read_grid(edit input)
   xs = series.read_column(edit input, count)
   ys = series.read_column(edit input, count)
@@ -149,6 +197,10 @@ fn put_row<S: Sink>(edit out: S, row: Row, gaps: [Gap]) {
 }
 
 fn read_row(edit input: Reader) -> Row {
+  claim if succeeds {
+    grammar.row(input.bits(), old input.position) == input.position
+  }
+
   grid = read_grid(edit input)
   Row { first: read_point(edit input, grid), span: read_point(edit input, grid) }
 }
@@ -165,6 +217,10 @@ fn put_arc<S: Sink>(edit out: S, arc: Arc, gaps: [Gap]) {
 }
 
 fn read_arc(edit input: Reader) -> Arc {
+  claim if succeeds {
+    grammar.arc(input.bits(), old input.position) == input.position
+  }
+
   grid = read_grid(edit input)
   center = read_point(edit input, grid)
   radius = input.natural(length_order(grid), max_length / grid) * grid
@@ -174,7 +230,13 @@ fn read_arc(edit input: Reader) -> Arc {
   Arc { center, radius, start, sweep }
 }
 
-fn read_angle_unit(edit input: Reader) -> AngleUnit { angle_units[input.below(angle_units.size)] }
+fn read_angle_unit(edit input: Reader) -> AngleUnit {
+  claim if succeeds {
+    input.has_read(grammar.angle_unit(input.bits(), old input.position), result)
+  }
+
+  angle_units[input.below(angle_units.size)]
+}
 
 fn put_gaps<S: Sink>(edit out: S, gaps: [Gap]) {
   put_flag(edit out, plan.are_even(gaps))
@@ -182,6 +244,10 @@ fn put_gaps<S: Sink>(edit out: S, gaps: [Gap]) {
 }
 
 fn read_gaps(edit input: Reader, member_count: Size) -> List<Gap> {
+  claim if succeeds {
+    grammar.gaps(input.bits(), old input.position, member_count) == input.position
+  }
+
   if member_count < 2 { fail Malformed {} }
   if input.flag() { return List.filled(member_count - 1, 1) }
   series.read_column(edit input, member_count - 1).map(gap => Gap.of(gap) else fail Malformed {})
@@ -195,6 +261,11 @@ fn put_copy<S: Sink>(edit out: S, original: Original, members: [Dancer], context
 }
 
 fn read_copy(edit input: Reader, members: [Dancer], context: Context) -> Original {
+  claim if succeeds {
+    grammar.original(input.bits(), old input.position, context.cast_size, context.formations_before)
+      == input.position
+  }
+
   Original {
     back: input.natural(1, context.formations_before),
     sources: read_sources(edit input, members, context.cast_size),
@@ -228,6 +299,10 @@ fn put_sources<S: Sink>(edit out: S, sources: [Dancer], members: [Dancer], cast_
 }
 
 fn read_sources(edit input: Reader, members: [Dancer], cast_size: roster.Pool) -> List<Dancer> {
+  claim if succeeds {
+    grammar.sources(input.bits(), old input.position, cast_size) == input.position
+  }
+
   sources: List<Dancer> = match Sources.all[input.below(Sources.all.size)] {
     :themselves => members
     :in_step => read_following(edit input, members, 1, cast_size)
@@ -275,6 +350,10 @@ fn put_transform<S: Sink>(edit out: S, transform: Transform) {
 }
 
 fn read_transform(edit input: Reader) -> Transform {
+  claim if succeeds {
+    grammar.transform(input.bits(), old input.position) == input.position
+  }
+
   is_mirrored = input.flag()
   turn = if input.flag() { read_turn(edit input) } else { 0 }
   scale = if input.flag() { read_scale(edit input) } else { same_size }
@@ -283,11 +362,19 @@ fn read_transform(edit input: Reader) -> Transform {
 }
 
 fn read_turn(edit input: Reader) -> geometry.Bearing {
+  claim if succeeds {
+    grammar.turn(input.bits(), old input.position) == input.position
+  }
+
   unit = read_angle_unit(edit input)
   input.below(full_turn / unit) * unit
 }
 
 fn read_scale(edit input: Reader) -> geometry.Scale {
+  claim if succeeds {
+    grammar.scale(input.bits(), old input.position) == input.position
+  }
+
   unit = read_grid(edit input)
   input.natural((same_size / unit).bit_width(), max_scale / unit) * unit
 }
@@ -308,5 +395,9 @@ fn read_point(edit input: Reader, grid: Grid) -> Point {
 }
 
 fn read_length(edit input: Reader, grid: Grid) -> geometry.Length {
+  claim if succeeds {
+    grammar.length(input.bits(), old input.position, grid) == input.position
+  }
+
   if input.flag() { input.signed(length_order(grid), max_length / grid) * grid } else { 0 }
 }

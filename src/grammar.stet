@@ -216,3 +216,153 @@ pub spec fn ranks(bits: [Bool], at: Int, left: Int, pool: Int) -> Int? {
     ranks(bits, (try below(bits, at, pool)).end, left - 1, pool - 1)
   }
 }
+
+pub spec fn grid(bits: [Bool], at: Int) -> Field? {
+  opaque
+
+  claim if result is some(field) { 1 <= field.value <= 1000 }
+
+  place = try below(bits, at, 12)
+  Field { value: [1000, 500, 250, 200, 100, 50, 25, 20, 10, 5, 2, 1][place.value], end: place.end }
+}
+
+pub spec fn angle_unit(bits: [Bool], at: Int) -> Field? {
+  opaque
+
+  claim if result is some(field) { 1 <= field.value <= 90_000 }
+
+  place = try below(bits, at, 8)
+  Field { value: [90_000, 15_000, 5000, 1000, 250, 50, 10, 1][place.value], end: place.end }
+}
+
+pub spec fn length(bits: [Bool], at: Int, unit: Int) -> Int? {
+  opaque
+
+  if not 1 <= unit <= 1000 { return none }
+  if not try flag(bits, at) { return at + 1 }
+  (try signed(bits, at + 1, (8000 / unit).bit_width(), 8_000_000 / unit)).end
+}
+
+pub spec fn point(bits: [Bool], at: Int, unit: Int) -> Int? {
+  length(bits, try length(bits, at, unit), unit)
+}
+
+pub spec fn row(bits: [Bool], at: Int) -> Int? {
+  opaque
+
+  unit = try grid(bits, at)
+  point(bits, try point(bits, unit.end, unit.value), unit.value)
+}
+
+pub spec fn arc(bits: [Bool], at: Int) -> Int? {
+  opaque
+
+  unit = try grid(bits, at)
+  center_end = try point(bits, unit.end, unit.value)
+  radius = try natural(bits, center_end, (8000 / unit.value).bit_width(), 8_000_000 / unit.value)
+  step = try angle_unit(bits, radius.end)
+  start = try below(bits, step.end, 360_000 / step.value)
+  (try below(bits, start.end, 720_000 / step.value + 1)).end
+}
+
+pub spec fn gaps(bits: [Bool], at: Int, members: Int) -> Int? {
+  opaque
+
+  if try flag(bits, at) { at + 1 } else { (try column(bits, at + 1, members - 1)).end }
+}
+
+pub spec fn sources(bits: [Bool], at: Int, cast: Int) -> Int? {
+  opaque
+
+  style = try below(bits, at, 4)
+  match style.value {
+    0 => style.end
+    1 | 2 => (try below(bits, style.end, cast)).end
+    else => (try roster(bits, style.end, cast)).end
+  }
+}
+
+pub spec fn turn(bits: [Bool], at: Int) -> Int? {
+  opaque
+
+  step = try angle_unit(bits, at)
+  (try below(bits, step.end, 360_000 / step.value)).end
+}
+
+pub spec fn scale(bits: [Bool], at: Int) -> Int? {
+  opaque
+
+  unit = try grid(bits, at)
+  (try natural(bits, unit.end, (1000 / unit.value).bit_width(), 16_000 / unit.value)).end
+}
+
+pub spec fn transform(bits: [Bool], at: Int) -> Int? {
+  opaque
+
+  turn_end = if try flag(bits, at + 1) { try turn(bits, at + 2) } else { at + 2 }
+  scale_end = if try flag(bits, turn_end) { try scale(bits, turn_end + 1) } else { turn_end + 1 }
+  unit = try grid(bits, scale_end)
+  point(bits, unit.end, unit.value)
+}
+
+pub spec fn original(bits: [Bool], at: Int, cast: Int, before: Int) -> Int? {
+  opaque
+
+  transform(bits, try sources(bits, (try natural(bits, at, 1, before)).end, cast))
+}
+
+pub spec fn stragglers(bits: [Bool], at: Int, members: Int) -> Int? {
+  opaque
+
+  xs = try column(bits, (try grid(bits, at)).end, members)
+  (try column(bits, xs.end, members)).end
+}
+
+pub spec fn shape(bits: [Bool], at: Int, members: Int, cast: Int, before: Int) -> Int? {
+  opaque
+
+  kind = try below(bits, at, 4)
+  match kind.value {
+    0 => stragglers(bits, kind.end, members)
+    1 => gaps(bits, try row(bits, kind.end), members)
+    2 => gaps(bits, try arc(bits, kind.end), members)
+    else => original(bits, kind.end, cast, before)
+  }
+}
+
+// `before` is how many formations came before this one.
+pub spec fn groups(bits: [Bool], at: Int, waiting: Int, cast: Int, before: Int) -> Int? {
+  decreases waiting
+
+  if waiting <= 0 { return at }
+  members = try roster(bits, at, waiting)
+  if members.value < 1 { return none }
+  groups(
+    bits,
+    try shape(bits, members.end, members.value, cast, before),
+    waiting - members.value,
+    cast,
+    before,
+  )
+}
+
+pub spec fn formations(bits: [Bool], at: Int, count: Int, cast: Int) -> Int? {
+  decreases count
+
+  if count <= 0 {
+    at
+  } else {
+    groups(bits, try formations(bits, at, count - 1, cast), cast, cast, count - 1)
+  }
+}
+
+spec fn show(bits: [Bool]) -> Int? {
+  cast = try numbers(bits, 0, 5000)
+  program = try numbers(bits, cast.end, 1000)
+  formations(bits, program.end, program.values.size, cast.values.size)
+}
+
+// The symbols hold one whole show, and nothing more.
+pub spec fn is_code(symbols: [Symbol]) -> Bool {
+  show(bits_of(symbols)) is some(end) and is_end(bits_of(symbols), end)
+}

@@ -2,6 +2,7 @@
 part lemmas/promises
 
 import ./coder { decode }
+import ./grammar
 import ./sheet { Row }
 import ./show { Rules, Show, squared_gap }
 import ./typing { is_legible, symbols_in }
@@ -89,4 +90,16 @@ pub proof fn a_stray_character_is_refused(typed: Str) {
 pub proof fn only_the_symbols_matter(sent: Str, typed: Str) {
   require is_legible(typed), symbols_in(typed) == symbols_in(sent)
   claim if decode(sent) returns marks { decode(typed) == marks }
+}
+
+// It doesn't matter where the message is cut, or whether what's left happens to pass the checksum.
+pub proof fn a_cut_message_is_refused(sent: Str, received: Str, lost: Str) {
+  require sent == received + lost, symbols_in(lost).size > 0
+  claim if decode(sent) succeeds { decode(received) fails }
+
+  typing.symbols_in_parts(sent, received, lost, "")
+  (cut, whole) = (symbols_in(received), symbols_in(sent))
+  if cut.size >= 4 {
+    grammar.no_code_starts_another(cut[..cut.size - 4], whole[..whole.size - 4])
+  }
 }

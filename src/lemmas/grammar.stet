@@ -117,3 +117,120 @@ proof fn roster_ignores_the_rest(cut: [Bool], whole: [Bool], at: Int, pool: Int)
     roster(whole, at, pool) == part
   }
 }
+
+proof fn grid_ignores_the_rest(cut: [Bool], whole: [Bool], at: Int) {
+  about cut.is_prefix_of(whole), grid(cut, at)
+  claim if cut.is_prefix_of(whole) and grid(cut, at) is some(part) { grid(whole, at) == part }
+}
+
+proof fn angle_unit_ignores_the_rest(cut: [Bool], whole: [Bool], at: Int) {
+  about cut.is_prefix_of(whole), angle_unit(cut, at)
+  claim if cut.is_prefix_of(whole) and angle_unit(cut, at) is some(part) {
+    angle_unit(whole, at) == part
+  }
+}
+
+proof fn length_ignores_the_rest(cut: [Bool], whole: [Bool], at: Int, unit: Int) {
+  about cut.is_prefix_of(whole), length(cut, at, unit)
+  claim if cut.is_prefix_of(whole) and length(cut, at, unit) is some(part) {
+    length(whole, at, unit) == part
+  }
+}
+
+proof fn row_ignores_the_rest(cut: [Bool], whole: [Bool], at: Int) {
+  about cut.is_prefix_of(whole), row(cut, at)
+  claim if cut.is_prefix_of(whole) and row(cut, at) is some(part) { row(whole, at) == part }
+}
+
+proof fn arc_ignores_the_rest(cut: [Bool], whole: [Bool], at: Int) {
+  about cut.is_prefix_of(whole), arc(cut, at)
+  claim if cut.is_prefix_of(whole) and arc(cut, at) is some(part) { arc(whole, at) == part }
+}
+
+proof fn gaps_ignore_the_rest(cut: [Bool], whole: [Bool], at: Int, members: Int) {
+  about cut.is_prefix_of(whole), gaps(cut, at, members)
+  claim if cut.is_prefix_of(whole) and gaps(cut, at, members) is some(part) {
+    gaps(whole, at, members) == part
+  }
+}
+
+proof fn sources_ignore_the_rest(cut: [Bool], whole: [Bool], at: Int, cast: Int) {
+  about cut.is_prefix_of(whole), sources(cut, at, cast)
+  claim if cut.is_prefix_of(whole) and sources(cut, at, cast) is some(part) {
+    sources(whole, at, cast) == part
+  }
+}
+
+proof fn turn_ignores_the_rest(cut: [Bool], whole: [Bool], at: Int) {
+  about cut.is_prefix_of(whole), turn(cut, at)
+  claim if cut.is_prefix_of(whole) and turn(cut, at) is some(part) { turn(whole, at) == part }
+}
+
+proof fn scale_ignores_the_rest(cut: [Bool], whole: [Bool], at: Int) {
+  about cut.is_prefix_of(whole), scale(cut, at)
+  claim if cut.is_prefix_of(whole) and scale(cut, at) is some(part) { scale(whole, at) == part }
+}
+
+proof fn transform_ignores_the_rest(cut: [Bool], whole: [Bool], at: Int) {
+  about cut.is_prefix_of(whole), transform(cut, at)
+  claim if cut.is_prefix_of(whole) and transform(cut, at) is some(part) {
+    transform(whole, at) == part
+  }
+}
+
+proof fn original_ignores_the_rest(cut: [Bool], whole: [Bool], at: Int, cast: Int, before: Int) {
+  about cut.is_prefix_of(whole), original(cut, at, cast, before)
+  claim if cut.is_prefix_of(whole) and original(cut, at, cast, before) is some(part) {
+    original(whole, at, cast, before) == part
+  }
+}
+
+proof fn stragglers_ignore_the_rest(cut: [Bool], whole: [Bool], at: Int, members: Int) {
+  about cut.is_prefix_of(whole), stragglers(cut, at, members)
+  claim if cut.is_prefix_of(whole) and stragglers(cut, at, members) is some(part) {
+    stragglers(whole, at, members) == part
+  }
+}
+
+proof fn shape_ignores_the_rest(
+  cut: [Bool],
+  whole: [Bool],
+  at: Int,
+  members: Int,
+  cast: Int,
+  before: Int,
+) {
+  about cut.is_prefix_of(whole), shape(cut, at, members, cast, before)
+  claim if cut.is_prefix_of(whole) and shape(cut, at, members, cast, before) is some(part) {
+    shape(whole, at, members, cast, before) == part
+  }
+}
+
+proof fn groups_ignore_the_rest(
+  cut: [Bool],
+  whole: [Bool],
+  at: Int,
+  waiting: Int,
+  cast: Int,
+  before: Int,
+) {
+  about cut.is_prefix_of(whole), groups(cut, at, waiting, cast, before)
+  claim if cut.is_prefix_of(whole) and groups(cut, at, waiting, cast, before) is some(part) {
+    groups(whole, at, waiting, cast, before) == part
+  }
+}
+
+proof fn formations_ignore_the_rest(cut: [Bool], whole: [Bool], at: Int, count: Int, cast: Int) {
+  about cut.is_prefix_of(whole), formations(cut, at, count, cast)
+  claim if cut.is_prefix_of(whole) and formations(cut, at, count, cast) is some(part) {
+    formations(whole, at, count, cast) == part
+  }
+}
+
+// So a code that's cut short is never a code, whatever its checksum says.
+pub proof fn no_code_starts_another(cut: [Symbol], whole: [Symbol]) {
+  require cut.is_prefix_of(whole), cut.size < whole.size
+  claim not (is_code(cut) and is_code(whole))
+
+  prove bits_of(cut).is_prefix_of(bits_of(whole))
+}
