@@ -5,6 +5,7 @@
 //   signed(k)   0, -1, 1, -2, 2… as the naturals 0, 1, 2, 3, 4…
 
 import ./grammar
+import ./spelling
 import ./typing { Symbol }
 
 pub const symbol_bits = 5
@@ -25,27 +26,82 @@ Malformed is Shown {
 }
 
 // The same functions write a description and price it, so that a price is never out of date.
-pub trait Sink { put(edit self, value: Size, width: Width) }
+pub trait Sink {
+  // The bits so far, or none if it doesn't keep them.
+  spec written(self) -> [Bool]?
+
+  put(edit self, value: Size, width: Width)
+    claim @written() == followed_by(old @written(), spelling.unsigned(value, width))
+}
+
+pub spec fn followed_by(written: [Bool]?, more: [Bool]) -> [Bool]? { (try written) + more }
 
 pub data Counter { bits: Int = 0 }
 
 pub Counter is Sink {
+  spec fn written(self) -> [Bool]? { none }
+
   fn put(edit self, _value: Size, width: Width) { @bits += width }
 }
 
 pub type Writer { pub readonly symbols: List<Symbol>, spare_bits: Int }
   where 0 <= spare_bits < symbol_bits
+  claim @spare_bits == 0
+    or (@symbols.size > 0 and @symbols[@symbols.size - 1] % (1 << @spare_bits) == 0)
 
-pub fn Writer.new() -> Writer { Writer { symbols: [], spare_bits: 0 } }
+pub fn Writer.new() -> Writer {
+  claim result.bits().size == 0
+
+  Writer { symbols: [], spare_bits: 0 }
+}
 
 pub Writer is Sink {
+  spec fn written(self) -> [Bool]? { @bits() }
+
   fn put(edit self, value: Size, width: Width) {
     for place in reverse 0..width {
-      if @spare_bits == 0 { @symbols.push(0) }
-      @spare_bits = (@spare_bits + symbol_bits - 1) % symbol_bits
-      @symbols[@symbols.size - 1] |= u8((value >> place) & 1) << @spare_bits
+      invariant @bits() == old @bits() + spelling.unsigned(value >> place, width - place)
+
+      prove (value >> place) / 2 == value >> (place + 1)
+      @put_bit(u8((value >> place) & 1))
     }
   }
+}
+
+pub spec fn Writer.bits(self) -> [Bool] {
+  opaque
+
+  grammar.bits_of(@symbols)[..max(0, @symbols.size * symbol_bits - @spare_bits)]
+}
+
+inline fn Writer.put_bit(edit self, bit: u8) {
+  require bit <= 1
+  claim @bits() == old @bits() + [bit == 1]
+
+  if @spare_bits == 0 { @symbols.push(0) }
+  @spare_bits = (@spare_bits + symbol_bits - 1) % symbol_bits
+  proof setting_a_spare_bit(@symbols[@symbols.size - 1], @spare_bits, bit)
+  @symbols[@symbols.size - 1] |= bit << @spare_bits
+}
+
+proof fn setting_a_spare_bit(symbol: Symbol, place: Int, bit: u8) {
+  require 0 <= place < 5, bit <= 1, symbol % (2 << place) == 0
+
+  spec after = symbol | (bit <<% place)
+  claim after < 32 and after % (1 << place) == 0 and grammar.bit_of(after, place) == (bit == 1)
+  claim every other in 0..5 {
+    other == place or grammar.bit_of(after, other) == grammar.bit_of(symbol, other)
+  }
+}
+
+// The symbols hold the bits that were written, and then only padding.
+pub proof fn symbols_hold_the_bits(out: Writer) {
+  claim spelling.holds(grammar.bits_of(out.symbols), 0, out.bits())
+  claim grammar.is_end(grammar.bits_of(out.symbols), out.bits().size)
+
+  bits = grammar.bits_of(out.symbols)
+  prove every at in out.bits().size..bits.size { not bits[at] }
+  prove every width in 0..=out.spare_bits { grammar.unsigned(bits, out.bits().size, width) == 0 }
 }
 
 // Returns how many bits `write` writes.
@@ -55,10 +111,15 @@ pub fn count(write: fn(edit Counter)) -> Int {
   counter.bits
 }
 
-pub fn put_flag<S: Sink>(edit out: S, flag: Bool) { out.put(Int(flag), 1) }
+pub fn put_flag<S: Sink>(edit out: S, flag: Bool) {
+  claim out.written() == followed_by(old out.written(), [flag])
+
+  out.put(Int(flag), 1)
+}
 
 pub fn put_below<S: Sink>(edit out: S, value: Natural, bound: Natural) {
   require value < bound
+  claim out.written() == followed_by(old out.written(), spelling.below(value, bound))
 
   (width, short) = short_codes(bound)
   if value < short { out.put(value, width) } else { out.put(value + short, width + 1) }
@@ -75,12 +136,16 @@ fn short_codes(bound: Natural) -> (Width, Int) {
 }
 
 pub fn put_natural<S: Sink>(edit out: S, value: Natural, order: Order) {
+  claim out.written() == followed_by(old out.written(), spelling.natural(value, order))
+
   biased = value + (1 << order)
   out.put(0, biased.bit_width() - 1 - order)
   out.put(biased, biased.bit_width())
 }
 
 pub fn put_signed<S: Sink>(edit out: S, value: Signed, order: Order) {
+  claim out.written() == followed_by(old out.written(), spelling.signed(value, order))
+
   put_natural(edit out, if value < 0 { -2 * value - 1 } else { 2 * value }, order)
 }
 
