@@ -1,19 +1,32 @@
 // Two kinds of list that a code holds: the numbers of its dancers or formations, and a column of
 // values such as the stragglers' x coordinates.
 import ./bits {
-  Malformed, Natural, Order, Reader, Sink, put_below, put_flag, put_natural, put_signed,
+  Malformed, Natural, Order, Reader, Sink, followed_by, put_below, put_flag, put_natural,
+  put_signed,
 }
 import ./grammar { Series, preceded }
 import ./show { Number, max_number }
+import ./spelling
 
 // Writes how many numbers there are, and then each run of consecutive ones: how many were skipped
 // before it, whether it's the last, and if it isn't, its length.
 pub fn put_numbers<S: Sink>(edit out: S, numbers: [Number]) {
+  claim out.written() == followed_by(old out.written(), spelling.numbers(numbers))
+
   put_natural(edit out, numbers.size - 1, 4)
   var start = 0, next = 0
   while start < numbers.size {
+    invariant followed_by(out.written(), spelling.number_runs(numbers, start, next))
+      == followed_by(old out.written(), spelling.numbers(numbers))
+
     var end = start + 1
-    while end < numbers.size and numbers[end] == numbers[end - 1] + 1 { end += 1 }
+    while end < numbers.size and numbers[end] == numbers[end - 1] + 1 {
+      invariant start < end <= numbers.size
+        and spelling.run_end(numbers, end) == spelling.run_end(numbers, start + 1)
+
+      end += 1
+    }
+
     put_natural(edit out, numbers[start] - next, 1)
     put_flag(edit out, end == numbers.size)
     if end < numbers.size { put_natural(edit out, end - start - 1, 2) }
@@ -83,22 +96,44 @@ fn mean_step(values: [Int]) -> Size {
 fn put_in_style<S: Sink>(edit out: S, style: Style, values: [Int]) {
   put_flag(edit out, style is :scatter)
   match style {
-    :scatter => {
-      var least = values[0], greatest = values[0]
-      for value in values {
-        (least, greatest) = (min(least, value), max(greatest, value))
-      }
-
-      put_signed(edit out, least, value_order)
-      put_natural(edit out, greatest - least, value_order)
-      for value in values { put_below(edit out, value - least, greatest - least + 1) }
-    }
+    :scatter => put_scatter(edit out, values)
     :trail(order) => {
       put_signed(edit out, values[0], value_order)
       put_natural(edit out, order, 2)
       for at in 1..values.size { put_signed(edit out, values[at] - values[at - 1], order) }
     }
   }
+}
+
+fn put_scatter<S: Sink>(edit out: S, values: [Int]) {
+  require values.size > 0
+  claim out.written() == followed_by(old out.written(), spelling.scatter(values))
+
+  var least = values[0], greatest = values[0]
+  for at, value in values {
+    invariant (least, greatest) == spelling.extremes(values[..max(at, 1)])
+
+    (least, greatest) = (min(least, value), max(greatest, value))
+  }
+
+  put_signed(edit out, least, value_order)
+  put_natural(edit out, greatest - least, value_order)
+  for at, value in values {
+    invariant followed_by(out.written(), spelling.places(values[at..], least, greatest - least))
+      == followed_by(old out.written(), spelling.scatter(values))
+
+    put_below(edit out, value - least, greatest - least + 1)
+  }
+}
+
+// Writes a column without looking for its shortest style.
+pub fn put_plain_column<S: Sink>(edit out: S, values: [Int]) {
+  require values.size > 0
+  claim out.written() == followed_by(old out.written(), spelling.plain_column(values))
+
+  if values.size == 1 { return put_signed(edit out, values[0], value_order) }
+  put_flag(edit out, true)
+  put_scatter(edit out, values)
 }
 
 // No value in a column is further from zero than this.

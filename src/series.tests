@@ -19,8 +19,9 @@ test "any column reads back" (first: Value, more: List<Value>, is_sorted: Bool) 
 
   var out = Writer()
   put_column(edit out, values)
+  put_plain_column(edit out, values)
   var input = Reader(out.symbols)
-  expect read_column(edit input, values.size) == values
+  for _ in 0..2 { expect read_column(edit input, values.size) == values }
   input.finish()
 }
 

@@ -1,6 +1,7 @@
 // The bits that the writer puts for each part of a code, and proofs that the grammar reads them
 // back. None of this runs.
-import ./grammar { Field }
+import ./grammar { Field, Series }
+import ./show { Number }
 
 pub spec fn holds(bits: [Bool], at: Int, part: [Bool]) -> Bool {
   0 <= at and at + part.size <= bits.size and every i in 0..part.size { bits[at + i] == part[i] }
@@ -115,4 +116,132 @@ pub proof fn signed_reads_back(bits: [Bool], at: Int, value: Int, order: Int, mo
     == Field { value, end: at + signed(value, order).size }
 
   natural_reads_back(bits, at, if value < 0 { -2 * value - 1 } else { 2 * value }, order, 2 * most)
+}
+
+pub spec fn numbers(values: [Number]) -> [Bool] {
+  natural(values.size - 1, 4) + number_runs(values, 0, 0)
+}
+
+// The runs from `start` on, of which the first can't begin below `next`.
+pub spec fn number_runs(values: [Number], start: Int, next: Int) -> [Bool] {
+  decreases values.size - start
+
+  if not 0 <= start < values.size { return [] }
+  end = run_end(values, start + 1)
+  heading = natural(values[start] - next, 1) + [end == values.size]
+  length = if end < values.size { natural(end - start - 1, 2) } else { [] }
+  heading + length + number_runs(values, end, values[end - 1] + 2)
+}
+
+// Returns the first position from `at` on whose number doesn't follow the one before.
+pub spec fn run_end(values: [Number], at: Int) -> Int {
+  require 1 <= at <= values.size
+  claim at <= result <= values.size
+  claim every i in at..result { values[i] == values[at - 1] + 1 + i - at }
+  claim result == values.size or values[result] != values[result - 1] + 1
+  decreases values.size - at
+
+  if at < values.size and values[at] == values[at - 1] + 1 { run_end(values, at + 1) } else { at }
+}
+
+pub proof fn numbers_read_back(bits: [Bool], at: Int, values: [Number], most: Int) {
+  require 1 <= values.size <= most <= 5000, show.ascends(values), holds(bits, at, numbers(values))
+  claim grammar.numbers(bits, at, most) == Series { values, end: at + numbers(values).size }
+
+  count = natural(values.size - 1, 4)
+  holds_each(bits, at, count, number_runs(values, 0, 0))
+  natural_reads_back(bits, at, values.size - 1, 4, most - 1)
+  number_runs_read_back(bits, at + count.size, values, 0, 0)
+}
+
+proof fn number_runs_read_back(bits: [Bool], at: Int, values: [Number], start: Int, next: Int) {
+  require 0 <= start <= values.size <= 5000,
+    show.ascends(values),
+    start == values.size or 0 <= next <= values[start]
+  require holds(bits, at, number_runs(values, start, next))
+  claim grammar.number_runs(bits, at, values.size - start, next)
+    == Series { values: values[start..], end: at + number_runs(values, start, next).size }
+  decreases values.size - start
+
+  if start < values.size {
+    end = run_end(values, start + 1)
+    skip = natural(values[start] - next, 1)
+    heading = skip + [end == values.size]
+    length = if end < values.size { natural(end - start - 1, 2) } else { [] }
+    holds_each(bits, at, heading + length, number_runs(values, end, values[end - 1] + 2))
+    holds_each(bits, at, heading, length)
+    holds_each(bits, at, skip, [end == values.size])
+    natural_reads_back(bits, at, values[start] - next, 1, 999_999_999)
+    if end < values.size {
+      natural_reads_back(bits, at + heading.size, end - start - 1, 2, values.size - start - 1)
+    }
+
+    number_runs_read_back(bits, at + heading.size + length.size, values, end, values[end - 1] + 2)
+    prove range_list(values[start], values[start] + end - start) + values[end..] == values[start..]
+  }
+}
+
+// A column of one value, or a scatter.
+pub spec fn plain_column(values: [Int]) -> [Bool] {
+  opaque
+
+  if values.size == 1 { signed(values[0], 6) } else { [true] + scatter(values) }
+}
+
+pub spec fn scatter(values: [Int]) -> [Bool] {
+  (least, greatest) = extremes(values)
+  signed(least, 6) + natural(greatest - least, 6) + places(values, least, greatest - least)
+}
+
+pub spec fn extremes(values: [Int]) -> (Int, Int) {
+  claim every value in values { result.0 <= value <= result.1 }
+  claim values.size == 0 or (values.has(result.0) and values.has(result.1))
+
+  last = values.last() else return (0, 0)
+  if values.size == 1 { return (last, last) }
+  (least, greatest) = extremes(values[..values.size - 1])
+  (min(least, last), max(greatest, last))
+}
+
+pub spec fn places(values: [Int], least: Int, spread: Int) -> [Bool] {
+  if values.size == 0 {
+    []
+  } else {
+    below(values[0] - least, spread + 1) + places(values[1..], least, spread)
+  }
+}
+
+pub proof fn plain_column_reads_back(bits: [Bool], at: Int, values: [Int]) {
+  require values.size > 0, every value in values { -(1 << 26) <= value <= 1 << 26 }
+  require holds(bits, at, plain_column(values))
+  claim grammar.column(bits, at, values.size)
+    == Series { values, end: at + plain_column(values).size }
+
+  if values.size == 1 {
+    signed_reads_back(bits, at, values[0], 6, 1 << 26)
+  } else {
+    (least, greatest) = extremes(values)
+    (low, spread) = (signed(least, 6), natural(greatest - least, 6))
+    holds_each(bits, at, [true], scatter(values))
+    holds_each(bits, at + 1, low + spread, places(values, least, greatest - least))
+    holds_each(bits, at + 1, low, spread)
+    signed_reads_back(bits, at + 1, least, 6, 1 << 26)
+    natural_reads_back(bits, at + 1 + low.size, greatest - least, 6, (1 << 26) - least)
+    places_read_back(bits, at + 1 + low.size + spread.size, values, least, greatest - least)
+  }
+}
+
+proof fn places_read_back(bits: [Bool], at: Int, values: [Int], least: Int, spread: Int) {
+  require spread <= 1 << 27, every value in values { least <= value <= least + spread }
+  require holds(bits, at, places(values, least, spread))
+  claim grammar.scatter(bits, at, values.size, least, spread)
+    == Series { values, end: at + places(values, least, spread).size }
+  decreases values.size
+
+  if values.size > 0 {
+    first = below(values[0] - least, spread + 1)
+    holds_each(bits, at, first, places(values[1..], least, spread))
+    below_reads_back(bits, at, values[0] - least, spread + 1)
+    places_read_back(bits, at + first.size, values[1..], least, spread)
+  }
 }
