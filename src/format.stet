@@ -60,17 +60,38 @@ pub fn write(planned: Plan) -> List<Symbol> {
 }
 
 pub fn read(symbols: [Symbol]) -> Plan fails Malformed {
+  spec all_bits = grammar.bits_of(symbols)
   claim never panics
   claim if succeeds { grammar.is_code(symbols) }
+  claim if grammar.exact_code(all_bits) is some(exact) {
+    succeeds
+      and result.dancers == exact.dancers
+      and result.formations == exact.formations
+      and result.groups.size == exact.formations.size
+      and every f, groups in result.groups {
+        is_listed(groups, all_bits, exact.listings_start, f, exact.dancers.size)
+      }
+  }
 
   var input = Reader(symbols)
   dancers = series.read_numbers(edit input, show.max_dancers)
   formations = series.read_numbers(edit input, show.max_formations)
   var groups = List<List<Group>>()
   spec start = input.position
+  proof grammar.listings_have_no_gap(all_bits, start, formations.size, dancers.size)
   for formations_before in 0..formations.size {
     invariant grammar.formations(input.bits(), start, formations_before, dancers.size)
       == input.position
+
+    invariant groups.size == formations_before
+    invariant if grammar.exact_code(all_bits) is not none {
+      grammar.listings(all_bits, start, formations_before, dancers.size) == input.position
+        and every f, listed in groups { is_listed(listed, all_bits, start, f, dancers.size) }
+    }
+
+    prove if grammar.exact_code(all_bits) is not none {
+      grammar.listings(all_bits, start, formations_before + 1, dancers.size) is not none
+    }
 
     groups.push(read_formation(edit input, Context { cast_size: dancers.size, formations_before }))
   }
@@ -79,18 +100,41 @@ pub fn read(symbols: [Symbol]) -> Plan fails Malformed {
   Plan { dancers, formations, groups }
 }
 
+spec fn is_listed(groups: [Group], all_bits: [Bool], start: Int, f: Int, cast_size: Int) -> Bool {
+  plan.is_listing(groups, cast_size)
+    and grammar.lists(all_bits, start, f, cast_size, plan.listed_marks(groups))
+}
+
 fn read_formation(edit input: Reader, context: Context) -> List<Group> {
   spec cast_size = context.cast_size
   spec formations_before = context.formations_before
   spec expected =
     grammar.groups(old input.bits(), old input.position, cast_size, cast_size, formations_before)
+  spec listing = grammar.listing(old input.bits(), old input.position, cast_size)
   claim if succeeds { expected == input.position }
+  claim if listing is some(listed) {
+    succeeds
+      and input.position == listed.end
+      and plan.is_listing(result, cast_size)
+      and listed.is_of(plan.listed_marks(result))
+  }
 
   var groups = List<Group>(), waiting = show.everyone(context.cast_size)
   while not waiting.is_empty() {
     invariant waiting.all_distinct(dancer => dancer) and waiting.size <= cast_size
     invariant expected
       == grammar.groups(input.bits(), input.position, waiting.size, cast_size, formations_before)
+    invariant if listing is some(listed) {
+      if groups.is_empty() {
+        input.position == old input.position and waiting == range_list(0, cast_size)
+      } else {
+        waiting.is_empty()
+          and input.position == listed.end
+          and plan.is_listing(groups, cast_size)
+          and listed.is_of(plan.listed_marks(groups))
+      }
+    }
+
     decreases waiting.size
 
     members = roster.read(edit input, waiting.size).map(pick => waiting[pick])
@@ -146,6 +190,16 @@ fn read_shape(edit input: Reader, members: [Dancer], context: Context) -> Shape 
     ) == input.position
   }
 
+  claim if grammar.below(old input.bits(), old input.position, 4) is some(kind)
+      and kind.value == 0
+      and grammar.exact_marks(old input.bits(), kind.end, members.size) is some(listed) {
+    succeeds
+      and input.position == listed.end
+      and result is :stragglers(marks)
+      and listed.is_of(marks)
+      and marks.size == members.size
+  }
+
   match Kind.all[input.below(Kind.all.size)] {
     :stragglers => :stragglers(read_stragglers(edit input, members.size))
     :row => :along(:row(read_row(edit input)), read_gaps(edit input, members.size))
@@ -167,6 +221,8 @@ fn read_grid(edit input: Reader) -> Grid {
     input.has_read(grammar.grid(input.bits(), old input.position), result)
   }
 
+  claim if fails { grammar.grid(input.bits(), old input.position) is none }
+
   grids[input.below(grids.size)]
 }
 
@@ -180,6 +236,10 @@ fn put_stragglers<S: Sink>(edit out: S, marks: [Mark]) {
 fn read_stragglers(edit input: Reader, count: roster.Pool) -> List<Mark> {
   claim if succeeds {
     grammar.stragglers(input.bits(), old input.position, count) == input.position
+  }
+
+  claim if grammar.exact_marks(old input.bits(), old input.position, count) is some(listed) {
+    succeeds and input.position == listed.end and listed.is_of(result)
   }
 
   grid = read_grid(edit input)

@@ -1,5 +1,6 @@
 // The format again, as a grammar for the proofs. None of this runs. Each function reads one part of
 // a code from position `at`, and returns none if the bits end too soon or break a limit.
+import ./show { Mark }
 import ./typing { Symbol }
 
 part lemmas/grammar
@@ -356,7 +357,7 @@ pub spec fn formations(bits: [Bool], at: Int, count: Int, cast: Int) -> Int? {
   }
 }
 
-spec fn show(bits: [Bool]) -> Int? {
+spec fn show_end(bits: [Bool]) -> Int? {
   cast = try numbers(bits, 0, 5000)
   program = try numbers(bits, cast.end, 1000)
   formations(bits, program.end, program.values.size, cast.values.size)
@@ -364,5 +365,72 @@ spec fn show(bits: [Bool]) -> Int? {
 
 // The symbols hold one whole show, and nothing more.
 pub spec fn is_code(symbols: [Symbol]) -> Bool {
-  show(bits_of(symbols)) is some(end) and is_end(bits_of(symbols), end)
+  show_end(bits_of(symbols)) is some(end) and is_end(bits_of(symbols), end)
+}
+
+// A formation of an exact code: one group of everyone, as stragglers on the finest grid.
+pub spec data Listing { xs: List<Int>, ys: List<Int>, end: Int }
+
+pub spec fn listing(bits: [Bool], at: Int, cast: Int) -> Listing? {
+  opaque
+
+  style = try below(bits, at, 4)
+  kind = try below(bits, style.end, 4)
+  if style.value != 0 or kind.value != 0 { return none }
+  exact_marks(bits, kind.end, cast)
+}
+
+pub spec fn exact_marks(bits: [Bool], at: Int, members: Int) -> Listing? {
+  opaque
+
+  unit = try grid(bits, at)
+  xs = try column(bits, unit.end, members)
+  ys = try column(bits, xs.end, members)
+  if unit.value != 1 or not is_on_the_floor(xs.values) or not is_on_the_floor(ys.values) {
+    return none
+  }
+
+  Listing { xs: xs.values, ys: ys.values, end: ys.end }
+}
+
+spec fn is_on_the_floor(values: [Int]) -> Bool {
+  every value in values { -1_000_000 <= value <= 1_000_000 }
+}
+
+pub spec fn Listing.is_of(self, marks: [Mark]) -> Bool {
+  @xs.size == marks.size
+    and @ys.size == marks.size
+    and every at, mark in marks { mark.x == @xs[at] and mark.y == @ys[at] }
+}
+
+// Returns where the first `count` formations end, if they're all listings.
+pub spec fn listings(bits: [Bool], at: Int, count: Int, cast: Int) -> Int? {
+  decreases count
+
+  if count <= 0 {
+    at
+  } else {
+    (try listing(bits, try listings(bits, at, count - 1, cast), cast)).end
+  }
+}
+
+// Whether formation `f` is a listing of these marks, in the listings that start at `at`.
+pub spec fn lists(bits: [Bool], at: Int, f: Int, cast: Int, marks: [Mark]) -> Bool {
+  listings(bits, at, f, cast) is some(start)
+    and listing(bits, start, cast) is some(found)
+    and found.is_of(marks)
+}
+
+pub spec data ExactCode { dancers: List<Int>, formations: List<Int>, listings_start: Int }
+
+pub spec fn exact_code(bits: [Bool]) -> ExactCode? {
+  opaque
+
+  cast = try numbers(bits, 0, 5000)
+  program = try numbers(bits, cast.end, 1000)
+  if not is_end(bits, try listings(bits, program.end, program.values.size, cast.values.size)) {
+    return none
+  }
+
+  ExactCode { dancers: cast.values, formations: program.values, listings_start: program.end }
 }

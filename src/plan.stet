@@ -72,8 +72,30 @@ pub fn Shape.title(self) -> Str {
 
 pub fn are_even(gaps: [Gap]) -> Bool { gaps.all(gap => gap == 1) }
 
+// One group has the whole cast in order, as stragglers.
+pub spec fn is_listing(groups: [Group], cast_size: Int) -> Bool {
+  groups.size == 1
+    and groups[0].members == range_list(0, cast_size)
+    and groups[0].shape is :stragglers(marks)
+    and marks.size == cast_size
+}
+
+pub spec fn listed_marks(groups: [Group]) -> [Mark] {
+  if groups.size > 0 and groups[0].shape is :stragglers(marks) { marks } else { [] }
+}
+
 pub fn Plan.expand(self) -> Show fails Malformed {
   claim never panics
+  claim if succeeds {
+    result.dancers == @dancers
+      and result.formations == @formations
+      and result.marks.size == @groups.size
+  }
+
+  claim if @dancers.size <= show.max_dancers
+      and every groups in @groups { is_listing(groups, @dancers.size) } {
+    succeeds and every f, groups in @groups { result.marks[f] == listed_marks(groups) }
+  }
 
   var earlier = List<List<Mark>>()
   for groups in @groups {
@@ -87,12 +109,35 @@ fn expand_formation(groups: [Group], earlier: [List<Mark>], cast_size: Size) -> 
   proved require every marks in earlier { marks.size == cast_size }
   claim never panics
   claim if succeeds { result.size == cast_size }
+  claim if cast_size <= show.max_dancers and is_listing(groups, cast_size) {
+    succeeds and result == listed_marks(groups)
+  }
 
   if cast_size > show.max_dancers { fail Malformed {} }
   var placed: List<Mark?> = List.filled(cast_size, none)
-  for group in groups {
+  for done, group in groups {
+    invariant if is_listing(groups, cast_size) {
+      every dancer in 0..cast_size {
+        if done == 0 {
+          placed[dancer] is none
+        } else {
+          placed[dancer] == listed_marks(groups)[dancer]
+        }
+      }
+    }
+
     if not group.is_well_formed(cast_size, earlier.size) { fail Malformed {} }
     for at, mark in group.marks(earlier, placed) {
+      invariant if is_listing(groups, cast_size) {
+        every dancer in 0..cast_size {
+          if dancer < at {
+            placed[dancer] == listed_marks(groups)[dancer]
+          } else {
+            placed[dancer] is none
+          }
+        }
+      }
+
       if mark is none or placed[group.members[at]] is not none { fail Malformed {} }
       placed[group.members[at]] = mark
     }

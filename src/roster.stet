@@ -48,6 +48,11 @@ pub fn read(edit input: Reader, pool: Pool) -> List<Dancer> {
     input.has_read(grammar.roster(input.bits(), old input.position, pool), result.size)
   }
 
+  claim if grammar.below(old input.bits(), old input.position, 4) is some(style)
+      and style.value == 0 {
+    succeeds and result == range_list(0, pool) and input.position == style.end
+  }
+
   match Style.all[input.below(Style.all.size)] {
     :everyone => show.everyone(pool)
     :runs => read_runs(edit input, pool)

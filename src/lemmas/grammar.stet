@@ -234,3 +234,9 @@ pub proof fn no_code_starts_another(cut: [Symbol], whole: [Symbol]) {
 
   prove bits_of(cut).is_prefix_of(bits_of(whole))
 }
+
+pub proof fn listings_have_no_gap(bits: [Bool], at: Int, count: Int, cast: Int) {
+  claim if listings(bits, at, count, cast) is not none {
+    every f in 0..=count { listings(bits, at, f, cast) is not none }
+  }
+}
