@@ -5,6 +5,7 @@ import ./copy_search { Search }
 import ./curve_search
 import ./draft { Goal }
 import ./format
+import ./grammar
 import ./layout { Layout }
 import ./offers { Lead }
 import ./plan { Group, Plan }
@@ -20,6 +21,37 @@ pub fn encode(intended: Show, rules: Rules) -> Text {
   given = decode(code) catch _ { panic("the encoder wrote a code that can't be read") }
   if not rules.accept(intended, given) { panic("the encoder wrote a code that breaks the rules") }
   code
+}
+
+// Every valid show has this code, though it's a long one.
+fn exact_code(intended: Show) -> Text {
+  proved require show.is_valid(intended)
+  claim never panics
+  claim terminates
+  claim decode(result) == intended
+
+  symbols = format.write_exact(intended)
+  proof exact_symbols_expand(symbols, intended)
+  typing.spell(symbols)
+}
+
+proof fn exact_symbols_expand(symbols: [typing.Symbol], intended: Show) {
+  require show.is_valid(intended), grammar.is_exact_code_of(grammar.bits_of(symbols), intended)
+  claim if format.read(symbols) returns planned { planned.expand() == intended }
+
+  if format.read(symbols) returns planned
+      and grammar.exact_code(grammar.bits_of(symbols)) is some(exact) {
+    prove every f, marks in intended.marks { plan.listed_marks(planned.groups[f]) == marks } by {
+      grammar.a_listing_has_one_meaning(
+        grammar.bits_of(symbols),
+        exact.listings_start,
+        f,
+        intended.dancers.size,
+        plan.listed_marks(planned.groups[f]),
+        marks,
+      )
+    }
+  }
 }
 
 pub fn decode(code: Str) -> Show {

@@ -1,6 +1,6 @@
 import ./bits
 import ./show { Mark }
-import ./staging { arc, checked_code, crowd, mirrored, moved, row, turned }
+import ./staging { arc, checked_code, crowd, mirrored, moved, row, show_of, turned }
 
 test "any marks get a code that keeps any rules" (first: Mark, more: List<Mark>, rules: Rules) {
   marks: List<Mark> = [first] + more
@@ -55,4 +55,10 @@ test "a patterned code that's cut short is refused, even if its checksum happens
   for size in 0..symbols.size {
     expect decode(typing.spell(symbols[..size])) fails bits.Malformed {}
   }
+}
+
+test "the exact code gives back any marks" (first: Mark, more: List<Mark>, number: show.Number) {
+  marks: List<Mark> = [first] + more
+  intended = Show { ..show_of([marks, marks.reversed()]), formations: [number / 2, number / 2 + 2] }
+  expect decode(exact_code(intended)) == intended
 }

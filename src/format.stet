@@ -25,7 +25,8 @@ import ./grammar
 import ./plan { Group, Original, Plan, Shape }
 import ./roster
 import ./series
-import ./show { Dancer, Mark }
+import ./show { Dancer, Mark, Show }
+import ./spelling
 import ./typing { Symbol }
 
 pub type Grid = Int where 1 <= it <= 1000
@@ -57,6 +58,39 @@ pub fn write(planned: Plan) -> List<Symbol> {
   }
 
   out.symbols
+}
+
+// Lists everyone's exact marks, with no search and no choices to get wrong.
+pub fn write_exact(routine: Show) -> List<Symbol> {
+  proved require show.is_valid(routine)
+  claim never panics
+  claim terminates
+  claim grammar.is_exact_code_of(grammar.bits_of(result), routine)
+
+  var out = Writer()
+  series.put_numbers(edit out, routine.dancers)
+  series.put_numbers(edit out, routine.formations)
+  spec heading = out.bits()
+  for f, marks in routine.marks {
+    invariant out.bits() == heading + spelling.listings(routine.marks, f)
+
+    put_listing(edit out, marks)
+  }
+
+  proof bits.symbols_hold_the_bits(out)
+  proof spelling.exact_code_reads_back(grammar.bits_of(out.symbols), routine)
+  out.symbols
+}
+
+fn put_listing(edit out: Writer, marks: [Mark]) {
+  require marks.size > 0
+  claim out.bits() == old out.bits() + spelling.listing(marks)
+
+  roster.put_everyone(edit out)
+  put_kind(edit out, :stragglers)
+  put_below(edit out, grids.size - 1, grids.size)
+  series.put_plain_column(edit out, marks.map(mark => Int(mark.x)))
+  series.put_plain_column(edit out, marks.map(mark => Int(mark.y)))
 }
 
 pub fn read(symbols: [Symbol]) -> Plan fails Malformed {

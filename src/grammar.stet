@@ -1,6 +1,6 @@
 // The format again, as a grammar for the proofs. None of this runs. Each function reads one part of
 // a code from position `at`, and returns none if the bits end too soon or break a limit.
-import ./show { Mark }
+import ./show { Mark, Show }
 import ./typing { Symbol }
 
 part lemmas/grammar
@@ -433,4 +433,13 @@ pub spec fn exact_code(bits: [Bool]) -> ExactCode? {
   }
 
   ExactCode { dancers: cast.values, formations: program.values, listings_start: program.end }
+}
+
+pub spec fn is_exact_code_of(bits: [Bool], routine: Show) -> Bool {
+  exact_code(bits) is some(exact)
+    and exact.dancers == routine.dancers
+    and exact.formations == routine.formations
+    and every f, marks in routine.marks {
+      lists(bits, exact.listings_start, f, routine.dancers.size, marks)
+    }
 }

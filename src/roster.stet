@@ -8,6 +8,7 @@
 import ./bits { Malformed, Reader, Sink, put_below, put_natural, put_signed }
 import ./grammar
 import ./show { Dancer, max_dancers }
+import ./spelling
 
 pub type Pool = Int where 1 <= it <= max_dancers
 
@@ -20,6 +21,12 @@ pub fn put<S: Sink>(edit out: S, picks: [Dancer], pool: Pool) {
   style = shortest_style(picks, pool)
   put_below(edit out, Int(style), Style.all.size)
   put_in_style(edit out, style, picks, pool)
+}
+
+pub fn put_everyone<S: Sink>(edit out: S) {
+  claim out.written() == bits.followed_by(old out.written(), spelling.below(0, 4))
+
+  put_below(edit out, Int(Style.everyone), Style.all.size)
 }
 
 fn shortest_style(picks: [Dancer], pool: Pool) -> Style {

@@ -1,7 +1,7 @@
 // The bits that the writer puts for each part of a code, and proofs that the grammar reads them
 // back. None of this runs.
 import ./grammar { Field, Series }
-import ./show { Number }
+import ./show { Mark, Number, Show }
 
 pub spec fn holds(bits: [Bool], at: Int, part: [Bool]) -> Bool {
   0 <= at and at + part.size <= bits.size and every i in 0..part.size { bits[at + i] == part[i] }
@@ -244,4 +244,93 @@ proof fn places_read_back(bits: [Bool], at: Int, values: [Int], least: Int, spre
     below_reads_back(bits, at, values[0] - least, spread + 1)
     places_read_back(bits, at + first.size, values[1..], least, spread)
   }
+}
+
+// The roster of everyone, the kind for stragglers, the finest grid, and the two columns.
+pub spec fn listing(marks: [Mark]) -> [Bool] {
+  opaque
+
+  below(0, 4)
+    + below(0, 4)
+    + below(11, 12)
+    + plain_column(marks.map(mark => Int(mark.x)))
+    + plain_column(marks.map(mark => Int(mark.y)))
+}
+
+proof fn listing_reads_back(bits: [Bool], at: Int, marks: [Mark]) {
+  require marks.size > 0, holds(bits, at, listing(marks))
+  claim grammar.listing(bits, at, marks.size) is some(found)
+    and found.is_of(marks)
+    and found.end == at + listing(marks).size
+
+  (first, grid) = (below(0, 4), below(11, 12))
+  heading = first + first + grid
+  (xs, ys) = (marks.map(mark => Int(mark.x)), marks.map(mark => Int(mark.y)))
+  holds_each(bits, at, heading + plain_column(xs), plain_column(ys))
+  holds_each(bits, at, heading, plain_column(xs))
+  holds_each(bits, at, first + first, grid)
+  holds_each(bits, at, first, first)
+  below_reads_back(bits, at, 0, 4)
+  below_reads_back(bits, at + first.size, 0, 4)
+  below_reads_back(bits, at + 2 * first.size, 11, 12)
+  plain_column_reads_back(bits, at + heading.size, xs)
+  plain_column_reads_back(bits, at + heading.size + plain_column(xs).size, ys)
+}
+
+// The first `count` formations.
+pub spec fn listings(formations: [List<Mark>], count: Int) -> [Bool] {
+  decreases count
+
+  if 0 < count <= formations.size {
+    listings(formations, count - 1) + listing(formations[count - 1])
+  } else {
+    []
+  }
+}
+
+proof fn listings_read_back(
+  bits: [Bool],
+  at: Int,
+  formations: [List<Mark>],
+  count: Int,
+  cast: Int,
+) {
+  require 0 <= count <= formations.size, cast > 0, every marks in formations { marks.size == cast }
+  require holds(bits, at, listings(formations, count))
+  claim grammar.listings(bits, at, count, cast) == at + listings(formations, count).size
+  claim every f in 0..count { grammar.lists(bits, at, f, cast, formations[f]) }
+  decreases count
+
+  if count > 0 {
+    earlier = listings(formations, count - 1)
+    holds_each(bits, at, earlier, listing(formations[count - 1]))
+    listings_read_back(bits, at, formations, count - 1, cast)
+    listing_reads_back(bits, at + earlier.size, formations[count - 1])
+  }
+}
+
+pub spec fn exact_code(routine: Show) -> [Bool] {
+  numbers(routine.dancers)
+    + numbers(routine.formations)
+    + listings(routine.marks, routine.marks.size)
+}
+
+pub proof fn exact_code_reads_back(bits: [Bool], routine: Show) {
+  require show.is_valid(routine),
+    holds(bits, 0, exact_code(routine)),
+    grammar.is_end(bits, exact_code(routine).size)
+  claim grammar.is_exact_code_of(bits, routine)
+
+  (cast, program) = (numbers(routine.dancers), numbers(routine.formations))
+  holds_each(bits, 0, cast + program, listings(routine.marks, routine.marks.size))
+  holds_each(bits, 0, cast, program)
+  numbers_read_back(bits, 0, routine.dancers, 5000)
+  numbers_read_back(bits, cast.size, routine.formations, 1000)
+  listings_read_back(
+    bits,
+    cast.size + program.size,
+    routine.marks,
+    routine.marks.size,
+    routine.dancers.size,
+  )
 }

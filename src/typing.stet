@@ -31,10 +31,30 @@ const polynomial: u32 = 0x1C1ACF
 const first_register: Register = 0xDA9CE
 
 pub fn spell(symbols: [Symbol]) -> Text {
+  claim parse(result) == symbols
+
   var text = ""
-  for symbol in symbols { text.push_char(characters[symbol]) }
-  for symbol in check_symbols(checksum(symbols)) { text.push_char(characters[symbol]) }
+  add_symbols(edit text, symbols)
+  add_symbols(edit text, check_symbols(checksum(symbols)))
+  prove symbols_in(text)[..symbols.size] == symbols
   text
+}
+
+fn add_symbols(edit text: Text, symbols: [Symbol]) {
+  claim symbols_in(text) == symbols_in(old text) + symbols
+    and is_legible(text) == is_legible(old text)
+
+  for at, symbol in symbols {
+    invariant symbols_in(text) == symbols_in(old text) + symbols[..at]
+      and is_legible(text) == is_legible(old text)
+
+    prove value_of(Int(characters[symbol])) == symbol
+        and not is_separator(Int(characters[symbol])) by {
+      cases symbol
+    }
+
+    add_character(edit text, characters[symbol])
+  }
 }
 
 pub fn in_blocks(code: Str) -> Text {

@@ -240,3 +240,15 @@ pub proof fn listings_have_no_gap(bits: [Bool], at: Int, count: Int, cast: Int) 
     every f in 0..=count { listings(bits, at, f, cast) is not none }
   }
 }
+
+pub proof fn a_listing_has_one_meaning(
+  bits: [Bool],
+  at: Int,
+  f: Int,
+  cast: Int,
+  some_marks: [Mark],
+  others: [Mark],
+) {
+  require lists(bits, at, f, cast, some_marks), lists(bits, at, f, cast, others)
+  claim some_marks == others
+}
