@@ -1,7 +1,7 @@
 // Decides the order in which a formation's dancers are placed. A repeat, which copies part of its
 // own formation, has to be held back until its sources have their marks. That may break up other
 // groups, so it's kept only if the whole formation comes out shorter.
-import parallel
+import cores
 import ./chooser
 import ./copy_search { Likeness }
 import ./draft { Draft, Goal }
@@ -24,13 +24,14 @@ pub fn arrange(goal: Goal, take leads: List<Lead>) -> Draft {
   }
 
   blank = Draft(goal)
-  var opening = parallel.map(others, lead => offers.make(lead, goal, blank)).join([])
+  var opening = cores.map(others, lead => offers.make(lead, goal, blank)).join([])
   opening.retain(offer => offer.saving(goal) > 0)
 
-  var kept = List<Likeness>(), held = Set<Dancer>(), best = place_in_stages(goal, opening, [])
+  var kept = List<Likeness>(), held = Set<Dancer>()
+  var best = chooser.place_ready_on_two_cores(blank, goal, opening)
   loop {
     repeats = take_most_promising(edit untried, goal, best, held.keys())
-    trials = parallel.map(repeats, repeat => place_in_stages(goal, opening, kept + [repeat]))
+    trials = cores.map(repeats, repeat => place_in_stages(goal, opening, kept + [repeat]))
     winner = trials.find_min_by(trial => trial.bits) else return best
     if trials[winner].bits >= best.bits { return best }
     for at, trial in trials {
@@ -69,7 +70,7 @@ fn take_most_promising(
   held: [Dancer],
 ) -> List<Likeness> {
   untried.retain(repeat => repeat.pairs.size >= offers.min_members)
-  var promises = parallel.map(untried, repeat => promise(repeat, goal, best, held))
+  var promises = cores.map(untried, repeat => promise(repeat, goal, best, held))
   var chosen = List<Likeness>()
   while chosen.size < trials_per_round and promises.find_max_by(bits => bits) is some(at) {
     if promises.swap_remove(at) <= 0.0 { break }

@@ -1,12 +1,20 @@
 // Chooses the groups that describe a formation. Finding the very best choice is a set cover
 // problem, so this is greedy: it takes the offer that saves the most bits, again and again.
-import parallel
+import cores
 import ./draft { Draft, Goal }
 import ./offers { Offer }
 
 // Places everyone who's ready. The opening offers may have been made for an earlier draft.
 pub fn place_ready(current: Draft, goal: Goal, opening: [Offer]) -> Draft {
-  drafts = parallel.map(Priority.all, priority => place_by(priority, current, goal, opening))
+  shortest(Priority.all.map(priority => place_by(priority, current, goal, opening)))
+}
+
+// The same, for a caller that isn't already using the other cores.
+pub fn place_ready_on_two_cores(current: Draft, goal: Goal, opening: [Offer]) -> Draft {
+  shortest(cores.map(Priority.all, priority => place_by(priority, current, goal, opening)))
+}
+
+fn shortest(drafts: [Draft]) -> Draft {
   drafts.min_by(finished => finished.bits) else panic("there's a draft for each priority")
 }
 

@@ -1,5 +1,5 @@
 // From a show to its code, and back.
-import parallel
+import cores
 import ./arranger
 import ./copy_search { Search }
 import ./curve_search
@@ -12,15 +12,34 @@ import ./plan { Group, Plan }
 import ./show { Mark, Rules, Show }
 import ./typing
 
-pub fn encode(intended: Show, rules: Rules) -> Text {
+// Searches for a short code. Nothing is proved of this, so what it returns has to go through
+// `encode`.
+pub fn propose(intended: Show, rules: Rules) -> Text {
+  typing.spell(format.write(describe(intended, rules)))
+}
+
+// Returns the proposed code if it keeps the rules, and otherwise the exact one.
+pub fn encode(intended: Show, rules: Rules, proposed: Text?) -> Text {
+  proved require show.is_valid(intended)
+  claim never panics
+  claim terminates
   claim show.keeps_show(rules, intended, decode(result))
+  claim if proposed is some(code)
+      and decode(code) returns given
+      and show.keeps_show(rules, intended, given) {
+    result == code
+  }
 
-  code = typing.spell(format.write(describe(intended, rules)))
+  if proposed is some(code) and keeps_rules(code, intended, rules) { return code }
+  exact = exact_code(intended)
+  proof show.a_show_keeps_itself(rules, intended)
+  if keeps_rules(exact, intended, rules) { exact } else { panic("this is proved never to happen") }
+}
 
-  // The search isn't trusted. What's checked is the text itself, read as a dancer would read it.
-  given = decode(code) catch _ { panic("the encoder wrote a code that can't be read") }
-  if not rules.accept(intended, given) { panic("the encoder wrote a code that breaks the rules") }
-  code
+// What's checked is the text itself, read as a dancer would read it.
+fn keeps_rules(code: Str, intended: Show, rules: Rules) -> Bool {
+  given = decode(code) catch _ { return false }
+  rules.accept(intended, given)
 }
 
 // Every valid show has this code, though it's a long one.
@@ -72,28 +91,53 @@ pub fn read_plan(code: Str) -> Plan { format.read(typing.parse(code)) }
 // Patterns are found among the intended marks, which rounding hasn't blurred. A copy is then fitted
 // to the marks that the earlier choices gave.
 fn describe(intended: Show, rules: Rules) -> Plan {
-  layouts = parallel.map(intended.marks, marks => Layout(marks))
+  layouts = cores.map(intended.marks, marks => Layout(marks))
   var groups = List<List<Group>>(), earlier = List<List<Mark>>()
-  for at, marks in intended.marks {
-    goal = Goal(rules, marks, earlier)
-    chosen = arranger.arrange(goal, find_leads(layouts[..at + 1], goal.slack()))
-    groups.push(chosen.groups)
-    earlier.push(chosen.placed.map(mark => mark else panic("a finished draft places everyone")))
+  for first in 0..layouts.size by formations_at_once {
+    end = min(first + formations_at_once, layouts.size)
+    for leads in take find_leads(layouts[..end], first, draft.slack(rules)) {
+      chosen = arranger.arrange(Goal(rules, intended.marks[groups.size], earlier), leads)
+      groups.push(chosen.groups)
+      earlier.push(chosen.placed.map(mark => mark else panic("a finished draft places everyone")))
+    }
   }
 
   Plan { dancers: intended.dancers, formations: intended.formations, groups }
 }
 
-// Returns the patterns in the last of the layouts.
-fn find_leads(layouts: [Layout], slack: F64) -> List<Lead> {
-  last = layouts.size - 1
-  (chains, likenesses) = parallel.both_complete(
-    () => curve_search.find_chains(layouts[last], slack),
-    () => parallel.filled_by(layouts.size, at => {
-      Search { target: layouts[last], source: layouts[at], back: last - at, slack }.likenesses()
-    }),
-  )
+// That's enough to keep the cores busy, without holding all of a long show's leads in memory.
+const formations_at_once = 16
 
-  chains.map(chain => Lead.chain(chain))
-    + likenesses.join([]).map(likeness => Lead.likeness(likeness))
+// Returns the patterns in each of the layouts from `first` on.
+fn find_leads(layouts: [Layout], first: Size, slack: F64) -> List<List<Lead>> {
+  // Each formation is two jobs, so that even a show of one has the use of two cores.
+  found = cores.map(List.filled_by(2 * (layouts.size - first), job => job), job => {
+    last = first + job / 2
+    if job % 2 == 0 {
+      find_chains(layouts[last], slack)
+    } else {
+      find_likenesses(layouts[..last + 1], slack)
+    }
+  })
+
+  found.chunks(2).map(jobs => jobs.join([]))
+}
+
+fn find_chains(floor: Layout, slack: F64) -> List<Lead> {
+  curve_search.find_chains(floor, slack).map(chain => Lead.chain(chain))
+}
+
+// Returns the copies in the last of the layouts.
+fn find_likenesses(layouts: [Layout], slack: F64) -> List<Lead> {
+  last = layouts.size - 1
+  likenesses = List.filled_by(
+    layouts.size,
+    at => Search {
+      target: layouts[last],
+      source: layouts[at],
+      back: last - at,
+      slack,
+    }.likenesses(),
+  )
+  likenesses.join([]).map(likeness => Lead.likeness(likeness))
 }

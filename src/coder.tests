@@ -62,3 +62,19 @@ test "the exact code gives back any marks" (first: Mark, more: List<Mark>, numbe
   intended = Show { ..show_of([marks, marks.reversed()]), formations: [number / 2, number / 2 + 2] }
   expect decode(exact_code(intended)) == intended
 }
+
+test "a proposal that's missing, damaged or breaks a rule gives way to the exact code" {
+  pair = row(2, (0, 0), (500, 0))
+  intended = show_of([pair])
+  proposed: Text? = each(
+    none,
+    "",
+    checked_code([pair])[1..],
+    checked_code([pair.reversed()]),
+    checked_code([moved(pair, 0, 200)]),
+    exact_code(show_of([row(2, (0, 0), (499, 0))])),
+    exact_code(Show { ..intended, dancers: [1, 3] }),
+  )
+
+  expect encode(intended, staging.usual, proposed) == exact_code(intended)
+}

@@ -42,7 +42,9 @@ fn extent(marks: [Mark], coordinate: fn(Mark) -> Int) -> Int {
 }
 
 // How far a search lets a mark be from a pattern. The marks are themselves rounded to millimetres.
-pub fn Goal.slack(self) -> F64 { F64(@rules.tolerance + 1) }
+pub fn slack(rules: Rules) -> F64 { F64(rules.tolerance + 1) }
+
+pub fn Goal.slack(self) -> F64 { slack(@rules) }
 
 pub fn Goal.context(self) -> format.Context {
   format.Context { cast_size: @intended.size, formations_before: @earlier.size }

@@ -2,11 +2,12 @@
 import cli
 import io
 import system
+import tasks
 import ./coder
 import ./explain
 import ./promises
 import ./sheet { Metres }
-import ./show { Number, Rules }
+import ./show { Number, Rules, Show }
 import ./typing
 
 // Compresses dancers' floor marks into a code that's short enough to send as a text message.
@@ -57,8 +58,7 @@ fn read_code(words: [Text]) -> Text {
 }
 
 fn run_encode(file: cli.FileOrDash, options: Encode) {
-  // The very text that's printed expands into rows that keep the rules, for the sheet that was
-  // read.
+  // The very text that's printed expands into rows that keep the rules for the sheet's rows.
   claim before print_code(printed) {
     any read_text(_) returned source {
       promises.keeps_rows(
@@ -69,12 +69,18 @@ fn run_encode(file: cli.FileOrDash, options: Encode) {
     }
   }
 
+  // Every valid sheet gets a code, whatever the search does.
+  claim after read_text(_) returned source {
+    if sheet.read_rows(source) returns rows and sheet.is_complete(rows.0) { print_code called }
+  }
+
   claim if succeeds { print_code.calls.size == 1 and print_code returned _ }
 
   csv = read_text(file.path())
   intended = sheet.parse(csv)
   rules = Rules { tolerance: options.tolerance.units, spacing: options.spacing.units }
-  code = coder.encode(intended, rules)
+  proposed = attempt(search_time(intended), () => coder.propose(intended, rules))
+  code = coder.encode(intended, rules, proposed)
   text = if options.blocks { typing.in_blocks(code) } else { code }
   proof promises.a_kept_show_keeps_its_rows(
     rules,
@@ -83,11 +89,25 @@ fn run_encode(file: cli.FileOrDash, options: Encode) {
     coder.decode(text),
   )
   print_code(text)
+  if proposed != code {
+    io.print_error("dancecode: the search gave up, so this code is a long one")
+  }
 
   dancers = intended.dancers.size.with_noun("dancer")
   formations = intended.formations.size.with_noun("formation")
   messages = typing.message_count(text.size).with_noun("text message")
   io.print_error("{dancers} in {formations}: {text.size} characters, {messages}")
+}
+
+// This is processor time, and is many times what a real show takes.
+fn search_time(intended: Show) -> Duration {
+  60s + 2ms * (intended.dancers.size * intended.formations.size)
+}
+
+// Returns none if the search panics, or runs out of time or memory.
+fn attempt(time_limit: Duration, search: concurrent fn() -> Text) -> Text? {
+  limits = tasks.Limits { cpu: :total(time_limit) }
+  tasks.isolated(limits: limits, search) catch tasks.StopReport(_) { return none }
 }
 
 fn print_code(code: Str) {

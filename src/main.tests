@@ -1,5 +1,6 @@
 // These tests run the real main on a simulated machine.
 import random
+import sim
 import server/scenarios { CommandResult, run_command }
 import ./show { Mark }
 import ./staging { crowd, jittered, mirrored, row }
@@ -154,4 +155,18 @@ test "each row of an untidy sheet reaches its own dancer" (
       expect printed_cues(own) == given.filter(other => other.dancer == cue.dancer)
     }
   })
+}
+
+test "a search that panics or never ends is given up" {
+  sim.allow_panics(2)
+  expect attempt(1s, () => "CODE") == "CODE"
+  expect attempt(1s, () => panic("a bug in the search")) is none
+  expect attempt(100ms, () => {
+    var text = ""
+    while text.size < 2 {
+      text = if text.is_empty() { "0" } else { "" }
+    }
+
+    text
+  }) is none
 }

@@ -41,6 +41,8 @@ Problem is Shown {
 }
 
 pub fn parse(text: Str) -> Show {
+  claim never panics
+  claim terminates
   claim if succeeds { is_show_of(result, read_rows(text).0) }
 
   // No sheet whose rows can be read is refused without a reason.
@@ -52,6 +54,8 @@ pub fn parse(text: Str) -> Show {
 
 // Returns the rows in the sheet's order, and the line that each is on.
 pub fn read_rows(text: Str) -> (List<Row>, List<Int>) {
+  claim never panics
+  claim terminates
   claim if succeeds { result.0.size == result.1.size }
 
   var reader = csv.reader(text, ',')
@@ -268,6 +272,7 @@ pub spec fn has_row(routine: Show, row: Row) -> Bool {
 // Returns a sheet of everyone's marks, or of one dancer's.
 pub fn format(routine: Show, only: Number? = none) -> Text {
   proved require show.is_rectangular(routine)
+  claim never panics
   claim result == listing(rows_of(routine), only)
 
   var text = "formation,dancer,x,y\n"

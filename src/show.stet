@@ -97,6 +97,10 @@ pub spec fn keeps_show(rules: Rules, intended: Show, given: Show) -> Bool {
     }
 }
 
+pub proof fn a_show_keeps_itself(rules: Rules, routine: Show) {
+  claim keeps_show(rules, routine, routine)
+}
+
 fn Rules.accept_formation(self, intended: [Mark], given: [Mark]) -> Bool {
   claim result == keeps_formation(self, intended, given)
 

@@ -68,10 +68,12 @@ pub fn shuffled(take marks: List<Mark>, seed: Int = 3) -> List<Mark> {
 
 fn distance(a: Mark, b: Mark) -> F64 { (F64(a.x - b.x).powi(2) + F64(a.y - b.y).powi(2)).sqrt() }
 
-// Encodes the formations, and judges the code by the spec's words, with none of the coder's checks.
+// Encodes the formations, and judges the code by the spec's words as well as by the coder's check.
+// It has to be the search's own code, or the exact one would hide the search's bugs.
 pub fn checked_code(formations: List<List<Mark>>, rules: Rules = usual) -> Text {
   intended = show_of(formations)
-  code = coder.encode(intended, rules)
+  code = coder.propose(intended, rules)
+  expect coder.encode(intended, rules, code) == code
   given = coder.decode(code)
   expect given.dancers == intended.dancers and given.formations == intended.formations
   expect given.marks.map(marks => marks.size) == formations.map(marks => marks.size)

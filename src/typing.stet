@@ -58,6 +58,7 @@ fn add_symbols(edit text: Text, symbols: [Symbol]) {
 }
 
 pub fn in_blocks(code: Str) -> Text {
+  claim never panics
   claim symbols_in(result) == symbols_in(code) and is_legible(result) == is_legible(code)
 
   var text = ""
