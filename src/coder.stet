@@ -32,8 +32,10 @@ pub fn encode(intended: Show, rules: Rules, proposed: Text?) -> Text {
 
   if proposed is some(code) and keeps_rules(code, intended, rules) { return code }
   exact = exact_code(intended)
+
+  // It's proved that this passes. Checking it anyway also guards against a fault in the toolchain.
   proof show.a_show_keeps_itself(rules, intended)
-  if keeps_rules(exact, intended, rules) { exact } else { panic("this is proved never to happen") }
+  if keeps_rules(exact, intended, rules) { exact } else { panic("the exact code keeps any rules") }
 }
 
 // What's checked is the text itself, read as a dancer would read it.
@@ -106,7 +108,7 @@ fn describe(intended: Show, rules: Rules) -> Plan {
 }
 
 // That's enough to keep the cores busy, without holding all of a long show's leads in memory.
-const formations_at_once = 16
+const formations_at_once = 8
 
 // Returns the patterns in each of the layouts from `first` on.
 fn find_leads(layouts: [Layout], first: Size, slack: F64) -> List<List<Lead>> {

@@ -99,9 +99,10 @@ fn run_encode(file: cli.FileOrDash, options: Encode) {
   io.print_error("{dancers} in {formations}: {text.size} characters, {messages}")
 }
 
-// This is processor time, and is many times what a real show takes.
+// This is processor time. The exact code is far longer than a found one, so the limit is generous:
+// a patterned show of 5,000 dancers takes about 2.5 ms for each mark.
 fn search_time(intended: Show) -> Duration {
-  60s + 2ms * (intended.dancers.size * intended.formations.size)
+  60s + 20ms * (intended.dancers.size * intended.formations.size)
 }
 
 // Returns none if the search panics, or runs out of time or memory.
