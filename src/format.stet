@@ -96,7 +96,10 @@ fn put_listing(edit out: Writer, marks: [Mark]) {
 pub fn read(symbols: [Symbol]) -> Plan fails Malformed {
   spec all_bits = grammar.bits_of(symbols)
   claim never panics
-  claim if succeeds { grammar.is_code(symbols) }
+  claim if succeeds {
+    grammar.is_code(symbols) and result.groups.size == result.formations.size
+  }
+
   claim if grammar.exact_code(all_bits) is some(exact) {
     succeeds
       and result.dancers == exact.dancers

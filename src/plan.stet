@@ -90,6 +90,7 @@ pub fn Plan.expand(self) -> Show fails Malformed {
     result.dancers == @dancers
       and result.formations == @formations
       and result.marks.size == @groups.size
+      and every marks in result.marks { marks.size == @dancers.size }
   }
 
   claim if @dancers.size <= show.max_dancers
