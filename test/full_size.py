@@ -57,7 +57,7 @@ def production_number():
 def run(command, text):
     started = time.monotonic()
     done = subprocess.run([os.environ["PROGRAM"], *command], input=text, text=True, capture_output=True)
-    assert done.returncode == 0, done.stderr
+    assert done.returncode == 0 and "gave up" not in done.stderr, done.stderr
     return done.stdout, time.monotonic() - started
 
 
@@ -74,9 +74,9 @@ def from_sheet(text):
     return [(f, d, (round(float(x) * 1000), round(float(y) * 1000))) for f, d, x, y in rows]
 
 
-def check(title, formations, most_characters):
+def check(title, formations, most_characters, tolerance=TOLERANCE):
     sheet = to_sheet(formations)
-    code, encoding = run(["encode", "-"], sheet)
+    code, encoding = run(["encode", "-", "--tolerance", str(tolerance / 1000)], sheet)
     decoded, decoding = run(["decode"], code)
     run(["explain"], code)
     length = len(code.strip())
@@ -86,7 +86,7 @@ def check(title, formations, most_characters):
     intended, given = from_sheet(sheet), from_sheet(decoded)
     assert [row[:2] for row in given] == [row[:2] for row in intended]
     moves = [(before[2], after[2]) for before, after in zip(intended, given)]
-    assert all(math.dist(before, after) <= TOLERANCE for before, after in moves)
+    assert all(math.dist(before, after) <= tolerance for before, after in moves)
     cast_size = len(formations[0])
     for start in range(0, len(moves), cast_size):
         for (a, new_a), (b, new_b) in itertools.combinations(moves[start : start + cast_size], 2):
@@ -101,6 +101,13 @@ def main():
     check("no pattern", [crowd(200, 12_000) for _ in number], 5300)
     check("most dancers", [block(100, 45) + moved(crowd(500, 20_000), -30_000)], 1900)
     check("most formations", [crowd(8, 4000) for _ in range(1000)], 28_000)
+
+    # The search has the most to do when nearly everything looks like a pattern.
+    check("all on one mark", [[1000 + 1000j] * 200] * 2, 25)
+    check("only the corners", [[1_000_000 * 1j ** rng.randrange(4) * (1 + 1j) for _ in range(200)]] * 2, 380)
+    check("a crush", [crowd(200, 500) for _ in range(2)], 800)
+    check("a loose tolerance", [rng.sample(block(200, 1), 200) for _ in range(2)], 700, tolerance=30_000)
+    check("no tolerance", number, 950, tolerance=0)
 
 
 if __name__ == "__main__":
