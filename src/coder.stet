@@ -5,7 +5,6 @@ import ./copy_search { Search }
 import ./curve_search
 import ./draft { Goal }
 import ./format
-import ./grammar
 import ./layout { Layout }
 import ./offers { Lead }
 import ./plan { Group, Plan }
@@ -51,28 +50,7 @@ fn exact_code(intended: Show) -> Text {
   claim terminates
   claim decode(result) == intended
 
-  symbols = format.write_exact(intended)
-  proof exact_symbols_expand(symbols, intended)
-  typing.spell(symbols)
-}
-
-proof fn exact_symbols_expand(symbols: [typing.Symbol], intended: Show) {
-  require show.is_valid(intended), grammar.is_exact_code_of(grammar.bits_of(symbols), intended)
-  claim if format.read(symbols) returns planned { planned.expand() == intended }
-
-  if format.read(symbols) returns planned
-      and grammar.exact_code(grammar.bits_of(symbols)) is some(exact) {
-    prove every f, marks in intended.marks { plan.listed_marks(planned.groups[f]) == marks } by {
-      grammar.a_listing_has_one_meaning(
-        grammar.bits_of(symbols),
-        exact.listings_start,
-        f,
-        intended.dancers.size,
-        plan.listed_marks(planned.groups[f]),
-        marks,
-      )
-    }
-  }
+  typing.spell(format.write_exact(intended))
 }
 
 pub fn decode(code: Str) -> Show {

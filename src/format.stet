@@ -120,7 +120,6 @@ pub fn read(symbols: [Symbol]) -> Plan fails Malformed {
     invariant grammar.formations(input.bits(), start, formations_before, dancers.size)
       == input.position
 
-    invariant groups.size == formations_before
     invariant if grammar.exact_code(all_bits) is not none {
       grammar.listings(all_bits, start, formations_before, dancers.size) == input.position
         and every f, listed in groups { is_listed(listed, all_bits, start, f, dancers.size) }
@@ -158,7 +157,6 @@ fn read_formation(edit input: Reader, context: Context) -> List<Group> {
 
   var groups = List<Group>(), waiting = show.everyone(context.cast_size)
   while not waiting.is_empty() {
-    invariant waiting.all_distinct(dancer => dancer) and waiting.size <= cast_size
     invariant expected
       == grammar.groups(input.bits(), input.position, waiting.size, cast_size, formations_before)
     invariant if listing is some(listed) {
@@ -198,7 +196,6 @@ pub fn remove_members(edit waiting: List<Dancer>, members: [Dancer]) {
     is_member[member] = true
   }
 
-  proof filter_same(waiting, dancer => not is_member[dancer], dancer => not members.has(dancer))
   waiting.retain(dancer => not is_member[dancer])
 }
 

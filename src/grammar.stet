@@ -1,5 +1,6 @@
 // The format again, as a grammar for the proofs. None of this runs. Each function reads one part of
 // a code from position `at`, and returns none if the bits end too soon or break a limit.
+// For rows, arcs, copies and rosters it only says how many bits they take, and not what they mean.
 import ./show { Mark, Show }
 import ./typing { Symbol }
 

@@ -97,7 +97,6 @@ pub proof fn a_cut_message_is_refused(sent: Str, received: Str, lost: Str) {
   require sent == received + lost, symbols_in(lost).size > 0
   claim if decode(sent) succeeds { decode(received) fails }
 
-  typing.symbols_in_parts(sent, received, lost, "")
   (cut, whole) = (symbols_in(received), symbols_in(sent))
   if cut.size >= 4 {
     grammar.no_code_starts_another(cut[..cut.size - 4], whole[..whole.size - 4])

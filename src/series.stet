@@ -47,7 +47,6 @@ pub fn read_numbers(edit input: Reader, most: Natural) -> List<Number> {
   count = input.natural(4, most - 1) + 1
   var numbers = List<Number>(), next = 0
   while numbers.size < count {
-    invariant numbers.size <= count
     invariant expected == preceded(
       numbers,
       grammar.number_runs(input.bits(), input.position, count - numbers.size, next),

@@ -131,19 +131,8 @@ fn arrange(rows: [Row], lines: [Int]) -> Show {
   dancers = in_order(rows.map(row => row.dancer))
   if dancers.size > max_dancers or formations.size > max_formations { fail Problem.too_large }
 
-  prove every row in rows { formations.has(row.formation) and dancers.has(row.dancer) }
-  prove every formation in formations {
-    any row in rows { row.formation == formation }
-  }
-
   prove every dancer in dancers {
     any row in rows { row.dancer == dancer }
-  }
-
-  prove if is_complete(rows) {
-    every formation in formations {
-      every dancer in dancers { has_mark(rows, formation, dancer) }
-    }
   }
 
   marks = look_up(by_numbers, formations, dancers)
@@ -197,7 +186,6 @@ fn index_marks(rows: [Row], lines: [Int]) -> Map<(Number, Number), Mark> {
 
   var marks = Map<(Number, Number), Mark>()
   for at, row in rows {
-    invariant has_no_repeats(rows[..at])
     invariant every i in 0..at {
       marks.get((rows[i].formation, rows[i].dancer)) == rows[i].mark
     }

@@ -10,9 +10,6 @@ pub spec fn holds(bits: [Bool], at: Int, part: [Bool]) -> Bool {
 pub proof fn holds_each(bits: [Bool], at: Int, first: [Bool], second: [Bool]) {
   require holds(bits, at, first + second)
   claim holds(bits, at, first) and holds(bits, at + first.size, second)
-
-  prove every i in 0..first.size { (first + second)[i] == first[i] }
-  prove every i in 0..second.size { (first + second)[first.size + i] == second[i] }
 }
 
 pub spec fn unsigned(value: Int, width: Int) -> [Bool] {
@@ -27,10 +24,7 @@ proof fn unsigned_reads_back(bits: [Bool], at: Int, value: Int, width: Int) {
   claim grammar.unsigned(bits, at, width) == value
   decreases width
 
-  if width > 0 {
-    holds_each(bits, at, unsigned(value / 2, width - 1), [value % 2 == 1])
-    unsigned_reads_back(bits, at, value / 2, width - 1)
-  }
+  if width > 0 { unsigned_reads_back(bits, at, value / 2, width - 1) }
 }
 
 pub spec fn below(value: Int, bound: Int) -> [Bool] {
@@ -48,7 +42,6 @@ pub proof fn below_reads_back(bits: [Bool], at: Int, value: Int, bound: Int) {
 
   width = bound.bit_width() - 1
   short = (2 << width) - bound
-  prove 1 << width <= bound < 2 << width
   if value < short {
     unsigned_reads_back(bits, at, value, width)
   } else {
@@ -72,12 +65,8 @@ pub proof fn natural_reads_back(bits: [Bool], at: Int, value: Int, order: Int, m
   biased = value + (1 << order)
   width = biased.bit_width() - 1
   extra = width - order
-  prove order <= width <= 33 and 1 << width <= biased < 2 << width
-  holds_each(bits, at, unsigned(0, extra), unsigned(biased, width + 1))
   leading_one(biased, width)
-  holds_each(bits, at + extra, [true], unsigned(biased - (1 << width), width))
   zero_has_no_ones(extra)
-  prove every i in at..at + extra { bits[i] == unsigned(0, extra)[i - at] }
   zeros_read_back(bits, at, extra)
   unsigned_reads_back(bits, at + extra + 1, biased - (1 << width), width)
 }
@@ -86,10 +75,7 @@ proof fn leading_one(value: Int, width: Int) {
   require 0 <= width <= 48, 1 << width <= value < 2 << width
   claim unsigned(value, width + 1) == [true] + unsigned(value - (1 << width), width)
 
-  if width > 0 {
-    prove 1 << width == 2 * (1 << (width - 1))
-    leading_one(value / 2, width - 1)
-  }
+  if width > 0 { leading_one(value / 2, width - 1) }
 }
 
 proof fn zero_has_no_ones(width: Int) {
@@ -149,7 +135,6 @@ pub proof fn numbers_read_back(bits: [Bool], at: Int, values: [Number], most: In
   claim grammar.numbers(bits, at, most) == Series { values, end: at + numbers(values).size }
 
   count = natural(values.size - 1, 4)
-  holds_each(bits, at, count, number_runs(values, 0, 0))
   natural_reads_back(bits, at, values.size - 1, 4, most - 1)
   number_runs_read_back(bits, at + count.size, values, 0, 0)
 }
@@ -168,16 +153,15 @@ proof fn number_runs_read_back(bits: [Bool], at: Int, values: [Number], start: I
     skip = natural(values[start] - next, 1)
     heading = skip + [end == values.size]
     length = if end < values.size { natural(end - start - 1, 2) } else { [] }
-    holds_each(bits, at, heading + length, number_runs(values, end, values[end - 1] + 2))
-    holds_each(bits, at, heading, length)
     holds_each(bits, at, skip, [end == values.size])
+
+    // The skip, the length and the later runs each read back.
     natural_reads_back(bits, at, values[start] - next, 1, 999_999_999)
     if end < values.size {
       natural_reads_back(bits, at + heading.size, end - start - 1, 2, values.size - start - 1)
     }
 
     number_runs_read_back(bits, at + heading.size + length.size, values, end, values[end - 1] + 2)
-    prove range_list(values[start], values[start] + end - start) + values[end..] == values[start..]
   }
 }
 
@@ -222,9 +206,9 @@ pub proof fn plain_column_reads_back(bits: [Bool], at: Int, values: [Int]) {
   } else {
     (least, greatest) = extremes(values)
     (low, spread) = (signed(least, 6), natural(greatest - least, 6))
-    holds_each(bits, at, [true], scatter(values))
-    holds_each(bits, at + 1, low + spread, places(values, least, greatest - least))
     holds_each(bits, at + 1, low, spread)
+
+    // The least value, the spread and the places each read back.
     signed_reads_back(bits, at + 1, least, 6, 1 << 26)
     natural_reads_back(bits, at + 1 + low.size, greatest - least, 6, (1 << 26) - least)
     places_read_back(bits, at + 1 + low.size + spread.size, values, least, greatest - least)
@@ -240,7 +224,6 @@ proof fn places_read_back(bits: [Bool], at: Int, values: [Int], least: Int, spre
 
   if values.size > 0 {
     first = below(values[0] - least, spread + 1)
-    holds_each(bits, at, first, places(values[1..], least, spread))
     below_reads_back(bits, at, values[0] - least, spread + 1)
     places_read_back(bits, at + first.size, values[1..], least, spread)
   }
@@ -303,7 +286,6 @@ proof fn listings_read_back(
 
   if count > 0 {
     earlier = listings(formations, count - 1)
-    holds_each(bits, at, earlier, listing(formations[count - 1]))
     listings_read_back(bits, at, formations, count - 1, cast)
     listing_reads_back(bits, at + earlier.size, formations[count - 1])
   }
@@ -322,8 +304,9 @@ pub proof fn exact_code_reads_back(bits: [Bool], routine: Show) {
   claim grammar.is_exact_code_of(bits, routine)
 
   (cast, program) = (numbers(routine.dancers), numbers(routine.formations))
-  holds_each(bits, 0, cast + program, listings(routine.marks, routine.marks.size))
   holds_each(bits, 0, cast, program)
+
+  // The dancers, the formations and the listings each read back.
   numbers_read_back(bits, 0, routine.dancers, 5000)
   numbers_read_back(bits, cast.size, routine.formations, 1000)
   listings_read_back(

@@ -36,7 +36,6 @@ pub fn spell(symbols: [Symbol]) -> Text {
   var text = ""
   add_symbols(edit text, symbols)
   add_symbols(edit text, check_symbols(checksum(symbols)))
-  prove symbols_in(text)[..symbols.size] == symbols
   text
 }
 
@@ -44,14 +43,8 @@ fn add_symbols(edit text: Text, symbols: [Symbol]) {
   claim symbols_in(text) == symbols_in(old text) + symbols
     and is_legible(text) == is_legible(old text)
 
-  for at, symbol in symbols {
-    invariant symbols_in(text) == symbols_in(old text) + symbols[..at]
-      and is_legible(text) == is_legible(old text)
-
-    prove value_of(Int(characters[symbol])) == symbol
-        and not is_separator(Int(characters[symbol])) by {
-      cases symbol
-    }
+  for symbol in symbols {
+    prove value_of(Int(characters[symbol])) == symbol and not is_separator(Int(characters[symbol]))
 
     add_character(edit text, characters[symbol])
   }
@@ -79,7 +72,6 @@ pub fn in_blocks(code: Str) -> Text {
 fn add_character(edit text: Text, character: Char) {
   claim utf8_chars(text) == utf8_chars(old text) + [Int(character)]
 
-  proof utf8_push(text, Int(character))
   text.push_char(character)
 }
 
@@ -102,7 +94,6 @@ pub fn parse(text: Str) -> List<Symbol> {
     invariant symbols == points[..at].flat_map(point => symbols_for(point))
     invariant every i in 0..at { is_separator(points[i]) or value_of(points[i]) is not none }
 
-    prove points[at] == Int(character)
     if character.is_space() or character == '-' { continue }
     symbols.push(to_symbol(character) else fail Typo.bad_character(character))
   }

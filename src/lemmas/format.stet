@@ -5,15 +5,5 @@ proof fn removing_members(waiting: [Dancer], members: [Dancer]) {
   require every member in members { waiting.has(member) }
   claim waiting.count(dancer => not members.has(dancer)) == waiting.size - members.size
 
-  if members.last() is some(last) {
-    removing_members(waiting, members[..members.size - 1])
-    if waiting.find_where(dancer => dancer == last) is some(at) {
-      count_differs_at(
-        waiting,
-        at,
-        dancer => not members.has(dancer),
-        dancer => not members[..members.size - 1].has(dancer),
-      )
-    }
-  }
+  if members.last() is some(last) { removing_members(waiting, members[..members.size - 1]) }
 }

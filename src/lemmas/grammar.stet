@@ -235,20 +235,9 @@ pub proof fn no_code_starts_another(cut: [Symbol], whole: [Symbol]) {
   prove bits_of(cut).is_prefix_of(bits_of(whole))
 }
 
+// If the last listing can be read, so can each one before it.
 pub proof fn listings_have_no_gap(bits: [Bool], at: Int, count: Int, cast: Int) {
   claim if listings(bits, at, count, cast) is not none {
     every f in 0..=count { listings(bits, at, f, cast) is not none }
   }
-}
-
-pub proof fn a_listing_has_one_meaning(
-  bits: [Bool],
-  at: Int,
-  f: Int,
-  cast: Int,
-  some_marks: [Mark],
-  others: [Mark],
-) {
-  require lists(bits, at, f, cast, some_marks), lists(bits, at, f, cast, others)
-  claim some_marks == others
 }

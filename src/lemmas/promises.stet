@@ -8,17 +8,6 @@ pub proof fn a_kept_show_keeps_its_rows(rules: Rules, written: [Row], intended: 
 
   printed = sheet.rows_of(given)
   rows_so_far(given, given.formations.size, 0)
-  prove every row in written { sheet.has_mark(printed, row.formation, row.dancer) }
-  prove every row in printed { sheet.has_mark(written, row.formation, row.dancer) }
-  prove every meant in written {
-    every row in printed {
-      if same_numbers(meant, row) {
-        squared_gap(meant.mark, row.mark) <= rules.tolerance * rules.tolerance
-      }
-    }
-  } by {
-    row_is_near(rules, intended, given, meant, row)
-  }
 
   prove every mine in printed {
     every yours in printed {
@@ -51,23 +40,6 @@ spec fn position(numbers: [show.Number], number: show.Number) -> Int {
   numbers.find_where(other => other == number) else 0
 }
 
-proof fn row_is_at_its_numbers(routine: Show, row: Row) {
-  require show.is_valid(routine), sheet.has_row(routine, row)
-  claim routine.formations[position(routine.formations, row.formation)] == row.formation
-  claim routine.dancers[position(routine.dancers, row.dancer)] == row.dancer
-  claim routine.marks[position(routine.formations, row.formation)][position(
-    routine.dancers, row.dancer,
-  )] == row.mark
-}
-
-proof fn row_is_near(rules: Rules, intended: Show, given: Show, meant: Row, row: Row) {
-  require show.keeps_show(rules, intended, given), corresponds(intended, given, meant, row)
-  claim squared_gap(meant.mark, row.mark) <= rules.tolerance * rules.tolerance
-
-  row_is_at_its_numbers(intended, meant)
-  row_is_at_its_numbers(given, row)
-}
-
 proof fn rows_keep_their_spacing(
   rules: Rules,
   intended: Show,
@@ -80,10 +52,6 @@ proof fn rows_keep_their_spacing(
     corresponds(intended, given, yours.0, yours.1)
   claim if are_too_close(rules, mine.1, yours.1) { are_too_close(rules, mine.0, yours.0) }
 
-  row_is_at_its_numbers(intended, mine.0)
-  row_is_at_its_numbers(given, mine.1)
-  row_is_at_its_numbers(intended, yours.0)
-  row_is_at_its_numbers(given, yours.1)
   f = position(given.formations, mine.1.formation)
   pair_keeps_its_spacing(
     rules,
@@ -105,9 +73,6 @@ proof fn pair_keeps_its_spacing(
   claim if squared_gap(given[a], given[b]) < rules.spacing * rules.spacing {
     squared_gap(intended[a], intended[b]) < rules.spacing * rules.spacing
   }
-
-  prove squared_gap(given[a], given[b]) == squared_gap(given[b], given[a])
-  prove squared_gap(intended[a], intended[b]) == squared_gap(intended[b], intended[a])
 }
 
 proof fn rows_so_far(routine: Show, f: Int, d: Int) {
@@ -134,7 +99,6 @@ proof fn rows_so_far(routine: Show, f: Int, d: Int) {
 
   if d > 0 {
     rows_so_far(routine, f, d - 1)
-    prove rows[rows.size - 1] == sheet.row_at(routine, f, d - 1)
   } else if f > 0 {
     rows_so_far(routine, f - 1, routine.dancers.size)
   }

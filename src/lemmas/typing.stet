@@ -3,9 +3,6 @@ part of typing
 pub proof fn symbols_in_parts(text: Str, first: Str, second: Str, third: Str) {
   require text == first + second + third
   claim symbols_in(text) == symbols_in(first) + symbols_in(second) + symbols_in(third)
-
-  utf8_chars_join(first, second)
-  utf8_chars_join(first.bytes + second.bytes, third)
 }
 
 // However long a code is, any change within four neighboring symbols makes it fail the check.
@@ -19,13 +16,11 @@ pub proof fn short_burst_is_caught(sent: [Symbol], typed: [Symbol], start: Int) 
   intact_leaves_no_remainder(sent)
   intact_leaves_no_remainder(typed)
   same_ending_keeps_a_difference(sent, typed, end)
-  prove sent[..from] == typed[..from]
   remainder_of_four_more(sent, from)
   remainder_of_four_more(typed, from)
   register = remainder(sent[..from])
   flush_keeps_a_difference(register ^ packed(sent, from), register ^ packed(typed, from))
   mixing_keeps_a_difference(register, packed(sent, from), packed(typed, from))
-  prove every at in from..end { sent[at] == typed[at] }
 }
 
 spec fn packed(symbols: [Symbol], from: Int) -> Register {
@@ -48,8 +43,6 @@ proof fn intact_leaves_no_remainder(symbols: [Symbol]) {
 
   end = symbols.size - check_size
   remainder_of_four_more(symbols, end)
-  prove packed(symbols, end) == remainder(symbols[..end])
-  prove symbols[..symbols.size] == symbols
   nothing_flushes_to_nothing(remainder(symbols[..end]))
 }
 
@@ -57,10 +50,6 @@ proof fn remainder_of_four_more(symbols: [Symbol], from: Int) {
   require 0 <= from <= symbols.size - check_size
   claim remainder(symbols[..from + check_size])
     == flush(remainder(symbols[..from]) ^ packed(symbols, from))
-
-  prove every at in from..from + check_size {
-    remainder(symbols[..at + 1]) == absorb(remainder(symbols[..at]), symbols[at])
-  }
 
   absorb_four(
     remainder(symbols[..from]),
@@ -75,6 +64,7 @@ proof fn remainder_of_four_more(symbols: [Symbol], from: Int) {
 proof fn absorb_four(register: Register, a: Symbol, b: Symbol, c: Symbol, d: Symbol) {
   claim absorb(absorb(absorb(absorb(register, a), b), c), d) == flush(register ^ pack(a, b, c, d))
 
+  // Each step moves one symbol out of the register.
   absorb_first(register, a, b, c, d)
   absorb_first(absorb(register, a), b, c, d, 0)
   absorb_first(absorb(absorb(register, a), b), c, d, 0, 0)
