@@ -5,6 +5,8 @@
 - **May a pair that's meant to be closer than the spacing get closer still?** The spec allows it, so they may, each by up to the tolerance. A lift or a partner hold may need a small tolerance.
 - **What are the tolerance and the spacing?** The spec gives no numbers. They're options, and default to 0.1 m and 0.5 m.
 - **What if a show doesn't fit one text message?** The code gets longer, and the command says how many messages it takes. Accuracy is never traded for length.
+- **Must a character that's left out or added always be caught?** Rule 4 can't be met for those without a new format, since the checksum misses about one in a million. The format is kept.
+- **How long may the search take before a long code is better than none?** The spec says only "minutes". It gets 60 s of processor time, and 20 ms more for each of the sheet's marks, which is 92 s for 200 dancers in 8 formations.
 
 ## Rules that must always hold
 1. I have exactly one mark in every formation, and it's under my own number.
@@ -20,7 +22,8 @@
 - Stragglers keep the spacing too, though the spec asks that only of groups.
 - A rejected group is tried again more precisely, and then without the dancers who were at fault.
 - Formations are danced in the order of their numbers, whatever the order of the sheet's rows. Numbers run from 0 to 999,999,999, and may have gaps.
-- The sheet's columns may be in any order and any case. Other columns and empty rows are ignored.
+- The sheet's columns may be in any order and any case. Other columns, even with the same heading, and empty rows are ignored. A sheet is refused if it has one of the four columns twice, or a row with more or fewer cells than the header.
 - A code holds at most 5,000 dancers and 1,000 formations, with x and y within 1,000 m of the origin. The spec gives no limits, but without them a few characters could fill the decoder's memory.
+- If the search fails or runs out of time, the code lists every mark exactly, and `encode` says so on standard error and still exits with 0. That's about 9,400 characters for 200 dancers in 8 formations.
 - A code stands alone. A revision is a whole new code, and needs no earlier one.
 - In `explain`, a copy is mirrored (x becomes -x), turned, scaled and moved in that order, about the origin. Angles run from +x towards +y.

@@ -43,7 +43,7 @@ The sheet is a CSV file, or `-` for standard input, with the columns `formation`
 `decode` and `explain` take the code as arguments or on standard input. Case, spaces and hyphens don't matter, O counts as 0, and I and L count as 1. The exit code is 1 for a bad sheet, code or dancer's number, and 2 for a bad command line or a failure to read or write.
 
 ## How short, and how quick
-These are for 200 dancers in 8 formations (test/full_size.py). Each takes about 0.2 s or less to encode on four cores, and a few milliseconds to decode.
+These are for 200 dancers in 8 formations (test/full_size.py). Each takes about 0.3 s or less to encode on four cores, and a few milliseconds to decode.
 
 | The show | Characters | Text messages |
 |-|-:|-:|
@@ -56,29 +56,38 @@ So number the dancers along their figures: saying who stands where costs far mor
 
 ## What's proved, checked and tested
 **Proved**
-- No text can crash the reading of a code and its expansion into marks. Either it's refused, or each of its dancers gets exactly one mark in each of its formations. Printing them is only tested.
-- Replacing any one of a code's symbols with another makes it fail its checksum, however long it is. Turning characters into symbols, and refusing a code that fails, are only tested.
+- **A valid sheet gets a code.** Rows that give each dancer one mark in each formation, within the format's limits, are never refused, and any others are. If the search for patterns gives no code, or one that breaks a rule, `encode` prints a longer one that lists every mark, and that one always decodes to exactly the sheet's marks.
+- **`decode` prints the code's own marks,** in exact metres and under their own numbers. With `--dancer` it prints just that dancer's rows of the same list. For a code that's refused, it prints no rows.
+- **A typo is refused:** one wrong character, two neighbors swapped, or any others in place of up to four in a row. So is a character that no code has. Case, spaces, hyphens, O for 0 and I or L for 1 make no difference.
+- **A code that has lost its end is refused,** wherever it was cut, even if what's left happens to pass the checksum.
+- No text can crash or hang the reading of a code and its expansion into marks. Either it's refused, or each of its dancers gets exactly one mark in each of its formations.
 
-**Checked on every run.** `encode` decodes its own code, and stops without printing it unless:
-- it has the same dancers and formations as the sheet, under the same numbers
-- every mark is within the tolerance of the intended one
-- no two dancers are closer than the spacing, unless their intended marks were
+The proofs about a sheet start from its rows, once their cells have been read as numbers. They take it that memory doesn't run out, and that the output can be written.
 
-It's proved that the check tests exactly that, and that the encoder returns no code that hasn't passed it.
+**Checked on every run.** Nothing is proved of the search, so `encode` decodes the search's code and checks it before using it. It's proved that this is enough: for the very text that's printed, with or without `--blocks`, the rows that `decode` gives have
+- each of the sheet's dancers once in each of its formations, under the same numbers, and nobody else
+- every mark within the tolerance of the one in the sheet's row
+- no two dancers closer than the spacing, unless the sheet had them so
 
 **Only tested**
-- That the sheet is read correctly, and that every valid sheet gets a code.
-- That a code is refused if it's cut short or has two neighboring characters swapped. Other damage gets past the checksum about once in a million times.
-- That a code keeps its meaning from one release to the next.
+- That the command line, and the CSV's columns and cells, are read correctly. Every coordinate is tried, and so are generated untidy sheets, through the command itself.
+- That a search which panics or runs too long is stopped, so that the longer code can be printed.
+- That other damage is refused, such as a character that's left out or added, or a lost start or middle. About once in a million times such damage passes the checksum, and it may then give wrong marks.
+- That a code keeps its meaning from one release to the next. test/old_codes.py holds the built program to a frozen model of the format, on 812 codes that take every grid, unit of angle and style. It has been run on only one kind of machine.
+- That `--dancer` accepts everyone who's in the code, and all that `explain` prints.
 - That figures are found, and codes are short. The choice is greedy, so a shorter code may exist.
+
+slow/give_up.py takes several minutes, so it's run by hand.
 
 ## The source
 | In src/ | |
 |-|-|
 | main, sheet, explain | the command line, the CSV and the report |
-| show, coder | the rules, and the two calls `encode` and `decode`. Start here |
+| show, coder | the rules, and the calls `propose`, `encode` and `decode`. Start here |
 | format, roster, series, bits, typing | the code's format, from groups down to characters |
 | plan, geometry | how groups expand into marks, in whole numbers |
 | layout, curve_search, copy_search | finding patterns |
 | curve_fit, copy_fit, vector, offers | rounding a pattern into a group that keeps the rules |
 | draft, chooser, arranger | choosing among the groups |
+| promises | what's proved for a dancer, in terms of rows and typed text |
+| grammar, spelling, lemmas/ | the format as the proofs read and write it, and their lemmas |
