@@ -47,6 +47,27 @@ test "the spacing is the one that was asked for" with scenarios {
   })
 }
 
+// Returns the marks that a sheet's code expands into.
+fn round_trip(rows: Str) -> List<Cue> {
+  code = run_command("encode -", input: "formation,dancer,x,y\n{rows}").stdout
+  printed_cues(run_command("decode", input: code).stdout)
+}
+
+test "a pair that has its spacing by less than a millimetre keeps it" with scenarios {
+  with_tool(() => {
+    // They're 500.07 apart, but their nearest whole millimetres are only 499.92 apart.
+    given = round_trip("1,1,-0.04,-0.04\n1,2,0.3134,0.3138\n")
+    expect squared_gap(given[0], given[1]) >= 500 * 500
+  })
+}
+
+test "a row isn't moved even a fraction of a millimetre past the tolerance" with scenarios {
+  with_tool(() => {
+    given = round_trip(List.filled_by(5, at => "1,{at},{at},0.1004\n").join(""))
+    expect given.size == 5 and given.all(cue => 0 < cue.mark.y <= 200)
+  })
+}
+
 test "bad input exits with 1, and a bad command line or file with 2" with scenarios {
   with_tool(() => {
     expect run_command("decode ABCDEFGH") == refusal(1, "the code is mistyped or incomplete")
