@@ -48,8 +48,8 @@ test "the spacing is the one that was asked for" with scenarios {
 }
 
 // Returns the marks that a sheet's code expands into.
-fn round_trip(rows: Str) -> List<Cue> {
-  code = run_command("encode -", input: "formation,dancer,x,y\n{rows}").stdout
+fn round_trip(rows: Str, options: Str = "") -> List<Cue> {
+  code = run_command("encode - {options}", input: "formation,dancer,x,y\n{rows}").stdout
   printed_cues(run_command("decode", input: code).stdout)
 }
 
@@ -174,6 +174,58 @@ test "each row of an untidy sheet reaches its own dancer" (
     for cue in cues[..10] {
       own = run_command("decode --dancer {cue.dancer}", input: code).stdout
       expect printed_cues(own) == given.filter(other => other.dancer == cue.dancer)
+    }
+  })
+}
+
+// A mark in micrometres, which is finer than a code can be.
+data Spot { x: Int, y: Int }
+
+fn Spot.squared_gap(self, other: Spot) -> Int { (@x - other.x).pow(2) + (@y - other.y).pow(2) }
+
+fn Spot.crowds(self, other: Spot) -> Bool { @squared_gap(other) < 500_000 * 500_000 }
+
+fn Spot.is_rounding_of(self, other: Spot) -> Bool {
+  (@x - other.x).abs() <= 500 and (@y - other.y).abs() <= 500
+}
+
+// Returns marks that are all within a millimetre of breaking a rule: a straight or bent chain whose
+// neighbors are about the spacing apart, and a row that's about the tolerance from a round number.
+fn borderline_spots(tolerance: Int, seed: Int) -> List<Spot> {
+  var rng = random.new(seed), spots: List<Spot> = [Spot { x: rng.below(999_999), y: 3_000_000 }]
+  (heading, bend) = (rng.float() * 6.0, F64(rng.below(3)) * 0.3)
+  for at in 0..5 {
+    (step, angle) = (F64(rng.between(499_500, 501_000)), heading + F64(at) * bend)
+    offset = staging.mark_at(step * angle.cos(), step * angle.sin())
+    spots.push(Spot { x: spots[at].x + offset.x, y: spots[at].y + offset.y })
+  }
+
+  spots + List.filled_by(5, at => Spot { x: at * 1_000_000, y: tolerance + rng.between(-499, 499) })
+}
+
+test "the rules hold for the marks as they're written, however many decimals they have" (
+  seed: Int,
+  millimetres: u8,
+) with scenarios {
+  tolerance = Int(millimetres) * 1000
+  meant = borderline_spots(tolerance, seed)
+  rows = List.filled_by(meant.size, at => "1,{at},{meant[at].x}e-6,{meant[at].y}e-6\n").join("")
+  with_tool(() => {
+    given = round_trip(rows, "--tolerance {millimetres}e-3")
+      .map(cue => Spot { x: cue.mark.x * 1000, y: cue.mark.y * 1000 })
+    expect given.size == meant.size
+    for a, spot in given {
+      if tolerance == 0 {
+        expect spot.is_rounding_of(meant[a])
+      } else {
+        expect spot.squared_gap(meant[a]) <= tolerance * tolerance
+      }
+
+      for b in 0..a {
+        if spot.crowds(given[b]) and not meant[a].crowds(meant[b]) {
+          expect spot.is_rounding_of(meant[a]) and given[b].is_rounding_of(meant[b])
+        }
+      }
     }
   })
 }

@@ -3,7 +3,7 @@ part lemmas/promises
 
 import ./coder { decode }
 import ./grammar
-import ./sheet { Row }
+import ./sheet { Row, nanometres_per_millimetre }
 import ./show { Rules, Show, squared_gap }
 import ./typing { is_legible, symbols_in }
 
@@ -30,11 +30,15 @@ spec fn comes_before(a: Row, b: Row) -> Bool {
 spec fn keeps_tolerance(rules: Rules, written: [Row], printed: [Row]) -> Bool {
   every meant in written {
     every given in printed {
-      if same_numbers(meant, given) {
-        squared_gap(meant.mark, given.mark) <= rules.tolerance * rules.tolerance
-      }
+      if same_numbers(meant, given) { is_within_tolerance(rules, meant, given) }
     }
   }
+}
+
+// A code has only whole millimetres, so with no tolerance at all it gives the nearest.
+spec fn is_within_tolerance(rules: Rules, meant: Row, given: Row) -> Bool {
+  precise_squared_gap(meant, given) <= precise_square(rules.tolerance)
+    or (rules.tolerance == 0 and given.mark == meant.mark)
 }
 
 spec fn keeps_spacing(rules: Rules, written: [Row], printed: [Row]) -> Bool {
@@ -44,7 +48,7 @@ spec fn keeps_spacing(rules: Rules, written: [Row], printed: [Row]) -> Bool {
         every my_meant in written {
           every your_meant in written {
             if same_numbers(my_meant, mine) and same_numbers(your_meant, yours) {
-              are_too_close(rules, my_meant, your_meant)
+              may_be_close(rules, (my_meant, mine), (your_meant, yours))
             }
           }
         }
@@ -53,10 +57,28 @@ spec fn keeps_spacing(rules: Rules, written: [Row], printed: [Row]) -> Bool {
   }
 }
 
+// Either the choreographer put them too close, or each has the millimetre that's nearest to their
+// own mark. Each pair of rows is what was meant and what was given.
+spec fn may_be_close(rules: Rules, mine: (Row, Row), yours: (Row, Row)) -> Bool {
+  are_too_close(rules, mine.0, yours.0)
+    or (mine.1.mark == mine.0.mark and yours.1.mark == yours.0.mark)
+}
+
 spec fn same_numbers(a: Row, b: Row) -> Bool { a.formation == b.formation and a.dancer == b.dancer }
 
 spec fn are_too_close(rules: Rules, a: Row, b: Row) -> Bool {
-  squared_gap(a.mark, b.mark) < rules.spacing * rules.spacing
+  precise_squared_gap(a, b) < precise_square(rules.spacing)
+}
+
+// These are in square nanometres, so that a mark is where the sheet had it before it was rounded.
+spec fn precise_squared_gap(a: Row, b: Row) -> Int {
+  across = (a.mark.x - b.mark.x) * nanometres_per_millimetre + a.x_remainder - b.x_remainder
+  along = (a.mark.y - b.mark.y) * nanometres_per_millimetre + a.y_remainder - b.y_remainder
+  across * across + along * along
+}
+
+spec fn precise_square(millimetres: Int) -> Int {
+  millimetres * millimetres * nanometres_per_millimetre * nanometres_per_millimetre
 }
 
 // Up to four characters in a row may be typed wrongly, anywhere in a code of any length. That

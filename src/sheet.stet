@@ -6,7 +6,21 @@ pub type Metres = Decimal(3)
 type Hundredths = Decimal(2)
 type Tenths = Decimal(1)
 
-pub data Row { formation: Number, dancer: Number, mark: Mark }
+// A sheet may be more precise than a code can be, so its cells are read to the nanometre.
+type PreciseMetres = Decimal(9)
+
+pub const nanometres_per_millimetre = 1_000_000
+
+// The nanometres that were lost in rounding a coordinate to the nearest millimetre.
+pub type Remainder = Int where -nanometres_per_millimetre / 2 <= it <= nanometres_per_millimetre / 2
+
+pub data Row {
+  formation: Number,
+  dancer: Number,
+  mark: Mark,
+  x_remainder: Remainder = 0,
+  y_remainder: Remainder = 0,
+}
 
 pub type Problem =
   | no_column(Text)
@@ -75,14 +89,11 @@ pub fn read_rows(text: Str) -> (List<Row>, List<Int>) {
     // A decimal comma, or a missing cell, would shift the rest into the wrong columns.
     if reader.row.size != header.size { fail Problem.wrong_cell_count(reader.line) }
     lines.push(reader.line)
-    rows.push(Row {
-      formation: read_number(reader, header, "formation"),
-      dancer: read_number(reader, header, "dancer"),
-      mark: Mark {
-        x: read_coordinate(reader, header, "x"),
-        y: read_coordinate(reader, header, "y"),
-      },
-    })
+    formation = read_number(reader, header, "formation")
+    dancer = read_number(reader, header, "dancer")
+    (x, x_remainder) = read_coordinate(reader, header, "x")
+    (y, y_remainder) = read_coordinate(reader, header, "y")
+    rows.push(Row { formation, dancer, mark: Mark { x, y }, x_remainder, y_remainder })
   }
 
   (rows, lines)
@@ -110,14 +121,15 @@ fn read_number(reader: csv.Reader, header: [Text], column: Str) -> Number {
   fail Problem.bad_number(reader.line, column)
 }
 
-fn read_coordinate(reader: csv.Reader, header: [Text], column: Str) -> Coordinate {
+fn read_coordinate(reader: csv.Reader, header: [Text], column: Str) -> (Coordinate, Remainder) {
   parse_coordinate(read_cell(reader, header, column))
     else fail Problem.bad_coordinate(reader.line, column)
 }
 
-fn parse_coordinate(cell: Str) -> Coordinate? {
-  length = try Metres.from_float(try cell.to_float(), :half_even)
-  Coordinate.of(length.units)
+fn parse_coordinate(cell: Str) -> (Coordinate, Remainder)? {
+  nanometres = (try PreciseMetres.from_float(try cell.to_float(), :half_even)).units
+  nearest = try Coordinate.of(try nanometres.mul_div(1, nanometres_per_millimetre, :half_even))
+  (nearest, nanometres - nearest * nanometres_per_millimetre)
 }
 
 fn arrange(rows: [Row], lines: [Int]) -> Show {

@@ -22,6 +22,18 @@ test "a mark is read to the nearest millimetre" {
   expect parse_rows("1,1,0.70710678,-1.2e-16").marks == [[Mark { x: 707, y: 0 }]]
 }
 
+test "what's rounded off a mark is kept, to the nanometre" {
+  expect read_rows("formation,dancer,x,y\n1,1,0.70710678,-0.0014").0 == [
+    Row {
+      formation: 1,
+      dancer: 1,
+      mark: Mark { x: 707, y: -1 },
+      x_remainder: 106_780,
+      y_remainder: -400_000,
+    },
+  ]
+}
+
 test "any mark reads back as it was written" (number: Number, mark: Mark) {
   routine = Show { dancers: [number], formations: [number], marks: [[mark]] }
   expect parse(format(routine)) == routine
@@ -58,6 +70,6 @@ test "every coordinate is printed exactly, and reads back" {
   for millimetres in -show.max_coordinate..=show.max_coordinate {
     text = metres(millimetres)
     expect text == Metres.units(millimetres).text().without_trailing_zeros()
-    expect parse_coordinate(text) == millimetres
+    expect parse_coordinate(text) == (millimetres, 0)
   }
 }

@@ -17,7 +17,7 @@ pub proof fn a_kept_show_keeps_its_rows(rules: Rules, written: [Row], intended: 
               and are_too_close(rules, mine, yours)
               and same_numbers(my_meant, mine)
               and same_numbers(your_meant, yours) {
-            are_too_close(rules, my_meant, your_meant)
+            may_be_close(rules, (my_meant, mine), (your_meant, yours))
           }
         }
       }
@@ -50,7 +50,7 @@ proof fn rows_keep_their_spacing(
   require show.keeps_show(rules, intended, given), mine.1.formation == yours.1.formation
   require corresponds(intended, given, mine.0, mine.1),
     corresponds(intended, given, yours.0, yours.1)
-  claim if are_too_close(rules, mine.1, yours.1) { are_too_close(rules, mine.0, yours.0) }
+  claim if are_too_close(rules, mine.1, yours.1) { may_be_close(rules, mine, yours) }
 
   f = position(given.formations, mine.1.formation)
   pair_keeps_its_spacing(
