@@ -3,6 +3,7 @@
 ## Open questions
 - **What does "when they weren't before" compare with?** It's taken to mean the choreographer's own marks for the same formation, and not the formation before it.
 - **May a pair that's meant to be closer than the spacing get closer still?** The spec allows it, so they may, each by up to the tolerance. A lift or a partner hold may need a small tolerance.
+- **Is the nearest millimetre good enough?** A code has nothing finer. So with a finer sheet, a tolerance of 0 is missed by up to 0.71 mm, and a pair who both get their nearest millimetre may be up to 1.42 mm short of the spacing. The alternative is to refuse such a sheet.
 - **What are the tolerance and the spacing?** The spec gives no numbers. They're options, and default to 0.1 m and 0.5 m.
 - **What if a show doesn't fit one text message?** The code gets longer, and the command says how many messages it takes. Accuracy is never traded for length.
 - **Must a character that's left out or added always be caught?** Rule 4 can't be met for those without a new format, since the checksum misses about one in a million. The format is kept.
@@ -10,14 +11,15 @@
 
 ## Rules that must always hold
 1. I have exactly one mark in every formation, and it's under my own number.
-2. My mark is within the tolerance of where the choreographer put me.
-3. I'm never closer to someone than the required spacing, unless the choreographer put us that close.
+2. My mark is within the tolerance of where the choreographer put me. With a tolerance of 0, it's the nearest millimetre.
+3. I'm never closer to someone than the required spacing, unless the choreographer put us that close, or we each have the nearest millimetre to our own mark.
 4. If I mistype a character, or the message is cut short, I'm told so, and not sent to a wrong mark.
 5. Every valid sheet gets a code, however crowded or irregular its formations are.
 6. A code means the same marks on every machine, and in every later release.
 
 ## Other rules
-- Marks are read to the nearest millimetre, and the tolerance and the spacing are measured from there. Both options take at most three decimal places, from 0 to 1000 m.
+- The tolerance and the spacing are measured from the sheet's marks, which are read to nine decimal places. Both options take at most three, from 0 to 1000 m.
+- If any of a sheet's marks is finer than a millimetre, the encoder plays safe throughout: it uses 1 mm less of the tolerance, and also keeps the spacing for pairs that are up to 2 mm short of it.
 - A mark exactly at the tolerance is within it, and a pair exactly at the spacing has it.
 - Stragglers keep the spacing too, though the spec asks that only of groups.
 - A rejected group is tried again more precisely, and then without the dancers who were at fault.

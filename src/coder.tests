@@ -7,8 +7,8 @@ test "any marks get a code that keeps any rules" (first: Mark, more: List<Mark>,
   _ = checked_code([marks, marks.reversed()], rules)
 }
 
-test "a crush gets a code" (seed: Int, tolerance: u8, spacing: u8) {
-  _ = checked_code([crowd(30, 400, seed)], Rules { tolerance, spacing })
+test "a crush gets a code" (seed: Int, tolerance: u8, spacing: u8, is_rounded: Bool) {
+  _ = checked_code([crowd(30, 400, seed)], Rules { tolerance, spacing, is_rounded })
 }
 
 test "with no tolerance, every mark comes back exactly" {

@@ -25,9 +25,10 @@ pub type Goal {
 pub fn Goal.new(rules: Rules, intended: [Mark], earlier: [List<Mark>]) -> Goal {
   reach = rules.spacing + 2 * rules.tolerance
   cast = show.everyone(intended.size)
-  at_risk = intended.map(mark => cast.filter(other => {
-    mark.squared_distance(intended[other]) < reach * reach
-      and rules.are_apart(mark, intended[other])
+  at_risk = cast.map(dancer => cast.filter(other => {
+    intended[dancer].squared_distance(intended[other]) < reach * reach
+      and other != dancer
+      and rules.protects(intended[dancer], intended[other])
   }))
 
   grid = straggler_grid(rules)
@@ -51,8 +52,10 @@ pub fn Goal.context(self) -> format.Context {
 }
 
 fn Goal.allows(self, dancer: Dancer, mark: Mark, placed: [Mark?]) -> Bool {
-  @rules.is_near(@intended[dancer], mark)
-    and @at_risk[dancer].all(other => @rules.are_apart(mark, placed[other] else @intended[other]))
+  @rules.is_near(@intended[dancer], mark) and @at_risk[dancer].all(other => {
+    theirs = placed[other] else @intended[other]
+    @rules.are_apart(mark, theirs) or (mark == @intended[dancer] and theirs == @intended[other])
+  })
 }
 
 pub type Draft {
@@ -169,7 +172,7 @@ pub fn Draft.add_stragglers(edit self, goal: Goal) {
 
 // Returns the coarsest grid that has a point within tolerance of any mark.
 fn straggler_grid(rules: Rules) -> Grid {
-  format.grids.first_where(grid => grid * grid <= 2 * rules.tolerance * rules.tolerance) else 1
+  format.grids.first_where(grid => grid * grid <= 2 * rules.leeway() * rules.leeway()) else 1
 }
 
 // Returns the corners of the grid's square that holds the mark, nearest first.

@@ -6,7 +6,7 @@ import tasks
 import ./coder
 import ./explain
 import ./promises
-import ./sheet { Metres }
+import ./sheet { Metres, Sheet }
 import ./show { Number, Rules, Show }
 import ./typing
 
@@ -77,8 +77,8 @@ fn run_encode(file: cli.FileOrDash, options: Encode) {
   claim if succeeds { print_code.calls.size == 1 and print_code returned _ }
 
   csv = read_text(file.path())
-  intended = sheet.parse(csv)
-  rules = Rules { tolerance: options.tolerance.units, spacing: options.spacing.units }
+  Sheet { routine: intended, is_rounded } = sheet.parse(csv)
+  rules = Rules { tolerance: options.tolerance.units, spacing: options.spacing.units, is_rounded }
   proposed = attempt(search_time(intended), () => coder.propose(intended, rules))
   code = coder.encode(intended, rules, proposed)
   text = if options.blocks { typing.in_blocks(code) } else { code }

@@ -22,6 +22,9 @@ pub data Row {
   y_remainder: Remainder = 0,
 }
 
+// `is_rounded` says whether any of the show's marks isn't exactly the one in its row.
+pub data Sheet { routine: Show, is_rounded: Bool }
+
 pub type Problem =
   | no_column(Text)
   | second_column(Text)
@@ -54,16 +57,20 @@ Problem is Shown {
   }
 }
 
-pub fn parse(text: Str) -> Show {
+pub fn parse(text: Str) -> Sheet {
   claim never panics
   claim terminates
-  claim if succeeds { is_show_of(result, read_rows(text).0) }
+  claim if succeeds { is_show_of(result.routine, read_rows(text).0) }
+  claim if succeeds { result.is_rounded == has_remainders(read_rows(text).0) }
 
   // No sheet whose rows can be read is refused without a reason.
   claim if read_rows(text) returns read { succeeds == is_complete(read.0) }
 
   (rows, lines) = read_rows(text)
-  arrange(rows, lines)
+  Sheet {
+    routine: arrange(rows, lines),
+    is_rounded: rows.any(row => row.x_remainder != 0 or row.y_remainder != 0),
+  }
 }
 
 // Returns the rows in the sheet's order, and the line that each is on.
@@ -234,6 +241,10 @@ pub spec fn is_complete(rows: [Row]) -> Bool {
     }
     and Set.of(rows.map(row => row.dancer)).size <= max_dancers
     and Set.of(rows.map(row => row.formation)).size <= max_formations
+}
+
+pub spec fn has_remainders(rows: [Row]) -> Bool {
+  any row in rows { row.x_remainder != 0 or row.y_remainder != 0 }
 }
 
 pub spec fn has_mark(rows: [Row], formation: Int, dancer: Int) -> Bool {

@@ -1,14 +1,15 @@
-fn parse_rows(rows: Str) -> Show { parse("formation,dancer,x,y\n{rows}") }
+fn parse_rows(rows: Str) -> Show { parse("formation,dancer,x,y\n{rows}").routine }
 
 test "rows and columns may come in any order, and other columns are ignored" {
-  routine =
-    parse("\u{feff}Dancer, X ,Y,name,Formation\r\n9,1.5,-2,Ann,20\r\n,,,,\r\n4, 0 ,.25,Bo,20\r\n")
+  routine = parse(
+    "\u{feff}Dancer, X ,Y,name,Formation\r\n9,1.5,-2,Ann,20\r\n,,,,\r\n4, 0 ,.25,Bo,20\r\n"
+  ).routine
   expect format(routine) == "formation,dancer,x,y\n20,4,0,0.25\n20,9,1.5,-2\n"
   expect format(routine, only: 9) == "formation,dancer,x,y\n20,9,1.5,-2\n"
 }
 
 test "other columns may share a name, and empty rows may be anywhere and of any width" {
-  routine = parse(",,\n\nnote,formation,dancer,x,y,Note\n \n,,\nlift,1,2,3,4,\n,,,,,,,,\n")
+  routine = parse(",,\n\nnote,formation,dancer,x,y,Note\n \n,,\nlift,1,2,3,4,\n,,,,,,,,\n").routine
   expect format(routine) == "formation,dancer,x,y\n1,2,3,4\n"
 }
 
@@ -36,7 +37,7 @@ test "what's rounded off a mark is kept, to the nanometre" {
 
 test "any mark reads back as it was written" (number: Number, mark: Mark) {
   routine = Show { dancers: [number], formations: [number], marks: [[mark]] }
-  expect parse(format(routine)) == routine
+  expect parse(format(routine)) == Sheet { routine, is_rounded: false }
 }
 
 test "every dancer needs exactly one mark in every formation" {

@@ -44,7 +44,19 @@ pub spec fn ascends(numbers: [Number]) -> Bool {
   }
 }
 
-pub data Rules { tolerance: Distance, spacing: Distance }
+// If the sheet was finer than a millimetre, the intended marks are rounded ones, and each may be up
+// to 0.71 mm from where the choreographer put it.
+pub data Rules { tolerance: Distance, spacing: Distance, is_rounded: Bool = false }
+
+// How far a dancer may be from their intended mark.
+pub fn Rules.leeway(self) -> Distance {
+  if @is_rounded { max(@tolerance - 1, 0) } else { @tolerance }
+}
+
+// A pair whose intended marks are this far apart may have had its spacing in the sheet.
+pub fn Rules.protected_gap(self) -> Distance {
+  if @is_rounded { max(@spacing - 2, 0) } else { @spacing }
+}
 
 pub fn everyone(count: Size) -> List<Dancer> {
   require count <= max_dancers
@@ -63,9 +75,13 @@ pub fn Mark.squared_distance(self, other: Mark) -> Int {
 }
 
 pub fn Rules.is_near(self, intended: Mark, given: Mark) -> Bool {
-  claim result == (squared_gap(intended, given) <= @tolerance * @tolerance)
+  claim result == (squared_gap(intended, given) <= @leeway() * @leeway())
 
-  intended.squared_distance(given) <= @tolerance * @tolerance
+  intended.squared_distance(given) <= @leeway() * @leeway()
+}
+
+pub fn Rules.protects(self, a: Mark, b: Mark) -> Bool {
+  a.squared_distance(b) >= @protected_gap() * @protected_gap()
 }
 
 pub fn Rules.are_apart(self, a: Mark, b: Mark) -> Bool {
@@ -78,12 +94,14 @@ pub spec fn squared_gap(a: Mark, b: Mark) -> Int {
   (a.x - b.x) * (a.x - b.x) + (a.y - b.y) * (a.y - b.y)
 }
 
-// Everyone has one mark, within tolerance, and each pair that had its spacing still has it.
+// Everyone has one mark, within tolerance, and each pair that had its spacing still has it, unless
+// neither of them was moved.
 pub spec fn keeps_formation(rules: Rules, intended: [Mark], given: [Mark]) -> Bool {
   given.size == intended.size and every a in 0..intended.size {
-    squared_gap(intended[a], given[a]) <= rules.tolerance * rules.tolerance and every b in 0..a {
-      squared_gap(intended[a], intended[b]) < rules.spacing * rules.spacing
+    squared_gap(intended[a], given[a]) <= rules.leeway() * rules.leeway() and every b in 0..a {
+      squared_gap(intended[a], intended[b]) < rules.protected_gap() * rules.protected_gap()
         or squared_gap(given[a], given[b]) >= rules.spacing * rules.spacing
+        or (given[a] == intended[a] and given[b] == intended[b])
     }
   }
 }
@@ -108,9 +126,8 @@ fn Rules.accept_formation(self, intended: [Mark], given: [Mark]) -> Bool {
   for a in 0..intended.size {
     if not @is_near(intended[a], given[a]) { return false }
     for b in 0..a {
-      if not @are_apart(given[a], given[b]) and @are_apart(intended[a], intended[b]) {
-        return false
-      }
+      if @are_apart(given[a], given[b]) or not @protects(intended[a], intended[b]) { continue }
+      if given[a] != intended[a] or given[b] != intended[b] { return false }
     }
   }
 

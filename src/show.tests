@@ -20,6 +20,15 @@ test "a pair that was meant to be close may stay close" {
   expect rules.accept(duet(0, 0), duet(0, 0))
 }
 
+test "rounded marks leave room for what was rounded off" {
+  careful = Rules { ..rules, is_rounded: true }
+  expect careful.accept(duet(2000, 0), duet(2099, 0))
+  expect not careful.accept(duet(2000, 0), duet(2100, 0))
+  expect careful.accept(duet(499, 0), duet(each(499, 500), 0))
+  expect not careful.accept(duet(499, 0), duet(498, 0))
+  expect careful.accept(duet(497, 0), duet(450, 0))
+}
+
 test "nobody may be dropped, renumbered or swapped" {
   intended = duet(2000, 0)
   expect not rules.accept(intended, Show { ..intended, dancers: [1, 3] })
