@@ -57,10 +57,10 @@ So number the dancers along their figures: saying who stands where costs far mor
 ## What's proved, checked and tested
 **Proved**
 - **A valid sheet gets a code.** Rows that give each dancer one mark in each formation, within the format's limits, are never refused, and any others are. If the search for patterns gives no code, or one that breaks a rule, `encode` prints a longer one that lists every mark, and that one always decodes to the sheet's marks, to the nearest millimetre.
-- **`decode` prints the code's own marks,** in exact metres and under their own numbers. With `--dancer` it prints just that dancer's rows of the same list. For a code that's refused, it prints no rows.
+- **`decode` prints the code's own marks,** in exact metres and under their own numbers. With `--dancer` it prints just that dancer's rows of the same list, and it accepts everyone who's in the code. For a code that's refused, it prints no rows.
 - **A typo is refused:** one wrong character, two neighbors swapped, or any others in place of up to four in a row. So is a character that no code has. Case, spaces, hyphens, O for 0 and I or L for 1 make no difference.
 - **A code that has lost its end is refused,** wherever it was cut, even if what's left happens to pass the checksum.
-- No text can crash or hang the reading of a code and its expansion into marks. Either it's refused, or each of its dancers gets exactly one mark in each of its formations.
+- No text can crash or hang the reading of a code and its expansion into marks. Either it's refused, or each of its dancers gets exactly one mark in each of its formations, and no two dancers or formations share a number.
 
 The proofs about a sheet start from its rows, once their cells have been read as numbers. They take it that memory doesn't run out, and that the output can be written.
 
@@ -76,7 +76,7 @@ Both are measured from the sheet's own marks, to nine decimal places. But a code
 - That a search which panics or runs too long is stopped, so that the longer code can be printed.
 - That other damage is refused, such as a character that's left out or added, or a lost start or middle. About once in a million times such damage passes the checksum, and it may then give wrong marks.
 - That a code keeps its meaning from one release to the next. test/old_codes.py holds the built program to a frozen model of the format, on 812 codes that take every grid, unit of angle and style. It has been run on only one kind of machine.
-- That `--dancer` accepts everyone who's in the code, and all that `explain` prints.
+- All that `explain` prints.
 - That figures are found, and codes are short. The choice is greedy, so a shorter code may exist.
 
 slow/give_up.py takes several minutes, so it's run by hand.

@@ -57,11 +57,9 @@ pub fn decode(code: Str) -> Show {
   claim never panics
   claim terminates
 
-  // Whatever the text, every dancer gets one mark in every formation, or nobody gets any.
-  claim if succeeds {
-    result.marks.size == result.formations.size
-      and every marks in result.marks { marks.size == result.dancers.size }
-  }
+  // Whatever the text, every dancer gets one mark in every formation, under a number that nobody
+  // else has, or nobody gets any.
+  claim if succeeds { show.is_valid(result) }
 
   read_plan(code).expand()
 }

@@ -100,6 +100,13 @@ pub fn read(symbols: [Symbol]) -> Plan fails Malformed {
     grammar.is_code(symbols) and result.groups.size == result.formations.size
   }
 
+  claim if succeeds {
+    1 <= result.dancers.size <= show.max_dancers
+      and 1 <= result.formations.size <= show.max_formations
+      and show.ascends(result.dancers)
+      and show.ascends(result.formations)
+  }
+
   claim if grammar.exact_code(all_bits) is some(exact) {
     succeeds
       and result.dancers == exact.dancers

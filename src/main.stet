@@ -125,6 +125,14 @@ fn run_decode(words: [Text], options: Decode) {
     }
   }
 
+  // Nobody who's in a good code is turned away.
+  claim after read_code(_) returned code {
+    if coder.decode(code) returns routine
+        and (if options.dancer is some(number) { routine.dancers.has(number) }) {
+      io.write_stdout called
+    }
+  }
+
   claim if succeeds {
     io.write_stdout.calls.size == 1 and io.write_stdout returned _
   }

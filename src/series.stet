@@ -37,7 +37,7 @@ pub fn put_numbers<S: Sink>(edit out: S, numbers: [Number]) {
 pub fn read_numbers(edit input: Reader, most: Natural) -> List<Number> {
   require most >= 1
   spec expected = grammar.numbers(old input.bits(), old input.position, most)
-  claim if succeeds { 1 <= result.size <= most }
+  claim if succeeds { 1 <= result.size <= most and show.ascends(result) }
   claim if succeeds {
     expected == Series { values: result, end: input.position }
   } else {
@@ -47,6 +47,7 @@ pub fn read_numbers(edit input: Reader, most: Natural) -> List<Number> {
   count = input.natural(4, most - 1) + 1
   var numbers = List<Number>(), next = 0
   while numbers.size < count {
+    invariant show.ascends(numbers) and every number in numbers { number < next }
     invariant expected == preceded(
       numbers,
       grammar.number_runs(input.bits(), input.position, count - numbers.size, next),
