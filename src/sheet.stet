@@ -150,10 +150,6 @@ fn arrange(rows: [Row], lines: [Int]) -> Show {
   dancers = in_order(rows.map(row => row.dancer))
   if dancers.size > max_dancers or formations.size > max_formations { fail Problem.too_large }
 
-  prove every dancer in dancers {
-    any row in rows { row.dancer == dancer }
-  }
-
   marks = look_up(by_numbers, formations, dancers)
   prove every row in rows {
     any f in 0..formations.size {
@@ -205,6 +201,7 @@ fn index_marks(rows: [Row], lines: [Int]) -> Map<(Number, Number), Mark> {
 
   var marks = Map<(Number, Number), Mark>()
   for at, row in rows {
+    // The map has the mark of each row so far, and nothing else.
     invariant every i in 0..at {
       marks.get((rows[i].formation, rows[i].dancer)) == rows[i].mark
     }

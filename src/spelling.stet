@@ -153,7 +153,6 @@ proof fn number_runs_read_back(bits: [Bool], at: Int, values: [Number], start: I
     skip = natural(values[start] - next, 1)
     heading = skip + [end == values.size]
     length = if end < values.size { natural(end - start - 1, 2) } else { [] }
-    holds_each(bits, at, skip, [end == values.size])
 
     // The skip, the length and the later runs each read back.
     natural_reads_back(bits, at, values[start] - next, 1, 999_999_999)
@@ -206,7 +205,6 @@ pub proof fn plain_column_reads_back(bits: [Bool], at: Int, values: [Int]) {
   } else {
     (least, greatest) = extremes(values)
     (low, spread) = (signed(least, 6), natural(greatest - least, 6))
-    holds_each(bits, at + 1, low, spread)
 
     // The least value, the spread and the places each read back.
     signed_reads_back(bits, at + 1, least, 6, 1 << 26)
@@ -304,7 +302,6 @@ pub proof fn exact_code_reads_back(bits: [Bool], routine: Show) {
   claim grammar.is_exact_code_of(bits, routine)
 
   (cast, program) = (numbers(routine.dancers), numbers(routine.formations))
-  holds_each(bits, 0, cast, program)
 
   // The dancers, the formations and the listings each read back.
   numbers_read_back(bits, 0, routine.dancers, 5000)

@@ -59,8 +59,6 @@ proof fn row_keeps_its_tolerance(rules: Rules, intended: Show, given: Show, mean
   require rules.is_rounded or is_whole(meant)
   claim is_within_tolerance(rules, meant, row)
 
-  (f, d) = (position(given.formations, row.formation), position(given.dancers, row.dancer))
-  prove intended.marks[f][d] == meant.mark and given.marks[f][d] == row.mark
   leeway_is_enough(rules, meant, row)
 }
 
@@ -88,8 +86,6 @@ proof fn protected_gap_is_enough(rules: Rules, a: Row, b: Row) {
 proof fn rounding_moves_little(length: Int, remainder: Int, longest: Int, most: Int) {
   require longest >= 0, length * length <= longest * longest, -most <= remainder <= most
   claim length * remainder <= longest * most and remainder * remainder <= most * most
-
-  prove -longest <= length <= longest
 }
 
 proof fn rows_keep_their_spacing(
