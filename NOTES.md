@@ -2,18 +2,18 @@
 
 ## Open questions
 - **What does "when they weren't before" compare with?** It's taken to mean the choreographer's own marks for the same formation, and not the formation before it.
-- **May a pair that's meant to be closer than the spacing get closer still?** The spec allows it, so they may, each by up to the tolerance. A lift or a partner hold may need a small tolerance.
+- **May a pair that's meant to be closer than the spacing get closer still?** The spec allows it, so they may, each by up to the tolerance. A lift or a partner hold may need a small tolerance. It also affects a figure that's drawn at exactly the spacing and saved with three decimals: a pair that the sheet has at 0.4996 m may end up 0.32 m apart. The alternative is to let no such pair get closer, which makes codes longer.
 - **Is the nearest millimetre good enough?** A code has nothing finer. So with a finer sheet, a tolerance of 0 is missed by up to 0.71 mm, and a pair who both get their nearest millimetre may be up to 1.42 mm short of the spacing. The alternative is to refuse such a sheet.
 - **What are the tolerance and the spacing?** The spec gives no numbers. They're options, and default to 0.1 m and 0.5 m.
 - **What if a show doesn't fit one text message?** The code gets longer, and the command says how many messages it takes. Accuracy is never traded for length.
-- **Must a character that's left out or added always be caught?** Rule 4 can't be met for those without a new format, since the checksum misses about one in a million. The format is kept.
+- **Must a character that's left out or added always be caught?** Today it isn't quite. JY3GG96NX569DF9N70FZ2M, with a J added after its X, is accepted and sends a dancer 10 m astray. About 1 in 10,000 short codes has such a slip, among all that could be made in it. The alternative is for `encode` to try each slip, and pick another code if one gets through. That needs no new format, but couldn't be promised for the longest codes.
 - **How long may the search take before a long code is better than none?** The spec says only "minutes". It gets 60 s of processor time, and 20 ms more for each of the sheet's marks, which is 92 s for 200 dancers in 8 formations.
 
 ## Rules that must always hold
 1. I have exactly one mark in every formation, and it's under my own number.
 2. My mark is within the tolerance of where the choreographer put me. With a tolerance of 0, it's the nearest millimetre.
 3. I'm never closer to someone than the required spacing, unless the choreographer put us that close, or we each have the nearest millimetre to our own mark.
-4. If I mistype a character, or the message is cut short, I'm told so, and not sent to a wrong mark.
+4. If I type a wrong character, or the message is cut short, I'm told so, and not sent to a wrong mark.
 5. Every valid sheet gets a code, however crowded or irregular its formations are.
 6. A code means the same marks on every machine, and in every later release.
 
@@ -25,6 +25,7 @@
 - A rejected group is tried again more precisely, and then without the dancers who were at fault.
 - Formations are danced in the order of their numbers, whatever the order of the sheet's rows. Numbers run from 0 to 999,999,999, and may have gaps.
 - The sheet's columns may be in any order and any case. Other columns, even with the same heading, and empty rows are ignored. A sheet is refused if it has one of the four columns twice, or a row with more or fewer cells than the header.
+- A sheet has to be UTF-8, with commas between its cells, and any quote in a cell has to be escaped. That goes for the ignored columns too.
 - A code holds at most 5,000 dancers and 1,000 formations, with x and y within 1,000 m of the origin. The spec gives no limits, but without them a few characters could fill the decoder's memory.
 - If the search fails or runs out of time, the code lists every mark exactly, and `encode` says so on standard error and still exits with 0. That's about 9,400 characters for 200 dancers in 8 formations.
 - A code stands alone. A revision is a whole new code, and needs no earlier one.

@@ -52,7 +52,7 @@ These are for 200 dancers in 8 formations (test/full_size.py). Each takes about 
 | The same, with the numbers shuffled afresh in each formation | 2,669 | 18 |
 | No pattern at all | 5,170 | 34 |
 
-So number the dancers along their figures: saying who stands where costs far more than the figures do.
+So number the dancers along their figures: saying who stands where costs far more than the figures do. And leave a little more than the spacing between them. A slanted block of 200 who are exactly the spacing apart has no room to be rounded, and may take 1,000 characters in place of 30.
 
 ## What's proved, checked and tested
 **Proved**
