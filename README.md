@@ -54,6 +54,8 @@ These are for 200 dancers in 8 formations (test/full_size.py). Each takes about 
 
 So number the dancers along their figures: saying who stands where costs far more than the figures do. And leave a little more than the spacing between them. A slanted block of 200 who are exactly the spacing apart has no room to be rounded, and may take 1,000 characters in place of 30.
 
+The largest sheets are far slower. A block of 5,000 dancers that moves through 1,000 formations took 35 minutes and 4.6 GB to encode.
+
 ## What's proved, checked and tested
 **Proved**
 - **A valid sheet gets a code.** Rows that give each dancer one mark in each formation, within the format's limits, are never refused, and any others are. If the search for patterns gives no code, or one that breaks a rule, `encode` prints a longer one that lists every mark, and that one always decodes to the sheet's marks, to the nearest millimetre.
