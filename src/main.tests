@@ -68,6 +68,22 @@ test "a row isn't moved even a fraction of a millimetre past the tolerance" with
   })
 }
 
+test "a pair that's just under the spacing isn't pushed together" with scenarios {
+  with_tool(() => {
+    // The first two are 499.93 apart.
+    given = round_trip("1,1,0,0\n1,2,0.483,0.129\n1,3,0.966,0.259\n")
+    expect F64(squared_gap(given[0], given[1])).sqrt() >= 489.93
+    expect squared_gap(given[1], given[2]) >= 500 * 500
+  })
+}
+
+test "partners aren't sent to the same mark" with scenarios {
+  with_tool(() => {
+    given = round_trip("1,1,1.04,2\n1,2,0.96,2\n")
+    expect squared_gap(given[0], given[1]) >= 70 * 70
+  })
+}
+
 test "bad input exits with 1, and a bad command line or file with 2" with scenarios {
   with_tool(() => {
     expect run_command("decode ABCDEFGH") == refusal(1, "the code is mistyped or incomplete")
