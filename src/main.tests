@@ -246,6 +246,57 @@ test "the rules hold for the marks as they're written, however many decimals the
   })
 }
 
+fn Spot.gap(self, other: Spot) -> F64 { F64(@squared_gap(other)).sqrt() }
+
+// Returns a row or an arc, a partner for each of its dancers, and a huddle. Any of them may be too
+// close for the spacing.
+fn close_spots(seed: Int) -> List<Spot> {
+  var rng = random.new(seed)
+  (step, hold) = (rng.between(0, 700_000), rng.between(0, 520_000))
+  figure = if rng.below(2) == 0 {
+    staging.turned(row(4, (0, 0), (step / 4, 0)), rng.float() * 360.0)
+  } else {
+    staging.arc(4, F64(step / 2), rng.float() * 360.0, 30.0)
+  }
+
+  // A Mark can't reach as far as these do in micrometres, so the figure is drawn at a quarter size.
+  spots = figure.map(mark => Spot { x: 4 * mark.x + 1_234_567, y: 4 * mark.y })
+  spots
+    + spots.map(spot => Spot { x: spot.x + hold, y: spot.y + hold / 3 })
+    + crowd(4, 200_000, seed).map(mark => Spot { x: mark.x, y: mark.y })
+}
+
+test "no pair that's under the spacing gets more than 0.01 m closer" (
+  seed: Int,
+  tolerance: u8,
+  is_whole: Bool,
+) with scenarios {
+  unit = if is_whole { 1000 } else { 1 }
+  first = close_spots(seed).map(spot => Spot { x: spot.x / unit * unit, y: spot.y / unit * unit })
+
+  // The second formation is nearly a copy, but has everyone a little further apart.
+  second = first.map(spot => Spot { x: spot.y + spot.y / 40 / unit * unit, y: spot.x })
+  meant = first + second
+  rows = List.filled_by(meant.size, at => "{at / 12},{at % 12},{meant[at].x}e-6,{meant[at].y}e-6\n")
+  with_tool(() => {
+    encoded = run_command(
+      "encode - --tolerance {tolerance}e-3",
+      input: "formation,dancer,x,y\n{rows.join("")}",
+    )
+    expect not encoded.stderr.contains("gave up")
+    given = printed_cues(run_command("decode", input: encoded.stdout).stdout)
+      .map(cue => Spot { x: cue.mark.x * 1000, y: cue.mark.y * 1000 })
+    expect given.size == meant.size
+    for a in 0..meant.size {
+      for b in a - a % 12..a {
+        if meant[a].crowds(meant[b]) {
+          expect given[a].gap(given[b]) >= meant[a].gap(meant[b]) - 10_000.0
+        }
+      }
+    }
+  })
+}
+
 test "a search that panics or never ends is given up" {
   sim.allow_panics(2)
   expect attempt(1s, () => "CODE") == "CODE"

@@ -14,6 +14,7 @@ pub spec fn keeps_rows(rules: Rules, written: [Row], printed: [Row]) -> Bool {
     and every row in printed { sheet.has_mark(written, row.formation, row.dancer) }
     and keeps_tolerance(rules, written, printed)
     and keeps_spacing(rules, written, printed)
+    and keeps_close_pairs_apart(rules, written, printed)
 }
 
 // The rows ascend by formation and then by dancer, so nobody has two in one formation.
@@ -62,6 +63,32 @@ spec fn keeps_spacing(rules: Rules, written: [Row], printed: [Row]) -> Bool {
 spec fn may_be_close(rules: Rules, mine: (Row, Row), yours: (Row, Row)) -> Bool {
   are_too_close(rules, mine.0, yours.0)
     or (mine.1.mark == mine.0.mark and yours.1.mark == yours.0.mark)
+}
+
+spec fn keeps_close_pairs_apart(rules: Rules, written: [Row], printed: [Row]) -> Bool {
+  every mine in printed {
+    every yours in printed {
+      every my_meant in written {
+        every your_meant in written {
+          if mine.formation == yours.formation
+              and same_numbers(my_meant, mine)
+              and same_numbers(your_meant, yours)
+              and are_too_close(rules, my_meant, your_meant) {
+            is_hardly_closer((my_meant, mine), (your_meant, yours))
+          }
+        }
+      }
+    }
+  }
+}
+
+// They're at most 0.01 m closer than the choreographer put them.
+spec fn is_hardly_closer(mine: (Row, Row), yours: (Row, Row)) -> Bool {
+  show.shrinks_at_most(
+    precise_squared_gap(mine.0, yours.0),
+    precise_squared_gap(mine.1, yours.1),
+    10 * nanometres_per_millimetre,
+  )
 }
 
 spec fn same_numbers(a: Row, b: Row) -> Bool { a.formation == b.formation and a.dancer == b.dancer }

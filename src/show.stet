@@ -94,6 +94,12 @@ pub spec fn squared_gap(a: Mark, b: Mark) -> Int {
   (a.x - b.x) * (a.x - b.x) + (a.y - b.y) * (a.y - b.y)
 }
 
+// Whether √before <= √after + loss. Squaring that twice leaves no roots, so it's exact.
+pub spec fn shrinks_at_most(before: Int, after: Int, loss: Int) -> Bool {
+  excess = before - after - loss * loss
+  excess <= 0 or excess * excess <= 4 * loss * loss * after
+}
+
 // Everyone has one mark, within tolerance, and each pair that had its spacing still has it, unless
 // neither of them was moved.
 pub spec fn keeps_formation(rules: Rules, intended: [Mark], given: [Mark]) -> Bool {
