@@ -2,7 +2,6 @@
 
 ## Open questions
 - **What does "when they weren't before" compare with?** It's taken to mean the choreographer's own marks for the same formation, and not the formation before it.
-- **May a pair that's meant to be closer than the spacing get closer still?** The spec allows it, so they may, each by up to the tolerance. A lift or a partner hold may need a small tolerance. It also affects a figure that's drawn at exactly the spacing and saved with three decimals: a pair that the sheet has at 0.4996 m may end up 0.32 m apart. The alternative is to let no such pair get closer, which makes codes longer.
 - **Is the nearest millimetre good enough?** A code has nothing finer. So with a finer sheet, a tolerance of 0 is missed by up to 0.71 mm, and a pair who both get their nearest millimetre may be up to 1.42 mm short of the spacing. The alternative is to refuse such a sheet.
 - **What are the tolerance and the spacing?** The spec gives no numbers. They're options, and default to 0.1 m and 0.5 m.
 - **What if a show doesn't fit one text message?** The code gets longer, and the command says how many messages it takes. Accuracy is never traded for length.
@@ -13,15 +12,16 @@
 1. I have exactly one mark in every formation, and it's under my own number.
 2. My mark is within the tolerance of where the choreographer put me. With a tolerance of 0, it's the nearest millimetre.
 3. I'm never closer to someone than the required spacing, unless the choreographer put us that close, or we each have the nearest millimetre to our own mark.
-4. If I type a wrong character, or the message is cut short, I'm told so, and not sent to a wrong mark.
-5. Every valid sheet gets a code, however crowded or irregular its formations are.
-6. A code means the same marks on every machine, and in every later release.
+4. If the choreographer put me closer to someone than the spacing, the code brings us at most 0.01 m closer still.
+5. If I type a wrong character, or the message is cut short, I'm told so, and not sent to a wrong mark.
+6. Every valid sheet gets a code, however crowded or irregular its formations are.
+7. A code means the same marks on every machine, and in every later release.
 
 ## Other rules
 - The tolerance and the spacing are measured from the sheet's marks, which are read to nine decimal places. Both options take at most three, from 0 to 1000 m.
-- If any of a sheet's marks is finer than a millimetre, the encoder plays safe throughout: it uses 1 mm less of the tolerance, and also keeps the spacing for pairs that are up to 2 mm short of it.
-- A mark exactly at the tolerance is within it, and a pair exactly at the spacing has it.
-- Stragglers keep the spacing too, though the spec asks that only of groups.
+- If any of a sheet's marks is finer than a millimetre, the encoder plays safe throughout: it uses 1 mm less of the tolerance, also keeps the spacing for pairs that are up to 2 mm short of it, and brings the other close pairs at most 8 mm closer than their nearest millimetres.
+- A mark exactly at the tolerance is within it, a pair exactly at the spacing has it, and a closer pair may lose exactly 0.01 m. It may also move apart.
+- Stragglers keep rules 3 and 4 too, though the spec asks for spacing only of groups.
 - A rejected group is tried again more precisely, and then without the dancers who were at fault.
 - Formations are danced in the order of their numbers, whatever the order of the sheet's rows. Numbers run from 0 to 999,999,999, and may have gaps.
 - The sheet's columns may be in any order and any case. Other columns, even with the same heading, and empty rows are ignored. A sheet is refused if it has one of the four columns twice, or a row with more or fewer cells than the header.

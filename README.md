@@ -36,7 +36,7 @@ The sheet is a CSV file, or `-` for standard input, with the columns `formation`
 | Command | Option | |
 |-|-|-|
 | `encode` | `--tolerance METRES` | how far a mark may move (0.1 by default) |
-| | `--spacing METRES` | how close two dancers may be brought (0.5 by default) |
+| | `--spacing METRES` | how close two dancers may be brought (0.5 by default). A pair that the sheet has closer than that loses at most 0.01 m more |
 | | `--blocks` | print the code in blocks of five, to be read out or typed |
 | `decode` | `--dancer NUMBER` | print only this dancer's marks |
 
@@ -50,9 +50,9 @@ These are for 200 dancers in 8 formations (test/full_size.py). Each takes about 
 | Blocks, rings, chevrons and a pinwheel, numbered along their figures | 153 | 1 |
 | The same, with every mark up to 6 cm out each way | 154 | 1 |
 | The same, with the numbers shuffled afresh in each formation | 2,669 | 18 |
-| No pattern at all | 5,170 | 34 |
+| No pattern at all | 5,216 | 35 |
 
-So number the dancers along their figures: saying who stands where costs far more than the figures do. And leave a little more than the spacing between them. A slanted block of 200 who are exactly the spacing apart has no room to be rounded, and may take 1,000 characters in place of 30.
+So number the dancers along their figures: saying who stands where costs far more than the figures do. And leave a little more than the spacing between them. A slanted block of 200 who are exactly the spacing apart has no room to be rounded, and may take 1,000 characters in place of 30. Couples cost little if they're drawn alike: sixteen round a ring, with partners 0.4 m apart, take about 30 characters.
 
 The largest sheets are far slower. A block of 5,000 dancers that moves through 1,000 formations took 35 minutes and 4.6 GB to encode.
 
@@ -70,8 +70,9 @@ The proofs about a sheet start from its rows, once their cells have been read as
 - each of the sheet's dancers once in each of its formations, under the same numbers, and nobody else
 - every mark within the tolerance of the one in the sheet's row
 - no two dancers closer than the spacing, unless the sheet had them so
+- no pair that the sheet had under the spacing more than 0.01 m closer than it had them
 
-Both are measured from the sheet's own marks, to nine decimal places. But a code has only whole millimetres. So a tolerance of 0 gives the nearest one, and two dancers who each get their nearest one aren't held to the spacing, which can cost them up to 1.42 mm.
+These are measured from the sheet's own marks, to nine decimal places. But a code has only whole millimetres. So a tolerance of 0 gives the nearest one, and two dancers who each get their nearest one aren't held to the spacing, which can cost them up to 1.42 mm.
 
 **Only tested**
 - That the command line, and the CSV's columns and cells, are read correctly. Every coordinate in whole millimetres is tried, and so are generated sheets that are untidy or more precise, through the command itself.

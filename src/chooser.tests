@@ -46,6 +46,18 @@ test "a row at exactly the spacing stays a row" {
   expect chosen([row(40, (-7000, 1250), (500, 0))]) == ["row 40"]
 }
 
+test "couples round a ring stay a figure, however they're numbered" {
+  (radius, start) = each((1300.0, 5.0), (4000.0, 0.0), (6130.0, 11.0))
+  (inner, outer) = (arc(16, radius, start, 22.5), arc(16, radius + 400.0, start, 22.5))
+  by_couple = List.filled_by(32, at => if at % 2 == 0 { inner[at / 2] } else { outer[at / 2] })
+  marks = moved(each(inner + outer, by_couple), each(0, 1234), 0)
+  expect checked_code([marks], Rules { ..usual, is_rounded: each(false, true) }).size <= 35
+}
+
+test "a slanted row that's closer than the spacing stays a row" {
+  expect chosen([turned(row(24, (0, 0), (each(300, 499), 0)), 15.0)]) == ["row 24"]
+}
+
 test "figures that cross and jostle keep the rules" (seed: Int, tolerance: u8, jitter: u8) {
   marks =
     row(12, (-3000, -100), (505, 20)) + row(12, (30, -3000), (0, 500)) + arc(12, 1000.0, 3.0, 30.0)
@@ -63,8 +75,13 @@ test "figures at the edge of the floor keep the rules" {
 test "a formation that's moved, turned, spread or mirrored is one copy" {
   first = crowd(60, 8000)
   expect chosen([first, moved(first, 1234, -500)]) == ["copy 60"]
-  expect chosen([first, turned(first, 37.0, scale: 1.2)]) == ["copy 60"]
   expect chosen([first, moved(turned(mirrored(first), 100.0), 0, 3000)]) == ["mirror 60"]
+
+  spread = turned(first, 37.0, scale: 1.2)
+  expect chosen([first, spread], Rules { ..usual, spacing: 100 }) == ["copy 60"]
+
+  // The first dancer is rounded 87 away from a close neighbor, and spreading makes that 104.
+  expect chosen([first, spread]) == ["copy 59", "stragglers 1"]
 }
 
 test "groups that go their own ways are copied one by one" {
@@ -85,7 +102,8 @@ test "errors don't build up through copies of copies" {
 
 test "a copy that would crowd a bystander leaves out the dancer at fault" {
   // The first dancer is rounded to x = 0, which is too near to where the bystander goes next.
-  first: List<Mark> = [Mark { x: 40, y: 0 }] + moved(crowd(30, 4000), 9000, 0)
+  roomy = turned(crowd(30, 4000), 0.0, scale: 2.0)
+  first: List<Mark> = [Mark { x: 40, y: 0 }] + moved(roomy, 9000, 0)
   bystander = row(1, (-460, 0), (0, 0))
   formations: List<List<Mark>> = [first + moved(bystander, -9000, 0), first + bystander]
   expect chosen(formations, Rules { ..usual, spacing: 400 }) == ["copy 31", "stragglers 1"]

@@ -18,7 +18,7 @@ pub type Goal {
   // About what it takes to pick one point of the floor that the formation covers.
   pub readonly bits_per_straggler: Int,
 
-  // For each dancer, those who have their spacing but could lose it if both were moved.
+  // For each dancer, those who could end up too close if both were moved.
   at_risk: List<List<Dancer>>,
 }
 
@@ -26,9 +26,11 @@ pub fn Goal.new(rules: Rules, intended: [Mark], earlier: [List<Mark>]) -> Goal {
   reach = rules.spacing + 2 * rules.tolerance
   cast = show.everyone(intended.size)
   at_risk = cast.map(dancer => cast.filter(other => {
-    intended[dancer].squared_distance(intended[other]) < reach * reach
-      and other != dancer
-      and rules.protects(intended[dancer], intended[other])
+    (mine, theirs) = (intended[dancer], intended[other])
+
+    // A pair that may even share a mark needs no watching.
+    mine.squared_distance(theirs) < reach * reach
+      and not rules.accept_pair((mine, theirs), (mine, mine))
   }))
 
   grid = straggler_grid(rules)
@@ -54,7 +56,7 @@ pub fn Goal.context(self) -> format.Context {
 fn Goal.allows(self, dancer: Dancer, mark: Mark, placed: [Mark?]) -> Bool {
   @rules.is_near(@intended[dancer], mark) and @at_risk[dancer].all(other => {
     theirs = placed[other] else @intended[other]
-    @rules.are_apart(mark, theirs) or (mark == @intended[dancer] and theirs == @intended[other])
+    @rules.accept_pair((@intended[dancer], @intended[other]), (mark, theirs))
   })
 }
 

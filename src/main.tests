@@ -47,10 +47,13 @@ test "the spacing is the one that was asked for" with scenarios {
   })
 }
 
+fn encode_rows(rows: Str, options: Str = "") -> CommandResult {
+  run_command("encode - {options}", input: "formation,dancer,x,y\n{rows}")
+}
+
 // Returns the marks that a sheet's code expands into.
 fn round_trip(rows: Str, options: Str = "") -> List<Cue> {
-  code = run_command("encode - {options}", input: "formation,dancer,x,y\n{rows}").stdout
-  printed_cues(run_command("decode", input: code).stdout)
+  printed_cues(run_command("decode", input: encode_rows(rows, options).stdout).stdout)
 }
 
 test "a pair that has its spacing by less than a millimetre keeps it" with scenarios {
@@ -81,6 +84,21 @@ test "partners aren't sent to the same mark" with scenarios {
   with_tool(() => {
     given = round_trip("1,1,1.04,2\n1,2,0.96,2\n")
     expect squared_gap(given[0], given[1]) >= 70 * 70
+  })
+}
+
+test "a sheet with no pair under the spacing gets the code that it always has" with scenarios {
+  with_tool(() => {
+    expect encode_rows("1,1,1.04,2\n1,2,0.96,2\n", "--spacing 0").stdout == "HY3G1198J822HB\n"
+    rows = "1,1,0,0\n1,2,1,0\n1,3,2,0\n1,4,3,0\n2,1,0,2\n2,2,1,2\n2,3,2,2\n2,4,3,2\n"
+    expect encode_rows(rows).stdout == "KY7H0V4083DP8JEFSWJ\n"
+  })
+}
+
+test "a code that encode would no longer print still gives its marks" with scenarios {
+  with_tool(() => {
+    expect run_command("decode JY3GGG78520V40HJGX").stdout
+      == "formation,dancer,x,y\n1,1,0,0\n1,2,0.4,0.1\n1,3,1,0.3\n"
   })
 }
 
@@ -279,10 +297,7 @@ test "no pair that's under the spacing gets more than 0.01 m closer" (
   meant = first + second
   rows = List.filled_by(meant.size, at => "{at / 12},{at % 12},{meant[at].x}e-6,{meant[at].y}e-6\n")
   with_tool(() => {
-    encoded = run_command(
-      "encode - --tolerance {tolerance}e-3",
-      input: "formation,dancer,x,y\n{rows.join("")}",
-    )
+    encoded = encode_rows(rows.join(""), "--tolerance {tolerance}e-3")
     expect not encoded.stderr.contains("gave up")
     given = printed_cues(run_command("decode", input: encoded.stdout).stdout)
       .map(cue => Spot { x: cue.mark.x * 1000, y: cue.mark.y * 1000 })

@@ -58,6 +58,11 @@ pub fn Rules.protected_gap(self) -> Distance {
   if @is_rounded { max(@spacing - 2, 0) } else { @spacing }
 }
 
+// How much closer than its intended marks a pair may be brought, if it hasn't got its spacing.
+pub fn Rules.squeeze(self) -> Distance {
+  if @is_rounded { 8 } else { 10 }
+}
+
 pub fn everyone(count: Size) -> List<Dancer> {
   require count <= max_dancers
 
@@ -80,14 +85,25 @@ pub fn Rules.is_near(self, intended: Mark, given: Mark) -> Bool {
   intended.squared_distance(given) <= @leeway() * @leeway()
 }
 
-pub fn Rules.protects(self, a: Mark, b: Mark) -> Bool {
+fn Rules.protects(self, a: Mark, b: Mark) -> Bool {
   a.squared_distance(b) >= @protected_gap() * @protected_gap()
 }
 
-pub fn Rules.are_apart(self, a: Mark, b: Mark) -> Bool {
+fn Rules.are_apart(self, a: Mark, b: Mark) -> Bool {
   claim result == (squared_gap(a, b) >= @spacing * @spacing)
 
   a.squared_distance(b) >= @spacing * @spacing
+}
+
+// Whether two dancers who are meant to stand on the first marks may be given the second.
+pub fn Rules.accept_pair(self, intended: (Mark, Mark), given: (Mark, Mark)) -> Bool {
+  claim result == keeps_pair(self, intended, given)
+
+  if @are_apart(given.0, given.1) { return true }
+  if @protects(intended.0, intended.1) { return given == intended }
+  after = given.0.squared_distance(given.1)
+  excess = intended.0.squared_distance(intended.1) - after - @squeeze() * @squeeze()
+  excess <= 0 or i128(excess) * excess <= 4 * @squeeze() * @squeeze() * after
 }
 
 pub spec fn squared_gap(a: Mark, b: Mark) -> Int {
@@ -100,14 +116,22 @@ pub spec fn shrinks_at_most(before: Int, after: Int, loss: Int) -> Bool {
   excess <= 0 or excess * excess <= 4 * loss * loss * after
 }
 
-// Everyone has one mark, within tolerance, and each pair that had its spacing still has it, unless
-// neither of them was moved.
+// A pair that had its spacing still has it, unless neither of them was moved. Any other pair is at
+// most a little closer than it was.
+pub spec fn keeps_pair(rules: Rules, intended: (Mark, Mark), given: (Mark, Mark)) -> Bool {
+  (before, after) = (squared_gap(intended.0, intended.1), squared_gap(given.0, given.1))
+  if before >= rules.protected_gap() * rules.protected_gap() {
+    after >= rules.spacing * rules.spacing or given == intended
+  } else {
+    shrinks_at_most(before, after, rules.squeeze())
+  }
+}
+
+// Everyone has one mark, within tolerance, and is far enough from everyone else.
 pub spec fn keeps_formation(rules: Rules, intended: [Mark], given: [Mark]) -> Bool {
   given.size == intended.size and every a in 0..intended.size {
     squared_gap(intended[a], given[a]) <= rules.leeway() * rules.leeway() and every b in 0..a {
-      squared_gap(intended[a], intended[b]) < rules.protected_gap() * rules.protected_gap()
-        or squared_gap(given[a], given[b]) >= rules.spacing * rules.spacing
-        or (given[a] == intended[a] and given[b] == intended[b])
+      keeps_pair(rules, (intended[a], intended[b]), (given[a], given[b]))
     }
   }
 }
@@ -132,8 +156,7 @@ fn Rules.accept_formation(self, intended: [Mark], given: [Mark]) -> Bool {
   for a in 0..intended.size {
     if not @is_near(intended[a], given[a]) { return false }
     for b in 0..a {
-      if @are_apart(given[a], given[b]) or not @protects(intended[a], intended[b]) { continue }
-      if given[a] != intended[a] or given[b] != intended[b] { return false }
+      if not @accept_pair((intended[a], intended[b]), (given[a], given[b])) { return false }
     }
   }
 

@@ -15,9 +15,13 @@ test "a pair may come as close as the spacing, and no closer" {
   expect not rules.accept(duet(500, 0), duet(499, 0))
 }
 
-test "a pair that was meant to be close may stay close" {
-  expect rules.accept(duet(499, 0), duet(450, 0))
-  expect rules.accept(duet(0, 0), duet(0, 0))
+test "a pair that was meant to be close may move apart, or come 10 closer, and no more" {
+  expect rules.accept(duet(499, 0), duet(each(489, 499, 599), 0))
+  expect not rules.accept(duet(499, 0), duet(488, 0))
+  expect rules.accept(duet(240, 320), duet(234, 312))
+  expect not rules.accept(duet(240, 320), duet(235, 311))
+  expect rules.accept(duet(each(0, 10), 0), duet(0, 0))
+  expect not rules.accept(duet(10, 1), duet(0, 0))
 }
 
 test "rounded marks leave room for what was rounded off" {
@@ -26,7 +30,8 @@ test "rounded marks leave room for what was rounded off" {
   expect not careful.accept(duet(2000, 0), duet(2100, 0))
   expect careful.accept(duet(499, 0), duet(each(499, 500), 0))
   expect not careful.accept(duet(499, 0), duet(498, 0))
-  expect careful.accept(duet(497, 0), duet(450, 0))
+  expect careful.accept(duet(497, 0), duet(489, 0))
+  expect not careful.accept(duet(497, 0), duet(488, 0))
 }
 
 test "nobody may be dropped, renumbered or swapped" {

@@ -84,6 +84,7 @@ pub fn checked_code(formations: List<List<Mark>>, rules: Rules = usual) -> Text 
       for b in 0..a {
         if distance(after[a], after[b]) < F64(rules.spacing) {
           expect distance(before[a], before[b]) < F64(rules.spacing)
+          expect distance(after[a], after[b]) >= distance(before[a], before[b]) - 10.0
         }
       }
     }

@@ -11,6 +11,7 @@ import time
 # Marks are complex numbers, in millimetres.
 TOLERANCE = 100
 SPACING = 500
+SQUEEZE = 10
 rng = random.Random(1)
 
 
@@ -90,7 +91,8 @@ def check(title, formations, most_characters, tolerance=TOLERANCE):
     cast_size = len(formations[0])
     for start in range(0, len(moves), cast_size):
         for (a, new_a), (b, new_b) in itertools.combinations(moves[start : start + cast_size], 2):
-            assert math.dist(new_a, new_b) >= SPACING or math.dist(a, b) < SPACING
+            meant = math.dist(a, b)
+            assert math.dist(new_a, new_b) >= (SPACING if meant >= SPACING else meant - SQUEEZE)
 
 
 def main():
@@ -105,7 +107,7 @@ def main():
     # The search has the most to do when nearly everything looks like a pattern.
     check("all on one mark", [[1000 + 1000j] * 200] * 2, 25)
     check("only the corners", [[1_000_000 * 1j ** rng.randrange(4) * (1 + 1j) for _ in range(200)]] * 2, 380)
-    check("a crush", [crowd(200, 500) for _ in range(2)], 800)
+    check("a crush", [crowd(200, 500) for _ in range(2)], 1350)
     check("a loose tolerance", [rng.sample(block(200, 1), 200) for _ in range(2)], 700, tolerance=30_000)
     check("no tolerance", number, 950, tolerance=0)
 

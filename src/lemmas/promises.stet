@@ -36,6 +36,23 @@ pub proof fn a_kept_show_keeps_its_rows(rules: Rules, written: [Row], intended: 
   } by {
     rows_keep_their_spacing(rules, intended, given, (my_meant, mine), (your_meant, yours))
   }
+
+  prove every mine in printed {
+    every yours in printed {
+      every my_meant in written {
+        every your_meant in written {
+          if mine.formation == yours.formation
+              and same_numbers(my_meant, mine)
+              and same_numbers(your_meant, yours)
+              and are_too_close(asked, my_meant, your_meant) {
+            is_hardly_closer((my_meant, mine), (your_meant, yours))
+          }
+        }
+      }
+    }
+  } by {
+    rows_keep_their_spacing(rules, intended, given, (my_meant, mine), (your_meant, yours))
+  }
 }
 
 spec fn corresponds(intended: Show, given: Show, meant: Row, row: Row) -> Bool {
@@ -101,9 +118,10 @@ proof fn rows_keep_their_spacing(
   require rules.is_rounded or (is_whole(mine.0) and is_whole(yours.0))
   require if same_numbers(mine.0, yours.0) { mine.0 == yours.0 }
   claim if are_too_close(rules, mine.1, yours.1) { may_be_close(rules, mine, yours) }
+  claim if are_too_close(rules, mine.0, yours.0) { is_hardly_closer(mine, yours) }
 
   f = position(given.formations, mine.1.formation)
-  pair_keeps_its_spacing(
+  every_pair_is_kept(
     rules,
     intended.marks[f],
     given.marks[f],
@@ -114,9 +132,13 @@ proof fn rows_keep_their_spacing(
   if squared_gap(mine.0.mark, yours.0.mark) < rules.protected_gap() * rules.protected_gap() {
     protected_gap_is_enough(rules, mine.0, yours.0)
   }
+
+  if mine.1.dancer != yours.1.dancer and are_too_close(rules, mine.0, yours.0) {
+    squeeze_is_small_enough(rules, mine, yours)
+  }
 }
 
-proof fn pair_keeps_its_spacing(
+proof fn every_pair_is_kept(
   rules: Rules,
   intended: [show.Mark],
   given: [show.Mark],
@@ -124,11 +146,79 @@ proof fn pair_keeps_its_spacing(
   b: Int,
 ) {
   require show.keeps_formation(rules, intended, given), 0 <= a < given.size, 0 <= b < given.size
-  claim if squared_gap(given[a], given[b]) < rules.spacing * rules.spacing {
-    squared_gap(intended[a], intended[b]) < rules.protected_gap() * rules.protected_gap()
-      or (given[a] == intended[a] and given[b] == intended[b])
-      or a == b
+  claim a == b or show.keeps_pair(rules, (intended[a], intended[b]), (given[a], given[b]))
+}
+
+proof fn squeeze_is_small_enough(rules: Rules, mine: (Row, Row), yours: (Row, Row)) {
+  require show.keeps_pair(rules, (mine.0.mark, yours.0.mark), (mine.1.mark, yours.1.mark))
+  require rules.is_rounded or (is_whole(mine.0) and is_whole(yours.0))
+  require is_whole(mine.1), is_whole(yours.1), are_too_close(rules, mine.0, yours.0)
+  claim is_hardly_closer(mine, yours)
+
+  (before, after) = (squared_gap(mine.0.mark, yours.0.mark), squared_gap(mine.1.mark, yours.1.mark))
+  prove precise_squared_gap(mine.1, yours.1) == after * 1_000_000_000_000
+  if after < rules.spacing * rules.spacing {
+    prove show.shrinks_at_most(before, after, rules.squeeze())
+    if rules.is_rounded {
+      // In nanometres, the pair is given `gap`, had at most 8 mm more between its rounded marks,
+      // and so had at most 10 mm more in the sheet.
+      gap = root(after * 1_000_000_000_000)
+      shrinking_from(before * 1_000_000_000_000, after * 1_000_000_000_000, 8_000_000, gap + 1)
+      rounding_stretches_little(mine.0, yours.0, gap + 8_000_001)
+      shrinking_to(precise_squared_gap(mine.0, yours.0), after * 1_000_000_000_000, 10_000_000, gap)
+    }
   }
+}
+
+// The square root, rounded down.
+spec fn root(square: Int) -> Int {
+  claim result >= 0 and (square < 0 or result * result <= square < (result + 1) * (result + 1))
+  decreases square
+
+  if square <= 0 { return 0 }
+  below = root(square - 1)
+  if (below + 1) * (below + 1) <= square { below + 1 } else { below }
+}
+
+proof fn shrinking_from(before: Int, after: Int, loss: Int, length: Int) {
+  require show.shrinks_at_most(before, after, loss), loss >= 0, length >= 0
+  require after <= length * length
+  claim before <= (length + loss) * (length + loss)
+
+  mul_monotonic(after, length * length, 4 * loss * loss)
+  squares_keep_order(2 * loss * length, before - after - loss * loss)
+}
+
+proof fn shrinking_to(before: Int, after: Int, loss: Int, length: Int) {
+  require before <= (length + loss) * (length + loss), loss >= 0, length >= 0
+  require after >= length * length
+  claim show.shrinks_at_most(before, after, loss)
+
+  mul_monotonic(length * length, after, 4 * loss * loss)
+  squares_keep_order(before - after - loss * loss, 2 * loss * length)
+}
+
+proof fn squares_keep_order(a: Int, b: Int) {
+  claim if 0 <= a < b { a * a < b * b }
+}
+
+proof fn rounding_stretches_little(a: Row, b: Row, length: Int) {
+  require length >= 0, squared_gap(a.mark, b.mark) * 1_000_000_000_000 <= length * length
+  claim precise_squared_gap(a, b) <= (length + 1_500_000) * (length + 1_500_000)
+
+  across = (a.mark.x - b.mark.x) * nanometres_per_millimetre
+  along = (a.mark.y - b.mark.y) * nanometres_per_millimetre
+  sides_exceed_diagonal_little(across.abs(), along.abs(), length)
+  rounding_moves_little(across, a.x_remainder - b.x_remainder, across.abs(), 1_000_000)
+  rounding_moves_little(along, a.y_remainder - b.y_remainder, along.abs(), 1_000_000)
+}
+
+proof fn sides_exceed_diagonal_little(across: Int, along: Int, diagonal: Int) {
+  require across * across + along * along <= diagonal * diagonal, diagonal >= 0
+  claim 2 * (across + along) <= 3 * diagonal
+
+  prove (across - along) * (across - along) >= 0
+  prove 4 * (across + along) * (across + along) <= 9 * diagonal * diagonal
 }
 
 proof fn rows_so_far(routine: Show, f: Int, d: Int) {
