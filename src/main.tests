@@ -87,6 +87,34 @@ test "partners aren't sent to the same mark" with scenarios {
   })
 }
 
+// Each of these sheets has a shortest code in which one slip gets past `decode`.
+test "a character that's left out or added is refused" with scenarios {
+  (rows, options, shortest) = each(
+    ("1,1,-4.2,-0.6\n1,2,-1.3,-4.8\n1,3,3.8,5.5\n", "", "JY3GG96NX569DF9N70FZ2M"),
+    ("1,1,-0.099,-0.9\n1,2,3,2.3\n", "--tolerance 0", "HY3GY42Q3GV0EHVHT007AQD"),
+    ("1,1,-0.099,2.1\n1,2,-3.6,0.7\n", "--tolerance 0 --blocks", "HY3GY42Q3XCG22M77EYP7ZX"),
+    (gappy_row(), "", "S55351S154GTGYHA5RE42H4EQE5"),
+  )
+
+  with_tool(() => {
+    encoded = encode_rows(rows, options)
+    printed = encoded.stdout.trim()
+    code = printed.replace(" ", "")
+    expect staging.accepted_slips(shortest).size > 0
+    expect staging.accepted_slips(code) == []
+    expect code.size <= shortest.size + 2
+    expect encoded.stderr.lines().size == 1
+      and encoded.stderr.ends_with(": {printed.size} characters, 1 text message\n")
+    expect run_command("decode {code}") == run_command("decode {shortest}")
+  })
+}
+
+// The slip in this one's code is among the dancers' numbers, and turns 97 into 93.
+fn gappy_row() -> Text {
+  numbers = [8, 9, 34, 48, 57, 59, 72, 87, 92, 97]
+  List.filled_by(numbers.size, at => "1,{numbers[at]},{at},0\n").join("")
+}
+
 test "a sheet with no pair under the spacing gets the code that it always has" with scenarios {
   with_tool(() => {
     expect encode_rows("1,1,1.04,2\n1,2,0.96,2\n", "--spacing 0").stdout == "HY3G1198J822HB\n"
@@ -99,6 +127,10 @@ test "a code that encode would no longer print still gives its marks" with scena
   with_tool(() => {
     expect run_command("decode JY3GGG78520V40HJGX").stdout
       == "formation,dancer,x,y\n1,1,0,0\n1,2,0.4,0.1\n1,3,1,0.3\n"
+    expect run_command("decode JY3GG96NX569DF9N70FZ2M").stdout
+      == "formation,dancer,x,y\n1,1,-4.2,-0.6\n1,2,-1.3,-4.8\n1,3,3.8,5.5\n"
+    expect run_command("decode JY3GG96NX69DF9N70FZ2M")
+      == refusal(1, "the code is mistyped or incomplete")
   })
 }
 

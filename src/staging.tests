@@ -93,6 +93,24 @@ pub fn checked_code(formations: List<List<Mark>>, rules: Rules = usual) -> Text 
   code
 }
 
+// Returns the texts that `decode` accepts, of all that have one character left out or added.
+pub fn accepted_slips(code: Str) -> List<Text> {
+  var typed = List<Text>()
+  for at in 0..=code.size {
+    if at < code.size { typed.push(code[..at] + code[at + 1..]) }
+    for added in "0123456789ABCDEFGHIJKLMNOPQRSTUVWXYZ".char_list() {
+      typed.push("{code[..at]}{added}{code[at..]}")
+    }
+  }
+
+  typed.filter(text => is_accepted(text))
+}
+
+fn is_accepted(text: Str) -> Bool {
+  _ = coder.decode(text) catch _ { return false }
+  true
+}
+
 // Returns the kinds and sizes of the last formation's groups, in alphabetical order.
 pub fn chosen(formations: List<List<Mark>>, rules: Rules = usual) -> List<Text> {
   planned = coder.read_plan(checked_code(formations, rules))
