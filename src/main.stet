@@ -69,6 +69,11 @@ fn run_encode(file: cli.FileOrDash, options: Encode) {
     }
   }
 
+  // A code that would let a slip through is never passed off as one that the search found.
+  claim after print_code(printed) returned _ {
+    promises.catches_slips(printed) or report_giving_up called
+  }
+
   // Every valid sheet gets a code, whatever the search does.
   claim after read_text(_) returned source {
     if sheet.read_rows(source) returns rows and sheet.is_complete(rows.0) { print_code called }
@@ -89,14 +94,16 @@ fn run_encode(file: cli.FileOrDash, options: Encode) {
     coder.decode(text),
   )
   print_code(text)
-  if proposed != code {
-    io.print_error("dancecode: the search gave up, so this code is a long one")
-  }
+  if proposed != code { report_giving_up() }
 
   dancers = intended.dancers.size.with_noun("dancer")
   formations = intended.formations.size.with_noun("formation")
   messages = typing.message_count(text.size).with_noun("text message")
   io.print_error("{dancers} in {formations}: {text.size} characters, {messages}")
+}
+
+fn report_giving_up() {
+  io.print_error("dancecode: the search gave up, so this code is a long one")
 }
 
 // This is processor time. The exact code is far longer than a found one, so the limit is generous:

@@ -108,6 +108,21 @@ spec fn precise_square(millimetres: Int) -> Int {
   millimetres * millimetres * nanometres_per_millimetre * nanometres_per_millimetre
 }
 
+// If the code fits one text message, it's refused with any one character left out or added. Spaces
+// and hyphens aren't counted, in the code or as a slip.
+pub spec fn catches_slips(sent: Str) -> Bool {
+  symbols_in(sent).size > 160 or every typed: Str {
+    if has_one_more(symbols_in(sent), symbols_in(typed))
+        or has_one_more(symbols_in(typed), symbols_in(sent)) {
+      decode(typed) fails
+    }
+  }
+}
+
+spec fn has_one_more(longer: [typing.Symbol], shorter: [typing.Symbol]) -> Bool {
+  any at in 0..longer.size { longer[..at] + longer[at + 1..] == shorter }
+}
+
 // Up to four characters in a row may be typed wrongly, anywhere in a code of any length. That
 // covers one wrong character, and two neighbors swapped. Spaces and hyphens aren't counted.
 pub proof fn a_typo_is_refused(
