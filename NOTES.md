@@ -5,7 +5,6 @@
 - **Is the nearest millimetre good enough?** A code has nothing finer. So with a finer sheet, a tolerance of 0 is missed by up to 0.71 mm, and a pair who both get their nearest millimetre may be up to 1.42 mm short of the spacing. The alternative is to refuse such a sheet.
 - **What are the tolerance and the spacing?** The spec gives no numbers. They're options, and default to 0.1 m and 0.5 m.
 - **What if a show doesn't fit one text message?** The code gets longer, and the command says how many messages it takes. Accuracy is never traded for length.
-- **Must a character that's left out or added always be caught?** Today it isn't quite. JY3GG96NX569DF9N70FZ2M, with a J added after its X, is accepted and sends a dancer 10 m astray. About 1 in 10,000 short codes has such a slip, among all that could be made in it. The alternative is for `encode` to try each slip, and pick another code if one gets through. That needs no new format, but couldn't be promised for the longest codes.
 - **How long may the search take before a long code is better than none?** The spec says only "minutes". It gets 60 s of processor time, and 20 ms more for each of the sheet's marks, which is 92 s for 200 dancers in 8 formations.
 
 ## Rules that must always hold
@@ -14,8 +13,9 @@
 3. I'm never closer to someone than the required spacing, unless the choreographer put us that close, or we each have the nearest millimetre to our own mark.
 4. If the choreographer put me closer to someone than the spacing, the code brings us at most 0.01 m closer still.
 5. If I type a wrong character, or the message is cut short, I'm told so, and not sent to a wrong mark.
-6. Every valid sheet gets a code, however crowded or irregular its formations are.
-7. A code means the same marks on every machine, and in every later release.
+6. If a code that the search found fits one text message, and I leave out or add a character, I'm told so, and not sent to a wrong mark.
+7. Every valid sheet gets a code, however crowded or irregular its formations are.
+8. A code means the same marks on every machine, and in every later release.
 
 ## Other rules
 - The tolerance and the spacing are measured from the sheet's marks, which are read to nine decimal places. Both options take at most three, from 0 to 1000 m.
@@ -27,6 +27,8 @@
 - The sheet's columns may be in any order and any case. Other columns, even with the same heading, and empty rows are ignored. A sheet is refused if it has one of the four columns twice, or a row with more or fewer cells than the header.
 - A sheet has to be UTF-8, with commas between its cells, and any quote in a cell has to be escaped. That goes for the ignored columns too.
 - A code holds at most 5,000 dancers and 1,000 formations, with x and y within 1,000 m of the origin. The spec gives no limits, but without them a few characters could fill the decoder's memory.
-- If the search fails or runs out of time, the code lists every mark exactly, and `encode` says so on standard error and still exits with 0. That's about 9,400 characters for 200 dancers in 8 formations.
+- For rule 6, a text message is 160 characters, not counting the spaces of `--blocks`. A space or a hyphen isn't an added character: it's ignored, and the code gives the right marks.
+- If a code would break rule 6, `encode` words the same groups another way, with the usual report. The marks are the same, and the code is usually a character longer at most. That can take a code of 160 characters into a second text message.
+- If the search fails, runs out of time or has no wording that keeps rule 6, the code lists every mark exactly, and `encode` says so on standard error and still exits with 0. That's about 9,400 characters for 200 dancers in 8 formations.
 - A code stands alone. A revision is a whole new code, and needs no earlier one.
 - In `explain`, a copy is mirrored (x becomes -x), turned, scaled and moved in that order, about the origin. Angles run from +x towards +y.

@@ -42,6 +42,8 @@ The sheet is a CSV file, or `-` for standard input, with the columns `formation`
 
 `decode` and `explain` take the code as arguments or on standard input. Case, spaces and hyphens don't matter, O counts as 0, and I and L count as 1. The exit code is 1 for a bad sheet, code or dancer's number, and 2 for a bad command line or a failure to read or write.
 
+A code of up to 160 characters, not counting the spaces of `--blocks`, is refused if any one character is left out or added. That isn't promised for a longer code, or for the exact one that's printed when the search gives up. There, about one such slip in a million passes the checksum. So about 3 in 100 codes of 1,000 characters have one that does, among the 33,000 that could be made in each. Most of those describe no show and are still refused, but the rest give wrong marks.
+
 ## How short, and how quick
 These are for 200 dancers in 8 formations (test/full_size.py). Each takes about 0.3 s or less to encode on four cores, and a few milliseconds to decode.
 
@@ -74,10 +76,13 @@ The proofs about a sheet start from its rows, once their cells have been read as
 
 These are measured from the sheet's own marks, to nine decimal places. But a code has only whole millimetres. So a tolerance of 0 gives the nearest one, and two dancers who each get their nearest one aren't held to the spacing, which can cost them up to 1.42 mm.
 
+`encode` also tries a code of up to 160 characters with each character left out, and with each added at each place. It's proved that `decode` refuses every such slip in the text that's printed, unless `encode` goes on to say that the search gave up.
+
 **Only tested**
 - That the command line, and the CSV's columns and cells, are read correctly. Every coordinate in whole millimetres is tried, and so are generated sheets that are untidy or more precise, through the command itself.
 - That a search which panics or runs too long is stopped, so that the longer code can be printed.
-- That other damage is refused, such as a character that's left out or added, or a lost start or middle. About once in a million times such damage passes the checksum, and it may then give wrong marks.
+- That other damage is refused, such as a lost start or middle, or a character that's left out of a longer code or added to it. About once in a million times such damage passes the checksum, and it may then give wrong marks.
+- That a code which lets a slip through has another wording that doesn't. There are three to try, and no sheet is known for which they all fail.
 - That a code keeps its meaning from one release to the next. test/old_codes.py holds the built program to a frozen model of the format, on 812 codes that take every grid, unit of angle and style. It has been run on only one kind of machine.
 - All that `explain` prints.
 - That figures are found, and codes are short. The choice is greedy, so a shorter code may exist.
@@ -90,6 +95,7 @@ slow/give_up.py takes several minutes, so it's run by hand.
 | main, sheet, explain | the command line, the CSV and the report |
 | show, coder | the rules, and the calls `propose`, `encode` and `decode`. Start here |
 | format, roster, series, bits, typing | the code's format, from groups down to characters |
+| slips | trying a code with each character left out or added |
 | plan, geometry | how groups expand into marks, in whole numbers |
 | layout, curve_search, copy_search | finding patterns |
 | curve_fit, copy_fit, vector, offers | rounding a pattern into a group that keeps the rules |

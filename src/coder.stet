@@ -9,32 +9,53 @@ import ./layout { Layout }
 import ./offers { Lead }
 import ./plan { Group, Plan }
 import ./show { Mark, Rules, Show }
+import ./slips
 import ./typing
 
 // Searches for a short code. Nothing is proved of this, so what it returns has to go through
 // `encode`.
-pub fn propose(intended: Show, rules: Rules) -> Text {
-  typing.spell(format.write(describe(intended, rules)))
+pub fn propose(intended: Show, rules: Rules) -> Text { word(describe(intended, rules)) }
+
+// Returns the plan's shortest code that catches every slip. If none does, `encode` turns it down.
+fn word(planned: Plan) -> Text {
+  shortest = typing.spell(format.write(planned))
+  if slips.are_caught(shortest) { return shortest }
+  codes = format.Wording.all.map(wording => typing.spell(format.write(planned, wording)))
+  codes.filter(code => slips.are_caught(code)).min_by(code => code.size) else shortest
 }
 
-// Returns the proposed code if it keeps the rules, and otherwise the exact one.
-pub fn encode(intended: Show, rules: Rules, proposed: Text?) -> Text {
+// A proposal that's turned down may be the very same text as the exact code.
+pub data Encoding { code: Text, gave_up: Bool }
+
+// Returns the proposed code if it keeps the rules and catches slips, and otherwise the exact one.
+pub fn encode(intended: Show, rules: Rules, proposed: Text?) -> Encoding {
   proved require show.is_valid(intended)
   claim never panics
   claim terminates
-  claim show.keeps_show(rules, intended, decode(result))
-  claim if proposed is some(code)
-      and decode(code) returns given
-      and show.keeps_show(rules, intended, given) {
-    result == code
+  claim show.keeps_show(rules, intended, decode(result.code))
+  claim if result.gave_up {
+    decode(result.code) == intended
+  } else {
+    slips.is_safe(typing.symbols_in(result.code))
   }
 
-  if proposed is some(code) and keeps_rules(code, intended, rules) { return code }
+  claim if proposed is some(code)
+      and decode(code) returns given
+      and show.keeps_show(rules, intended, given)
+      and slips.is_safe(typing.symbols_in(code)) {
+    result.code == code and not result.gave_up
+  }
+
+  if proposed is some(code) and keeps_rules(code, intended, rules) and slips.are_caught(code) {
+    return Encoding { code, gave_up: false }
+  }
+
   exact = exact_code(intended)
 
   // It's proved that this passes. Checking it anyway also guards against a fault in the toolchain.
   proof show.a_show_keeps_itself(rules, intended)
-  if keeps_rules(exact, intended, rules) { exact } else { panic("the exact code keeps any rules") }
+  if not keeps_rules(exact, intended, rules) { panic("the exact code keeps any rules") }
+  Encoding { code: exact, gave_up: true }
 }
 
 // What's checked is the text itself, read as a dancer would read it.

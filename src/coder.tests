@@ -76,5 +76,21 @@ test "a proposal that's missing, damaged or breaks a rule gives way to the exact
     exact_code(Show { ..intended, dancers: [1, 3] }),
   )
 
-  expect encode(intended, staging.usual, proposed) == exact_code(intended)
+  expect encode(intended, staging.usual, proposed)
+    == Encoding { code: exact_code(intended), gave_up: true }
+}
+
+test "a proposal that lets a slip through is given up, even if it's the exact code" {
+  exact = "NY3GZ0BKP0J9M01003MVTSHC5ZZW1F882D6FZY7WRZQK8003XXGM3V6"
+  expect exact_code(decode(exact)) == exact
+
+  code = each("JY3GG96NX569DF9N70FZ2M", exact)
+  intended = decode(code)
+  expect encode(intended, staging.usual, code)
+    == Encoding { code: exact_code(intended), gave_up: true }
+}
+
+test "every wording of a plan reads back as that plan" (seed: Int, wording: format.Wording) {
+  planned = describe(show_of([crowd(9, 5000, seed), crowd(9, 5000)]), staging.usual)
+  expect format.read(format.write(planned, wording)) == planned
 }

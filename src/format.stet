@@ -44,10 +44,19 @@ pub data Context { cast_size: roster.Pool, formations_before: FormationCount }
 
 pub type FormationCount = Int where 0 <= it <= show.max_formations
 
-pub fn write(planned: Plan) -> List<Symbol> {
+// Which lists of numbers are in longhand. All of these mean the same, but they differ so early in a
+// code that the checksum has different weak spots in each.
+pub table Wording | dancers: Bool | formations: Bool {
+  shortest        | false         | false
+  long_formations | false         | true
+  long_dancers    | true          | false
+  longest         | true          | true
+}
+
+pub fn write(planned: Plan, wording: Wording = :shortest) -> List<Symbol> {
   var out = Writer()
-  series.put_numbers(edit out, planned.dancers)
-  series.put_numbers(edit out, planned.formations)
+  series.put_numbers(edit out, planned.dancers, in_longhand: wording.dancers)
+  series.put_numbers(edit out, planned.formations, in_longhand: wording.formations)
   for formations_before, groups in planned.groups {
     context = Context { cast_size: planned.dancers.size, formations_before }
     var waiting = show.everyone(planned.dancers.size)

@@ -3,7 +3,7 @@ import cli
 import io
 import system
 import tasks
-import ./coder
+import ./coder { Encoding }
 import ./explain
 import ./promises
 import ./sheet { Metres, Sheet }
@@ -85,7 +85,7 @@ fn run_encode(file: cli.FileOrDash, options: Encode) {
   Sheet { routine: intended, is_rounded } = sheet.parse(csv)
   rules = Rules { tolerance: options.tolerance.units, spacing: options.spacing.units, is_rounded }
   proposed = attempt(search_time(intended), () => coder.propose(intended, rules))
-  code = coder.encode(intended, rules, proposed)
+  Encoding { code, gave_up } = coder.encode(intended, rules, proposed)
   text = if options.blocks { typing.in_blocks(code) } else { code }
   proof promises.a_kept_show_keeps_its_rows(
     rules,
@@ -93,8 +93,9 @@ fn run_encode(file: cli.FileOrDash, options: Encode) {
     intended,
     coder.decode(text),
   )
+  proof promises.a_safe_code_catches_slips(text)
   print_code(text)
-  if proposed != code { report_giving_up() }
+  if gave_up { report_giving_up() }
 
   dancers = intended.dancers.size.with_noun("dancer")
   formations = intended.formations.size.with_noun("formation")

@@ -5,6 +5,7 @@ import ./coder { decode }
 import ./grammar
 import ./sheet { Row, nanometres_per_millimetre }
 import ./show { Rules, Show, squared_gap }
+import ./slips
 import ./typing { is_legible, symbols_in }
 
 // `written` is the choreographer's sheet, and `printed` is what its code expands into.
@@ -112,11 +113,12 @@ spec fn precise_square(millimetres: Int) -> Int {
 // and hyphens aren't counted, in the code or as a slip.
 pub spec fn catches_slips(sent: Str) -> Bool {
   symbols_in(sent).size > 160 or every typed: Str {
-    if has_one_more(symbols_in(sent), symbols_in(typed))
-        or has_one_more(symbols_in(typed), symbols_in(sent)) {
-      decode(typed) fails
-    }
+    if decode(typed) returns _ { not are_a_slip_apart(symbols_in(sent), symbols_in(typed)) }
   }
+}
+
+spec fn are_a_slip_apart(a: [typing.Symbol], b: [typing.Symbol]) -> Bool {
+  has_one_more(a, b) or has_one_more(b, a)
 }
 
 spec fn has_one_more(longer: [typing.Symbol], shorter: [typing.Symbol]) -> Bool {

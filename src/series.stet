@@ -9,15 +9,17 @@ import ./show { Number, max_number }
 import ./spelling
 
 // Writes how many numbers there are, and then each run of consecutive ones: how many were skipped
-// before it, whether it's the last, and if it isn't, its length.
-pub fn put_numbers<S: Sink>(edit out: S, numbers: [Number]) {
-  claim out.written() == followed_by(old out.written(), spelling.numbers(numbers))
+// before it, whether it takes all the rest, and if not, its length. In longhand, the last run has
+// its length written too, which takes a few more bits to say the same.
+pub fn put_numbers<S: Sink>(edit out: S, numbers: [Number], in_longhand: Bool = false) {
+  claim in_longhand or out.written() == followed_by(old out.written(), spelling.numbers(numbers))
 
   put_natural(edit out, numbers.size - 1, 4)
   var start = 0, next = 0
   while start < numbers.size {
-    invariant followed_by(out.written(), spelling.number_runs(numbers, start, next))
-      == followed_by(old out.written(), spelling.numbers(numbers))
+    invariant in_longhand
+      or followed_by(out.written(), spelling.number_runs(numbers, start, next))
+        == followed_by(old out.written(), spelling.numbers(numbers))
 
     var end = start + 1
     while end < numbers.size and numbers[end] == numbers[end - 1] + 1 {
@@ -28,8 +30,9 @@ pub fn put_numbers<S: Sink>(edit out: S, numbers: [Number]) {
     }
 
     put_natural(edit out, numbers[start] - next, 1)
-    put_flag(edit out, end == numbers.size)
-    if end < numbers.size { put_natural(edit out, end - start - 1, 2) }
+    takes_the_rest = end == numbers.size and not in_longhand
+    put_flag(edit out, takes_the_rest)
+    if not takes_the_rest { put_natural(edit out, end - start - 1, 2) }
     (start, next) = (end, numbers[end - 1] + 2)
   }
 }

@@ -1,13 +1,18 @@
 import ./bits { Writer }
 
-test "any set of numbers reads back" (first: Number, far: List<Number>, near: List<u8>) {
+test "any set of numbers reads back" (
+  first: Number,
+  far: List<Number>,
+  near: List<u8>,
+  in_longhand: Bool,
+) {
   var numbers: List<Number> = [first] + far
   for number in near { numbers.push(number) }
   numbers.sort()
   numbers.dedup()
 
   var out = Writer()
-  put_numbers(edit out, numbers)
+  put_numbers(edit out, numbers, in_longhand)
   var input = Reader(out.symbols)
   expect read_numbers(edit input, numbers.size) == numbers
   input.finish()

@@ -73,7 +73,7 @@ fn distance(a: Mark, b: Mark) -> F64 { (F64(a.x - b.x).powi(2) + F64(a.y - b.y).
 pub fn checked_code(formations: List<List<Mark>>, rules: Rules = usual) -> Text {
   intended = show_of(formations)
   code = coder.propose(intended, rules)
-  expect coder.encode(intended, rules, code) == code
+  expect coder.encode(intended, rules, code) == coder.Encoding { code, gave_up: false }
   given = coder.decode(code)
   expect given.dancers == intended.dancers and given.formations == intended.formations
   expect given.marks.map(marks => marks.size) == formations.map(marks => marks.size)

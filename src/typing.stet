@@ -75,17 +75,26 @@ fn add_character(edit text: Text, character: Char) {
   text.push_char(character)
 }
 
-// A text message holds 160 characters, or 153 when it's one part of a longer one.
+pub const message_size = 160
+
+// A text message holds only 153 characters when it's one part of a longer one.
 pub fn message_count(length: Size) -> Int {
-  if length <= 160 { 1 } else { length.ceil_div(153) }
+  if length <= message_size { 1 } else { length.ceil_div(153) }
 }
 
-// Ignores case, white space and hyphens, and reads O as 0, and I and L as 1.
 pub fn parse(text: Str) -> List<Symbol> {
   claim succeeds == (is_legible(text) and is_intact(symbols_in(text)))
   claim if succeeds {
     result == symbols_in(text)[..symbols_in(text).size - check_size]
   }
+
+  strip_check(read_symbols(text))
+}
+
+// Ignores case, white space and hyphens, and reads O as 0, and I and L as 1.
+pub fn read_symbols(text: Str) -> List<Symbol> {
+  claim succeeds == is_legible(text)
+  claim if succeeds { result == symbols_in(text) }
 
   var symbols = List<Symbol>()
   typed = text.char_list()
@@ -98,9 +107,12 @@ pub fn parse(text: Str) -> List<Symbol> {
     symbols.push(to_symbol(character) else fail Typo.bad_character(character))
   }
 
-  if not passes_check(symbols) { fail Typo.failed_check }
-  symbols.truncate(symbols.size - check_size)
   symbols
+}
+
+pub fn strip_check(symbols: [Symbol]) -> [Symbol] {
+  if not passes_check(symbols) { fail Typo.failed_check }
+  symbols[..symbols.size - check_size]
 }
 
 fn to_symbol(character: Char) -> Symbol? {

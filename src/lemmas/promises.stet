@@ -55,6 +55,34 @@ pub proof fn a_kept_show_keeps_its_rows(rules: Rules, written: [Row], intended: 
   }
 }
 
+pub proof fn a_safe_code_catches_slips(sent: Str) {
+  claim if slips.is_safe(symbols_in(sent)) { catches_slips(sent) }
+
+  if symbols_in(sent).size <= 160 and slips.is_safe(symbols_in(sent)) {
+    prove every typed: Str {
+      if decode(typed) returns _ and are_a_slip_apart(symbols_in(sent), symbols_in(typed)) { false }
+    } by {
+      no_slip_is_accepted(symbols_in(sent), symbols_in(typed))
+      decode_refuses_the_same(typed)
+    }
+  }
+}
+
+proof fn no_slip_is_accepted(sent: [typing.Symbol], typed: [typing.Symbol]) {
+  require sent.size <= 160, slips.is_safe(sent)
+  require are_a_slip_apart(sent, typed)
+  claim typed.size <= 161 and not slips.is_accepted(typed)
+
+  prove every at in 0..typed.size {
+    if typed[..at] + typed[at + 1..] == sent { typed == sent[..at] + [typed[at]] + sent[at..] }
+  }
+}
+
+proof fn decode_refuses_the_same(typed: Str) {
+  require symbols_in(typed).size <= 161
+  claim if decode(typed) returns _ { slips.is_accepted(symbols_in(typed)) }
+}
+
 spec fn corresponds(intended: Show, given: Show, meant: Row, row: Row) -> Bool {
   show.is_valid(intended)
     and show.is_rectangular(given)
