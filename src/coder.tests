@@ -11,6 +11,15 @@ test "a crush gets a code" (seed: Int, tolerance: u8, spacing: u8, is_rounded: B
   _ = checked_code([crowd(30, 400, seed)], Rules { tolerance, spacing, is_rounded })
 }
 
+test "dancers who are rounded to one mark get a code, however small the spacing" {
+  marks = row(3, (123, 0), (each(0, 1), 0)) + row(2, (123, 0), (0, 11))
+  _ = checked_code([marks], Rules {
+    tolerance: 100,
+    spacing: each(0..14),
+    is_rounded: each(false, true),
+  })
+}
+
 test "with no tolerance, every mark comes back exactly" {
   marks = crowd(40, 1_000_000)
   expect decode(checked_code([marks], Rules { tolerance: 0, spacing: 500 })).marks == [marks]
