@@ -26,11 +26,9 @@ pub fn Goal.new(rules: Rules, intended: [Mark], earlier: [List<Mark>]) -> Goal {
   reach = rules.spacing + 2 * rules.tolerance
   cast = show.everyone(intended.size)
   at_risk = cast.map(dancer => cast.filter(other => {
-    (mine, theirs) = (intended[dancer], intended[other])
-
-    // A pair that may even share a mark needs no watching.
-    mine.squared_distance(theirs) < reach * reach
-      and not rules.accept_pair((mine, theirs), (mine, mine))
+    intended[dancer].squared_distance(intended[other]) < reach * reach
+      and other != dancer
+      and rules.constrains(intended[dancer], intended[other])
   }))
 
   grid = straggler_grid(rules)

@@ -89,6 +89,13 @@ fn Rules.protects(self, a: Mark, b: Mark) -> Bool {
   a.squared_distance(b) >= @protected_gap() * @protected_gap()
 }
 
+// Any other pair is meant to be so close that it may even share a mark.
+pub fn Rules.constrains(self, a: Mark, b: Mark) -> Bool {
+  claim result or every given: (Mark, Mark) { keeps_pair(self, (a, b), given) }
+
+  @protects(a, b) or a.squared_distance(b) > @squeeze() * @squeeze()
+}
+
 fn Rules.are_apart(self, a: Mark, b: Mark) -> Bool {
   claim result == (squared_gap(a, b) >= @spacing * @spacing)
 
