@@ -1,16 +1,12 @@
 # Notes
 
 ## Open questions
-- **What does "when they weren't before" compare with?** It's taken to mean the choreographer's own marks for the same formation, and not the formation before it.
-- **Is the nearest millimetre good enough?** A code has nothing finer. So with a finer sheet, a tolerance of 0 is missed by up to 0.71 mm, and a pair who both get their nearest millimetre may be up to 1.42 mm short of the spacing. The alternative is to refuse such a sheet.
-- **What are the tolerance and the spacing?** The spec gives no numbers. They're options, and default to 0.1 m and 0.5 m.
-- **What if a show doesn't fit one text message?** The code gets longer, and the command says how many messages it takes. Accuracy is never traded for length.
-- **How long may the search take before a long code is better than none?** The spec says only "minutes". It gets 60 s of processor time, and 20 ms more for each of the sheet's marks, which is 92 s for 200 dancers in 8 formations.
+- **What if no wording of a short code catches every slip?** The format has only four for the same groups, and no sheet is known for which they all fail. For such a sheet, `encode` says that the search gave up and prints the exact code, which rule 6 doesn't cover. The alternative is to refuse the sheet, against rule 7.
 
 ## Rules that must always hold
 1. I have exactly one mark in every formation, and it's under my own number.
 2. My mark is within the tolerance of where the choreographer put me. With a tolerance of 0, it's the nearest millimetre.
-3. I'm never closer to someone than the required spacing, unless the choreographer put us that close, or we each have the nearest millimetre to our own mark.
+3. I'm never closer to someone than the required spacing, unless the choreographer put us that close in the same formation, or we each have the nearest millimetre to our own mark.
 4. If the choreographer put me closer to someone than the spacing, the code brings us at most 0.01 m closer still.
 5. If I type a wrong character, or the message is cut short, I'm told so, and not sent to a wrong mark.
 6. If a code that the search found fits one text message, and I leave out or add a character, I'm told so, and not sent to a wrong mark.
@@ -18,7 +14,9 @@
 8. A code means the same marks on every machine, and in every later release.
 
 ## Other rules
-- The tolerance and the spacing are measured from the sheet's marks, which are read to nine decimal places. Both options take at most three, from 0 to 1000 m.
+- The tolerance and the spacing default to 0.1 m and 0.5 m. Both options take at most three decimal places, from 0 to 1000 m.
+- Rules 2 to 4 are measured from the sheet's marks, which are read to nine decimal places. The spec's "weren't before" means those marks for the same formation, and not the formation before it.
+- A code has nothing finer than a millimetre, and a finer sheet isn't refused. With one, a tolerance of 0 is missed by up to 0.71 mm, and a pair who both get their nearest millimetre may be up to 1.42 mm short of the spacing.
 - If any of a sheet's marks is finer than a millimetre, the encoder plays safe throughout: it uses 1 mm less of the tolerance, also keeps the spacing for pairs that are up to 2 mm short of it, and brings the other close pairs at most 8 mm closer than their nearest millimetres.
 - A mark exactly at the tolerance is within it, a pair exactly at the spacing has it, and a closer pair may lose exactly 0.01 m. It may also move apart.
 - Stragglers keep rules 3 and 4 too, though the spec asks for spacing only of groups.
@@ -27,6 +25,8 @@
 - The sheet's columns may be in any order and any case. Other columns, even with the same heading, and empty rows are ignored. A sheet is refused if it has one of the four columns twice, or a row with more or fewer cells than the header.
 - A sheet has to be UTF-8, with commas between its cells, and any quote in a cell has to be escaped. That goes for the ignored columns too.
 - A code holds at most 5,000 dancers and 1,000 formations, with x and y within 1,000 m of the origin. The spec gives no limits, but without them a few characters could fill the decoder's memory.
+- Accuracy is never traded for length. A show that doesn't fit one text message gets a longer code, and the command says how many messages it takes.
+- The search gets 60 s of processor time, and 20 ms more for each of the sheet's marks, which is 92 s for 200 dancers in 8 formations.
 - For rule 6, a text message is 160 characters, not counting the spaces of `--blocks`. A space or a hyphen isn't an added character: it's ignored, and the code gives the right marks.
 - If a code would break rule 6, `encode` words the same groups another way, with the usual report. The marks are the same, and the code is usually a character longer at most. That can take a code of 160 characters into a second text message.
 - If the search fails, runs out of time or has no wording that keeps rule 6, the code lists every mark exactly, and `encode` says so on standard error and still exits with 0. That's about 9,400 characters for 200 dancers in 8 formations.
