@@ -97,12 +97,7 @@ pub fn read_symbols(text: Str) -> List<Symbol> {
   claim if succeeds { result == symbols_in(text) }
 
   var symbols = List<Symbol>()
-  typed = text.char_list()
-  spec points = utf8_chars(text)
-  for at, character in typed {
-    invariant symbols == points[..at].flat_map(point => symbols_for(point))
-    invariant every i in 0..at { is_separator(points[i]) or value_of(points[i]) is not none }
-
+  for character in text.char_list() {
     if character.is_space() or character == '-' { continue }
     symbols.push(to_symbol(character) else fail Typo.bad_character(character))
   }

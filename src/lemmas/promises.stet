@@ -60,27 +60,20 @@ pub proof fn a_safe_code_catches_slips(sent: Str) {
 
   if symbols_in(sent).size <= 160 and slips.is_safe(symbols_in(sent)) {
     prove every typed: Str {
-      if decode(typed) returns _ and are_a_slip_apart(symbols_in(sent), symbols_in(typed)) { false }
+      if decode(typed) returns _ { not are_a_slip_apart(symbols_in(sent), symbols_in(typed)) }
     } by {
       no_slip_is_accepted(symbols_in(sent), symbols_in(typed))
-      decode_refuses_the_same(typed)
     }
   }
 }
 
 proof fn no_slip_is_accepted(sent: [typing.Symbol], typed: [typing.Symbol]) {
   require sent.size <= 160, slips.is_safe(sent)
-  require are_a_slip_apart(sent, typed)
-  claim typed.size <= 161 and not slips.is_accepted(typed)
+  claim if are_a_slip_apart(sent, typed) { typed.size <= 161 and not slips.is_accepted(typed) }
 
   prove every at in 0..typed.size {
     if typed[..at] + typed[at + 1..] == sent { typed == sent[..at] + [typed[at]] + sent[at..] }
   }
-}
-
-proof fn decode_refuses_the_same(typed: Str) {
-  require symbols_in(typed).size <= 161
-  claim if decode(typed) returns _ { slips.is_accepted(symbols_in(typed)) }
 }
 
 spec fn corresponds(intended: Show, given: Show, meant: Row, row: Row) -> Bool {
@@ -213,7 +206,6 @@ proof fn shrinking_from(before: Int, after: Int, loss: Int, length: Int) {
   require after <= length * length
   claim before <= (length + loss) * (length + loss)
 
-  mul_monotonic(after, length * length, 4 * loss * loss)
   squares_keep_order(2 * loss * length, before - after - loss * loss)
 }
 
@@ -244,9 +236,6 @@ proof fn rounding_stretches_little(a: Row, b: Row, length: Int) {
 proof fn sides_exceed_diagonal_little(across: Int, along: Int, diagonal: Int) {
   require across * across + along * along <= diagonal * diagonal, diagonal >= 0
   claim 2 * (across + along) <= 3 * diagonal
-
-  prove (across - along) * (across - along) >= 0
-  prove 4 * (across + along) * (across + along) <= 9 * diagonal * diagonal
 }
 
 proof fn rows_so_far(routine: Show, f: Int, d: Int) {
