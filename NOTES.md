@@ -1,17 +1,20 @@
 # Notes
 
 ## Open questions
-- **What if no wording of a short code catches every slip?** The format has only four for the same groups, and no sheet is known for which they all fail. For such a sheet, `encode` says that the search gave up and prints the exact code, which rule 6 doesn't cover. The alternative is to refuse the sheet, against rule 7.
+None.
 
 ## Rules that must always hold
 1. I have exactly one mark in every formation, and it's under my own number.
 2. My mark is within the tolerance of where the choreographer put me. With a tolerance of 0, it's the nearest millimetre.
 3. I'm never closer to someone than the required spacing, unless the choreographer put us that close in the same formation, or we each have the nearest millimetre to our own mark.
 4. If the choreographer put me closer to someone than the spacing, the code brings us at most 0.01 m closer still.
-5. If I type a wrong character, or the message is cut short, I'm told so, and not sent to a wrong mark.
-6. If a code that the search found fits one text message, and I leave out or add a character, I'm told so, and not sent to a wrong mark.
+5. If I type a wrong character in a code or a revision, or it's cut short, I'm told so, and not sent to a wrong mark.
+6. If I leave out or add a character in a revision, or in a code that the search found and that fits one text message, I'm told so, and not sent to a wrong mark.
 7. Every valid sheet gets a code, however crowded or irregular its formations are.
-8. A code means the same marks on every machine, and in every later release.
+8. A code or a revision means the same marks on every machine, and in every later release.
+9. A revision moves me only if my old mark would break a rule, and `--changes` shows me every change that it made.
+10. After any number of revisions, my marks keep rules 1 to 4 for the latest sheet, at that run's tolerance and spacing.
+11. Every valid sheet can be sent as a revision of any good code.
 
 ## Other rules
 - The tolerance and the spacing default to 0.1 m and 0.5 m. Both options take at most three decimal places, from 0 to 1000 m.
@@ -30,5 +33,10 @@
 - For rule 6, a text message is 160 characters, not counting the spaces of `--blocks`. A space or a hyphen isn't an added character: it's ignored, and the code gives the right marks.
 - If a code would break rule 6, `encode` words the same groups another way, with the usual report. The marks are the same, and the code is usually a character longer at most. That can take a code of 160 characters into a second text message.
 - If the search fails, runs out of time or has no wording that keeps rule 6, the code lists every mark exactly, and `encode` says so on standard error and still exits with 0. That's about 9,400 characters for 200 dancers in 8 formations.
-- A code stands alone. A revision is a whole new code, and needs no earlier one.
+- For rule 9, my old mark breaks a rule if it's out of tolerance, or if putting it back, alone, among the revised marks would break rule 3 or 4. That's judged from the sheet's marks to nine decimal places, with none of the encoder's playing safe.
+- A dancer who has to move is given a mark that lets the neighbors stay, if the search finds one. Fewer moves may still be possible.
+- Dancers and formations are matched from one sheet to the next by their numbers. So one that's renumbered is dropped and added.
+- If the search for a revision fails or runs out of time, the revision lists every mark of the revised show, and `encode` says so and exits with 0. It still keeps rule 9.
+- A refusal counts the parts from 1, so the first revision is part 2. A part is "mistyped or incomplete" if it has a character that no code has, or describes no show.
+- Without `--changes`, `--dancer` refuses a dancer who isn't in the show as the last revision leaves it.
 - In `explain`, a copy is mirrored (x becomes -x), turned, scaled and moved in that order, about the origin. Angles run from +x towards +y.
