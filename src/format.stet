@@ -42,7 +42,8 @@ type Kind = stragglers | row | arc | copied
 // What the reader knows as it comes to a formation.
 pub data Context { cast_size: roster.Pool, formations_before: FormationCount }
 
-pub type FormationCount = Int where 0 <= it <= show.max_formations
+// A revision may copy the formations that were sent, as well as its own.
+pub type FormationCount = Int where 0 <= it <= 2 * show.max_formations
 
 // Which lists of numbers are in longhand. All of these mean the same, but they differ so early in a
 // code that the checksum has different weak spots in each.
@@ -59,14 +60,17 @@ pub fn write(planned: Plan, wording: Wording = :shortest) -> List<Symbol> {
   series.put_numbers(edit out, planned.formations, in_longhand: wording.formations)
   for formations_before, groups in planned.groups {
     context = Context { cast_size: planned.dancers.size, formations_before }
-    var waiting = show.everyone(planned.dancers.size)
-    for group in groups {
-      put_group(edit out, group, waiting, context)
-      remove_members(edit waiting, group.members)
-    }
+    put_groups(edit out, groups, show.everyone(planned.dancers.size), context)
   }
 
   out.symbols
+}
+
+pub fn put_groups(edit out: Writer, groups: [Group], take waiting: List<Dancer>, context: Context) {
+  for group in groups {
+    put_group(edit out, group, waiting, context)
+    remove_members(edit waiting, group.members)
+  }
 }
 
 // Lists everyone's exact marks, with no search and no choices to get wrong.
@@ -145,7 +149,8 @@ pub fn read(symbols: [Symbol]) -> Plan fails Malformed {
       grammar.listings(all_bits, start, formations_before + 1, dancers.size) is not none
     }
 
-    groups.push(read_formation(edit input, Context { cast_size: dancers.size, formations_before }))
+    context = Context { cast_size: dancers.size, formations_before }
+    groups.push(read_groups(edit input, show.everyone(dancers.size), context))
   }
 
   input.finish()
@@ -157,25 +162,32 @@ spec fn is_listed(groups: [Group], all_bits: [Bool], start: Int, f: Int, cast_si
     and grammar.lists(all_bits, start, f, cast_size, plan.listed_marks(groups))
 }
 
-fn read_formation(edit input: Reader, context: Context) -> List<Group> {
+// Reads groups until nobody is left waiting.
+pub fn read_groups(edit input: Reader, unplaced: [Dancer], context: Context) -> List<Group> {
+  proved require unplaced.size <= context.cast_size, unplaced.all_distinct(dancer => dancer)
   spec cast_size = context.cast_size
   spec formations_before = context.formations_before
-  spec expected =
-    grammar.groups(old input.bits(), old input.position, cast_size, cast_size, formations_before)
+  spec expected = grammar.groups(
+    old input.bits(),
+    old input.position,
+    unplaced.size,
+    cast_size,
+    formations_before,
+  )
   spec listing = grammar.listing(old input.bits(), old input.position, cast_size)
   claim if succeeds { expected == input.position }
-  claim if listing is some(listed) {
+  claim if unplaced == range_list(0, cast_size) and listing is some(listed) {
     succeeds
       and input.position == listed.end
       and plan.is_listing(result, cast_size)
       and listed.is_of(plan.listed_marks(result))
   }
 
-  var groups = List<Group>(), waiting = show.everyone(context.cast_size)
+  var groups = List<Group>(), waiting = copy unplaced
   while not waiting.is_empty() {
     invariant expected
       == grammar.groups(input.bits(), input.position, waiting.size, cast_size, formations_before)
-    invariant if listing is some(listed) {
+    invariant if unplaced == range_list(0, cast_size) and listing is some(listed) {
       if groups.is_empty() {
         input.position == old input.position and waiting == range_list(0, cast_size)
       } else {

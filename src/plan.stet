@@ -19,6 +19,10 @@ pub data Group { members: List<Dancer>, shape: Shape }
 // `groups[f]` describes `formations[f]`, and has each dancer exactly once.
 pub data Plan { dancers: List<Number>, formations: List<Number>, groups: List<List<Group>> }
 
+pub fn members_of(groups: [Group]) -> List<Dancer> {
+  groups.flat_map(group => group.members).sorted()
+}
+
 // Returns each member's mark, or none if it's off the floor or has no source. `placed` has the
 // marks that this formation's earlier groups gave.
 pub fn Group.marks(self, earlier: [List<Mark>], placed: [Mark?]) -> List<Mark?> {
@@ -100,24 +104,27 @@ pub fn Plan.expand(self) -> Show fails Malformed {
 
   var earlier = List<List<Mark>>()
   for groups in @groups {
-    earlier.push(expand_formation(groups, earlier, @dancers.size))
+    earlier.push(expand_formation(groups, earlier, List.filled(@dancers.size, none)))
   }
 
   Show { dancers: @dancers, formations: @formations, marks: earlier }
 }
 
-fn expand_formation(groups: [Group], earlier: [List<Mark>], cast_size: Size) -> List<Mark> {
-  proved require every marks in earlier { marks.size == cast_size }
+// The groups have to place everyone whose mark isn't kept, and nobody else.
+pub fn expand_formation(groups: [Group], earlier: [List<Mark>], kept: [Mark?]) -> List<Mark> {
+  proved require every marks in earlier { marks.size == kept.size }
+  spec lists_everyone = is_listing(groups, kept.size) and every mark in kept { mark is none }
   claim never panics
-  claim if succeeds { result.size == cast_size }
-  claim if cast_size <= show.max_dancers and is_listing(groups, cast_size) {
+  claim if succeeds { result.size == kept.size }
+  claim if kept.size <= show.max_dancers and lists_everyone {
     succeeds and result == listed_marks(groups)
   }
 
+  cast_size = kept.size
   if cast_size > show.max_dancers { fail Malformed {} }
-  var placed: List<Mark?> = List.filled(cast_size, none)
+  var placed = copy kept
   for done, group in groups {
-    invariant if is_listing(groups, cast_size) {
+    invariant if lists_everyone {
       every dancer in 0..cast_size {
         if done == 0 {
           placed[dancer] is none
@@ -129,7 +136,7 @@ fn expand_formation(groups: [Group], earlier: [List<Mark>], cast_size: Size) -> 
 
     if not group.is_well_formed(cast_size, earlier.size) { fail Malformed {} }
     for at, mark in group.marks(earlier, placed) {
-      invariant if is_listing(groups, cast_size) {
+      invariant if lists_everyone {
         every dancer in 0..cast_size {
           if dancer < at {
             placed[dancer] == listed_marks(groups)[dancer]

@@ -146,8 +146,8 @@ fn arrange(rows: [Row], lines: [Int]) -> Show {
 
   by_numbers = index_marks(rows, lines)
   if rows.is_empty() { fail Problem.empty }
-  formations = in_order(rows.map(row => row.formation))
-  dancers = in_order(rows.map(row => row.dancer))
+  formations = show.in_order(rows.map(row => row.formation))
+  dancers = show.in_order(rows.map(row => row.dancer))
   if dancers.size > max_dancers or formations.size > max_formations { fail Problem.too_large }
 
   marks = look_up(by_numbers, formations, dancers)
@@ -219,14 +219,6 @@ fn index_marks(rows: [Row], lines: [Int]) -> Map<(Number, Number), Mark> {
   }
 
   marks
-}
-
-fn in_order(numbers: [Number]) -> List<Number> {
-  claim show.ascends(result) and result.size == Set.of(numbers).size
-  claim every number in numbers { result.has(number) }
-  claim every number in result { numbers.has(number) }
-
-  Set.of(numbers).keys().sorted()
 }
 
 // A valid sheet has one row for each dancer in each formation, and isn't too large.

@@ -44,6 +44,44 @@ pub spec fn ascends(numbers: [Number]) -> Bool {
   }
 }
 
+pub fn in_order(numbers: [Number]) -> List<Number> {
+  claim ascends(result) and result.size == Set.of(numbers).size
+  claim every number in numbers { result.has(number) }
+  claim every number in result { numbers.has(number) }
+
+  Set.of(numbers).keys().sorted()
+}
+
+// The numbers have to ascend.
+pub fn position_of(numbers: [Number], wanted: Number) -> Size? {
+  claim if result is some(at) {
+    at < numbers.size and numbers[at] == wanted
+  } else {
+    not (ascends(numbers) and numbers.has(wanted))
+  }
+
+  at = numbers.partition_point(number => number < wanted)
+  if numbers.get(at) == wanted { at } else { none }
+}
+
+// Returns those of the others that aren't among the ascending numbers.
+pub fn missing_from(numbers: [Number], others: [Number]) -> List<Number> {
+  others.filter(other => position_of(numbers, other) is none)
+}
+
+// Returns none if the show hasn't got that formation, or that dancer.
+pub fn Show.mark_of(self, formation: Number, dancer: Number) -> Mark? {
+  proved require is_valid(self)
+
+  @marks[try position_of(@formations, formation)][try position_of(@dancers, dancer)]
+}
+
+pub fn Show.marks_for(self, formation: Number, dancers: [Number]) -> List<Mark?> {
+  proved require is_valid(self)
+
+  dancers.map(dancer => @mark_of(formation, dancer))
+}
+
 // If the sheet was finer than a millimetre, the intended marks are rounded ones, and each may be up
 // to 0.71 mm from where the choreographer put it.
 pub data Rules { tolerance: Distance, spacing: Distance, is_rounded: Bool = false }
