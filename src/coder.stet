@@ -8,6 +8,7 @@ import ./format
 import ./layout { Layout }
 import ./offers { Lead }
 import ./plan { Group, Plan }
+import ./revision { Revision }
 import ./show { Mark, Rules, Show }
 import ./slips
 import ./typing
@@ -86,6 +87,22 @@ pub fn decode(code: Str) -> Show {
 }
 
 pub fn read_plan(code: Str) -> Plan { format.read(typing.parse(code)) }
+
+// Returns the show as the revision leaves it.
+pub fn decode_revision(held: Show, text: Str) -> Show {
+  proved require show.is_valid(held)
+  claim never panics
+  claim terminates
+  claim if succeeds { show.is_valid(result) }
+
+  read_revision(held, text).apply(held)
+}
+
+pub fn read_revision(held: Show, text: Str) -> Revision {
+  proved require show.is_valid(held)
+
+  revision.read(held, typing.parse(text))
+}
 
 // Patterns are found among the intended marks, which rounding hasn't blurred. A copy is then fitted
 // to the marks that the earlier choices gave.

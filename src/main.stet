@@ -5,6 +5,7 @@ import system
 import tasks
 import ./coder { Encoding }
 import ./explain
+import ./history
 import ./promises
 import ./sheet { Metres, Sheet }
 import ./show { Number, Rules, Show }
@@ -15,8 +16,10 @@ data Options { command: Command }
 
 type Command =
   | encode(sheet: cli.FileOrDash, Encode)  // turn a CSV of formation,dancer,x,y into a code
-  | decode(code: List<Text>, Decode)  // turn a code, given here or on standard input, into marks
-  | explain(code: List<Text>)  // list a code's groups, and the bits that each takes
+  // turn CODE + REVISION + ..., here or on standard input, into marks
+  | decode(code: List<Text>, Decode)
+  // list the groups in a code and its revisions, and the bits that each takes
+  | explain(code: List<Text>)
 
 data Encode {
   tolerance: Margin = 0.1,  // how far a mark may move
@@ -53,8 +56,12 @@ fn read_text(path: Path?) -> Text {
   io.reader_or_stdin(path).read_all().into_text() else fail Refusal.not_utf8
 }
 
+// A byte that isn't UTF-8 is damage like any other, so it's left for the part that has it to
+// refuse.
+fn read_parts(path: Path?) -> Text { io.reader_or_stdin(path).read_all().utf8_lossy() }
+
 fn read_code(words: [Text]) -> Text {
-  if words.is_empty() { read_text(none) } else { words.join(" ") }
+  if words.is_empty() { read_parts(none) } else { words.join(" ") }
 }
 
 fn run_encode(file: cli.FileOrDash, options: Encode) {
@@ -129,14 +136,15 @@ fn run_decode(words: [Text], options: Decode) {
   // It prints the code's own marks, under their own numbers, and nothing for a code that's refused.
   claim before io.write_stdout(output) {
     any read_code(given) returned code {
-      given == words and output == sheet.listing(sheet.rows_of(coder.decode(code)), options.dancer)
+      given == words
+        and output == sheet.listing(sheet.rows_of(history.follow(code).latest), options.dancer)
     }
   }
 
   // Nobody who's in a good code is turned away.
   claim after read_code(_) returned code {
-    if coder.decode(code) returns routine
-        and (if options.dancer is some(number) { routine.dancers.has(number) }) {
+    if history.follow(code) returns held
+        and (if options.dancer is some(number) { held.latest.dancers.has(number) }) {
       io.write_stdout called
     }
   }
@@ -145,7 +153,7 @@ fn run_decode(words: [Text], options: Decode) {
     io.write_stdout.calls.size == 1 and io.write_stdout returned _
   }
 
-  routine = coder.decode(read_code(words))
+  routine = history.follow(read_code(words)).latest
   if options.dancer is some(number) and not routine.dancers.has(number) {
     fail Refusal.no_such_dancer(number)
   }
@@ -154,9 +162,7 @@ fn run_decode(words: [Text], options: Decode) {
 }
 
 fn run_explain(words: [Text]) {
-  planned = coder.read_plan(read_code(words))
-  _ = planned.expand()  // This refuses the same codes that `decode` does.
-  io.write_stdout(explain.report(planned))
+  io.write_stdout(explain.report(history.follow(read_code(words)).code))
 }
 
 fn run(command: Command) {

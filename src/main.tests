@@ -344,6 +344,21 @@ test "no pair that's under the spacing gets more than 0.01 m closer" (
   })
 }
 
+// Two rows of four, a metre apart.
+const quartet = "KY7H0V4083DP8JEFSWJ"
+
+test "a later part that's a whole code, or empty, or not even text, is refused" with scenarios {
+  command = each("decode", "explain")
+  with_tool(() => {
+    expect run_command("{command} {quartet} + HY3G1198J822HB")
+      == refusal(1, "part 2 is a whole code, and not a revision")
+    expect run_command(command, input: "{quartet}+\n")
+      == refusal(1, "part 2 is mistyped or incomplete")
+    expect run_command(command, input: concat([quartet, "+", [0xFF]]))
+      == refusal(1, "part 2 is mistyped or incomplete: a code never has the character \u{fffd}")
+  })
+}
+
 test "a search that panics or never ends is given up" {
   sim.allow_panics(2)
   expect attempt(1s, () => "CODE") == "CODE"
