@@ -32,6 +32,13 @@ Fault is Shown {
 }
 
 pub fn follow(text: Str) -> History fails Fault {
+  claim never panics
+  claim terminates
+  claim if succeeds {
+    show.is_valid(result.latest)
+      and (if result.previous is some(previous) { show.is_valid(previous) })
+  }
+
   parts = text.split('+').list()
   var history = History.new(parts[0]) catch flaw {
     fail Fault { part: if parts.size > 1 { 1 } else { none }, flaw }

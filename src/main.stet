@@ -3,6 +3,7 @@ import cli
 import io
 import system
 import tasks
+import ./changes
 import ./coder { Encoding }
 import ./explain
 import ./history
@@ -29,6 +30,7 @@ data Encode {
 
 data Decode {
   dancer: Number?,  // print only this dancer's marks
+  changes: Bool,    // print only the marks that the last revision changed
 }
 
 type Margin = Metres where 0 <= it <= 1000, "must be from 0 to 1000 metres"
@@ -41,13 +43,14 @@ Encode is cli.Cli {
 
 Decode is cli.Cli { dancer as "--dancer NUMBER" }
 
-type Refusal = not_utf8 | no_such_dancer(Number)
+type Refusal = not_utf8 | no_such_dancer(Number) | no_revision
 
 Refusal is Shown {
   fn text(self) -> Text {
     match self {
       :not_utf8 => "the input isn't UTF-8 text"
       :no_such_dancer(number) => "this code has no dancer {number}"
+      :no_revision => "this code has no revision after it, so there are no changes to show"
     }
   }
 }
@@ -132,19 +135,18 @@ fn print_code(code: Str) {
   io.write_stdout("{code}\n")
 }
 
-fn run_decode(words: [Text], options: Decode) {
+fn run_decode(words: [Text], only: Number?) {
   // It prints the code's own marks, under their own numbers, and nothing for a code that's refused.
   claim before io.write_stdout(output) {
     any read_code(given) returned code {
-      given == words
-        and output == sheet.listing(sheet.rows_of(history.follow(code).latest), options.dancer)
+      given == words and output == sheet.listing(sheet.rows_of(history.follow(code).latest), only)
     }
   }
 
   // Nobody who's in a good code is turned away.
   claim after read_code(_) returned code {
     if history.follow(code) returns held
-        and (if options.dancer is some(number) { held.latest.dancers.has(number) }) {
+        and (if only is some(number) { held.latest.dancers.has(number) }) {
       io.write_stdout called
     }
   }
@@ -154,11 +156,47 @@ fn run_decode(words: [Text], options: Decode) {
   }
 
   routine = history.follow(read_code(words)).latest
-  if options.dancer is some(number) and not routine.dancers.has(number) {
+  if only is some(number) and not routine.dancers.has(number) {
     fail Refusal.no_such_dancer(number)
   }
 
-  io.write_stdout(sheet.format(routine, only: options.dancer))
+  io.write_stdout(sheet.format(routine, only))
+}
+
+fn run_changes(words: [Text], only: Number?) {
+  // It prints every mark that the last revision changed and no other, or nothing if it refuses.
+  claim before io.write_stdout(output) {
+    any read_code(given) returned code {
+      given == words
+        and history.follow(code).previous is some(previous)
+        and output == changes.listing(changes.between(previous, history.follow(code).latest), only)
+    }
+  }
+
+  // Nobody who's in the show just before or after that revision is turned away.
+  claim after read_code(_) returned code {
+    if history.follow(code) returns held
+        and held.previous is some(previous)
+        and (if only is some(number) {
+          previous.dancers.has(number) or held.latest.dancers.has(number)
+        }) {
+      io.write_stdout called
+    }
+  }
+
+  claim if succeeds {
+    io.write_stdout.calls.size == 1 and io.write_stdout returned _
+  }
+
+  held = history.follow(read_code(words))
+  previous = held.previous else fail Refusal.no_revision
+  if only is some(number)
+      and not previous.dancers.has(number)
+      and not held.latest.dancers.has(number) {
+    fail Refusal.no_such_dancer(number)
+  }
+
+  io.write_stdout(changes.format(changes.between(previous, held.latest), only))
 }
 
 fn run_explain(words: [Text]) {
@@ -168,7 +206,8 @@ fn run_explain(words: [Text]) {
 fn run(command: Command) {
   match command {
     :encode(file, options) => run_encode(file, options)
-    :decode(words, options) => run_decode(words, options)
+    :decode(words, options) if options.changes => run_changes(words, options.dancer)
+    :decode(words, options) => run_decode(words, options.dancer)
     :explain(words) => run_explain(words)
   }
 }

@@ -2,6 +2,7 @@
 import random
 import sim
 import server/scenarios { CommandResult, run_command }
+import ./revision
 import ./show { Mark }
 import ./staging { crowd, jittered, mirrored, row }
 
@@ -356,6 +357,41 @@ test "a later part that's a whole code, or empty, or not even text, is refused" 
       == refusal(1, "part 2 is mistyped or incomplete")
     expect run_command(command, input: concat([quartet, "+", [0xFF]]))
       == refusal(1, "part 2 is mistyped or incomplete: a code never has the character \u{fffd}")
+  })
+}
+
+fn revision_of_quartet(rows: Str) -> Text {
+  revised = sheet.parse("formation,dancer,x,y\n{rows}").routine
+  typing.spell(revision.write_exact(coder.decode(quartet), revised))
+}
+
+const changes_header = "formation,dancer,x,y,was_x,was_y\n"
+
+test "the changes are the marks that were moved, dropped or added" with scenarios {
+  rows = "1,0,-1,0\n1,1,0,0\n1,2,1,0.25\n1,3,2,0\n2,0,-1,2\n2,1,0,2\n2,2,1,2\n2,3,2,2\n"
+  parts = "{quartet} + {revision_of_quartet(rows)}"
+  with_tool(() => {
+    expect run_command("decode {parts}").stdout == "formation,dancer,x,y\n{rows}"
+    expect run_command("decode --changes", input: parts) == CommandResult {
+      stdout: "{changes_header}1,0,-1,0,,\n1,2,1,0.25,1,0\n1,4,,,3,0\n2,0,-1,2,,\n2,4,,,3,2\n",
+    }
+
+    expect run_command("decode --changes --dancer 0 {parts}").stdout
+      == "{changes_header}1,0,-1,0,,\n2,0,-1,2,,\n"
+    expect run_command("decode --changes --dancer 4 {parts}").stdout
+      == "{changes_header}1,4,,,3,0\n2,4,,,3,2\n"
+    expect run_command("decode --changes --dancer 3 {parts}")
+      == CommandResult { stdout: changes_header }
+    expect run_command("decode --changes --dancer 5 {parts}")
+      == refusal(1, "this code has no dancer 5")
+    expect run_command("decode --dancer 4 {parts}") == refusal(1, "this code has no dancer 4")
+  })
+}
+
+test "a code alone has no changes to show" with scenarios {
+  with_tool(() => {
+    expect run_command("decode {quartet} --changes")
+      == refusal(1, "this code has no revision after it, so there are no changes to show")
   })
 }
 

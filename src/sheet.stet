@@ -315,7 +315,7 @@ spec fn line_for(row: Row) -> [u8] {
 }
 
 // The exact length, with as few decimal places as that takes.
-spec fn in_metres(millimetres: Int) -> [u8] {
+pub spec fn in_metres(millimetres: Int) -> [u8] {
   if millimetres % 1000 == 0 { return fixed_point_text(millimetres / 1000, 0) }
   if millimetres % 100 == 0 { return fixed_point_text(millimetres / 100, 1) }
   if millimetres % 10 == 0 { return fixed_point_text(millimetres / 10, 2) }

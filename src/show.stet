@@ -72,6 +72,12 @@ pub fn missing_from(numbers: [Number], others: [Number]) -> List<Number> {
 // Returns none if the show hasn't got that formation, or that dancer.
 pub fn Show.mark_of(self, formation: Number, dancer: Number) -> Mark? {
   proved require is_valid(self)
+  claim (result is not none) == (@formations.has(formation) and @dancers.has(dancer))
+  claim every f in 0..@formations.size {
+    every d in 0..@dancers.size {
+      if @formations[f] == formation and @dancers[d] == dancer { result == @marks[f][d] }
+    }
+  }
 
   @marks[try position_of(@formations, formation)][try position_of(@dancers, dancer)]
 }
