@@ -92,7 +92,7 @@ fn run_encode(file: cli.FileOrDash, options: Encode) {
   claim if succeeds { print_code.calls.size == 1 and print_code returned _ }
 
   csv = read_text(file.path())
-  Sheet { routine: intended, is_rounded } = sheet.parse(csv)
+  Sheet { routine: intended, is_rounded, .. } = sheet.parse(csv)
   rules = Rules { tolerance: options.tolerance.units, spacing: options.spacing.units, is_rounded }
   proposed = attempt(search_time(intended), () => coder.propose(intended, rules))
   Encoding { code, gave_up } = coder.encode(intended, rules, proposed)

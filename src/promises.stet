@@ -38,7 +38,7 @@ spec fn keeps_tolerance(rules: Rules, written: [Row], printed: [Row]) -> Bool {
 }
 
 // A code has only whole millimetres, so with no tolerance at all it gives the nearest.
-spec fn is_within_tolerance(rules: Rules, meant: Row, given: Row) -> Bool {
+pub spec fn is_within_tolerance(rules: Rules, meant: Row, given: Row) -> Bool {
   precise_squared_gap(meant, given) <= precise_square(rules.tolerance)
     or (rules.tolerance == 0 and given.mark == meant.mark)
 }
@@ -92,6 +92,12 @@ spec fn is_hardly_closer(mine: (Row, Row), yours: (Row, Row)) -> Bool {
   )
 }
 
+// Both rules of spacing, for one pair.
+pub spec fn keeps_pair(rules: Rules, mine: (Row, Row), yours: (Row, Row)) -> Bool {
+  (if are_too_close(rules, mine.1, yours.1) { may_be_close(rules, mine, yours) })
+    and (if are_too_close(rules, mine.0, yours.0) { is_hardly_closer(mine, yours) })
+}
+
 spec fn same_numbers(a: Row, b: Row) -> Bool { a.formation == b.formation and a.dancer == b.dancer }
 
 spec fn are_too_close(rules: Rules, a: Row, b: Row) -> Bool {
@@ -99,7 +105,7 @@ spec fn are_too_close(rules: Rules, a: Row, b: Row) -> Bool {
 }
 
 // These are in square nanometres, so that a mark is where the sheet had it before it was rounded.
-spec fn precise_squared_gap(a: Row, b: Row) -> Int {
+pub spec fn precise_squared_gap(a: Row, b: Row) -> Int {
   across = (a.mark.x - b.mark.x) * nanometres_per_millimetre + a.x_remainder - b.x_remainder
   along = (a.mark.y - b.mark.y) * nanometres_per_millimetre + a.y_remainder - b.y_remainder
   across * across + along * along

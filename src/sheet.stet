@@ -22,8 +22,9 @@ pub data Row {
   y_remainder: Remainder = 0,
 }
 
-// `is_rounded` says whether any of the show's marks isn't exactly the one in its row.
-pub data Sheet { routine: Show, is_rounded: Bool }
+// `rows[f][d]` is the row for `routine.marks[f][d]`. `is_rounded` says whether any of the show's
+// marks isn't exactly the one in its row.
+pub data Sheet { routine: Show, rows: List<List<Row>>, is_rounded: Bool }
 
 pub type Problem =
   | no_column(Text)
@@ -61,16 +62,14 @@ pub fn parse(text: Str) -> Sheet {
   claim never panics
   claim terminates
   claim if succeeds { is_show_of(result.routine, read_rows(text).0) }
+  claim if succeeds { is_arrangement_of(result, read_rows(text).0) }
   claim if succeeds { result.is_rounded == has_remainders(read_rows(text).0) }
 
   // No sheet whose rows can be read is refused without a reason.
   claim if read_rows(text) returns read { succeeds == is_complete(read.0) }
 
   (rows, lines) = read_rows(text)
-  Sheet {
-    routine: arrange(rows, lines),
-    is_rounded: rows.any(row => row.x_remainder != 0 or row.y_remainder != 0),
-  }
+  arrange(rows, lines)
 }
 
 // Returns the rows in the sheet's order, and the line that each is on.
@@ -139,18 +138,23 @@ fn parse_coordinate(cell: Str) -> (Coordinate, Remainder)? {
   (nearest, nanometres - nearest * nanometres_per_millimetre)
 }
 
-fn arrange(rows: [Row], lines: [Int]) -> Show {
+fn arrange(rows: [Row], lines: [Int]) -> Sheet {
   require lines.size == rows.size
-  claim if succeeds { is_show_of(result, rows) }
+  claim if succeeds {
+    is_show_of(result.routine, rows) and is_arrangement_of(result, rows)
+  }
+
+  claim if succeeds { result.is_rounded == has_remainders(rows) }
   claim succeeds == is_complete(rows)
 
-  by_numbers = index_marks(rows, lines)
+  by_numbers = index_rows(rows, lines)
   if rows.is_empty() { fail Problem.empty }
   formations = show.in_order(rows.map(row => row.formation))
   dancers = show.in_order(rows.map(row => row.dancer))
   if dancers.size > max_dancers or formations.size > max_formations { fail Problem.too_large }
 
-  marks = look_up(by_numbers, formations, dancers)
+  arranged = look_up(by_numbers, formations, dancers)
+  marks = arranged.map(formation => formation.map(row => row.mark))
   prove every row in rows {
     any f in 0..formations.size {
       any d in 0..dancers.size {
@@ -159,22 +163,26 @@ fn arrange(rows: [Row], lines: [Int]) -> Show {
     }
   }
 
-  Show { dancers, formations, marks }
+  Sheet {
+    routine: Show { dancers, formations, marks },
+    rows: arranged,
+    is_rounded: rows.any(row => row.x_remainder != 0 or row.y_remainder != 0),
+  }
 }
 
 fn look_up(
-  by_numbers: Map<(Number, Number), Mark>,
+  by_numbers: Map<(Number, Number), Row>,
   formations: [Number],
   dancers: [Number],
-) -> List<List<Mark>> {
+) -> List<List<Row>> {
   claim succeeds == every formation in formations {
     every dancer in dancers { by_numbers.has((formation, dancer)) }
   }
 
   claim if succeeds {
-    result.size == formations.size and every f, marks in result {
-      marks.size == dancers.size
-        and every d, mark in marks { by_numbers.get((formations[f], dancers[d])) == mark }
+    result.size == formations.size and every f, rows in result {
+      rows.size == dancers.size
+        and every d, row in rows { by_numbers.get((formations[f], dancers[d])) == row }
     }
   }
 
@@ -184,11 +192,11 @@ fn look_up(
 }
 
 // The keys are a formation's number and a dancer's.
-fn index_marks(rows: [Row], lines: [Int]) -> Map<(Number, Number), Mark> {
+fn index_rows(rows: [Row], lines: [Int]) -> Map<(Number, Number), Row> {
   require lines.size == rows.size
   claim succeeds == has_no_repeats(rows)
   claim if succeeds {
-    every row in rows { result.get((row.formation, row.dancer)) == row.mark }
+    every row in rows { result.get((row.formation, row.dancer)) == row }
   }
 
   claim if succeeds {
@@ -199,26 +207,24 @@ fn index_marks(rows: [Row], lines: [Int]) -> Map<(Number, Number), Mark> {
     }
   }
 
-  var marks = Map<(Number, Number), Mark>()
+  var indexed = Map<(Number, Number), Row>()
   for at, row in rows {
-    // The map has the mark of each row so far, and nothing else.
-    invariant every i in 0..at {
-      marks.get((rows[i].formation, rows[i].dancer)) == rows[i].mark
-    }
+    // The map has each row so far, and nothing else.
+    invariant every i in 0..at { indexed.get((rows[i].formation, rows[i].dancer)) == rows[i] }
 
-    invariant every key, _ in marks {
+    invariant every key, _ in indexed {
       any i in 0..at { rows[i].formation == key.0 and rows[i].dancer == key.1 }
     }
 
     key = (row.formation, row.dancer)
-    if marks.has(key) {
+    if indexed.has(key) {
       fail Problem.second_mark(lines[at], row.formation, row.dancer)
     }
 
-    marks[key] = row.mark
+    indexed[key] = row
   }
 
-  marks
+  indexed
 }
 
 // A valid sheet has one row for each dancer in each formation, and isn't too large.
@@ -254,6 +260,23 @@ pub spec fn is_show_of(routine: Show, rows: [Row]) -> Bool {
     and every row in rows { has_row(routine, row) }
     and every formation in routine.formations {
       every dancer in routine.dancers { has_mark(rows, formation, dancer) }
+    }
+}
+
+// The sheet has each of these rows in its place, and no others.
+pub spec fn is_arrangement_of(written: Sheet, rows: [Row]) -> Bool {
+  is_arranged(written) and every f in 0..written.rows.size {
+    every d in 0..written.rows[f].size { rows.has(written.rows[f][d]) }
+  }
+}
+
+pub spec fn is_arranged(written: Sheet) -> Bool {
+  show.is_valid(written.routine)
+    and written.rows.size == written.routine.formations.size
+    and every f, rows in written.rows {
+      rows.size == written.routine.dancers.size and every d, row in rows {
+        row.formation == written.routine.formations[f] and row.dancer == written.routine.dancers[d]
+      }
     }
 }
 

@@ -37,7 +37,8 @@ test "what's rounded off a mark is kept, to the nanometre" {
 
 test "any mark reads back as it was written" (number: Number, mark: Mark) {
   routine = Show { dancers: [number], formations: [number], marks: [[mark]] }
-  expect parse(format(routine)) == Sheet { routine, is_rounded: false }
+  row = Row { formation: number, dancer: number, mark }
+  expect parse(format(routine)) == Sheet { routine, rows: [[row]], is_rounded: false }
 }
 
 test "every dancer needs exactly one mark in every formation" {
