@@ -9,8 +9,10 @@ import ./layout { Layout }
 import ./offers { Lead }
 import ./plan { Group, Plan }
 import ./revision { Revision }
+import ./sheet { Sheet }
 import ./show { Mark, Rules, Show }
 import ./slips
+import ./staying
 import ./typing
 
 // Searches for a short code. Nothing is proved of this, so what it returns has to go through
@@ -73,6 +75,35 @@ fn exact_code(intended: Show) -> Text {
   claim decode(result) == intended
 
   typing.spell(format.write_exact(intended))
+}
+
+// Returns the proposed revision if it keeps the rules and moves nobody needlessly, and otherwise an
+// exact one.
+pub fn encode_revision(written: Sheet, rules: Rules, held: Show, proposed: Text?) -> Encoding {
+  proved require sheet.is_arranged(written), show.is_valid(held)
+  claim never panics
+  claim terminates
+  claim staying.is_fair_revision(rules, written, held, decode_revision(held, result.code))
+  claim if proposed is some(code)
+      and decode_revision(held, code) returns given
+      and staying.is_fair_revision(rules, written, held, given) {
+    result.code == code and not result.gave_up
+  }
+
+  if proposed is some(code) and revises_fairly(code, written, rules, held) {
+    return Encoding { code, gave_up: false }
+  }
+
+  exact = typing.spell(revision.write_exact(held, staying.revise_exactly(rules, written, held)))
+  if not revises_fairly(exact, written, rules, held) { panic("the exact revision keeps any rules") }
+  Encoding { code: exact, gave_up: true }
+}
+
+fn revises_fairly(text: Str, written: Sheet, rules: Rules, held: Show) -> Bool {
+  proved require sheet.is_arranged(written), show.is_valid(held)
+
+  given = decode_revision(held, text) catch _ { return false }
+  staying.accept(rules, written, held, given)
 }
 
 pub fn decode(code: Str) -> Show {

@@ -103,3 +103,23 @@ test "every wording of a plan reads back as that plan" (seed: Int, wording: form
   planned = describe(show_of([crowd(9, 5000, seed), crowd(9, 5000)]), staging.usual)
   expect format.read(format.write(planned, wording)) == planned
 }
+
+test "a proposed revision that's missing, damaged or unfair gives way to an exact one" {
+  sent = row(2, (0, 0), (1000, 0))
+  (held, written) = (show_of([sent]), staging.sheet_of([row(2, (50, 0), (2000, 0))]))
+  fair = show_of([row(2, (0, 0), (2050, 0))])
+  exact = typing.spell(revision.write_exact(held, fair))
+  proposed: Text? = each(
+    none,
+    exact[1..],
+    exact_code(fair),
+    typing.spell(revision.write_exact(fair, fair)),
+    typing.spell(revision.write_exact(held, held)),
+    typing.spell(revision.write_exact(held, written.routine)),
+  )
+
+  expect encode_revision(written, staging.usual, held, proposed)
+    == Encoding { code: exact, gave_up: true }
+  expect encode_revision(written, staging.usual, held, exact)
+    == Encoding { code: exact, gave_up: false }
+}

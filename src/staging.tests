@@ -1,6 +1,7 @@
 // Helpers that stage formations and judge their codes.
 import random
 import ./coder
+import ./sheet
 import ./show { Mark, Rules, Show }
 
 pub const usual = Rules { tolerance: 100, spacing: 500 }
@@ -11,6 +12,10 @@ pub fn show_of(take marks: List<List<Mark>>) -> Show {
     formations: List.filled_by(marks.size, at => at + 1),
     marks,
   }
+}
+
+pub fn sheet_of(take marks: List<List<Mark>>) -> sheet.Sheet {
+  sheet.parse(sheet.format(show_of(marks)))
 }
 
 // Returns marks with no pattern, up to `reach` from the origin each way.
