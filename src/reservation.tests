@@ -1,0 +1,35 @@
+import ./staging { crowd, jittered, row, sheet_of, usual }
+
+fn reserve(sent: [Mark], meant: List<Mark>, rules: Rules = usual) -> Reservation {
+  Reservation(rules, sheet_of([meant]).rows[0], sent.map(mark => some(mark)))
+}
+
+fn movers(reserved: Reservation) -> List<Dancer> {
+  show.everyone(reserved.kept.size).filter(dancer => reserved.kept[dancer] is none)
+}
+
+test "a dancer who has to move steps round a neighbor who needn't" {
+  sent = row(2, (0, 0), (2000, 0))
+  reserved = reserve(sent, row(2, (-80, 0), (520, 0)))
+  expect movers(reserved) == [1] and reserved.marks[1].x >= 500
+}
+
+test "a neighbor is sent away if there's no room, and mustn't be left free to come back" {
+  // The last dancer is hemmed in, whichever way it steps.
+  around = staging.arc(4, 420.0, 0.0, 90.0)
+  hemmed = reserve(
+    around + [Mark { x: 2000, y: 0 }],
+    staging.arc(4, 510.0, 0.0, 90.0) + [Mark { x: 0, y: 0 }],
+  )
+  expect movers(hemmed) == [0, 1, 2, 3, 4]
+  expect hemmed.still_displaces(usual, 4, Mark { x: 0, y: 0 })
+  expect not hemmed.still_displaces(usual, 4, Mark { x: 90, y: 0 })
+}
+
+test "the reserved marks keep the rules in any crush" (seed: Int, tolerance: u8, reach: u8) {
+  rules = Rules { tolerance, spacing: 500 }
+  sent = crowd(20, 1200, seed)
+  meant = jittered(sent, reach, seed +% 1)
+  given = staging.show_of([reserve(sent, meant, rules).marks])
+  expect staying.accept(rules, sheet_of([meant]), staging.show_of([sent]), given)
+}
