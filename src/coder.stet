@@ -145,7 +145,7 @@ fn describe(intended: Show, rules: Rules) -> Plan {
     for leads in take find_leads(layouts[..end], first, draft.slack(rules)) {
       chosen = arranger.arrange(Goal(rules, intended.marks[groups.size], earlier), leads)
       groups.push(chosen.groups)
-      earlier.push(chosen.placed.map(mark => mark else panic("a finished draft places everyone")))
+      earlier.push(chosen.marks())
     }
   }
 

@@ -1,10 +1,12 @@
 // One formation, as the encoder places its dancers a group at a time.
 //
-// Those still waiting are taken to stand on their intended marks, and every group has to keep its
-// spacing from them too. So a dancer's exact mark is always free, and a draft can always be
-// finished.
+// Those still waiting are taken to stand on their intended marks, or in a revision their reserved
+// ones, and every group has to keep its spacing from them too. So that mark is always free, and a
+// draft can always be finished.
 import ./format { Grid }
 import ./plan { Group }
+import ./precise
+import ./reservation { Reservation }
 import ./show { Dancer, Mark, Rules }
 
 // What a formation should look like.
@@ -20,10 +22,19 @@ pub type Goal {
 
   // For each dancer, those who could end up too close if both were moved.
   at_risk: List<List<Dancer>>,
+
+  // Only a revision has this.
+  reservation: Reservation?,
 }
 
-pub fn Goal.new(rules: Rules, intended: [Mark], earlier: [List<Mark>]) -> Goal {
-  reach = rules.spacing + 2 * rules.tolerance
+pub fn Goal.new(
+  rules: Rules,
+  intended: [Mark],
+  earlier: [List<Mark>],
+  take reservation: Reservation? = none,
+) -> Goal {
+  // A revision's tolerance is measured from the marks before they were rounded.
+  reach = rules.spacing + 2 * rules.tolerance + if reservation is none { 0 } else { 2 }
   cast = show.everyone(intended.size)
   at_risk = cast.map(dancer => cast.filter(other => {
     intended[dancer].squared_distance(intended[other]) < reach * reach
@@ -34,7 +45,7 @@ pub fn Goal.new(rules: Rules, intended: [Mark], earlier: [List<Mark>]) -> Goal {
   grid = straggler_grid(rules)
   points =
     (extent(intended, mark => mark.x) / grid + 1) * (extent(intended, mark => mark.y) / grid + 1)
-  Goal { rules, intended, earlier, bits_per_straggler: points.bit_width(), at_risk }
+  Goal { rules, intended, earlier, bits_per_straggler: points.bit_width(), at_risk, reservation }
 }
 
 fn extent(marks: [Mark], coordinate: fn(Mark) -> Int) -> Int {
@@ -51,7 +62,20 @@ pub fn Goal.context(self) -> format.Context {
   format.Context { cast_size: @intended.size, formations_before: @earlier.size }
 }
 
+fn Goal.free_mark(self, dancer: Dancer) -> Mark {
+  if @reservation is some(reserved) { reserved.marks[dancer] } else { @intended[dancer] }
+}
+
+fn Goal.is_near(self, dancer: Dancer, mark: Mark) -> Bool {
+  reserved = @reservation else return @rules.is_near(@intended[dancer], mark)
+  precise.is_near(@rules, reserved.meant[dancer], mark)
+}
+
 fn Goal.allows(self, dancer: Dancer, mark: Mark, placed: [Mark?]) -> Bool {
+  if @reservation is some(reserved) {
+    return reserved.allows(@rules, dancer, mark, @at_risk[dancer], placed)
+  }
+
   @rules.is_near(@intended[dancer], mark) and @at_risk[dancer].all(other => {
     theirs = placed[other] else @intended[other]
     @rules.accept_pair((@intended[dancer], @intended[other]), (mark, theirs))
@@ -73,14 +97,24 @@ pub type Draft {
 
 pub fn Draft.new(goal: Goal) -> Draft {
   size = goal.intended.size
+  placed: List<Mark?> = if goal.reservation is some(reserved) {
+    reserved.kept
+  } else {
+    List.filled(size, none)
+  }
+
   Draft {
     groups: [],
     bits: 0,
-    waiting: show.everyone(size),
-    placed: List.filled(size, none),
+    waiting: show.everyone(size).filter(dancer => placed[dancer] is none),
+    placed,
     shares: List.filled(size, 0.0),
     is_held: List.filled(size, false),
   }
+}
+
+pub fn Draft.marks(self) -> List<Mark> {
+  @placed.map(mark => mark else panic("a finished draft places everyone"))
 }
 
 pub fn Draft.is_ready(self, dancer: Dancer) -> Bool {
@@ -107,8 +141,7 @@ pub fn Draft.expected_mark(self, goal: Goal, dancer: Dancer, back: Size) -> Mark
 // it would bring too close to someone.
 pub fn Draft.misfits(self, goal: Goal, group: Group) -> List<Dancer> {
   marks = group.marks(goal.earlier, @placed)
-  astray =
-    members_failing(group, marks, (member, mark) => goal.rules.is_near(goal.intended[member], mark))
+  astray = members_failing(group, marks, (member, mark) => goal.is_near(member, mark))
   if not astray.is_empty() { return astray }
 
   var after = copy @placed
@@ -159,7 +192,7 @@ pub fn Draft.add_stragglers(edit self, goal: Goal) {
     if grid > straggler_grid(goal.rules) { continue }
     var members = List<Dancer>(), marks = List<Mark>(), after = copy @placed
     for dancer in @ready() {
-      choices = grid_points_around(goal.intended[dancer], grid)
+      choices = grid_points_around(goal.free_mark(dancer), grid)
       mark = choices.first_where(choice => goal.allows(dancer, choice, after)) else continue
       after[dancer] = mark
       members.push(dancer)

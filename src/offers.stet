@@ -1,6 +1,6 @@
 // Turns a pattern that a search found into groups that a draft could accept, with their prices.
 import ./copy_fit { Sums }
-import ./copy_search { Likeness }
+import ./copy_search { Likeness, Pair }
 import ./curve_fit { Bend, Pace }
 import ./draft { Draft, Goal }
 import ./format { Grid }
@@ -70,6 +70,17 @@ fn from_likeness(take likeness: Likeness, goal: Goal, current: Draft) -> List<Of
   }
 
   []
+}
+
+// Returns a group that moves one dancer from where it was sent, which in a revision is one back.
+pub fn nudge(dancer: Dancer, goal: Goal, current: Draft) -> Group? {
+  likeness = Likeness {
+    back: 1,
+    is_mirrored: false,
+    pairs: [Pair { member: dancer, source: dancer }],
+  }
+
+  if cheapest_copy(likeness, goal, current) is :accepted(group, _) { group } else { none }
 }
 
 // There are no misfits if there wasn't even a shape to try.

@@ -33,8 +33,25 @@ pub fn Reservation.new(rules: Rules, meant: [Row], sent: [Mark?]) -> Reservation
   Reservation { meant, marks, kept, displaced }
 }
 
+// Whether the dancer may have this mark in place of the reserved one. Any of the neighbors who
+// aren't placed yet are taken to have theirs.
+pub fn Reservation.allows(
+  self,
+  rules: Rules,
+  dancer: Dancer,
+  mark: Mark,
+  neighbors: [Dancer],
+  placed: [Mark?],
+) -> Bool {
+  is_near(rules, @meant[dancer], mark)
+    and @still_displaces(rules, dancer, mark)
+    and neighbors.all(other => {
+      are_spaced(rules, @meant[dancer], mark, @meant[other], placed[other] else @marks[other])
+    })
+}
+
 // Whether those whom a dancer displaced would still have to move, if it were given this mark.
-pub fn Reservation.still_displaces(self, rules: Rules, dancer: Dancer, mark: Mark) -> Bool {
+fn Reservation.still_displaces(self, rules: Rules, dancer: Dancer, mark: Mark) -> Bool {
   @displaced[dancer].all(
     ((other, sent)) => not are_spaced(rules, @meant[other], sent, @meant[dancer], mark)
   )

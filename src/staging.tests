@@ -1,6 +1,7 @@
 // Helpers that stage formations and judge their codes.
 import random
 import ./coder
+import ./reviser
 import ./sheet
 import ./show { Mark, Rules, Show }
 
@@ -79,7 +80,12 @@ pub fn checked_code(formations: List<List<Mark>>, rules: Rules = usual) -> Text 
   intended = show_of(formations)
   code = coder.propose(intended, rules)
   expect coder.encode(intended, rules, code) == coder.Encoding { code, gave_up: false }
-  given = coder.decode(code)
+  expect_rules_kept(formations, coder.decode(code), rules)
+  code
+}
+
+fn expect_rules_kept(formations: List<List<Mark>>, given: Show, rules: Rules) {
+  intended = show_of(formations)
   expect given.dancers == intended.dancers and given.formations == intended.formations
   expect given.marks.map(marks => marks.size) == formations.map(marks => marks.size)
   for f, before in formations {
@@ -87,11 +93,36 @@ pub fn checked_code(formations: List<List<Mark>>, rules: Rules = usual) -> Text 
     for a in 0..before.size {
       expect distance(before[a], after[a]) <= F64(rules.tolerance)
       for b in 0..a {
-        if distance(after[a], after[b]) < F64(rules.spacing) {
-          expect distance(before[a], before[b]) < F64(rules.spacing)
-          expect distance(after[a], after[b]) >= distance(before[a], before[b]) - 10.0
-        }
+        expect are_spaced((before[a], before[b]), (after[a], after[b]), rules)
       }
+    }
+  }
+}
+
+fn are_spaced(meant: (Mark, Mark), given: (Mark, Mark), rules: Rules) -> Bool {
+  (before, after) = (distance(meant.0, meant.1), distance(given.0, given.1))
+  after >= F64(rules.spacing) or (before < F64(rules.spacing) and after >= before - 10.0)
+}
+
+// The same for a revision of the sent marks, which also has to leave them wherever it can.
+pub fn checked_revision(
+  sent: List<List<Mark>>,
+  formations: List<List<Mark>>,
+  rules: Rules = usual,
+) -> Text {
+  (held, written) = (show_of(sent), sheet_of(formations))
+  code = reviser.propose(written, rules, held)
+  expect coder.encode_revision(written, rules, held, code)
+    == coder.Encoding { code, gave_up: false }
+  given = coder.decode_revision(held, code)
+  expect_rules_kept(formations, given, rules)
+  for f, meant in formations {
+    for a, mark in given.marks[f] {
+      learned = sent.get(f)?.get(a) else continue
+      if mark == learned or distance(meant[a], learned) > F64(rules.tolerance) { continue }
+      expect show.everyone(meant.size).any(b => {
+        b != a and not are_spaced((meant[a], meant[b]), (learned, given.marks[f][b]), rules)
+      })
     }
   }
 
