@@ -7,7 +7,9 @@ import ./changes
 import ./coder { Encoding }
 import ./explain
 import ./history
+import ./precise
 import ./promises
+import ./reviser
 import ./sheet { Metres, Sheet }
 import ./show { Number, Rules, Show }
 import ./typing
@@ -26,6 +28,7 @@ data Encode {
   tolerance: Margin = 0.1,  // how far a mark may move
   spacing: Margin = 0.5,    // how close two dancers may be brought
   blocks: Bool,             // print the code in blocks of five, to be read out or typed
+  from: cli.File?,          // print a revision of what this file has: CODE + REVISION + ...
 }
 
 data Decode {
@@ -38,7 +41,7 @@ type Margin = Metres where 0 <= it <= 1000, "must be from 0 to 1000 metres"
 Options is cli.Cli { command as "COMMAND" }
 
 Encode is cli.Cli {
-  tolerance as "--tolerance METRES", spacing as "--spacing METRES"
+  tolerance as "--tolerance METRES", spacing as "--spacing METRES", from as "--from FILE"
 }
 
 Decode is cli.Cli { dancer as "--dancer NUMBER" }
@@ -109,9 +112,73 @@ fn run_encode(file: cli.FileOrDash, options: Encode) {
 
   dancers = intended.dancers.size.with_noun("dancer")
   formations = intended.formations.size.with_noun("formation")
-  messages = typing.message_count(text.size).with_noun("text message")
-  io.print_error("{dancers} in {formations}: {text.size} characters, {messages}")
+  io.print_error("{dancers} in {formations}: {length_of(text)}")
 }
+
+fn run_revise(file: cli.FileOrDash, sent_file: cli.File, options: Encode) {
+  spec asked = Rules { tolerance: options.tolerance.units, spacing: options.spacing.units }
+
+  // The very text that's printed turns what the dancers hold into rows that keep the rules for the
+  // sheet's rows, and moves nobody who could have stayed.
+  claim before print_code(printed) {
+    any read_text(_) returned source {
+      any read_parts(_) returned sent {
+        promises.revises_rows(
+          asked,
+          sheet.read_rows(source).0,
+          sheet.rows_of(history.follow(sent).latest),
+          sheet.rows_of(coder.decode_revision(history.follow(sent).latest, printed)),
+        )
+      }
+    }
+  }
+
+  // It says that nothing changed only if the sent marks keep the rules already.
+  claim before report_no_change() {
+    any read_text(_) returned source {
+      any read_parts(_) returned sent {
+        promises.keeps_rows(
+          asked,
+          sheet.read_rows(source).0,
+          sheet.rows_of(history.follow(sent).latest),
+        )
+      }
+    }
+  }
+
+  // Every valid sheet can be sent as a revision of any good code, whatever the search does.
+  claim after read_text(_) returned source {
+    if sheet.read_rows(source) returns rows and sheet.is_complete(rows.0) { read_parts called }
+  }
+
+  claim after read_parts(_) returned sent {
+    if history.follow(sent) returns _ { print_code called or report_no_change called }
+  }
+
+  claim if succeeds { print_code.calls.size + report_no_change.calls.size == 1 }
+
+  csv = read_text(file.path())
+  written = sheet.parse(csv)
+  held = history.follow(read_parts(sent_file.path())).latest
+  rules = Rules { tolerance: options.tolerance.units, spacing: options.spacing.units }
+  if precise.accept(rules, written, held) { return report_no_change() }
+
+  proposed = attempt(search_time(written.routine), () => reviser.propose(written, rules, held))
+  Encoding { code, gave_up } = coder.encode_revision(written, rules, held, proposed)
+  text = if options.blocks { typing.in_blocks(code) } else { code }
+  print_code(text)
+  if gave_up { report_giving_up() }
+
+  changed = changes.between(held, coder.decode_revision(held, text))
+  dancers = Set.of(changed.map(change => change.dancer)).size.with_noun("dancer")
+  io.print_error("{changed.size.with_noun("mark")} changed for {dancers}: {length_of(text)}")
+}
+
+fn length_of(text: Str) -> Text {
+  "{text.size} characters, {typing.message_count(text.size).with_noun("text message")}"
+}
+
+fn report_no_change() { io.print_error("no marks changed") }
 
 fn report_giving_up() {
   io.print_error("dancecode: the search gave up, so this code is a long one")
@@ -205,6 +272,8 @@ fn run_explain(words: [Text]) {
 
 fn run(command: Command) {
   match command {
+    :encode(file, options) if options.from is some(sent_file) =>
+      run_revise(file, sent_file, options)
     :encode(file, options) => run_encode(file, options)
     :decode(words, options) if options.changes => run_changes(words, options.dancer)
     :decode(words, options) => run_decode(words, options.dancer)

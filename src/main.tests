@@ -2,7 +2,6 @@
 import random
 import sim
 import server/scenarios { CommandResult, run_command }
-import ./revision
 import ./show { Mark }
 import ./staging { crowd, jittered, mirrored, row }
 
@@ -360,17 +359,83 @@ test "a later part that's a whole code, or empty, or not even text, is refused" 
   })
 }
 
-fn revision_of_quartet(rows: Str) -> Text {
-  revised = sheet.parse("formation,dancer,x,y\n{rows}").routine
-  typing.spell(revision.write_exact(coder.decode(quartet), revised))
+const quartet_rows = "1,1,0,0\n1,2,1,0\n1,3,2,0\n1,4,3,0\n2,1,0,2\n2,2,1,2\n2,3,2,2\n2,4,3,2\n"
+
+fn revise(sent: Str, rows: Str, options: Str = "") -> CommandResult {
+  scenarios.write_file("sent.txt", "{sent}\n")
+  encode_rows(rows, "--from sent.txt {options}")
+}
+
+test "there's no revision if the sent marks already keep every rule" with scenarios {
+  rows = quartet_rows.replace("1,2,1,0", each("1,2,1.06,0.08", "1,2,1.0999999,0"))
+  with_tool(() => {
+    expect revise(quartet, rows) == CommandResult { stderr: "no marks changed\n" }
+    expect revise(quartet, rows, "--tolerance 0.05").stderr.starts_with("1 mark changed")
+  })
+}
+
+test "a mark that's just out of tolerance is the only one to change" with scenarios {
+  with_tool(() => {
+    revised = revise(
+      "ky7h0 v4083 dp8je fswj",
+      quartet_rows.replace("1,2,1,0", "1,2,1.101,0"),
+      each("", "--blocks"),
+    )
+    text = revised.stdout.trim()
+    expect revised.stderr == "1 mark changed for 1 dancer: {text.size} characters, 1 text message\n"
+    expect run_command("decode {quartet}+{text} --changes").stdout
+      == "{changes_header}1,2,1.1,0,1,0\n"
+  })
+}
+
+test "a revision may drop a dancer and add a formation" with scenarios {
+  rows = "1,1,0,0\n1,2,1,0\n1,3,2,0\n2,1,0,2\n2,2,1,2\n2,3,2,2\n3,1,0,4\n3,2,1,4\n3,3,2,4\n"
+  with_tool(() => {
+    revised = revise(quartet, rows)
+    expect revised.stderr.starts_with("5 marks changed for 4 dancers: ")
+    parts = "{quartet} + {revised.stdout.trim()}"
+    expect run_command("decode {parts}").stdout == "formation,dancer,x,y\n{rows}"
+    expect run_command("decode {parts} --changes --dancer 4").stdout
+      == "{changes_header}1,4,,,3,0\n2,4,,,3,2\n"
+
+    // The changes are the last revision's alone.
+    later = "{parts} + {revise(parts, rows.replace("3,3,2,4", "3,3,5,4")).stdout.trim()}"
+    expect run_command("decode {later} --changes").stdout == "{changes_header}3,3,5,4,2,4\n"
+    expect run_command("decode {later} --changes --dancer 4").exit_code == 1
+  })
+}
+
+test "partners who were sent to the same mark are parted, and only one has to move" with scenarios {
+  with_tool(() => {
+    revised = revise("HY3G1198J822HB", "1,1,1.04,2\n1,2,0.96,2\n")
+    expect revised.stderr.starts_with("1 mark changed")
+      and revised.stderr.ends_with("1 text message\n")
+    given = printed_cues(run_command("decode HY3G1198J822HB + {revised.stdout.trim()}").stdout)
+    expect squared_gap(given[0], given[1]) >= 70 * 70
+  })
+}
+
+test "a file that decode would refuse gets no revision" with scenarios {
+  with_tool(() => {
+    text = revise(quartet, "1,1,5,5\n").stdout
+    expect revise("KY7H0V4083DP8JEFSWK", quartet_rows)
+      == refusal(1, "the code is mistyped or incomplete")
+    expect revise(text, quartet_rows)
+      == refusal(1, "this is a revision, and needs the code in front of it")
+    expect revise("{quartet}+{text}+{text}", quartet_rows) == refusal(
+      1,
+      "part 3 is for a different code: a revision may be missing, repeated or out of order",
+    )
+    expect run_command("encode duet.csv --from x") == refusal(2, "\"x\": no such file or folder")
+  })
 }
 
 const changes_header = "formation,dancer,x,y,was_x,was_y\n"
 
 test "the changes are the marks that were moved, dropped or added" with scenarios {
   rows = "1,0,-1,0\n1,1,0,0\n1,2,1,0.25\n1,3,2,0\n2,0,-1,2\n2,1,0,2\n2,2,1,2\n2,3,2,2\n"
-  parts = "{quartet} + {revision_of_quartet(rows)}"
   with_tool(() => {
+    parts = "{quartet} + {revise(quartet, rows, "--tolerance 0").stdout.trim()}"
     expect run_command("decode {parts}").stdout == "formation,dancer,x,y\n{rows}"
     expect run_command("decode --changes", input: parts) == CommandResult {
       stdout: "{changes_header}1,0,-1,0,,\n1,2,1,0.25,1,0\n1,4,,,3,0\n2,0,-1,2,,\n2,4,,,3,2\n",

@@ -18,6 +18,32 @@ pub spec fn keeps_rows(rules: Rules, written: [Row], printed: [Row]) -> Bool {
     and keeps_close_pairs_apart(rules, written, printed)
 }
 
+// `sent` is what the dancers held before the revision. A sent mark that isn't kept is out of
+// tolerance, or couldn't be put back, alone, among the revised marks.
+pub spec fn revises_rows(rules: Rules, written: [Row], sent: [Row], printed: [Row]) -> Bool {
+  keeps_rows(rules, written, printed) and every learned in sent {
+    every mine in printed {
+      every meant in written {
+        if same_numbers(learned, mine) and same_numbers(meant, mine) and learned.mark != mine.mark {
+          not is_within_tolerance(rules, meant, learned)
+            or crowds_someone(rules, written, printed, (meant, learned))
+        }
+      }
+    }
+  }
+}
+
+spec fn crowds_someone(rules: Rules, written: [Row], printed: [Row], mine: (Row, Row)) -> Bool {
+  any yours in printed {
+    any your_meant in written {
+      yours.formation == mine.1.formation
+        and yours.dancer != mine.1.dancer
+        and same_numbers(your_meant, yours)
+        and not keeps_pair(rules, mine, (your_meant, yours))
+    }
+  }
+}
+
 // The rows ascend by formation and then by dancer, so nobody has two in one formation.
 spec fn is_in_dancing_order(rows: [Row]) -> Bool {
   every later in 0..rows.size {
