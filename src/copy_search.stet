@@ -16,7 +16,7 @@ pub fn Likeness.sources(self) -> List<Dancer> { @pairs.map(pair => pair.source) 
 pub data Search { target: read Layout, source: read Layout, back: Size, slack: F64 }
 
 // Older formations get a quick look for large groups, so that long shows stay quick to encode.
-const recent_formations = 8
+pub const recent_formations = 8
 const quick_seeds = 16
 
 // A copy of other dancers' marks is found if it includes one of these evenly spread anchors.

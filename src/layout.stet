@@ -46,6 +46,11 @@ pub fn Layout.new(marks: [Mark]) -> Layout {
   }
 }
 
+// Has only the points, which is all that a quick look at an older formation uses.
+pub fn Layout.sketch(marks: [Mark]) -> Layout {
+  Layout { ..Layout([]), points: marks.map(mark => vector.of(mark)) }
+}
+
 pub fn Layout.distance(self, a: Dancer, b: Dancer) -> F64 { @points[a].minus(@points[b]).length() }
 
 // Returns the dancer who's nearest to a point, if anyone is within reach of it.

@@ -1,13 +1,17 @@
 // Searches for a short revision. Nothing is proved of this, so what it returns has to go through
 // `coder.encode_revision`.
+import cores
 import ./arranger
+import ./copy_search { Likeness, Pair, Search }
+import ./curve_search
 import ./draft { Draft, Goal }
-import ./offers
+import ./layout { Layout }
+import ./offers { Lead }
 import ./plan { Group, Plan }
 import ./reservation { Reservation }
 import ./revision
 import ./sheet { Sheet }
-import ./show { Rules, Show }
+import ./show { Dancer, Rules, Show }
 import ./typing
 
 pub fn propose(written: Sheet, asked: Rules, held: Show) -> Text {
@@ -37,10 +41,38 @@ pub fn propose(written: Sheet, asked: Rules, held: Show) -> Text {
 const max_nudges = 8
 
 fn describe(goal: Goal) -> Draft {
-  arranged = arranger.arrange(goal, [])
-  if Draft(goal).ready().size > max_nudges { return arranged }
+  movers = Draft(goal).ready()
+  leads: List<Lead> = if movers.size < offers.min_members { [] } else { find_leads(goal, movers) }
+  arranged = arranger.arrange(goal, leads)
+  if movers.size > max_nudges { return arranged }
   nudged = one_by_one(goal)
   if nudged.bits < arranged.bits { nudged } else { arranged }
+}
+
+// Patterns are found in the whole formation, since those who move may copy those who stay.
+fn find_leads(goal: Goal, movers: [Dancer]) -> List<Lead> {
+  floor = Layout(goal.intended)
+  backs = List.filled_by(goal.earlier.size + 1, back => back)
+  var likenesses = cores.map(backs, back => find_likenesses(goal, floor, back)).join([])
+
+  // Those who move may all go the same way, though no two of them are neighbors.
+  pairs = movers.map(mover => Pair { member: mover, source: mover })
+  likenesses.push(Likeness { back: 1, is_mirrored: false, pairs })
+
+  moves = Set.of(movers)
+  for edit likeness in likenesses { likeness.pairs.retain(pair => moves.has(pair.member)) }
+  curve_search.find_chains(floor, goal.slack()).map(chain => Lead.chain(chain))
+    + likenesses.map(likeness => Lead.likeness(likeness))
+}
+
+fn find_likenesses(goal: Goal, floor: Layout, back: Size) -> List<Likeness> {
+  if back == 0 {
+    return Search { target: floor, source: floor, back, slack: goal.slack() }.likenesses()
+  }
+
+  marks = goal.earlier[goal.earlier.size - back]
+  source = if back <= copy_search.recent_formations { Layout(marks) } else { Layout.sketch(marks) }
+  Search { target: floor, source, back, slack: goal.slack() }.likenesses()
 }
 
 // Says how far each dancer moves from the sent mark. That's the shorter way for a few marks that
