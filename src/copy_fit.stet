@@ -92,3 +92,37 @@ pub fn Fit.rounded(self, grid: Grid) -> Transform? {
   shift = try @target_mean.minus(multiply(@source_mean, factor)).on_grid(grid)
   Transform { is_mirrored: @is_mirrored, turn: turn.floor_mod(full_turn), scale, shift }
 }
+
+// Returns the shift whose worst miss is least, for points that should move by these offsets, or
+// none if they differ by too much. Least squares may push points that were at the edge of the slack
+// past it.
+pub fn safest_shift(offsets: [Vector], slack: F64) -> Vector? {
+  first = try offsets.first()
+  if worst_miss(offsets, first) > 2.0 * slack { return none }
+  x = least_near(first.x, slack, across => worst_miss(offsets, safest_at(offsets, across, slack)))
+  safest_at(offsets, x, slack)
+}
+
+fn safest_at(offsets: [Vector], x: F64, slack: F64) -> Vector {
+  Vector { x, y: least_near(offsets[0].y, slack, y => worst_miss(offsets, Vector { x, y })) }
+}
+
+fn worst_miss(offsets: [Vector], shift: Vector) -> F64 {
+  var worst = 0.0
+  for offset in offsets {
+    worst = max(worst, offset.minus(shift).dot(offset.minus(shift)))
+  }
+
+  worst.sqrt()
+}
+
+// Returns where a convex cost is least, to a twentieth of a millimetre.
+fn least_near(middle: F64, reach: F64, cost: fn(F64) -> F64) -> F64 {
+  var low = middle - reach, high = middle + reach
+  while high - low > 0.05 {
+    third = (high - low) / 3.0
+    if cost(low + third) < cost(high - third) { high -= third } else { low += third }
+  }
+
+  (low + high) / 2.0
+}

@@ -1,15 +1,18 @@
 // Turns a pattern that a search found into groups that a draft could accept, with their prices.
 import ./copy_fit { Sums }
-import ./copy_search { Likeness, Pair }
+import ./copy_search { Likeness }
 import ./curve_fit { Bend, Pace }
 import ./draft { Draft, Goal }
 import ./format { Grid }
+import ./geometry { Transform }
 import ./plan { Group, Original, Shape }
+import ./revision
 import ./show { Dancer }
 import ./vector
 
 // A lead is only a suggestion, and may overlap others.
-pub type Lead = chain(List<Dancer>) | likeness(Likeness)
+// In a shift, which only a revision has, the dancers all move the same way from their sent marks.
+pub type Lead = chain(List<Dancer>) | likeness(Likeness) | shift(List<Dancer>)
 
 // `lead` is the part of the original lead that this group describes.
 pub data Offer { lead: Lead, group: Group, bits: Int }
@@ -26,6 +29,7 @@ pub fn make(lead: Lead, goal: Goal, current: Draft) -> List<Offer> {
   match lead {
     :chain(chain) => from_chain(chain, goal, current)
     :likeness(likeness) => from_likeness(likeness, goal, current)
+    :shift(members) => from_shift(members, goal, current)
   }
 }
 
@@ -72,15 +76,19 @@ fn from_likeness(take likeness: Likeness, goal: Goal, current: Draft) -> List<Of
   []
 }
 
-// Returns a group that moves one dancer from where it was sent, which in a revision is one back.
-pub fn nudge(dancer: Dancer, goal: Goal, current: Draft) -> Group? {
-  likeness = Likeness {
-    back: 1,
-    is_mirrored: false,
-    pairs: [Pair { member: dancer, source: dancer }],
+// Even one dancer makes a shift.
+fn from_shift(take members: List<Dancer>, goal: Goal, current: Draft) -> List<Offer> {
+  members.retain(member => current.is_ready(member))
+  loop {
+    match cheapest_shift(members, goal, current) {
+      :accepted(group, bits) => return [Offer { lead: :shift(members), group, bits }]
+      :rejected([]) => return []
+      :rejected(misfits) => {
+        at_fault = Set.of(misfits)
+        members.retain(member => not at_fault.has(member))
+      }
+    }
   }
-
-  if cheapest_copy(likeness, goal, current) is :accepted(group, _) { group } else { none }
 }
 
 // There are no misfits if there wasn't even a shape to try.
@@ -123,6 +131,20 @@ fn cheapest_copy(likeness: Likeness, goal: Goal, current: Draft) -> Verdict {
     back,
     sources,
     transform: try fit.rounded(grid),
+  }))
+}
+
+fn cheapest_shift(members: [Dancer], goal: Goal, current: Draft) -> Verdict {
+  offsets = members.map(member => {
+    vector.of(goal.intended[member])
+      .minus(vector.of(current.expected_mark(goal, member, revision.back_to_sent)))
+  })
+
+  shift = copy_fit.safest_shift(offsets, goal.slack()) else return :rejected([])
+  coarsest(members, goal, current, grid => :copied(Original {
+    back: revision.back_to_sent,
+    sources: members,
+    transform: Transform { ..geometry.unchanged, shift: try shift.on_grid(grid) },
   }))
 }
 

@@ -57,12 +57,19 @@ fn find_leads(goal: Goal, movers: [Dancer]) -> List<Lead> {
 
   // Those who move may all go the same way, though no two of them are neighbors.
   pairs = movers.map(mover => Pair { member: mover, source: mover })
-  likenesses.push(Likeness { back: 1, is_mirrored: false, pairs })
+  likenesses.push(Likeness { back: revision.back_to_sent, is_mirrored: false, pairs })
 
   moves = Set.of(movers)
   for edit likeness in likenesses { likeness.pairs.retain(pair => moves.has(pair.member)) }
   curve_search.find_chains(floor, goal.slack()).map(chain => Lead.chain(chain))
     + likenesses.map(likeness => Lead.likeness(likeness))
+    + likenesses.filter(may_be_a_shift).map(likeness => Lead.shift(likeness.members()))
+}
+
+fn may_be_a_shift(likeness: Likeness) -> Bool {
+  likeness.back == revision.back_to_sent
+    and not likeness.is_mirrored
+    and likeness.members() == likeness.sources()
 }
 
 fn find_likenesses(goal: Goal, floor: Layout, back: Size) -> List<Likeness> {
@@ -80,7 +87,7 @@ fn find_likenesses(goal: Goal, floor: Layout, back: Size) -> List<Likeness> {
 fn one_by_one(goal: Goal) -> Draft {
   var current = Draft(goal)
   for dancer in current.ready() {
-    current.add(goal, offers.nudge(dancer, goal, current) else continue)
+    for offer in offers.make(:shift([dancer]), goal, current) { current.add(goal, offer.group) }
   }
 
   current.add_stragglers(goal)

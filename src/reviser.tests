@@ -48,6 +48,15 @@ test "a formation that's moved or turned is one copy of itself" {
   expect chosen([roomy(60, 2), sent], [roomy(60, 2), meant]) == ["copy 60"]
 }
 
+test "a shift keeps marks that were sent at the very edge of the tolerance" {
+  // Most of the misses are to one side, so their mean is far from the middle of them all.
+  misses = arc(50, 99.0, 0.0, 2.0) + arc(10, 99.0, 0.0, 36.0)
+  sent = roomy(60)
+  meant = List.filled_by(60, at => moved(sent, misses[at].x + 707, misses[at].y - 707)[at])
+  expect chosen([sent], [meant]) == ["copy 60"]
+  expect chosen([sent], [meant[..59] + roomy(1, 2)]).sorted() == ["copy 59", "stragglers 1"]
+}
+
 test "scattered dancers who all move the same way are one copy" {
   sent = roomy(200)
   meant = List.filled_by(200, at => moved(sent, if at % 23 == 0 { 1500 } else { 0 }, 0)[at])

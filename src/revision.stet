@@ -28,6 +28,9 @@ pub data Revision { kind: frame.Kind, planned: Plan }
 // The revision was made from other marks or numbers than those that are held.
 pub data Mismatch {}
 
+// How far back a patch's copy finds its own formation, as it was sent.
+pub const back_to_sent = 1
+
 const fingerprint_size = 4
 
 // This is 20 bits of a hash of the numbers and the marks, so any code for the same show will do.
