@@ -1,33 +1,79 @@
-// Says in words how a code describes each formation, and where its bits go.
+// Says in words how a code and its revisions describe each formation, and where their bits go.
 import ./format { Context }
 import ./geometry { Point, Transform, same_size }
+import ./history { History }
 import ./plan { Group, Original, Plan }
 import ./sheet { metres }
-import ./show { Dancer }
+import ./show { Dancer, Number }
 
 type Thousandths = Decimal(3)
 
-pub fn report(planned: Plan) -> Text {
-  var text = ""
-  for at, groups in planned.groups {
-    text.add("formation {planned.formations[at]}\n")
-    context = Context { cast_size: planned.dancers.size, formations_before: at }
-    var waiting = show.everyone(planned.dancers.size)
-    for group in groups {
-      bits = "{format.price(group, waiting, context)}".pad_start(6)
-      text.add(
-        "{bits} bits  {names(group.members, planned)}: {group.shape.title()}{details(group, at, planned)}\n"
-      )
-      format.remove_members(edit waiting, group.members)
-    }
+pub fn report(held: History) -> Text {
+  var text = describe_code(held.code)
+  for at, next in held.revisions {
+    sent = if at == 0 { held.code } else { held.revisions[at - 1].planned }
+    text.add("\nrevision {at + 1}\n")
+    text.add(describe_numbers("dancers", sent.dancers, next.planned.dancers))
+    text.add(describe_numbers("formations", sent.formations, next.planned.formations))
+    text.add(match next.kind {
+      :patch => describe_patch(next.planned, sent.formations)
+      :replacement => describe_code(next.planned)
+    })
   }
 
   text
 }
 
-// Returns the dancers' numbers in order, with runs shortened, as in "1-20 25 40-31".
+fn describe_numbers(title: Str, sent: [Number], revised: [Number]) -> Text {
+  var text = ""
+  (dropped, added) = (show.missing_from(revised, sent), show.missing_from(sent, revised))
+  if not dropped.is_empty() { text.add("{title} dropped: {runs_of(dropped)}\n") }
+  if not added.is_empty() { text.add("{title} added: {runs_of(added)}\n") }
+  text
+}
+
+fn describe_code(planned: Plan) -> Text {
+  var text = "", earlier = List<Text>()
+  for at, formation in planned.formations {
+    text.add(describe_formation(planned, at, earlier))
+    earlier.push("formation {formation}")
+  }
+
+  text
+}
+
+fn describe_patch(planned: Plan, sent_formations: [Number]) -> Text {
+  var text = "", earlier = sent_formations.map(formation => "formation {formation} as it was")
+  for at, formation in planned.formations {
+    earlier.push("formation {formation} as it was")
+    if not planned.groups[at].is_empty() { text.add(describe_formation(planned, at, earlier)) }
+    earlier[earlier.size - 1] = "formation {formation}"
+  }
+
+  text
+}
+
+// `earlier` has a name for each formation that this one may copy.
+fn describe_formation(planned: Plan, at: Size, earlier: [Text]) -> Text {
+  context = Context { cast_size: planned.dancers.size, formations_before: earlier.size }
+  var text = "formation {planned.formations[at]}\n", waiting = plan.members_of(planned.groups[at])
+  for group in planned.groups[at] {
+    bits = "{format.price(group, waiting, context)}".pad_start(6)
+    text.add(
+      "{bits} bits  {names(group.members, planned)}: {group.shape.title()}{details(group, earlier, planned)}\n"
+    )
+    format.remove_members(edit waiting, group.members)
+  }
+
+  text
+}
+
 fn names(dancers: [Dancer], planned: Plan) -> Text {
-  numbers = dancers.map(dancer => planned.dancers[dancer])
+  runs_of(dancers.map(dancer => planned.dancers[dancer]))
+}
+
+// Returns the numbers in order, with runs shortened, as in "1-20 25 40-31".
+fn runs_of(numbers: [Number]) -> Text {
   var runs = List<Text>(), start = 0
   for at, number in numbers {
     if numbers.get(at + 1) is some(next) and (next - number).abs() == 1 { continue }
@@ -38,7 +84,7 @@ fn names(dancers: [Dancer], planned: Plan) -> Text {
   runs.join(" ")
 }
 
-fn details(group: Group, formation: Size, planned: Plan) -> Text {
+fn details(group: Group, earlier: [Text], planned: Plan) -> Text {
   match group.shape {
     :stragglers(_) => ""
     :along(:row(row), _) => {
@@ -49,17 +95,17 @@ fn details(group: Group, formation: Size, planned: Plan) -> Text {
       " of radius {metres(arc.radius)} about {place(arc.center)}, {angles}"
     }
     :copied(original) =>
-      " of {origin(original, group.members, formation, planned)}{steps(original.transform)}"
+      " of {origin(original, group.members, earlier, planned)}{steps(original.transform)}"
   }
 }
 
-fn origin(original: Original, members: [Dancer], formation: Size, planned: Plan) -> Text {
+fn origin(original: Original, members: [Dancer], earlier: [Text], planned: Plan) -> Text {
   if original.back == 0 { return names(original.sources, planned) }
-  earlier = "formation {planned.formations[formation - original.back]}"
+  formation = earlier[earlier.size - original.back]
   if original.sources == members {
-    earlier
+    formation
   } else {
-    "{names(original.sources, planned)} in {earlier}"
+    "{names(original.sources, planned)} in {formation}"
   }
 }
 

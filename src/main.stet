@@ -267,7 +267,7 @@ fn run_changes(words: [Text], only: Number?) {
 }
 
 fn run_explain(words: [Text]) {
-  io.write_stdout(explain.report(history.follow(read_code(words)).code))
+  io.write_stdout(explain.report(history.follow(read_code(words))))
 }
 
 fn run(command: Command) {

@@ -2,6 +2,7 @@
 import random
 import sim
 import server/scenarios { CommandResult, run_command }
+import ./revision
 import ./show { Mark }
 import ./staging { crowd, jittered, mirrored, row }
 
@@ -450,6 +451,46 @@ test "the changes are the marks that were moved, dropped or added" with scenario
     expect run_command("decode --changes --dancer 5 {parts}")
       == refusal(1, "this code has no dancer 5")
     expect run_command("decode --dancer 4 {parts}") == refusal(1, "this code has no dancer 4")
+  })
+}
+
+test "each revision's groups are explained under a heading, after the code's" with scenarios {
+  sent = List.filled_by(3, seed => crowd(12, 9000, seed))
+  code = staging.checked_code(sent, Rules { tolerance: 0, spacing: 500 })
+  shifted = staging.moved(sent[0][..11], 1000, 0)
+  revised = staging.show_of([
+    shifted,
+    mirrored(shifted),
+    sent[2][..11],
+    staging.turned(sent[1][..11], 90.0),
+  ])
+  with_tool(() => {
+    first = revise(code, sheet.format(revised).lines()[1..].join("\n")).stdout.trim()
+    held = history.follow("{code} + {first}").latest
+    exact = typing.spell(revision.write_exact(held, coder.decode(quartet)))
+    (of_code, of_revisions) =
+      run_command("explain {code} + {first} + {exact}").stdout.cut_text("\n\n")
+    expect "{of_code}\n" == run_command("explain {code}").stdout
+    expect of_revisions == """
+      revision 1
+      dancers dropped: 12
+      formations added: 4
+      formation 1
+          21 bits  1-11: copy of formation 1 as it was, moved by (1, 0)
+      formation 2
+          18 bits  1-11: mirror of formation 1
+      formation 4
+          25 bits  1-11: copy of formation 2 as it was, turned 90°
+
+      revision 2
+      dancers dropped: 5-11
+      formations dropped: 3-4
+      formation 1
+          41 bits  1-4: stragglers
+      formation 2
+          41 bits  1-4: stragglers
+
+      """
   })
 }
 

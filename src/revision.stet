@@ -80,7 +80,7 @@ fn seal(held: Show, kind: frame.Kind, content: [Symbol]) -> List<Symbol> {
 }
 
 // What the reader knows as it comes to a patch's formation `f`.
-pub fn context(sent_formations: Size, dancers: [Number], f: Size) -> Context {
+fn context(sent_formations: Size, dancers: [Number], f: Size) -> Context {
   Context { cast_size: dancers.size, formations_before: sent_formations + f + 1 }
 }
 
