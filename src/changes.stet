@@ -1,6 +1,6 @@
 // The marks that differ between two shows.
 import ./sheet { metres }
-import ./show { Mark, Number, Show }
+import ./show { Mark, Number, Show, mark_in }
 
 // A dropped mark has no `mark`, and an added one has no `was`.
 pub data Change { formation: Number, dancer: Number, mark: Mark?, was: Mark? }
@@ -11,12 +11,46 @@ pub fn between(before: Show, after: Show) -> List<Change> {
   claim are_all_between(result, before, after)
 
   dancers = show.in_order(before.dancers + after.dancers)
+  formations = show.in_order(before.formations + after.formations)
   var found = List<Change>()
-  for formation in show.in_order(before.formations + after.formations) {
-    for dancer in dancers {
+  for f, formation in formations {
+    invariant is_in_dancing_order(found)
+      and every change in found { is_true(change, before, after) }
+    invariant every change in found { f > 0 and change.formation <= formations[f - 1] }
+    invariant every i in 0..f {
+      every j in 0..dancers.size {
+        is_same_or_listed(formations[i], dancers[j], found, before, after)
+      }
+    }
+
+    for d, dancer in dancers {
+      invariant is_in_dancing_order(found)
+        and every change in found { is_true(change, before, after) }
+      invariant every change in found {
+        change.formation < formation
+          or (change.formation == formation and d > 0 and change.dancer <= dancers[d - 1])
+      }
+
+      invariant every i in 0..f {
+        every j in 0..dancers.size {
+          is_same_or_listed(formations[i], dancers[j], found, before, after)
+        }
+      }
+
+      invariant every j in 0..d {
+        is_same_or_listed(formation, dancers[j], found, before, after)
+      }
+
       (mark, was) = (after.mark_of(formation, dancer), before.mark_of(formation, dancer))
       if mark != was { found.push(Change { formation, dancer, mark, was }) }
     }
+  }
+
+  prove every formation: Number {
+    every dancer: Number { is_same_or_listed(formation, dancer, found, before, after) }
+  } by {
+    show.marks_need_both_numbers(before, formation, dancer)
+    show.marks_need_both_numbers(after, formation, dancer)
   }
 
   found
@@ -24,8 +58,6 @@ pub fn between(before: Show, after: Show) -> List<Change> {
 
 // Every mark that differs is listed once, in dancing order, and nothing else is.
 pub spec fn are_all_between(listed: [Change], before: Show, after: Show) -> Bool {
-  require show.is_valid(before), show.is_valid(after)
-
   is_in_dancing_order(listed)
     and every change in listed { is_true(change, before, after) }
     and every formation: Number {
@@ -46,11 +78,9 @@ spec fn comes_before(change: Change, formation: Int, dancer: Int) -> Bool {
 }
 
 spec fn is_true(change: Change, before: Show, after: Show) -> Bool {
-  require show.is_valid(before), show.is_valid(after)
-
   change.mark != change.was
-    and change.mark == after.mark_of(change.formation, change.dancer)
-    and change.was == before.mark_of(change.formation, change.dancer)
+    and change.mark == mark_in(after, change.formation, change.dancer)
+    and change.was == mark_in(before, change.formation, change.dancer)
 }
 
 spec fn is_same_or_listed(
@@ -60,9 +90,7 @@ spec fn is_same_or_listed(
   before: Show,
   after: Show,
 ) -> Bool {
-  require show.is_valid(before), show.is_valid(after)
-
-  before.mark_of(formation, dancer) == after.mark_of(formation, dancer)
+  mark_in(before, formation, dancer) == mark_in(after, formation, dancer)
     or any change in listed { change.formation == formation and change.dancer == dancer }
 }
 

@@ -131,6 +131,7 @@ pub fn decode_revision(held: Show, text: Str) -> Show {
 
 pub fn read_revision(held: Show, text: Str) -> Revision {
   proved require show.is_valid(held)
+  claim if succeeds { revision.has_valid_numbers(result.planned) }
 
   revision.read(held, typing.parse(text))
 }

@@ -55,3 +55,9 @@ spec fn has_tally_to(symbols: [Symbol], last: Int) -> Bool {
     and symbols[last] < 31
     and 31 * (last - 3) + symbols[last] == (symbols.size - last - 1) / 32
 }
+
+// So a revision that's cut short is never a revision, whatever its checksum says.
+pub proof fn no_frame_starts_another(cut: [Symbol], whole: [Symbol]) {
+  require cut.is_prefix_of(whole), cut.size < whole.size
+  claim not (is_framed(cut) and is_framed(whole))
+}

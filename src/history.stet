@@ -35,23 +35,67 @@ pub fn follow(text: Str) -> History fails Fault {
   claim never panics
   claim terminates
   claim if succeeds {
-    show.is_valid(result.latest)
-      and (if result.previous is some(previous) { show.is_valid(previous) })
+    result.is_valid() and result.stands_for(text.split('+').list())
+  } else {
+    show_after(text.split('+').list()) is none
   }
 
   parts = text.split('+').list()
   var history = History.new(parts[0]) catch flaw {
+    proof a_fault_is_never_mended(parts, 1)
     fail Fault { part: if parts.size > 1 { 1 } else { none }, flaw }
   }
 
   for at in 1..parts.size {
-    history.revise(parts[at]) catch flaw { fail Fault { part: at + 1, flaw } }
+    invariant history.is_valid() and history.stands_for(parts[..at])
+
+    history.revise(parts[at]) catch flaw {
+      proof a_fault_is_never_mended(parts, at + 1)
+      fail Fault { part: at + 1, flaw }
+    }
   }
 
   history
 }
 
+// The show that a code and its revisions leave, or none if any of them is refused.
+pub spec fn show_after(parts: [Str]) -> Show? {
+  decreases parts.size
+
+  last = try parts.last()
+  if parts.size == 1 {
+    return if coder.decode(last) returns given { given } else { none }
+  }
+
+  held = try show_after(parts[..parts.size - 1])
+  if show.is_valid(held) and coder.decode_revision(held, last) returns given { given } else { none }
+}
+
+pub spec fn History.stands_for(self, parts: [Str]) -> Bool {
+  parts.size > 0
+    and show_after(parts) == @latest
+    and show_after(parts[..parts.size - 1]) == @previous
+}
+
+pub spec fn History.is_valid(self) -> Bool {
+  show.is_valid(@latest) and (if @previous is some(previous) { show.is_valid(previous) })
+}
+
+proof fn a_fault_is_never_mended(parts: [Str], count: Int) {
+  require 1 <= count <= parts.size
+  claim if show_after(parts[..count]) is none { show_after(parts) is none }
+  decreases parts.size
+
+  if count < parts.size { a_fault_is_never_mended(parts[..parts.size - 1], count) }
+}
+
 fn History.new(part: Str) -> History fails Flaw {
+  claim if succeeds {
+    result.latest == coder.decode(part) and result.previous is none
+  } else {
+    coder.decode(part) fails
+  }
+
   {
     code = coder.read_plan(part)
     History { latest: code.expand(), code, revisions: [], previous: none }
@@ -65,6 +109,11 @@ fn History.new(part: Str) -> History fails Flaw {
 
 fn History.revise(edit self, part: Str) fails Flaw {
   proved require show.is_valid(@latest)
+  claim if succeeds {
+    @latest == coder.decode_revision(old @latest, part) and @previous == old @latest
+  } else {
+    coder.decode_revision(old @latest, part) fails
+  }
 
   {
     next = coder.read_revision(@latest, part)

@@ -133,7 +133,20 @@ fn run_revise(file: cli.FileOrDash, sent_file: cli.File, options: Encode) {
     }
   }
 
-  // It says that nothing changed only if the sent marks keep the rules already.
+  // There's no revision if the sent marks keep the rules already.
+  claim before print_code(_) {
+    any read_text(_) returned source {
+      any read_parts(_) returned sent {
+        not promises.keeps_rows(
+          asked,
+          sheet.read_rows(source).0,
+          sheet.rows_of(history.follow(sent).latest),
+        )
+      }
+    }
+  }
+
+  // It says that nothing changed only if they do.
   claim before report_no_change() {
     any read_text(_) returned source {
       any read_parts(_) returned sent {
@@ -161,15 +174,25 @@ fn run_revise(file: cli.FileOrDash, sent_file: cli.File, options: Encode) {
   written = sheet.parse(csv)
   held = history.follow(read_parts(sent_file.path())).latest
   rules = Rules { tolerance: options.tolerance.units, spacing: options.spacing.units }
-  if precise.accept(rules, written, held) { return report_no_change() }
+  spec rows = sheet.read_rows(csv).0
+  if precise.accept(rules, written, held) {
+    proof promises.precise_marks_keep_their_rows(rules, rows, written, held)
+    return report_no_change()
+  }
 
   proposed = attempt(search_time(written.routine), () => reviser.propose(written, rules, held))
   Encoding { code, gave_up } = coder.encode_revision(written, rules, held, proposed)
   text = if options.blocks { typing.in_blocks(code) } else { code }
+  revised = coder.decode_revision(held, text)
+  proof promises.a_fair_revision_revises_its_rows(rules, rows, written, held, revised)
+  prove if promises.keeps_rows(rules, rows, sheet.rows_of(held)) { false } by {
+    promises.rows_that_keep_the_rules_pass(rules, rows, written, held)
+  }
+
   print_code(text)
   if gave_up { report_giving_up() }
 
-  changed = changes.between(held, coder.decode_revision(held, text))
+  changed = changes.between(held, revised)
   dancers = Set.of(changed.map(change => change.dancer)).size.with_noun("dancer")
   io.print_error("{changed.size.with_noun("mark")} changed for {dancers}: {length_of(text)}")
 }

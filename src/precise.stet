@@ -1,5 +1,7 @@
 // The rules, judged from the sheet's own marks to the nanometre. A whole code can play safe with
 // marks that were rounded, but a revision can't: a sent mark that only just keeps them has to stay.
+part lemmas/precise
+
 import ./promises
 import ./sheet { Row, Sheet, nanometres_per_millimetre }
 import ./show { Mark, Rules, Show }
@@ -8,7 +10,7 @@ const square_millimetre = nanometres_per_millimetre * nanometres_per_millimetre
 
 // This is in square nanometres.
 fn squared_gap(a: Row, b: Row) -> i128 {
-  claim result == promises.precise_squared_gap(a, b)
+  claim result == promises.precise_squared_gap(a, b) and result >= 0
 
   across = (a.mark.x - b.mark.x) * nanometres_per_millimetre + a.x_remainder - b.x_remainder
   along = (a.mark.y - b.mark.y) * nanometres_per_millimetre + a.y_remainder - b.y_remainder
@@ -20,8 +22,21 @@ pub fn printed(meant: Row, given: Mark) -> Row {
   Row { formation: meant.formation, dancer: meant.dancer, mark: given }
 }
 
+pub spec fn keeps_tolerance(rules: Rules, meant: Row, given: Mark) -> Bool {
+  opaque
+
+  promises.is_within_tolerance(rules, meant, printed(meant, given))
+}
+
+pub spec fn keeps_pair(rules: Rules, a: Row, given_a: Mark, b: Row, given_b: Mark) -> Bool {
+  opaque
+
+  promises.keeps_pair(rules, (a, printed(a, given_a)), (b, printed(b, given_b)))
+}
+
 pub fn is_near(rules: Rules, meant: Row, given: Mark) -> Bool {
-  claim result == promises.is_within_tolerance(rules, meant, printed(meant, given))
+  claim never panics
+  claim result == keeps_tolerance(rules, meant, given)
 
   if rules.tolerance == 0 { return given == meant.mark }
   squared_gap(meant, printed(meant, given))
@@ -29,8 +44,9 @@ pub fn is_near(rules: Rules, meant: Row, given: Mark) -> Bool {
 }
 
 // Whether two dancers may be given these marks, by both rules of spacing.
-pub inline fn are_spaced(rules: Rules, a: Row, given_a: Mark, b: Row, given_b: Mark) -> Bool {
-  claim result == promises.keeps_pair(rules, (a, printed(a, given_a)), (b, printed(b, given_b)))
+pub fn are_spaced(rules: Rules, a: Row, given_a: Mark, b: Row, given_b: Mark) -> Bool {
+  claim never panics
+  claim result == keeps_pair(rules, a, given_a, b, given_b)
 
   after = given_a.squared_distance(given_b)
   if after >= rules.spacing * rules.spacing { return true }
@@ -62,8 +78,8 @@ fn is_hardly_closer(before: i128, after: Size) -> Bool {
 // Everyone has one mark, within tolerance, and is far enough from everyone else.
 pub spec fn keeps_formation(rules: Rules, meant: [Row], given: [Mark]) -> Bool {
   given.size == meant.size and every a in 0..meant.size {
-    is_near(rules, meant[a], given[a])
-      and every b in 0..a { are_spaced(rules, meant[a], given[a], meant[b], given[b]) }
+    keeps_tolerance(rules, meant[a], given[a])
+      and every b in 0..a { keeps_pair(rules, meant[a], given[a], meant[b], given[b]) }
   }
 }
 

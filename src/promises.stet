@@ -1,11 +1,14 @@
 // What a dancer can count on, from the sheet to the rows that `decode` prints. None of this runs.
-part lemmas/promises
+part lemmas/promises, lemmas/revisions
 
-import ./coder { decode }
+import ./coder { decode, decode_revision }
+import ./frame
 import ./grammar
-import ./sheet { Row, nanometres_per_millimetre }
+import ./precise
+import ./sheet { Row, Sheet, nanometres_per_millimetre }
 import ./show { Rules, Show, squared_gap }
 import ./slips
+import ./staying
 import ./typing { is_legible, symbols_in }
 
 // `written` is the choreographer's sheet, and `printed` is what its code expands into.
@@ -126,7 +129,7 @@ pub spec fn keeps_pair(rules: Rules, mine: (Row, Row), yours: (Row, Row)) -> Boo
 
 spec fn same_numbers(a: Row, b: Row) -> Bool { a.formation == b.formation and a.dancer == b.dancer }
 
-spec fn are_too_close(rules: Rules, a: Row, b: Row) -> Bool {
+pub spec fn are_too_close(rules: Rules, a: Row, b: Row) -> Bool {
   precise_squared_gap(a, b) < precise_square(rules.spacing)
 }
 
@@ -199,4 +202,55 @@ pub proof fn a_cut_message_is_refused(sent: Str, received: Str, lost: Str) {
   if cut.size >= 4 {
     grammar.no_code_starts_another(cut[..cut.size - 4], whole[..whole.size - 4])
   }
+}
+
+// A revision is refused after the same typos as a code.
+pub proof fn a_typo_in_a_revision_is_refused(
+  held: Show,
+  sent: Str,
+  typed: Str,
+  before: Str,
+  right: Str,
+  wrong: Str,
+  after: Str,
+) {
+  require show.is_valid(held), sent == before + right + after, typed == before + wrong + after
+  require symbols_in(wrong).size == symbols_in(right).size <= 4,
+    symbols_in(wrong) != symbols_in(right)
+  claim if decode_revision(held, sent) succeeds { decode_revision(held, typed) fails }
+
+  typing.symbols_in_parts(sent, before, right, after)
+  typing.symbols_in_parts(typed, before, wrong, after)
+  if typing.is_intact(symbols_in(sent)) and typing.is_intact(symbols_in(typed)) {
+    typing.short_burst_is_caught(symbols_in(sent), symbols_in(typed), symbols_in(before).size)
+  }
+}
+
+pub proof fn only_a_revisions_symbols_matter(held: Show, sent: Str, typed: Str) {
+  require show.is_valid(held)
+  claim if not is_legible(typed) { decode_revision(held, typed) fails }
+  claim if is_legible(typed)
+      and symbols_in(typed) == symbols_in(sent)
+      and decode_revision(held, sent) returns marks {
+    decode_revision(held, typed) == marks
+  }
+}
+
+pub proof fn a_cut_revision_is_refused(held: Show, sent: Str, received: Str, lost: Str) {
+  require show.is_valid(held), sent == received + lost, symbols_in(lost).size > 0
+  claim if decode_revision(held, sent) succeeds { decode_revision(held, received) fails }
+
+  (cut, whole) = (symbols_in(received), symbols_in(sent))
+  if cut.size >= 4 {
+    frame.no_frame_starts_another(cut[..cut.size - 4], whole[..whole.size - 4])
+  }
+}
+
+// A revision of any length is refused with one character left out or added.
+pub proof fn a_slip_in_a_revision_is_refused(held: Show, sent: Str, typed: Str) {
+  require show.is_valid(held), are_a_slip_apart(symbols_in(sent), symbols_in(typed))
+  claim if decode_revision(held, sent) succeeds { decode_revision(held, typed) fails }
+
+  no_slip_leaves_a_frame(symbols_in(sent), symbols_in(typed))
+  no_slip_leaves_a_frame(symbols_in(typed), symbols_in(sent))
 }

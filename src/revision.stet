@@ -35,6 +35,9 @@ const fingerprint_size = 4
 
 // This is 20 bits of a hash of the numbers and the marks, so any code for the same show will do.
 fn fingerprint(held: Show) -> [Symbol; fingerprint_size] {
+  claim never panics
+  claim terminates
+
   var hash = mixed(mixed(0, held.dancers.size), held.formations.size)
   for number in held.dancers { hash = mixed(hash, number) }
   for number in held.formations { hash = mixed(hash, number) }
@@ -50,6 +53,8 @@ fn mixed(hash: u64, value: Int) -> u64 {
 }
 
 pub fn write_patch(held: Show, planned: Plan) -> List<Symbol> {
+  proved require show.is_valid(held)
+
   var out = Writer()
   put_numbers(edit out, held.dancers, planned.dancers)
   put_numbers(edit out, held.formations, planned.formations)
@@ -68,7 +73,10 @@ pub fn write_patch(held: Show, planned: Plan) -> List<Symbol> {
 
 // Lists everyone's exact marks, with no search and no choices to get wrong.
 pub fn write_exact(held: Show, revised: Show) -> List<Symbol> {
-  proved require show.is_valid(revised)
+  proved require show.is_valid(held), show.is_valid(revised)
+  claim never panics
+  claim terminates
+  claim read(held, result).apply(held) == revised
 
   seal(held, :replacement, format.write_exact(revised))
 }
@@ -90,6 +98,11 @@ fn with_marks(sent: [Mark?]) -> List<Dancer> {
 
 pub fn read(held: Show, symbols: [Symbol]) -> Revision fails Malformed | Mismatch {
   proved require show.is_valid(held)
+  claim never panics
+  claim terminates
+  claim if succeeds {
+    frame.is_framed(symbols) and has_valid_numbers(result.planned)
+  }
 
   frame.Frame { kind, body } = frame.unwrap(symbols)
   if body.size < fingerprint_size { fail Malformed {} }
@@ -103,8 +116,19 @@ pub fn read(held: Show, symbols: [Symbol]) -> Revision fails Malformed | Mismatc
   Revision { kind, planned }
 }
 
+pub spec fn has_valid_numbers(planned: Plan) -> Bool {
+  1 <= planned.dancers.size <= show.max_dancers
+    and 1 <= planned.formations.size <= show.max_formations
+    and show.ascends(planned.dancers)
+    and show.ascends(planned.formations)
+    and planned.groups.size == planned.formations.size
+}
+
 fn read_patch(held: Show, symbols: [Symbol]) -> Plan {
   proved require show.is_valid(held)
+  claim never panics
+  claim terminates
+  claim if succeeds { has_valid_numbers(result) }
 
   var input = Reader(symbols)
   dancers = read_numbers(edit input, held.dancers, show.max_dancers)
@@ -126,6 +150,11 @@ fn read_patch(held: Show, symbols: [Symbol]) -> Plan {
 
 // Returns those who get a new mark.
 fn read_waiting(edit input: Reader, sent: [Mark?]) -> List<Dancer> {
+  require sent.size <= show.max_dancers
+  claim if succeeds {
+    result.size <= sent.size and result.all_distinct(dancer => dancer)
+  }
+
   holders = with_marks(sent)
   var stays = List.filled(sent.size, false)
   for at, moves in selection.read(edit input, holders.size) { stays[holders[at]] = not moves }
@@ -155,7 +184,10 @@ fn read_numbers(edit input: Reader, held: [Number], most: roster.Pool) -> List<N
 }
 
 pub fn Revision.apply(self, held: Show) -> Show fails Malformed {
-  proved require show.is_valid(held)
+  proved require show.is_valid(held), has_valid_numbers(@planned)
+  claim never panics
+  claim terminates
+  claim if succeeds { show.is_valid(result) }
 
   match @kind {
     :patch => apply_patch(held, @planned)
@@ -164,12 +196,16 @@ pub fn Revision.apply(self, held: Show) -> Show fails Malformed {
 }
 
 fn apply_patch(held: Show, planned: Plan) -> Show {
-  proved require show.is_valid(held)
+  proved require show.is_valid(held), has_valid_numbers(planned)
+  claim never panics
+  claim if succeeds { show.is_valid(result) }
 
   Plan { dancers, formations, groups } = planned
-  if groups.size != formations.size { fail Malformed {} }
   var earlier = sent_originals(held, dancers)
   for f, formation in formations {
+    invariant earlier.size == held.formations.size + f
+      and every marks in earlier { marks.size == dancers.size }
+
     sent = held.marks_for(formation, dancers)
     earlier.push(as_original(sent))
     earlier[earlier.size - 1] = plan.expand_formation(groups[f], earlier, unmoved(sent, groups[f]))
@@ -181,6 +217,7 @@ fn apply_patch(held: Show, planned: Plan) -> Show {
 // Returns each formation that was sent, as these dancers would copy it.
 pub fn sent_originals(held: Show, dancers: [Number]) -> List<List<Mark>> {
   proved require show.is_valid(held)
+  claim result.size == held.formations.size and every marks in result { marks.size == dancers.size }
 
   held.formations.map(formation => as_original(held.marks_for(formation, dancers)))
 }
@@ -188,6 +225,8 @@ pub fn sent_originals(held: Show, dancers: [Number]) -> List<List<Mark>> {
 pub fn as_original(sent: [Mark?]) -> List<Mark> { sent.map(mark => mark else Mark { x: 0, y: 0 }) }
 
 fn unmoved(take sent: List<Mark?>, groups: [Group]) -> List<Mark?> {
+  claim if succeeds { result.size == (old sent).size }
+
   for group in groups {
     for member in group.members {
       if member >= sent.size { fail Malformed {} }

@@ -69,23 +69,41 @@ pub fn missing_from(numbers: [Number], others: [Number]) -> List<Number> {
   others.filter(other => position_of(numbers, other) is none)
 }
 
-// Returns none if the show hasn't got that formation, or that dancer.
+// The mark under these numbers, if the show has one.
+pub spec fn mark_in(routine: Show, formation: Number, dancer: Number) -> Mark? {
+  opaque
+
+  f = try routine.formations.find_where(number => number == formation)
+  d = try routine.dancers.find_where(number => number == dancer)
+  (try routine.marks.get(f)).get(d)
+}
+
 pub fn Show.mark_of(self, formation: Number, dancer: Number) -> Mark? {
   proved require is_valid(self)
+  claim never panics
+  claim result == mark_in(self, formation, dancer)
   claim (result is not none) == (@formations.has(formation) and @dancers.has(dancer))
-  claim every f in 0..@formations.size {
-    every d in 0..@dancers.size {
-      if @formations[f] == formation and @dancers[d] == dancer { result == @marks[f][d] }
-    }
-  }
 
   @marks[try position_of(@formations, formation)][try position_of(@dancers, dancer)]
 }
 
 pub fn Show.marks_for(self, formation: Number, dancers: [Number]) -> List<Mark?> {
   proved require is_valid(self)
+  claim never panics
+  claim result == dancers.map(dancer => mark_in(self, formation, dancer))
 
   dancers.map(dancer => @mark_of(formation, dancer))
+}
+
+pub proof fn a_mark_is_under_its_numbers(routine: Show, f: Int, d: Int) {
+  require is_valid(routine), 0 <= f < routine.formations.size, 0 <= d < routine.dancers.size
+  claim mark_in(routine, routine.formations[f], routine.dancers[d]) == routine.marks[f][d]
+}
+
+pub proof fn marks_need_both_numbers(routine: Show, formation: Number, dancer: Number) {
+  claim if mark_in(routine, formation, dancer) is not none {
+    routine.formations.has(formation) and routine.dancers.has(dancer)
+  }
 }
 
 // If the sheet was finer than a millimetre, the intended marks are rounded ones, and each may be up

@@ -1,5 +1,7 @@
 // Dancers have learned the marks that were sent, so each stays unless it would break a rule.
-import ./precise { are_spaced, is_near, keeps_formation }
+part lemmas/staying
+
+import ./precise { are_spaced, is_near, keeps_formation, keeps_pair, keeps_tolerance }
 import ./sheet { Row, Sheet }
 import ./show { Mark, Rules, Show }
 
@@ -21,7 +23,7 @@ pub spec fn is_clear(rules: Rules, meant: [Row], marks: [Mark], dancer: Int, mar
   require marks.size == meant.size, 0 <= dancer < meant.size
 
   every other in 0..meant.size {
-    other == dancer or are_spaced(rules, meant[dancer], mark, meant[other], marks[other])
+    other == dancer or keeps_pair(rules, meant[dancer], mark, meant[other], marks[other])
   }
 }
 
@@ -47,7 +49,7 @@ pub spec fn could_stay(
 
   sent is some(mark)
     and mark != marks[dancer]
-    and is_near(rules, meant[dancer], mark)
+    and keeps_tolerance(rules, meant[dancer], mark)
     and is_clear(rules, meant, marks, dancer, mark)
 }
 
@@ -59,19 +61,18 @@ pub spec fn is_settled(rules: Rules, meant: [Row], sent: [Mark?], marks: [Mark])
 }
 
 pub spec fn is_fair_revision(rules: Rules, written: Sheet, held: Show, given: Show) -> Bool {
-  require sheet.is_arranged(written), show.is_valid(held)
+  require sheet.is_arranged(written)
 
   precise.keeps_show(rules, written, given) and every f in 0..written.rows.size {
-    every d in 0..written.rows[f].size {
-      not could_stay(
-        rules,
-        written.rows[f],
-        given.marks[f],
-        d,
-        held.mark_of(given.formations[f], given.dancers[d]),
-      )
-    }
+    is_settled(rules, written.rows[f], sent_for(written, held, f), given.marks[f])
   }
+}
+
+// The marks that the sheet's dancers hold for its formation `f`.
+pub spec fn sent_for(written: Sheet, held: Show, f: Int) -> [Mark?] {
+  require 0 <= f < written.routine.formations.size
+
+  written.routine.dancers.map(dancer => show.mark_in(held, written.routine.formations[f], dancer))
 }
 
 pub fn accept(rules: Rules, written: Sheet, held: Show, given: Show) -> Bool {
@@ -79,10 +80,19 @@ pub fn accept(rules: Rules, written: Sheet, held: Show, given: Show) -> Bool {
   claim result == is_fair_revision(rules, written, held, given)
 
   if not precise.accept(rules, written, given) { return false }
-  for f in 0..written.rows.size {
-    for d in 0..written.rows[f].size {
-      sent = held.mark_of(given.formations[f], given.dancers[d])
-      if is_needless(rules, written.rows[f], given.marks[f], d, sent) { return false }
+  for f, meant in written.rows {
+    invariant every done in 0..f {
+      is_settled(rules, written.rows[done], sent_for(written, held, done), given.marks[done])
+    }
+
+    sent = held.marks_for(given.formations[f], given.dancers)
+    prove sent == sent_for(written, held, f)
+    for dancer in 0..meant.size {
+      invariant every tried in 0..dancer {
+        not could_stay(rules, meant, given.marks[f], tried, sent[tried])
+      }
+
+      if is_needless(rules, meant, given.marks[f], dancer, sent[dancer]) { return false }
     }
   }
 
@@ -92,13 +102,29 @@ pub fn accept(rules: Rules, written: Sheet, held: Show, given: Show) -> Bool {
 // Puts sent marks back until no more will go. Each one that does may make room for another.
 pub fn settle(rules: Rules, meant: [Row], sent: [Mark?], take marks: List<Mark>) -> List<Mark> {
   require sent.size == meant.size, marks.size == meant.size
+  claim never panics
+  claim terminates
   claim result.size == meant.size
   claim if keeps_formation(rules, meant, old marks) { is_settled(rules, meant, sent, result) }
 
   loop {
+    invariant marks.size == meant.size
+    invariant if keeps_formation(rules, meant, old marks) { keeps_formation(rules, meant, marks) }
+    decreases moved_count(sent, marks)
+
+    spec moved = moved_count(sent, marks)
     var is_done = true
     for dancer in 0..meant.size {
+      invariant marks.size == meant.size
+      invariant if keeps_formation(rules, meant, old marks) { keeps_formation(rules, meant, marks) }
+      invariant moved_count(sent, marks) <= moved - Int(not is_done)
+      invariant if is_done {
+        every tried in 0..dancer { not could_stay(rules, meant, marks, tried, sent[tried]) }
+      }
+
       if sent[dancer] is some(mark) and is_needless(rules, meant, marks, dancer, mark) {
+        proof putting_a_mark_back(rules, meant, marks, dancer, mark)
+        proof one_fewer_has_moved(sent, marks, dancer, mark)
         marks[dancer] = mark
         is_done = false
       }
@@ -111,12 +137,19 @@ pub fn settle(rules: Rules, meant: [Row], sent: [Mark?], take marks: List<Mark>)
 // Revises the show with no search: whoever has to move gets the nearest millimetre.
 pub fn revise_exactly(rules: Rules, written: Sheet, held: Show) -> Show {
   proved require sheet.is_arranged(written), show.is_valid(held)
+  claim never panics
+  claim terminates
   claim show.is_valid(result) and is_fair_revision(rules, written, held, result)
 
   Show { dancers, formations, .. } = written.routine
   var marks = List<List<Mark>>()
   for f, meant in written.rows {
+    invariant marks.size == f and every done in 0..f {
+      is_settled(rules, written.rows[done], sent_for(written, held, done), marks[done])
+    }
+
     sent = held.marks_for(formations[f], dancers)
+    prove sent == sent_for(written, held, f)
     marks.push(settle(rules, meant, sent, plain_start(rules, meant, sent)))
   }
 
@@ -126,13 +159,18 @@ pub fn revise_exactly(rules: Rules, written: Sheet, held: Show) -> Show {
 // Moves only those who are out of tolerance, or if that leaves a pair too close, everyone.
 fn plain_start(rules: Rules, meant: [Row], sent: [Mark?]) -> List<Mark> {
   require sent.size == meant.size
+  claim never panics
   claim keeps_formation(rules, meant, result)
 
-  hopeful = List.filled_by(
-    meant.size,
-    dancer => if_near(rules, meant[dancer], sent[dancer]) else meant[dancer].mark,
-  )
-  if precise.accept_formation(rules, meant, hopeful) { hopeful } else { meant.map(row => row.mark) }
+  var hopeful = List<Mark>()
+  for dancer, row in meant {
+    hopeful.push(if_near(rules, row, sent[dancer]) else row.mark)
+  }
+
+  if precise.accept_formation(rules, meant, hopeful) { return hopeful }
+  nearest = meant.map(row => row.mark)
+  proof precise.the_nearest_marks_will_do(rules, meant, nearest)
+  nearest
 }
 
 pub fn if_near(rules: Rules, meant: Row, sent: Mark?) -> Mark? {

@@ -100,7 +100,7 @@ proof fn row_keeps_its_tolerance(rules: Rules, intended: Show, given: Show, mean
   leeway_is_enough(rules, meant, row)
 }
 
-proof fn leeway_is_enough(rules: Rules, meant: Row, row: Row) {
+pub proof fn leeway_is_enough(rules: Rules, meant: Row, row: Row) {
   require rules.is_rounded or is_whole(meant), is_whole(row)
   require squared_gap(meant.mark, row.mark) <= rules.leeway() * rules.leeway()
   claim is_within_tolerance(rules, meant, row)
@@ -170,7 +170,7 @@ proof fn every_pair_is_kept(
   claim a == b or show.keeps_pair(rules, (intended[a], intended[b]), (given[a], given[b]))
 }
 
-proof fn squeeze_is_small_enough(rules: Rules, mine: (Row, Row), yours: (Row, Row)) {
+pub proof fn squeeze_is_small_enough(rules: Rules, mine: (Row, Row), yours: (Row, Row)) {
   require show.keeps_pair(rules, (mine.0.mark, yours.0.mark), (mine.1.mark, yours.1.mark))
   require rules.is_rounded or (is_whole(mine.0) and is_whole(yours.0))
   require is_whole(mine.1), is_whole(yours.1), are_too_close(rules, mine.0, yours.0)

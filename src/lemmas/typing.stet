@@ -109,3 +109,40 @@ proof fn absorb_keeps_a_difference(a: Register, x: Symbol, b: Register, y: Symbo
 proof fn nothing_flushes_to_nothing(register: Register) {
   claim flush(register ^ register) == 0 by bits
 }
+
+// For symbols that start as a revision does, the check catches a slip among the first three.
+pub proof fn early_slip_is_caught(longer: [Symbol], shorter: [Symbol], at: Int) {
+  require 0 <= at <= 2, is_intact(longer), is_intact(shorter), longer[0] == 0, longer[1] <= 1
+  claim longer[..at] + longer[at + 1..] != shorter
+
+  intact_leaves_no_remainder(longer)
+  intact_leaves_no_remainder(shorter)
+  prove longer == longer[..at + 1] + longer[at + 1..]
+  any_ending_keeps_a_difference(longer[..at + 1], longer[..at], longer[at + 1..])
+  every_early_symbol_counts(longer[1], longer[2])
+  prove remainder(longer[..0]) == first_register
+  prove remainder(longer[..1]) == absorb(first_register, 0)
+  prove remainder(longer[..2]) == absorb(remainder(longer[..1]), longer[1])
+  prove remainder(longer[..3]) == absorb(remainder(longer[..2]), longer[2])
+}
+
+proof fn every_early_symbol_counts(second: Symbol, third: Symbol) {
+  require second <= 1
+
+  spec after_one = absorb(first_register, 0)
+  spec after_two = absorb(after_one, second)
+  claim after_one != first_register
+    and after_two != after_one
+    and absorb(after_two, third) != after_two by bits
+}
+
+proof fn any_ending_keeps_a_difference(a: [Symbol], b: [Symbol], ending: [Symbol]) {
+  claim if remainder(a + ending) == remainder(b + ending) { remainder(a) == remainder(b) }
+  decreases ending.size
+
+  if ending.last() is some(last) {
+    rest = ending[..ending.size - 1]
+    any_ending_keeps_a_difference(a, b, rest)
+    absorb_keeps_a_difference(remainder(a + rest), last, remainder(b + rest), last)
+  }
+}
