@@ -16,7 +16,6 @@ pub fn between(before: Show, after: Show) -> List<Change> {
   for f, formation in formations {
     invariant is_in_dancing_order(found)
       and every change in found { is_true(change, before, after) }
-    invariant every change in found { f > 0 and change.formation <= formations[f - 1] }
     invariant every i in 0..f {
       every j in 0..dancers.size {
         is_same_or_listed(formations[i], dancers[j], found, before, after)
@@ -24,8 +23,6 @@ pub fn between(before: Show, after: Show) -> List<Change> {
     }
 
     for d, dancer in dancers {
-      invariant is_in_dancing_order(found)
-        and every change in found { is_true(change, before, after) }
       invariant every change in found {
         change.formation < formation
           or (change.formation == formation and d > 0 and change.dancer <= dancers[d - 1])

@@ -47,8 +47,6 @@ pub fn follow(text: Str) -> History fails Fault {
   }
 
   for at in 1..parts.size {
-    invariant history.is_valid() and history.stands_for(parts[..at])
-
     history.revise(parts[at]) catch flaw {
       proof a_fault_is_never_mended(parts, at + 1)
       fail Fault { part: at + 1, flaw }

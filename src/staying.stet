@@ -81,12 +81,7 @@ pub fn accept(rules: Rules, written: Sheet, held: Show, given: Show) -> Bool {
 
   if not precise.accept(rules, written, given) { return false }
   for f, meant in written.rows {
-    invariant every done in 0..f {
-      is_settled(rules, written.rows[done], sent_for(written, held, done), given.marks[done])
-    }
-
     sent = held.marks_for(given.formations[f], given.dancers)
-    prove sent == sent_for(written, held, f)
     for dancer in 0..meant.size {
       invariant every tried in 0..dancer {
         not could_stay(rules, meant, given.marks[f], tried, sent[tried])
@@ -108,15 +103,11 @@ pub fn settle(rules: Rules, meant: [Row], sent: [Mark?], take marks: List<Mark>)
   claim if keeps_formation(rules, meant, old marks) { is_settled(rules, meant, sent, result) }
 
   loop {
-    invariant marks.size == meant.size
-    invariant if keeps_formation(rules, meant, old marks) { keeps_formation(rules, meant, marks) }
     decreases moved_count(sent, marks)
 
     spec moved = moved_count(sent, marks)
     var is_done = true
     for dancer in 0..meant.size {
-      invariant marks.size == meant.size
-      invariant if keeps_formation(rules, meant, old marks) { keeps_formation(rules, meant, marks) }
       invariant moved_count(sent, marks) <= moved - Int(not is_done)
       invariant if is_done {
         every tried in 0..dancer { not could_stay(rules, meant, marks, tried, sent[tried]) }
@@ -144,12 +135,7 @@ pub fn revise_exactly(rules: Rules, written: Sheet, held: Show) -> Show {
   Show { dancers, formations, .. } = written.routine
   var marks = List<List<Mark>>()
   for f, meant in written.rows {
-    invariant marks.size == f and every done in 0..f {
-      is_settled(rules, written.rows[done], sent_for(written, held, done), marks[done])
-    }
-
     sent = held.marks_for(formations[f], dancers)
-    prove sent == sent_for(written, held, f)
     marks.push(settle(rules, meant, sent, plain_start(rules, meant, sent)))
   }
 

@@ -21,10 +21,6 @@ pub proof fn a_pair_is_the_same_either_way(
   given_b: Mark,
 ) {
   claim keeps_pair(rules, a, given_a, b, given_b) == keeps_pair(rules, b, given_b, a, given_a)
-
-  prove promises.precise_squared_gap(a, b) == promises.precise_squared_gap(b, a)
-  prove promises.precise_squared_gap(printed(a, given_a), printed(b, given_b))
-    == promises.precise_squared_gap(printed(b, given_b), printed(a, given_a))
 }
 
 pub proof fn any_pair_is_kept(rules: Rules, meant: [Row], given: [Mark], a: Int, b: Int) {
@@ -32,11 +28,6 @@ pub proof fn any_pair_is_kept(rules: Rules, meant: [Row], given: [Mark], a: Int,
   claim keeps_pair(rules, meant[a], given[a], meant[b], given[b])
 
   a_pair_is_the_same_either_way(rules, meant[a], given[a], meant[b], given[b])
-  nobody_crowds_themselves(rules, meant[a], given[a])
-}
-
-proof fn nobody_crowds_themselves(rules: Rules, meant: Row, given: Mark) {
-  claim keeps_pair(rules, meant, given, meant, given)
 }
 
 // The nearest millimetres keep any rules.
@@ -44,21 +35,11 @@ pub proof fn the_nearest_marks_will_do(rules: Rules, meant: [Row], given: [Mark]
   require given.size == meant.size, every at in 0..meant.size { given[at] == meant[at].mark }
   claim keeps_formation(rules, meant, given)
 
-  prove every a in 0..meant.size { keeps_tolerance(rules, meant[a], given[a]) } by {
-    the_nearest_mark_is_near(rules, meant[a])
-  }
-
   prove every a in 0..meant.size {
     every b in 0..a { keeps_pair(rules, meant[a], given[a], meant[b], given[b]) }
   } by {
     the_nearest_pair_is_spaced(rules, meant[a], meant[b])
   }
-}
-
-proof fn the_nearest_mark_is_near(rules: Rules, meant: Row) {
-  claim keeps_tolerance(rules, meant, meant.mark)
-
-  promises.leeway_is_enough(Rules { ..rules, is_rounded: true }, meant, printed(meant, meant.mark))
 }
 
 proof fn the_nearest_pair_is_spaced(rules: Rules, a: Row, b: Row) {

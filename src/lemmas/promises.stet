@@ -100,7 +100,7 @@ proof fn row_keeps_its_tolerance(rules: Rules, intended: Show, given: Show, mean
   leeway_is_enough(rules, meant, row)
 }
 
-pub proof fn leeway_is_enough(rules: Rules, meant: Row, row: Row) {
+proof fn leeway_is_enough(rules: Rules, meant: Row, row: Row) {
   require rules.is_rounded or is_whole(meant), is_whole(row)
   require squared_gap(meant.mark, row.mark) <= rules.leeway() * rules.leeway()
   claim is_within_tolerance(rules, meant, row)

@@ -62,8 +62,6 @@ proof fn precise_rows_keep_the_rules(
   rows_are_in_their_place(rows, written, given, mine.0, mine.1)
   rows_are_in_their_place(rows, written, given, yours.0, yours.1)
   precise.any_pair_is_kept(rules, written.rows[f], given.marks[f], a, b)
-  prove precise.keeps_tolerance(rules, mine.0, mine.1.mark)
-  precise.the_rules_are_the_promised_ones(rules, mine.0, mine.1.mark, yours.0, yours.1.mark)
 }
 
 spec fn is_printed(routine: Show, row: Row) -> Bool {
@@ -81,9 +79,6 @@ proof fn rows_are_in_their_place(rows: [Row], written: Sheet, given: Show, meant
   spec d = position(given.dancers, row.dancer)
   claim 0 <= f < given.formations.size and 0 <= d < given.dancers.size
   claim written.rows[f][d] == meant and row == precise.printed(meant, given.marks[f][d])
-
-  prove given.formations[f] == row.formation and given.dancers[d] == row.dancer
-  prove rows.has(written.rows[f][d])
 }
 
 // Each of a show's marks is among its rows.
@@ -92,7 +87,6 @@ proof fn a_mark_has_its_row(routine: Show, f: Int, d: Int) {
   claim sheet.rows_of(routine).has(sheet.row_at(routine, f, d))
 
   rows_so_far(routine, routine.formations.size, 0)
-  prove sheet.has_mark(sheet.rows_of(routine), routine.formations[f], routine.dancers[d])
 }
 
 pub proof fn a_fair_revision_revises_its_rows(
@@ -146,9 +140,7 @@ proof fn a_move_was_needed(
     position(held.formations, learned.formation),
     position(held.dancers, learned.dancer),
   )
-  prove staying.sent_for(written, held, f)[d] == learned.mark
   prove learned == precise.printed(meant, learned.mark)
-  precise.the_rules_are_the_promised_ones(rules, meant, learned.mark, meant, learned.mark)
   prove not staying.could_stay(rules, written.rows[f], given.marks[f], d, learned.mark)
   prove every other in 0..given.dancers.size {
     if other != d
@@ -164,15 +156,6 @@ proof fn a_move_was_needed(
   } by {
     a_mark_has_its_row(given, f, other)
     prove rows.has(written.rows[f][other])
-    prove sheet.row_at(given, f, other)
-      == precise.printed(written.rows[f][other], given.marks[f][other])
-    precise.the_rules_are_the_promised_ones(
-      rules,
-      meant,
-      learned.mark,
-      written.rows[f][other],
-      given.marks[f][other],
-    )
   }
 }
 
@@ -199,7 +182,6 @@ pub proof fn rows_that_keep_the_rules_pass(rules: Rules, rows: [Row], written: S
       }
     }
   } by {
-    a_mark_has_its_row(given, f, a)
     a_mark_has_its_row(given, f, b)
     prove rows.has(written.rows[f][a]) and rows.has(written.rows[f][b])
     kept_rows_pass(
@@ -236,8 +218,6 @@ proof fn the_same_rows_have_the_same_numbers(rows: [Row], a: Show, others: [Row]
 
   numbers_carry_over(rows, a, others, b)
   numbers_carry_over(others, b, rows, a)
-  same_members_sorted(a.dancers, b.dancers, (x, y) => x < y)
-  same_members_sorted(a.formations, b.formations, (x, y) => x < y)
 }
 
 proof fn numbers_carry_over(rows: [Row], a: Show, others: [Row], b: Show) {
@@ -245,9 +225,6 @@ proof fn numbers_carry_over(rows: [Row], a: Show, others: [Row], b: Show) {
   require every row in rows { sheet.has_mark(others, row.formation, row.dancer) }
   claim every dancer in a.dancers { b.dancers.has(dancer) }
   claim every formation in a.formations { b.formations.has(formation) }
-
-  prove every dancer in a.dancers { sheet.has_mark(others, a.formations[0], dancer) }
-  prove every formation in a.formations { sheet.has_mark(others, formation, a.dancers[0]) }
 }
 
 spec fn is_intact_frame(symbols: [typing.Symbol]) -> Bool {

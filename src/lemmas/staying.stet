@@ -15,12 +15,7 @@ proof fn one_fewer_has_moved(sent: [Mark?], marks: [Mark], dancer: Int, mark: Ma
   decreases marks.size
 
   last = marks.size - 1
-  if dancer < last {
-    prove marks.with_item_at(dancer, mark)[..last] == marks[..last].with_item_at(dancer, mark)
-    one_fewer_has_moved(sent, marks[..last], dancer, mark)
-  } else {
-    prove marks.with_item_at(dancer, mark)[..last] == marks[..last]
-  }
+  if dancer < last { one_fewer_has_moved(sent, marks[..last], dancer, mark) }
 }
 
 proof fn putting_a_mark_back(rules: Rules, meant: [Row], marks: [Mark], dancer: Int, mark: Mark) {

@@ -120,10 +120,6 @@ pub proof fn early_slip_is_caught(longer: [Symbol], shorter: [Symbol], at: Int) 
   prove longer == longer[..at + 1] + longer[at + 1..]
   any_ending_keeps_a_difference(longer[..at + 1], longer[..at], longer[at + 1..])
   every_early_symbol_counts(longer[1], longer[2])
-  prove remainder(longer[..0]) == first_register
-  prove remainder(longer[..1]) == absorb(first_register, 0)
-  prove remainder(longer[..2]) == absorb(remainder(longer[..1]), longer[1])
-  prove remainder(longer[..3]) == absorb(remainder(longer[..2]), longer[2])
 }
 
 proof fn every_early_symbol_counts(second: Symbol, third: Symbol) {
