@@ -38,9 +38,9 @@ pub fn is_near(rules: Rules, meant: Row, given: Mark) -> Bool {
   claim never panics
   claim result == keeps_tolerance(rules, meant, given)
 
-  if rules.tolerance == 0 { return given == meant.mark }
-  squared_gap(meant, printed(meant, given))
-    <= i128(rules.tolerance * rules.tolerance) * square_millimetre
+  limit = i128(rules.tolerance * rules.tolerance) * square_millimetre
+  squared_gap(meant, printed(meant, given)) <= limit
+    or (rules.tolerance == 0 and given == meant.mark)
 }
 
 // Whether two dancers may be given these marks, by both rules of spacing.
