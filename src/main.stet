@@ -6,7 +6,7 @@ import tasks
 import ./changes
 import ./coder { Encoding }
 import ./explain
-import ./history
+import ./history { History }
 import ./precise
 import ./promises
 import ./reviser
@@ -172,7 +172,7 @@ fn run_revise(file: cli.FileOrDash, sent_file: cli.File, options: Encode) {
 
   csv = read_text(file.path())
   written = sheet.parse(csv)
-  held = history.follow(read_parts(sent_file.path())).latest
+  History { latest: held, .. } = history.follow(read_parts(sent_file.path()))
   rules = Rules { tolerance: options.tolerance.units, spacing: options.spacing.units }
   spec rows = sheet.read_rows(csv).0
   if precise.accept(rules, written, held) {
@@ -245,7 +245,7 @@ fn run_decode(words: [Text], only: Number?) {
     io.write_stdout.calls.size == 1 and io.write_stdout returned _
   }
 
-  routine = history.follow(read_code(words)).latest
+  History { latest: routine, .. } = history.follow(read_code(words))
   if only is some(number) and not routine.dancers.has(number) {
     fail Refusal.no_such_dancer(number)
   }
