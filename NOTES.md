@@ -20,7 +20,7 @@ None.
 - The tolerance and the spacing default to 0.1 m and 0.5 m. Both options take at most three decimal places, from 0 to 1000 m.
 - Rules 2 to 4 are measured from the sheet's marks, which are read to nine decimal places. The spec's "weren't before" means those marks for the same formation, and not the formation before it.
 - A code has nothing finer than a millimetre, and a finer sheet isn't refused. With one, a tolerance of 0 is missed by up to 0.71 mm, and a pair who both get their nearest millimetre may be up to 1.42 mm short of the spacing.
-- If any of a sheet's marks is finer than a millimetre, the encoder plays safe throughout: it uses 1 mm less of the tolerance, also keeps the spacing for pairs that are up to 2 mm short of it, and brings the other close pairs at most 8 mm closer than their nearest millimetres.
+- If any of a sheet's marks is finer than a millimetre, a whole code plays safe throughout: it uses 1 mm less of the tolerance, also keeps the spacing for pairs that are up to 2 mm short of it, and brings the other close pairs at most 8 mm closer than their nearest millimetres.
 - A mark exactly at the tolerance is within it, a pair exactly at the spacing has it, and a closer pair may lose exactly 0.01 m. It may also move apart.
 - Stragglers keep rules 3 and 4 too, though the spec asks for spacing only of groups.
 - A rejected group is tried again more precisely, and then without the dancers who were at fault.

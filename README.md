@@ -1,6 +1,6 @@
 # dancecode
 
-Compresses dancers' floor marks into a code that's short enough to send as a text message. It finds rows, arcs, rings, mirrors and moved, turned or scaled copies, chooses the descriptions that save the most bits, and lists the stragglers individually.
+Compresses dancers' floor marks into a code that's short enough to send as a text message. It finds rows, arcs, rings, mirrors and moved, turned or scaled copies, chooses the descriptions that save the most bits, and lists the stragglers individually. When the marks are revised, it sends only what changed.
 
 Build it with `stet build -o tmp/dancecode`.
 
@@ -38,11 +38,39 @@ The sheet is a CSV file, or `-` for standard input, with the columns `formation`
 | `encode` | `--tolerance METRES` | how far a mark may move (0.1 by default) |
 | | `--spacing METRES` | how close two dancers may be brought (0.5 by default). A pair that the sheet has closer than that loses at most 0.01 m more |
 | | `--blocks` | print the code in blocks of five, to be read out or typed |
+| | `--from FILE` | print a revision of what the dancers already hold |
 | `decode` | `--dancer NUMBER` | print only this dancer's marks |
+| | `--changes` | print only the marks that the last revision changed |
 
-`decode` and `explain` take the code as arguments or on standard input. Case, spaces and hyphens don't matter, O counts as 0, and I and L count as 1. The exit code is 1 for a bad sheet, code or dancer's number, and 2 for a bad command line or a failure to read or write.
+`decode` and `explain` take the code as arguments or on standard input. Case, spaces and hyphens don't matter, O counts as 0, and I and L count as 1. The exit code is 1 for a bad sheet, code, revision or dancer's number, and 2 for a bad command line or a failure to read or write.
 
 A code of up to 160 characters, not counting the spaces of `--blocks`, is refused if any one character is left out or added. That isn't promised for a longer code, or for the exact one that's printed when the search gives up. There, about one such slip in a million passes the checksum. So about 3 in 100 codes of 1,000 characters have one that does, among the 33,000 that could be made in each. Most of those describe no show and are still refused, but the rest give wrong marks.
+
+## Revising a show
+Give `encode` the whole new sheet, and a file with what the dancers hold: the code, and then any revisions in order, joined by `+`. The sheet may move marks, and add or drop dancers and formations.
+
+    $ sed 's/^2,24,.*/2,24,1,-4/' examples/finale.csv > tmp/revised.csv
+    $ tmp/dancecode encode tmp/revised.csv --from tmp/code
+    00D0C9G705FR118WVZWN
+    1 mark changed for 1 dancer: 20 characters, 1 text message
+
+    $ tmp/dancecode decode --changes $(cat tmp/code) + 00D0C9G705FR118WVZWN
+    formation,dancer,x,y,was_x,was_y
+    2,24,1,-4,0,1.3
+
+A sent mark stays exactly as it is, unless it's out of tolerance, or putting it back, alone, among the revised marks would break a rule of spacing. If the sent marks keep every rule already, `encode` prints no revision and says "no marks changed".
+
+`decode` prints the show as the last revision leaves it, and `explain` lists each revision's groups after the code's. With `--changes`, an added mark has no `was_x` and `was_y`, and a dropped one has no `x` and `y`. There, `--dancer` accepts anyone who's in the show just before or after that revision.
+
+| A refusal that says | Means that |
+|-|-|
+| mistyped or incomplete | a part is empty or damaged |
+| needs the code | the first part is a revision |
+| not a revision | a later part is a whole code |
+| different code | a revision was made from other marks or numbers, as when one is skipped, repeated or out of order |
+| no revision | `--changes` was given a code alone |
+
+It names the first part that's at fault, counting the code as part 1. A revision knows its show by a 20-bit fingerprint of the marks and numbers, so any code for the same ones will do. **About one mismatch in a million gets through,** and may then give wrong marks. And nothing can tell that the latest revision is missing altogether.
 
 ## How short, and how quick
 These are for 200 dancers in 8 formations (test/full_size.py). Each takes about 0.3 s or less to encode on four cores, and a few milliseconds to decode.
@@ -58,13 +86,26 @@ So number the dancers along their figures: saying who stands where costs far mor
 
 The largest sheets are far slower. A block of 5,000 dancers that moves through 1,000 formations took 35 minutes and 4.6 GB to encode.
 
+A revision's length depends on the change, and hardly on the code. These are for 200 well-spaced dancers in 8 formations, with codes of 156 to 4,231 characters (test/revisions.py).
+
+| The change | Characters, at most |
+|-|-:|
+| Three marks moved | 41 |
+| Six dancers dropped | 24 |
+| A formation shifted by 1 m | 24 |
+
+Moving three marks and a formation in a show of 5,000 dancers and 1,000 formations took 51 characters, 2 minutes and 1.4 GB.
+
 ## What's proved, checked and tested
 **Proved**
 - **A valid sheet gets a code.** Rows that give each dancer one mark in each formation, within the format's limits, are never refused, and any others are. If the search for patterns gives no code, or one that breaks a rule, `encode` prints a longer one that lists every mark, and that one always decodes to the sheet's marks, to the nearest millimetre.
-- **`decode` prints the code's own marks,** in exact metres and under their own numbers. With `--dancer` it prints just that dancer's rows of the same list, and it accepts everyone who's in the code. For a code that's refused, it prints no rows.
-- **A typo is refused:** one wrong character, two neighbors swapped, or any others in place of up to four in a row. So is a character that no code has. Case, spaces, hyphens, O for 0 and I or L for 1 make no difference.
-- **A code that has lost its end is refused,** wherever it was cut, even if what's left happens to pass the checksum.
-- No text can crash or hang the reading of a code and its expansion into marks. Either it's refused, or each of its dancers gets exactly one mark in each of its formations, and no two dancers or formations share a number.
+- **A valid sheet can be sent as a revision of any good code,** after any number of others. If the search gives none, or one that breaks a rule, `encode` prints a longer one that lists every mark, and that one always passes the check below. It says "no marks changed" exactly when the sent marks keep every rule already.
+- **`decode` prints the code's own marks,** as its revisions leave them when each is applied in turn, in exact metres and under their own numbers. With `--dancer` it prints just that dancer's rows of the same list, and it accepts everyone who's in the code. For a code that's refused, it prints no rows.
+- **`--changes` lists every mark that the last revision moved, added or dropped,** once each, in order, and no other. It accepts everyone who's in the show just before or after.
+- **A typo is refused,** in a code or a revision: one wrong character, two neighbors swapped, or any others in place of up to four in a row. So is a character that no code has. Case, spaces, hyphens, O for 0 and I or L for 1 make no difference.
+- **A code or a revision that has lost its end is refused,** wherever it was cut, even if what's left happens to pass the checksum.
+- **A revision of any length is refused if one character is left out or added.**
+- No text can crash or hang the reading of a code and its revisions, or their expansion into marks. Either it's refused, or each of its dancers gets exactly one mark in each of its formations, and no two dancers or formations share a number.
 
 The proofs about a sheet start from its rows, once their cells have been read as numbers. They take it that memory doesn't run out, and that the output can be written.
 
@@ -76,29 +117,38 @@ The proofs about a sheet start from its rows, once their cells have been read as
 
 These are measured from the sheet's own marks, to nine decimal places. But a code has only whole millimetres. So a tolerance of 0 gives the nearest one, and two dancers who each get their nearest one aren't held to the spacing, which can cost them up to 1.42 mm.
 
+A revision is checked in the same way, by applying it to what the dancers hold. It's proved that the show which it leaves keeps all four rules for the new sheet, and that every sent mark which it moves was out of tolerance or couldn't be put back alone.
+
 `encode` also tries a code of up to 160 characters with each character left out, and with each added at each place. It's proved that `decode` refuses every such slip in the text that's printed, unless `encode` goes on to say that the search gave up.
 
 **Only tested**
 - That the command line, and the CSV's columns and cells, are read correctly. Every coordinate in whole millimetres is tried, and so are generated sheets that are untidy or more precise, through the command itself.
+- That a `+` which is left out, added or mistyped is refused, and which words and part a refusal names.
+- That a revision is refused for any show but its own, apart from the one in a million.
+- The numbers in `encode`'s report.
 - That a search which panics or runs too long is stopped, so that the longer code can be printed.
 - That other damage is refused, such as a lost start or middle, or a character that's left out of a longer code or added to it. About once in a million times such damage passes the checksum, and it may then give wrong marks.
 - That a code which lets a slip through has another wording that doesn't. There are three to try, and no sheet is known for which they all fail.
-- That a code keeps its meaning from one release to the next. test/old_codes.py holds the built program to a frozen model of the format, on 812 codes that take every grid, unit of angle and style. It has been run on only one kind of machine.
+- That a code or a revision keeps its meaning from one release to the next. test/old_codes.py holds the built program to a frozen model of the format, on 812 codes that take every grid, unit of angle and style. test/old_revisions.py does the same for 462 revisions. They have been run on only one kind of machine.
 - All that `explain` prints.
-- That figures are found, and codes are short. The choice is greedy, so a shorter code may exist.
+- That figures are found, and codes and revisions are short. The choice is greedy, so a shorter one may exist, or a revision that moves fewer dancers.
 
 slow/give_up.py takes several minutes, so it's run by hand.
 
 ## The source
 | In src/ | |
 |-|-|
-| main, sheet, explain | the command line, the CSV and the report |
+| main, sheet, changes, explain | the command line, the CSVs and the report |
 | show, coder | the rules, and the calls `propose`, `encode` and `decode`. Start here |
 | format, roster, series, bits, typing | the code's format, from groups down to characters |
+| history | following a code and its revisions, and saying which is at fault |
+| precise, staying | the rules for a revision, to the nanometre, and whose marks have to stay |
+| revision, selection, frame | a revision's format |
 | slips | trying a code with each character left out or added |
 | plan, geometry | how groups expand into marks, in whole numbers |
 | layout, curve_search, copy_search | finding patterns |
 | curve_fit, copy_fit, vector, offers | rounding a pattern into a group that keeps the rules |
 | draft, chooser, arranger | choosing among the groups |
+| reviser, reservation | searching for a revision, and deciding who moves |
 | promises | what's proved for a dancer, in terms of rows and typed text |
 | grammar, spelling, lemmas/ | the format as the proofs read and write it, and their lemmas |
