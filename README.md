@@ -133,7 +133,7 @@ A revision is checked in the same way, by applying it to what the dancers hold. 
 - All that `explain` prints.
 - That figures are found, and codes and revisions are short. The choice is greedy, so a shorter one may exist, or a revision that moves fewer dancers.
 
-slow/give_up.py takes several minutes, so it's run by hand.
+slow/give_up.py takes about twenty minutes, so it's run by hand.
 
 ## The source
 | In src/ | |
