@@ -15,6 +15,7 @@ None.
 9. A revision moves me only if my old mark would break a rule, and `--changes` shows me every change that it made.
 10. After any number of revisions, my marks keep rules 1 to 4 for the latest sheet, at that run's tolerance and spacing.
 11. Every valid sheet can be sent as a revision of any good code.
+12. If I'm named with `--exact`, each of my marks is the sheet's own, to the nearest millimetre, whether it comes in a code or a revision.
 
 ## Other rules
 - The tolerance and the spacing default to 0.1 m and 0.5 m. Both options take at most three decimal places, from 0 to 1000 m.
@@ -33,8 +34,12 @@ None.
 - For rule 6, a text message is 160 characters, not counting the spaces of `--blocks`. A space or a hyphen isn't an added character: it's ignored, and the code gives the right marks.
 - If a code would break rule 6, `encode` words the same groups another way, with the usual report. The marks are the same, and the code is usually a character longer at most. That can take a code of 160 characters into a second text message.
 - If the search fails, runs out of time or has no wording that keeps rule 6, the code lists every mark exactly, and `encode` says so on standard error and still exits with 0. That's about 9,400 characters for 200 dancers in 8 formations.
-- For rule 9, my old mark breaks a rule if it's out of tolerance, or if putting it back, alone, among the revised marks would break rule 3 or 4. That's judged from the sheet's marks to nine decimal places, with none of the encoder's playing safe.
+- For rule 9, my old mark breaks a rule if it's out of tolerance, or if I'm named and it isn't exact, or if putting it back, alone, among the revised marks would break rule 3 or 4. That's judged from the sheet's marks to nine decimal places, with none of the encoder's playing safe.
 - A dancer who has to move is given a mark that lets the neighbors stay, if the search finds one. Fewer moves may still be possible.
+- A named dancer never steps aside. So a neighbor whose learned mark is too close to the exact one has to move, by rules 3 and 4.
+- `--exact` may be given more than once, and then names everyone in any of its lists.
+- A number for `--exact` is plain digits, and may have leading zeros. One with a sign or a space, or above 999,999,999, is a bad command line.
+- A coordinate that's exactly halfway between two millimetres has the even one as its nearest.
 - Dancers and formations are matched from one sheet to the next by their numbers. So one that's renumbered is dropped and added.
 - If the search for a revision fails or runs out of time, the revision lists every mark of the revised show, and `encode` says so and exits with 0. It still keeps rule 9.
 - A refusal counts the parts from 1, so the first revision is part 2. A part is "mistyped or incomplete" if it has a character that no code has, or describes no show.
