@@ -144,7 +144,8 @@ fn describe(intended: Show, rules: Rules) -> Plan {
   for first in 0..layouts.size by formations_at_once {
     end = min(first + formations_at_once, layouts.size)
     for leads in take find_leads(layouts[..end], first, draft.slack(rules)) {
-      chosen = arranger.arrange(Goal(rules, intended.marks[groups.size], earlier), leads)
+      goal = Goal(rules, intended.dancers, intended.marks[groups.size], earlier)
+      chosen = arranger.arrange(goal, leads)
       groups.push(chosen.groups)
       earlier.push(chosen.marks())
     }

@@ -25,6 +25,28 @@ test "with no tolerance, every mark comes back exactly" {
   expect decode(checked_code([marks], Rules { tolerance: 0, spacing: 500 })).marks == [marks]
 }
 
+test "named dancers get their very marks, in figures, copies and a crush" (
+  seed: Int,
+  tolerance: u8,
+  is_rounded: Bool,
+  picks: List<u8>,
+) {
+  side = row(8, (300, 0), (505, 20)) + crowd(4, 600, seed)
+  marks = staging.jittered(side + mirrored(side), 20, seed)
+  rules = Rules { tolerance, spacing: 500, is_rounded }
+  _ = checked_code(
+    [marks, moved(marks, 1000, 0), turned(marks, 30.0)],
+    staging.naming(picks.map(pick => pick % 24 + 1), rules),
+  )
+}
+
+test "a proposal that rounds a named dancer's mark gives way to the exact code" {
+  pair = row(2, (0, 0), (1030, 0))
+  intended = show_of([pair])
+  expect encode(intended, staging.naming([2]), checked_code([pair]))
+    == Encoding { code: exact_code(intended), gave_up: true }
+}
+
 test "a straggler isn't rounded into a neighbor's space" {
   // The nearest points of the grid, (0, 0) and (300, 300), are only 424 apart.
   pair: List<Mark> = [Mark { x: -40, y: -40 }, Mark { x: 340, y: 340 }]

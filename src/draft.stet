@@ -7,7 +7,7 @@ import ./format { Grid }
 import ./plan { Group }
 import ./precise
 import ./reservation { Reservation }
-import ./show { Dancer, Mark, Rules }
+import ./show { Dancer, Mark, Number, Rules }
 
 // What a formation should look like.
 pub type Goal {
@@ -20,6 +20,8 @@ pub type Goal {
   // About what it takes to pick one point of the floor that the formation covers.
   pub readonly bits_per_straggler: Int,
 
+  is_named: List<Bool>,
+
   // For each dancer, those who could end up too close if both were moved.
   at_risk: List<List<Dancer>>,
 
@@ -29,6 +31,7 @@ pub type Goal {
 
 pub fn Goal.new(
   rules: Rules,
+  dancers: [Number],
   intended: [Mark],
   earlier: [List<Mark>],
   take reservation: Reservation? = none,
@@ -45,7 +48,16 @@ pub fn Goal.new(
   grid = straggler_grid(rules)
   points =
     (extent(intended, mark => mark.x) / grid + 1) * (extent(intended, mark => mark.y) / grid + 1)
-  Goal { rules, intended, earlier, bits_per_straggler: points.bit_width(), at_risk, reservation }
+  is_named = dancers.map(number => rules.named.has(number))
+  Goal {
+    rules,
+    intended,
+    earlier,
+    bits_per_straggler: points.bit_width(),
+    is_named,
+    at_risk,
+    reservation,
+  }
 }
 
 fn extent(marks: [Mark], coordinate: fn(Mark) -> Int) -> Int {
@@ -67,6 +79,7 @@ fn Goal.free_mark(self, dancer: Dancer) -> Mark {
 }
 
 fn Goal.is_near(self, dancer: Dancer, mark: Mark) -> Bool {
+  if @is_named[dancer] { return mark == @intended[dancer] }
   reserved = @reservation else return @rules.is_near(@intended[dancer], mark)
   precise.is_near(@rules, reserved.meant[dancer], mark)
 }
@@ -76,7 +89,7 @@ fn Goal.allows(self, dancer: Dancer, mark: Mark, placed: [Mark?]) -> Bool {
     return reserved.allows(@rules, dancer, mark, @at_risk[dancer], placed)
   }
 
-  @rules.is_near(@intended[dancer], mark) and @at_risk[dancer].all(other => {
+  @is_near(dancer, mark) and @at_risk[dancer].all(other => {
     theirs = placed[other] else @intended[other]
     @rules.accept_pair((@intended[dancer], @intended[other]), (mark, theirs))
   })

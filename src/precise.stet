@@ -38,6 +38,7 @@ pub fn is_near(rules: Rules, meant: Row, given: Mark) -> Bool {
   claim never panics
   claim result == keeps_tolerance(rules, meant, given)
 
+  if rules.named.has(meant.dancer) { return given == meant.mark }
   limit = i128(rules.tolerance * rules.tolerance) * square_millimetre
   squared_gap(meant, printed(meant, given)) <= limit
     or (rules.tolerance == 0 and given == meant.mark)

@@ -17,6 +17,12 @@ test "with no tolerance, only the nearest millimetre will do" {
   expect not accepts("2.0004,0", 2001, 0, Rules { ..usual, tolerance: 0 })
 }
 
+test "only the nearest millimetre will do for a named dancer" {
+  expect accepts("2.0004,0", 2000, 0, staging.naming([2]))
+  expect not accepts("2.0004,0", 2001, 0, staging.naming([2]))
+  expect accepts("2.0004,0", 2100, 0, staging.naming([1]))
+}
+
 test "a pair that has its spacing keeps it, unless both have their nearest millimetre" {
   expect accepts("0.5,0", 500, 0) and not accepts("0.5,0", 499, 0)
   expect accepts("0.499999999,0", 499, 0)

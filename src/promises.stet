@@ -66,8 +66,10 @@ spec fn keeps_tolerance(rules: Rules, written: [Row], printed: [Row]) -> Bool {
   }
 }
 
-// A code has only whole millimetres, so with no tolerance at all it gives the nearest.
+// A code has only whole millimetres, so it gives the nearest to a dancer who's named, or to
+// everyone if there's no tolerance at all.
 pub spec fn is_within_tolerance(rules: Rules, meant: Row, given: Row) -> Bool {
+  if rules.named.has(meant.dancer) { return given.mark == meant.mark }
   precise_squared_gap(meant, given) <= precise_square(rules.tolerance)
     or (rules.tolerance == 0 and given.mark == meant.mark)
 }

@@ -14,6 +14,15 @@ test "a dancer who has to move steps round a neighbor who needn't" {
   expect movers(reserved) == [1] and reserved.marks[1].x >= 500
 }
 
+test "a named dancer doesn't step aside, so a neighbor who's in the way has to" {
+  sent = row(3, (0, 0), (600, 0))
+  meant: List<Mark> = [Mark { x: 60, y: 0 }, Mark { x: 670, y: 0 }, Mark { x: 1200, y: 0 }]
+  expect movers(reserve(sent, meant, staging.naming([1]))) == [0]
+
+  crowded = reserve(sent, meant, staging.naming([1], Rules { ..usual, spacing: 560 }))
+  expect movers(crowded) == [0, 1] and crowded.marks[0] == meant[0]
+}
+
 test "a neighbor is sent away if there's no room, and mustn't be left free to come back" {
   // The last dancer is hemmed in, whichever way it steps.
   around = staging.arc(4, 420.0, 0.0, 90.0)

@@ -29,7 +29,7 @@ pub fn propose(written: Sheet, asked: Rules, held: Show) -> Text {
       continue
     }
 
-    chosen = describe(Goal(rules, intended[f], earlier, reserved))
+    chosen = describe(Goal(rules, dancers, intended[f], earlier, reserved))
     groups.push(chosen.groups)
     earlier[earlier.size - 1] = chosen.marks()
   }

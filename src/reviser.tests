@@ -17,6 +17,17 @@ test "a crush can be revised" (seed: Int, tolerance: u8, spacing: u8, reach: u8)
   _ = checked_revision([sent], [jittered(sent, reach, seed +% 1)], Rules { tolerance, spacing })
 }
 
+test "a crush can be revised for named dancers" (
+  seed: Int,
+  tolerance: u8,
+  reach: u8,
+  picks: List<u8>,
+) {
+  sent = crowd(20, 1200, seed)
+  rules = staging.naming(picks.map(pick => pick % 20 + 1), Rules { tolerance, spacing: 500 })
+  _ = checked_revision([sent], [jittered(sent, reach, seed +% 1)], rules)
+}
+
 test "a neighbor who was sent away isn't left free to come back by rounding" (seed: Int) {
   around = moved(arc(4, 420.0, 0.0, 90.0), 50, 50)
   meant = moved(arc(4, 510.0, 0.0, 90.0), 50, 50) + [Mark { x: 50, y: 50 }]

@@ -108,7 +108,14 @@ pub proof fn marks_need_both_numbers(routine: Show, formation: Number, dancer: N
 
 // If the sheet was finer than a millimetre, the intended marks are rounded ones, and each may be up
 // to 0.71 mm from where the choreographer put it.
-pub data Rules { tolerance: Distance, spacing: Distance, is_rounded: Bool = false }
+pub data Rules {
+  tolerance: Distance,
+  spacing: Distance,
+  is_rounded: Bool = false,
+
+  // These dancers have no tolerance at all.
+  named: Set<Number> = Set(),
+}
 
 // How far a dancer may be from their intended mark.
 pub fn Rules.leeway(self) -> Distance {
@@ -205,12 +212,20 @@ pub spec fn keeps_formation(rules: Rules, intended: [Mark], given: [Mark]) -> Bo
   }
 }
 
+// Those who are named have their very marks.
+pub spec fn keeps_named(rules: Rules, dancers: [Number], intended: [Mark], given: [Mark]) -> Bool {
+  every d in 0..dancers.size {
+    if rules.named.has(dancers[d]) { given.get(d) == intended.get(d) }
+  }
+}
+
 pub spec fn keeps_show(rules: Rules, intended: Show, given: Show) -> Bool {
   given.dancers == intended.dancers
     and given.formations == intended.formations
     and given.marks.size == intended.marks.size
     and every f in 0..intended.marks.size {
       keeps_formation(rules, intended.marks[f], given.marks[f])
+        and keeps_named(rules, intended.dancers, intended.marks[f], given.marks[f])
     }
 }
 
@@ -232,6 +247,12 @@ fn Rules.accept_formation(self, intended: [Mark], given: [Mark]) -> Bool {
   true
 }
 
+fn Rules.accept_named(self, dancers: [Number], intended: [Mark], given: [Mark]) -> Bool {
+  claim result == keeps_named(self, dancers, intended, given)
+
+  dancers.size.all_below(d => not @named.has(dancers[d]) or given.get(d) == intended.get(d))
+}
+
 pub fn Rules.accept(self, intended: Show, given: Show) -> Bool {
   claim result == keeps_show(self, intended, given)
 
@@ -239,6 +260,7 @@ pub fn Rules.accept(self, intended: Show, given: Show) -> Bool {
   if given.marks.size != intended.marks.size { return false }
   for f in 0..intended.marks.size {
     if not @accept_formation(intended.marks[f], given.marks[f]) { return false }
+    if not @accept_named(intended.dancers, intended.marks[f], given.marks[f]) { return false }
   }
 
   true

@@ -10,6 +10,12 @@ test "the tolerance is a circle, and includes its edge" {
   expect not rules.accept(duet(2000, 0), duet(2061, 80))
 }
 
+test "a named dancer has no tolerance, and the others keep theirs" {
+  expect not Rules { ..rules, named: Set.of([2]) }.accept(duet(2000, 0), duet(2000, 1))
+  expect Rules { ..rules, named: Set.of([2]) }.accept(duet(2000, 0), duet(2000, 0))
+  expect Rules { ..rules, named: Set.of([1]) }.accept(duet(2000, 0), duet(2060, 80))
+}
+
 test "a pair may come as close as the spacing, and no closer" {
   expect rules.accept(duet(550, 0), duet(500, 0))
   expect not rules.accept(duet(500, 0), duet(499, 0))

@@ -7,6 +7,10 @@ import ./show { Mark, Rules, Show }
 
 pub const usual = Rules { tolerance: 100, spacing: 500 }
 
+pub fn naming(dancers: [show.Number], rules: Rules = usual) -> Rules {
+  Rules { ..rules, named: Set.of(dancers) }
+}
+
 pub fn show_of(take marks: List<List<Mark>>) -> Show {
   Show {
     dancers: List.filled_by(marks[0].size, at => at + 1),
@@ -91,12 +95,17 @@ fn expect_rules_kept(formations: List<List<Mark>>, given: Show, rules: Rules) {
   for f, before in formations {
     after = given.marks[f]
     for a in 0..before.size {
-      expect distance(before[a], after[a]) <= F64(rules.tolerance)
+      expect distance(before[a], after[a]) <= tolerance_at(a, rules)
       for b in 0..a {
         expect are_spaced((before[a], before[b]), (after[a], after[b]), rules)
       }
     }
   }
+}
+
+// The dancers here are numbered from 1.
+fn tolerance_at(position: Size, rules: Rules) -> F64 {
+  if rules.named.has(position + 1) { 0.0 } else { F64(rules.tolerance) }
 }
 
 fn are_spaced(meant: (Mark, Mark), given: (Mark, Mark), rules: Rules) -> Bool {
@@ -119,7 +128,7 @@ pub fn checked_revision(
   for f, meant in formations {
     for a, mark in given.marks[f] {
       learned = sent.get(f)?.get(a) else continue
-      if mark == learned or distance(meant[a], learned) > F64(rules.tolerance) { continue }
+      if mark == learned or distance(meant[a], learned) > tolerance_at(a, rules) { continue }
       expect show.everyone(meant.size).any(b => {
         b != a and not are_spaced((meant[a], meant[b]), (learned, given.marks[f][b]), rules)
       })
