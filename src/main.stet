@@ -27,6 +27,7 @@ type Command =
 data Encode {
   tolerance: Margin = 0.1,  // how far a mark may move
   spacing: Margin = 0.5,    // how close two dancers may be brought
+  exact: List<Dancers>,     // give these dancers their marks to the nearest millimetre, as in 17,88
   blocks: Bool,             // print the code in blocks of five, to be read out or typed
   from: cli.File?,          // print a revision of what this file has: CODE + REVISION + ...
 }
@@ -38,21 +39,46 @@ data Decode {
 
 type Margin = Metres where 0 <= it <= 1000, "must be from 0 to 1000 metres"
 
+type Dancers { numbers: List<Number> }
+
+Dancers is Shown {
+  fn text(self) -> Text { @numbers.map(number => "{number}").join(",") }
+}
+
+Dancers is FromText {
+  misfit = "must be dancers' numbers joined by commas, as in 17,88"
+
+  fn read(text: Str) -> Dancers? {
+    var numbers = List<Number>()
+    for digits in text.split(',') { numbers.push(try Number.of(try digits.parse_digits(10))) }
+    Dancers { numbers }
+  }
+}
+
 Options is cli.Cli { command as "COMMAND" }
 
 Encode is cli.Cli {
-  tolerance as "--tolerance METRES", spacing as "--spacing METRES", from as "--from FILE"
+  tolerance as "--tolerance METRES",
+  spacing as "--spacing METRES",
+  exact as "--exact DANCERS",
+  from as "--from FILE"
 }
 
 Decode is cli.Cli { dancer as "--dancer NUMBER" }
 
-type Refusal = not_utf8 | no_such_dancer(Number) | no_revision
+fn Encode.rules(self) -> Rules {
+  named = Set.of(@exact.flat_map(dancers => dancers.numbers))
+  Rules { tolerance: @tolerance.units, spacing: @spacing.units, named }
+}
+
+type Refusal = not_utf8 | no_such_dancer(Number) | not_in_sheet(Number) | no_revision
 
 Refusal is Shown {
   fn text(self) -> Text {
     match self {
       :not_utf8 => "the input isn't UTF-8 text"
       :no_such_dancer(number) => "this code has no dancer {number}"
+      :not_in_sheet(number) => "the sheet has no dancer {number}"
       :no_revision => "this code has no revision after it, so there are no changes to show"
     }
   }
@@ -70,15 +96,30 @@ fn read_code(words: [Text]) -> Text {
   if words.is_empty() { read_parts(none) } else { words.join(" ") }
 }
 
+// Refuses the lowest named number that isn't in the cast.
+fn check_named(rules: Rules, cast: [Number]) {
+  proved require show.ascends(cast)
+  claim succeeds == every number in rules.named { cast.has(number) }
+
+  if show.missing_from(cast, rules.named.keys()).min() is some(number) {
+    fail Refusal.not_in_sheet(number)
+  }
+}
+
+// The sheet is valid, and has everyone who's named.
+spec fn can_encode(rules: Rules, rows: [sheet.Row]) -> Bool {
+  sheet.is_complete(rows) and every number in rules.named {
+    any row in rows { row.dancer == number }
+  }
+}
+
 fn run_encode(file: cli.FileOrDash, options: Encode) {
+  spec asked = options.rules()
+
   // The very text that's printed expands into rows that keep the rules for the sheet's rows.
   claim before print_code(printed) {
     any read_text(_) returned source {
-      promises.keeps_rows(
-        Rules { tolerance: options.tolerance.units, spacing: options.spacing.units },
-        sheet.read_rows(source).0,
-        sheet.rows_of(coder.decode(printed)),
-      )
+      promises.keeps_rows(asked, sheet.read_rows(source).0, sheet.rows_of(coder.decode(printed)))
     }
   }
 
@@ -89,14 +130,15 @@ fn run_encode(file: cli.FileOrDash, options: Encode) {
 
   // Every valid sheet gets a code, whatever the search does.
   claim after read_text(_) returned source {
-    if sheet.read_rows(source) returns rows and sheet.is_complete(rows.0) { print_code called }
+    if sheet.read_rows(source) returns rows and can_encode(asked, rows.0) { print_code called }
   }
 
   claim if succeeds { print_code.calls.size == 1 and print_code returned _ }
 
   csv = read_text(file.path())
   Sheet { routine: intended, is_rounded, .. } = sheet.parse(csv)
-  rules = Rules { tolerance: options.tolerance.units, spacing: options.spacing.units, is_rounded }
+  rules = Rules { ..options.rules(), is_rounded }
+  check_named(rules, intended.dancers)
   proposed = attempt(search_time(intended), () => coder.propose(intended, rules))
   Encoding { code, gave_up } = coder.encode(intended, rules, proposed)
   text = if options.blocks { typing.in_blocks(code) } else { code }
@@ -116,7 +158,7 @@ fn run_encode(file: cli.FileOrDash, options: Encode) {
 }
 
 fn run_revise(file: cli.FileOrDash, sent_file: cli.File, options: Encode) {
-  spec asked = Rules { tolerance: options.tolerance.units, spacing: options.spacing.units }
+  spec asked = options.rules()
 
   // The very text that's printed turns what the dancers hold into rows that keep the rules for the
   // sheet's rows, and moves nobody who could have stayed.
@@ -161,7 +203,7 @@ fn run_revise(file: cli.FileOrDash, sent_file: cli.File, options: Encode) {
 
   // Every valid sheet can be sent as a revision of any good code, whatever the search does.
   claim after read_text(_) returned source {
-    if sheet.read_rows(source) returns rows and sheet.is_complete(rows.0) { read_parts called }
+    if sheet.read_rows(source) returns rows and can_encode(asked, rows.0) { read_parts called }
   }
 
   claim after read_parts(_) returned sent {
@@ -172,8 +214,9 @@ fn run_revise(file: cli.FileOrDash, sent_file: cli.File, options: Encode) {
 
   csv = read_text(file.path())
   written = sheet.parse(csv)
+  rules = options.rules()
+  check_named(rules, written.routine.dancers)
   History { latest: held, .. } = history.follow(read_parts(sent_file.path()))
-  rules = Rules { tolerance: options.tolerance.units, spacing: options.spacing.units }
   spec rows = sheet.read_rows(csv).0
   if precise.accept(rules, written, held) {
     proof promises.precise_marks_keep_their_rows(rules, rows, written, held)

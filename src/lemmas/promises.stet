@@ -6,7 +6,7 @@ pub proof fn a_kept_show_keeps_its_rows(rules: Rules, written: [Row], intended: 
     show.is_rectangular(given)
   require sheet.has_no_repeats(written), rules.is_rounded == sheet.has_remainders(written)
 
-  spec asked = Rules { tolerance: rules.tolerance, spacing: rules.spacing }
+  spec asked = Rules { ..rules, is_rounded: false }
   claim keeps_rows(asked, written, sheet.rows_of(given))
 
   printed = sheet.rows_of(given)
