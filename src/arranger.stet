@@ -13,7 +13,8 @@ import ./show { Dancer }
 
 const trials_per_round = 4
 
-pub fn arrange(goal: Goal, take leads: List<Lead>) -> Draft {
+// Places everyone whom the starting draft has left waiting.
+pub fn arrange(start: Draft, goal: Goal, take leads: List<Lead>) -> Draft {
   var untried = List<Likeness>(), others = List<Lead>()
   for lead in take leads {
     if lead is :likeness(likeness) and likeness.back == 0 {
@@ -23,15 +24,14 @@ pub fn arrange(goal: Goal, take leads: List<Lead>) -> Draft {
     }
   }
 
-  blank = Draft(goal)
-  var opening = cores.map(others, lead => offers.make(lead, goal, blank)).join([])
+  var opening = cores.map(others, lead => offers.make(lead, goal, start)).join([])
   opening.retain(offer => offer.saving(goal) > 0)
 
   var kept = List<Likeness>(), held = Set<Dancer>()
-  var best = chooser.place_ready_on_two_cores(blank, goal, opening)
+  var best = chooser.place_ready_on_two_cores(start, goal, opening)
   loop {
     repeats = take_most_promising(edit untried, goal, best, held.keys())
-    trials = cores.map(repeats, repeat => place_in_stages(goal, opening, kept + [repeat]))
+    trials = cores.map(repeats, repeat => place_in_stages(start, goal, opening, kept + [repeat]))
     winner = trials.find_min_by(trial => trial.bits) else return best
     if trials[winner].bits >= best.bits { return best }
     for at, trial in trials {
@@ -50,8 +50,12 @@ pub fn arrange(goal: Goal, take leads: List<Lead>) -> Draft {
 }
 
 // Places those who are in no repeat, and then the repeats from last to first.
-fn place_in_stages(goal: Goal, opening: [Offer], repeats: [Likeness]) -> Draft {
-  var current = Draft(goal)
+fn place_in_stages(
+  take current: Draft,
+  goal: Goal,
+  opening: [Offer],
+  repeats: [Likeness],
+) -> Draft {
   for repeat in repeats { current.hold(repeat.members()) }
   current = chooser.place_ready(current, goal, opening)
   for repeat in reverse repeats {

@@ -1,11 +1,11 @@
 // From a show to its code, and back.
 import cores
-import ./arranger
 import ./copy_search { Search }
 import ./curve_search
 import ./draft { Goal }
 import ./format
 import ./layout { Layout }
+import ./naming
 import ./offers { Lead }
 import ./plan { Group, Plan }
 import ./revision { Revision }
@@ -145,7 +145,7 @@ fn describe(intended: Show, rules: Rules) -> Plan {
     end = min(first + formations_at_once, layouts.size)
     for leads in take find_leads(layouts[..end], first, draft.slack(rules)) {
       goal = Goal(rules, intended.dancers, intended.marks[groups.size], earlier)
-      chosen = arranger.arrange(goal, leads)
+      chosen = naming.arrange(goal, leads)
       groups.push(chosen.groups)
       earlier.push(chosen.marks())
     }

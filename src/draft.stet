@@ -20,10 +20,11 @@ pub type Goal {
   // About what it takes to pick one point of the floor that the formation covers.
   pub readonly bits_per_straggler: Int,
 
-  is_named: List<Bool>,
+  // For each dancer, whether only the intended mark itself will do.
+  pub readonly is_named: List<Bool>,
 
   // For each dancer, those who could end up too close if both were moved.
-  at_risk: List<List<Dancer>>,
+  at_risk: Frozen<List<List<Dancer>>>,
 
   // Only a revision has this.
   reservation: Reservation?,
@@ -55,9 +56,20 @@ pub fn Goal.new(
     earlier,
     bits_per_straggler: points.bit_width(),
     is_named,
-    at_risk,
+    at_risk: Frozen.of(at_risk),
     reservation,
   }
+}
+
+pub fn Goal.without_names(self) -> Goal {
+  rules = Rules { ..@rules, named: Set() }
+  Goal { ..self, rules, is_named: List.filled(@intended.size, false) }
+}
+
+// Returns a goal that asks only for these marks again, give or take their rounding.
+pub fn Goal.retracing(self, marks: [Mark]) -> Goal {
+  rules = Rules { tolerance: 2, spacing: 0 }
+  Goal { ..@without_names(), rules, intended: marks, reservation: none }
 }
 
 fn extent(marks: [Mark], coordinate: fn(Mark) -> Int) -> Int {

@@ -1,11 +1,11 @@
 // Searches for a short revision. Nothing is proved of this, so what it returns has to go through
 // `coder.encode_revision`.
 import cores
-import ./arranger
 import ./copy_search { Likeness, Pair, Search }
 import ./curve_search
 import ./draft { Draft, Goal }
 import ./layout { Layout }
+import ./naming
 import ./offers { Lead }
 import ./plan { Group, Plan }
 import ./reservation { Reservation }
@@ -43,7 +43,7 @@ const max_nudges = 8
 fn describe(goal: Goal) -> Draft {
   movers = Draft(goal).ready()
   leads: List<Lead> = if movers.size < offers.min_members { [] } else { find_leads(goal, movers) }
-  arranged = arranger.arrange(goal, leads)
+  arranged = naming.arrange(goal, leads)
   if movers.size > max_nudges { return arranged }
   nudged = one_by_one(goal)
   if nudged.bits < arranged.bits { nudged } else { arranged }
