@@ -48,12 +48,16 @@ def nearest(mark):
 
 
 class Rules:
-    def __init__(self, tolerance=100, spacing=500):
-        self.tolerance, self.spacing = tolerance * MILLIMETRE, spacing * MILLIMETRE
+    def __init__(self, tolerance=100, spacing=500, named=()):
+        self.tolerance, self.spacing, self.named = tolerance * MILLIMETRE, spacing * MILLIMETRE, set(named)
         self.options = ["--tolerance", metres(self.tolerance), "--spacing", metres(self.spacing)]
+        if named:
+            self.options += ["--exact", ",".join(map(str, named))]
 
-    def is_near(self, meant, given):
-        return squared_gap(meant, given) <= self.tolerance**2 if self.tolerance else given == nearest(meant)
+    def is_near(self, dancer, meant, given):
+        if dancer in self.named or not self.tolerance:
+            return given == nearest(meant)
+        return squared_gap(meant, given) <= self.tolerance**2
 
     def are_spaced(self, meant_a, given_a, meant_b, given_b):
         after = squared_gap(given_a, given_b)
@@ -66,7 +70,7 @@ class Rules:
         return excess <= 0 or excess**2 <= 4 * SQUEEZE**2 * after
 
     def are_kept(self, meant, given):
-        if meant.keys() != given.keys() or not all(self.is_near(meant[key], given[key]) for key in meant):
+        if meant.keys() != given.keys() or not all(self.is_near(key[1], meant[key], given[key]) for key in meant):
             return False
         return all(
             self.are_spaced(*a, *b)
@@ -76,7 +80,7 @@ class Rules:
 
     def could_stay(self, key, learned, meant, given, cast):
         others = ((key[0], dancer) for dancer in cast if dancer != key[1])
-        return self.is_near(meant[key], learned) and all(
+        return self.is_near(key[1], meant[key], learned) and all(
             self.are_spaced(meant[key], learned, meant[other], given[other]) for other in others
         )
 
@@ -195,7 +199,7 @@ def check_size(title, formations):
     revision = ask_for_revision(code, meant, rules).stdout
     print(f"{title}: {len(revision.strip())} characters, {time.monotonic() - started:.2f} s to encode")
     held, given = decode(code), decode(code + "+" + revision)
-    assert all(rules.is_near(meant[key], given[key]) for key in meant)
+    assert all(rules.is_near(key[1], meant[key], given[key]) for key in meant)
     assert all(given[key] == held[key] for key in meant if meant[key] == show[key])
 
 
