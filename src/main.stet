@@ -67,6 +67,11 @@ Encode is cli.Cli {
 Decode is cli.Cli { dancer as "--dancer NUMBER" }
 
 fn Encode.rules(self) -> Rules {
+  claim result.tolerance == @tolerance.units and result.spacing == @spacing.units
+  claim every number: Number {
+    result.named.has(number) == any dancers in @exact { dancers.numbers.has(number) }
+  }
+
   named = Set.of(@exact.flat_map(dancers => dancers.numbers))
   Rules { tolerance: @tolerance.units, spacing: @spacing.units, named }
 }

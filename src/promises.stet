@@ -74,6 +74,28 @@ pub spec fn is_within_tolerance(rules: Rules, meant: Row, given: Row) -> Bool {
     or (rules.tolerance == 0 and given.mark == meant.mark)
 }
 
+// Whoever is named has a mark in each of the sheet's formations, and on neither axis is it more
+// than half a millimetre from the sheet's own.
+pub proof fn named_dancers_get_their_own_marks(
+  rules: Rules,
+  written: [Row],
+  printed: [Row],
+  meant: Row,
+) {
+  require keeps_rows(rules, written, printed), written.has(meant), rules.named.has(meant.dancer)
+  claim sheet.has_mark(printed, meant.formation, meant.dancer)
+  claim every given in printed {
+    if same_numbers(meant, given) {
+      is_nearest(given.mark.x, meant.mark.x * nanometres_per_millimetre + meant.x_remainder)
+        and is_nearest(given.mark.y, meant.mark.y * nanometres_per_millimetre + meant.y_remainder)
+    }
+  }
+}
+
+spec fn is_nearest(millimetres: Int, nanometres: Int) -> Bool {
+  -500_000 <= millimetres * 1_000_000 - nanometres <= 500_000
+}
+
 spec fn keeps_spacing(rules: Rules, written: [Row], printed: [Row]) -> Bool {
   every mine in printed {
     every yours in printed {

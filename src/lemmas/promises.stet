@@ -103,6 +103,7 @@ proof fn row_keeps_its_tolerance(rules: Rules, intended: Show, given: Show, mean
 proof fn leeway_is_enough(rules: Rules, meant: Row, row: Row) {
   require rules.is_rounded or is_whole(meant), is_whole(row)
   require squared_gap(meant.mark, row.mark) <= rules.leeway() * rules.leeway()
+  require if rules.named.has(meant.dancer) { row.mark == meant.mark }
   claim is_within_tolerance(rules, meant, row)
 
   (across, along) = (meant.mark.x - row.mark.x, meant.mark.y - row.mark.y)
