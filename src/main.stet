@@ -146,7 +146,9 @@ fn run_encode(file: cli.FileOrDash, options: Encode) {
   check_named(rules, intended.dancers)
   proposed = attempt(search_time(intended), () => coder.propose(intended, rules))
   Encoding { code, gave_up } = coder.encode(intended, rules, proposed)
+  spec unblocked = code
   text = if options.blocks { typing.in_blocks(code) } else { code }
+  proof promises.only_the_symbols_matter(unblocked, text)
   proof promises.a_kept_show_keeps_its_rows(
     rules,
     sheet.read_rows(csv).0,
