@@ -16,6 +16,8 @@ pub fn between(before: Show, after: Show) -> List<Change> {
   for f, formation in formations {
     invariant is_in_dancing_order(found)
       and every change in found { is_true(change, before, after) }
+
+    // No change in an earlier formation has been missed.
     invariant every i in 0..f {
       every j in 0..dancers.size {
         is_same_or_listed(formations[i], dancers[j], found, before, after)

@@ -140,7 +140,6 @@ proof fn a_move_was_needed(
     position(held.formations, learned.formation),
     position(held.dancers, learned.dancer),
   )
-  prove learned == precise.printed(meant, learned.mark)
   prove not staying.could_stay(rules, written.rows[f], given.marks[f], d, learned.mark)
   prove every other in 0..given.dancers.size {
     if other != d
@@ -183,7 +182,6 @@ pub proof fn rows_that_keep_the_rules_pass(rules: Rules, rows: [Row], written: S
     }
   } by {
     a_mark_has_its_row(given, f, b)
-    prove rows.has(written.rows[f][a]) and rows.has(written.rows[f][b])
     kept_rows_pass(
       rules,
       rows,
