@@ -24,7 +24,7 @@ pub type Goal {
   pub readonly is_named: List<Bool>,
 
   // For each dancer, those who could end up too close if both were moved.
-  at_risk: Frozen<List<List<Dancer>>>,
+  at_risk: List<Frozen<List<Dancer>>>,
 
   // Only a revision has this.
   reservation: Reservation?,
@@ -40,11 +40,11 @@ pub fn Goal.new(
   // A revision's tolerance is measured from the marks before they were rounded.
   reach = rules.spacing + 2 * rules.tolerance + if reservation is none { 0 } else { 2 }
   cast = show.everyone(intended.size)
-  at_risk = cast.map(dancer => cast.filter(other => {
+  at_risk = cast.map(dancer => Frozen.of(cast.filter(other => {
     intended[dancer].squared_distance(intended[other]) < reach * reach
       and other != dancer
       and rules.constrains(intended[dancer], intended[other])
-  }))
+  })))
 
   grid = straggler_grid(rules)
   points =
@@ -56,7 +56,7 @@ pub fn Goal.new(
     earlier,
     bits_per_straggler: points.bit_width(),
     is_named,
-    at_risk: Frozen.of(at_risk),
+    at_risk,
     reservation,
   }
 }
