@@ -37,6 +37,7 @@ The sheet is a CSV file, or `-` for standard input, with the columns `formation`
 |-|-|-|
 | `encode` | `--tolerance METRES` | how far a mark may move (0.1 by default) |
 | | `--spacing METRES` | how close two dancers may be brought (0.5 by default). A pair that the sheet has closer than that loses at most 0.01 m more |
+| | `--exact DANCERS` | give these dancers, as in `17,88`, the sheet's own marks to the nearest millimetre |
 | | `--blocks` | print the code in blocks of five, to be read out or typed |
 | | `--from FILE` | print a revision of what the dancers already hold |
 | `decode` | `--dancer NUMBER` | print only this dancer's marks |
@@ -72,6 +73,13 @@ A sent mark stays exactly as it is, unless it's out of tolerance, or putting it 
 
 It names the first part that's at fault, counting the code as part 1. A revision knows its show by a 20-bit fingerprint of the marks and numbers, so any code for the same ones will do. **About one mismatch in a million gets through,** and may then give wrong marks. And nothing can tell that the latest revision is missing altogether.
 
+## Exact marks for the leads
+`encode --exact 17,88` gives those dancers the sheet's own mark, to the nearest millimetre, in every formation. The others keep the usual tolerance. A number that isn't in the sheet is refused.
+
+With `--from`, a named dancer's sent mark that isn't exact counts as out of tolerance, and is corrected. The others keep the marks that they've learned, unless one is now too close to someone who had to move.
+
+**A code doesn't remember who was named,** so name the leads again for each revision. Otherwise they have the usual tolerance, like everyone else.
+
 ## How short, and how quick
 These are for 200 dancers in 8 formations (test/full_size.py). Each takes about 0.3 s or less to encode on four cores, and a few milliseconds to decode.
 
@@ -83,6 +91,8 @@ These are for 200 dancers in 8 formations (test/full_size.py). Each takes about 
 | No pattern at all | 5,216 | 35 |
 
 So number the dancers along their figures: saying who stands where costs far more than the figures do. And leave a little more than the spacing between them. A slanted block of 200 who are exactly the spacing apart has no room to be rounded, and may take 1,000 characters in place of 30. Couples cost little if they're drawn alike: sixteen round a ring, with partners 0.4 m apart, take about 30 characters.
+
+Naming two leads adds about 50 characters if the show is drawn exactly, 100 if it has no pattern, and 150 to 350 if its marks are up to 9 cm off their figures (test/exact.py). Encoding then takes up to three times as long.
 
 The largest sheets are far slower. A block of 5,000 dancers that moves through 1,000 formations took 35 minutes and 4.6 GB to encode.
 
@@ -98,7 +108,7 @@ Moving three marks and a formation in a show of 5,000 dancers and 1,000 formatio
 
 ## What's proved, checked and tested
 **Proved**
-- **A valid sheet gets a code.** Rows that give each dancer one mark in each formation, within the format's limits, are never refused, and any others are. If the search for patterns gives no code, or one that breaks a rule, `encode` prints a longer one that lists every mark, and that one always decodes to the sheet's marks, to the nearest millimetre.
+- **A valid sheet gets a code.** Rows that give each dancer one mark in each formation, within the format's limits, are never refused, and any others are. Here and for a revision, the sheet also has to have everyone whom `--exact` names. If the search for patterns gives no code, or one that breaks a rule, `encode` prints a longer one that lists every mark, and that one always decodes to the sheet's marks, to the nearest millimetre.
 - **A valid sheet can be sent as a revision of any good code,** after any number of others. If the search gives none, or one that breaks a rule, `encode` prints a longer one that lists every mark, and that one always passes the check below. It says "no marks changed" exactly when the sent marks keep every rule already.
 - **`decode` prints the code's own marks,** as its revisions leave them when each is applied in turn, in exact metres and under their own numbers. With `--dancer` it prints just that dancer's rows of the same list, and it accepts everyone who's in the code. For a code that's refused, it prints no rows.
 - **`--changes` lists every mark that the last revision moved, added or dropped,** once each, in order, and no other. It accepts everyone who's in the show just before or after.
@@ -111,13 +121,13 @@ The proofs about a sheet start from its rows, once their cells have been read as
 
 **Checked on every run.** Nothing is proved of the search, so `encode` decodes the search's code and checks it before using it. It's proved that this is enough: for the very text that's printed, with or without `--blocks`, the rows that `decode` gives have
 - each of the sheet's dancers once in each of its formations, under the same numbers, and nobody else
-- every mark within the tolerance of the one in the sheet's row
+- every mark within the tolerance of the one in the sheet's row, and the nearest millimetre to it for a dancer who's named with `--exact`
 - no two dancers closer than the spacing, unless the sheet had them so
 - no pair that the sheet had under the spacing more than 0.01 m closer than it had them
 
 These are measured from the sheet's own marks, to nine decimal places. But a code has only whole millimetres. So a tolerance of 0 gives the nearest one, and two dancers who each get their nearest one aren't held to the spacing, which can cost them up to 1.42 mm.
 
-A revision is checked in the same way, by applying it to what the dancers hold. It's proved that the show which it leaves keeps all four rules for the new sheet, and that every sent mark which it moves was out of tolerance or couldn't be put back alone.
+A revision is checked in the same way, by applying it to what the dancers hold. It's proved that the show which it leaves keeps all four rules for the new sheet, and that every sent mark which it moves was out of tolerance, was a named dancer's and not exact, or couldn't be put back alone.
 
 `encode` also tries a code of up to 160 characters with each character left out, and with each added at each place. It's proved that `decode` refuses every such slip in the text that's printed, unless `encode` goes on to say that the search gave up.
 
@@ -125,13 +135,13 @@ A revision is checked in the same way, by applying it to what the dancers hold. 
 - That the command line, and the CSV's columns and cells, are read correctly. Every coordinate in whole millimetres is tried, and so are generated sheets that are untidy or more precise, through the command itself.
 - That a `+` which is left out, added or mistyped is refused, and which words and part a refusal names.
 - That a revision is refused for any show but its own, apart from the one in a million.
-- The numbers in `encode`'s report.
+- The numbers in `encode`'s report, and which number it names when `--exact` has some that aren't in the sheet.
 - That a search which panics or runs too long is stopped, so that the longer code can be printed.
 - That other damage is refused, such as a lost start or middle, or a character that's left out of a longer code or added to it. About once in a million times such damage passes the checksum, and it may then give wrong marks.
 - That a code which lets a slip through has another wording that doesn't. There are three to try, and no sheet is known for which they all fail.
 - That a code or a revision keeps its meaning from one release to the next. test/old_codes.py holds the built program to a frozen model of the format, on 812 codes that take every grid, unit of angle and style. test/old_revisions.py does the same for 462 revisions. They have been run on only one kind of machine.
 - All that `explain` prints.
-- That figures are found, and codes and revisions are short. The choice is greedy, so a shorter one may exist, or a revision that moves fewer dancers.
+- That figures are found, that codes and revisions are short, and that two leads add at most 400 characters. The choice is greedy, so a shorter one may exist, or a revision that moves fewer dancers.
 
 slow/give_up.py takes about twenty minutes, so it's run by hand.
 
@@ -149,6 +159,7 @@ slow/give_up.py takes about twenty minutes, so it's run by hand.
 | layout, curve_search, copy_search | finding patterns |
 | curve_fit, copy_fit, vector, offers | rounding a pattern into a group that keeps the rules |
 | draft, chooser, arranger | choosing among the groups |
+| naming | choosing them when some dancers need their exact marks |
 | reviser, reservation | searching for a revision, and deciding who moves |
 | promises | what's proved for a dancer, in terms of rows and typed text |
 | grammar, spelling, lemmas/ | the format as the proofs read and write it, and their lemmas |
