@@ -108,16 +108,16 @@ Moving three marks and a formation in a show of 5,000 dancers and 1,000 formatio
 
 ## What's proved, checked and tested
 **Proved**
-- **A valid sheet gets a code.** Rows that give each dancer one mark in each formation, within the format's limits, are never refused, and any others are. Here and for a revision, the sheet also has to have everyone whom `--exact` names. If the search for patterns gives no code, or one that breaks a rule, `encode` prints a longer one that lists every mark, and that one always decodes to the sheet's marks, to the nearest millimetre.
+- **A valid sheet gets a code.** A sheet is valid if it gives each dancer one mark in each formation, is within the format's limits, and has everyone whom `--exact` names. Any other is refused. If the search for patterns gives no code, or one that breaks a rule, `encode` prints a longer one that lists every mark, and that one always decodes to the sheet's marks, to the nearest millimetre.
 - **A valid sheet can be sent as a revision of any good code,** after any number of others. If the search gives none, or one that breaks a rule, `encode` prints a longer one that lists every mark, and that one always passes the check below. It says "no marks changed" exactly when the sent marks keep every rule already.
 - **`decode` prints the code's own marks,** as its revisions leave them when each is applied in turn, in exact metres and under their own numbers. With `--dancer` it prints just that dancer's rows of the same list, and it accepts everyone who's in the code. For a code that's refused, it prints no rows.
 - **`--changes` lists every mark that the last revision moved, added or dropped,** once each, in order, and no other. It accepts everyone who's in the show just before or after.
-- **A typo is refused,** in a code or a revision: one wrong character, two neighbors swapped, or any others in place of up to four in a row. So is a character that no code has. Case, spaces, hyphens, O for 0 and I or L for 1 make no difference.
-- **A code or a revision that has lost its end is refused,** wherever it was cut, even if what's left happens to pass the checksum.
+- **A typo is refused,** in a code or a revision: one wrong character, two neighbors swapped, or up to four in a row replaced by as many others. So is a character that no code has. Case, spaces, hyphens, O for 0 and I or L for 1 make no difference, so typing a space or a hyphen in place of a character counts as leaving it out.
+- **A code or a revision that has lost its end is refused,** wherever it was cut, even if what's left happens to pass the checksum. But a message that's cut just before a `+` has only whole parts left, and gives the older marks.
 - **A revision of any length is refused if one character is left out or added.**
 - No text can crash or hang the reading of a code and its revisions, or their expansion into marks. Either it's refused, or each of its dancers gets exactly one mark in each of its formations, and no two dancers or formations share a number.
 
-The proofs about a sheet start from its rows, once their cells have been read as numbers. They take it that memory doesn't run out, and that the output can be written.
+The proofs about a sheet start from its rows, once their cells have been read as numbers and each mark's nearest millimetre has been found. All the proofs take it that memory doesn't run out, and that the output can be written.
 
 **Checked on every run.** Nothing is proved of the search, so `encode` decodes the search's code and checks it before using it. It's proved that this is enough: for the very text that's printed, with or without `--blocks`, the rows that `decode` gives have
 - each of the sheet's dancers once in each of its formations, under the same numbers, and nobody else
@@ -127,21 +127,27 @@ The proofs about a sheet start from its rows, once their cells have been read as
 
 These are measured from the sheet's own marks, to nine decimal places. But a code has only whole millimetres. So a tolerance of 0 gives the nearest one, and two dancers who each get their nearest one aren't held to the spacing, which can cost them up to 1.42 mm.
 
-A revision is checked in the same way, by applying it to what the dancers hold. It's proved that the show which it leaves keeps all four rules for the new sheet, and that every sent mark which it moves was out of tolerance, was a named dancer's and not exact, or couldn't be put back alone.
+A revision is checked in the same way, by applying it to what the dancers hold. It's proved that the show which it leaves keeps all four rules for the new sheet, and that it moves a sent mark only if that mark
+- is out of tolerance, or
+- is a named dancer's and isn't exact, or
+- would break a rule of spacing if it alone were put back among the revised marks
+
+That doesn't mean that few dancers move. In a block with no room to spare, correcting one mark may move nearly everyone.
 
 `encode` also tries a code of up to 160 characters with each character left out, and with each added at each place. It's proved that `decode` refuses every such slip in the text that's printed, unless `encode` goes on to say that the search gave up.
 
 **Only tested**
-- That the command line, and the CSV's columns and cells, are read correctly. Every coordinate in whole millimetres is tried, and so are generated sheets that are untidy or more precise, through the command itself.
+- That the command line, and the CSV's columns and cells, are read correctly, and that each mark is rounded to its nearest millimetre. Every coordinate in whole millimetres is tried, and so are generated sheets that are untidy or more precise, through the command itself.
 - That a `+` which is left out, added or mistyped is refused, and which words and part a refusal names.
 - That a revision is refused for any show but its own, apart from the one in a million.
 - The numbers in `encode`'s report, and which number it names when `--exact` has some that aren't in the sheet.
 - That a search which panics or runs too long is stopped, so that the longer code can be printed.
-- That other damage is refused, such as a lost start or middle, or a character that's left out of a longer code or added to it. About once in a million times such damage passes the checksum, and it may then give wrong marks.
+- That other damage is refused, such as two typos far apart, a lost start or middle, or a character that's left out of a longer code or added to it. About once in a million times such damage passes the checksum, and it may then give wrong marks.
 - That a code which lets a slip through has another wording that doesn't. There are three to try, and no sheet is known for which they all fail.
 - That a code or a revision keeps its meaning from one release to the next. test/old_codes.py holds the built program to a frozen model of the format, on 812 codes that take every grid, unit of angle and style. test/old_revisions.py does the same for 462 revisions. They have been run on only one kind of machine.
-- All that `explain` prints.
-- That figures are found, that codes and revisions are short, and that two leads add at most 400 characters. The choice is greedy, so a shorter one may exist, or a revision that moves fewer dancers.
+- All that `explain` prints. It can describe a new dancer's or formation's marks as a copy of ones that never existed (REVIEWS.md).
+- That figures are found, and that codes and revisions are short. The choice is greedy, so a shorter one may exist.
+- That two leads add at most 400 characters. That holds for the shows in the tests, but not for all: REVIEWS.md has one where they add 657.
 
 slow/give_up.py takes about twenty minutes, so it's run by hand.
 
