@@ -116,6 +116,38 @@ fn gappy_row() -> Text {
   List.filled_by(numbers.size, at => "1,{numbers[at]},{at},0\n").join("")
 }
 
+// Twenty dancers in three formations with no pattern, and their shortest code.
+const scattered_rows = """
+  1,1,3.3,-3.9 1,2,1,-6.6 1,3,-4.3,-5.9 1,4,-4.6,6.5 1,5,9.1,7.2 1,6,-0.8,8.1
+  1,7,2.5,1.7 1,8,4.8,-8.3 1,9,-8.3,0 1,10,1.2,2.4 1,11,4.9,-0.1 1,12,-5.2,-7.2
+  1,13,-9.5,-5.8 1,14,4.5,-0.3 1,15,3.9,-9.2 1,16,-1.6,3.6 1,17,-7.6,7.9 1,18,4.6,0.6
+  1,19,-8.5,2.8 1,20,1.5,-6.8 2,1,9.6,-3.2 2,2,-0.9,8.1 2,3,4.1,-3.7 2,4,7.6,-9.5
+  2,5,6.3,-2.1 2,6,-3.2,-8 2,7,8.8,-4.1 2,8,-0.3,1.5 2,9,-7.9,5.5 2,10,5.4,-5.7
+  2,11,3.9,-5.4 2,12,9.5,-0.6 2,13,-2.5,7.9 2,14,-0.9,2.7 2,15,-7.3,3.7 2,16,-4,-1.9
+  2,17,9,7.4 2,18,8.5,-2.4 2,19,1.4,7.3 2,20,-5.6,1.4 3,1,1.7,1.1 3,2,8.8,-9.9
+  3,3,-7.4,8.6 3,4,-6.5,-4.8 3,5,5,2.4 3,6,5.9,3.5 3,7,2.9,6 3,8,8.5,5.1
+  3,9,-9.1,-4.2 3,10,8.4,-2.5 3,11,5,1 3,12,6.2,4.4 3,13,-6.3,9.2 3,14,-4.5,-4
+  3,15,-7.2,7.2 3,16,5.4,-1.6 3,17,-9.7,-8.7 3,18,4.5,-0.9 3,19,-5.9,-3 3,20,-4.8,-0.7
+  """
+
+const scattered_code = "8ZJW4BYQTRPQ6HHZYEBVN0SC6NAR1MEBJGKT8APEYXVBAD47QZDZXZ2DERTPJH2NC0TBYV9JH"
+  + "G25QBQZZ3CHTYYBZQK01NE6ZSPHGCKZKX5D5XZBR7ZZQ80JGYVBVSACMTHZE9TECZ27YYY0H4"
+  + "0QSQ3ZJX0V7HC9Z0DYYSWN2D1KQ81N2CRS0NZXE07SCXVRVFXCWRNBEFZXVXE9HJD8B702GHB"
+
+test "a character that's added to a code of two text messages is refused" with scenarios {
+  sheet_text = "formation,dancer,x,y\n{scattered_rows.replace(" ", "\n")}\n"
+  with_tool(() => {
+    expect staging.accepted_slips(scattered_code) == [scattered_code.replace("Z0DYY", "Z0DHYY")]
+    expect run_command("decode {scattered_code}") == CommandResult { stdout: sheet_text }
+
+    encoded = run_command("encode -", input: sheet_text)
+    code = encoded.stdout.trim()
+    expect staging.accepted_slips(code) == []
+    expect encoded.stderr == "20 dancers in 3 formations: {code.size} characters, 2 text messages\n"
+    expect run_command("decode {code}") == CommandResult { stdout: sheet_text }
+  })
+}
+
 test "a sheet with no pair under the spacing gets the code that it always has" with scenarios {
   with_tool(() => {
     expect encode_rows("1,1,1.04,2\n1,2,0.96,2\n", "--spacing 0").stdout == "HY3G1198J822HB\n"
