@@ -168,10 +168,10 @@ spec fn precise_square(millimetres: Int) -> Int {
   millimetres * millimetres * nanometres_per_millimetre * nanometres_per_millimetre
 }
 
-// If the code fits one text message, it's refused with any one character left out or added. Spaces
-// and hyphens aren't counted, in the code or as a slip.
+// A code of up to 15,000 characters is refused with any one character left out or added. Spaces and
+// hyphens aren't counted, in the code or as a slip.
 pub spec fn catches_slips(sent: Str) -> Bool {
-  symbols_in(sent).size > 160 or every typed: Str {
+  symbols_in(sent).size > 15_000 or every typed: Str {
     if decode(typed) returns _ { not are_a_slip_apart(symbols_in(sent), symbols_in(typed)) }
   }
 }
