@@ -9,7 +9,7 @@ None.
 3. I'm never closer to someone than the required spacing, unless the choreographer put us that close in the same formation, or we each have the nearest millimetre to our own mark.
 4. If the choreographer put me closer to someone than the spacing, the code brings us at most 0.01 m closer still.
 5. If I type a wrong character in a code or a revision, or it's cut short, I'm told so, and not sent to a wrong mark.
-6. If I leave out or add a character in a revision, or in a code that the search found and that fits one text message, I'm told so, and not sent to a wrong mark.
+6. If I leave out or add a character in a revision, or in a code of up to 15,000 that the search found, I'm told so, and not sent to a wrong mark.
 7. Every valid sheet gets a code, however crowded or irregular its formations are.
 8. A code or a revision means the same marks on every machine, and in every later release.
 9. A revision moves me only if my old mark would break a rule, and `--changes` shows me every change that it made.
@@ -31,8 +31,8 @@ None.
 - A code holds at most 5,000 dancers and 1,000 formations, with x and y within 1,000 m of the origin. The spec gives no limits, but without them a few characters could fill the decoder's memory.
 - Accuracy is never traded for length. A show that doesn't fit one text message gets a longer code, and the command says how many messages it takes.
 - The search gets 60 s of processor time, and 20 ms more for each of the sheet's marks, which is 92 s for 200 dancers in 8 formations.
-- For rule 6, a text message is 160 characters, not counting the spaces of `--blocks`. A space or a hyphen isn't an added character: it's ignored, and the code gives the right marks.
-- If a code would break rule 6, `encode` words the same groups another way, with the usual report. The marks are the same, and the code is usually a character longer at most. That can take a code of 160 characters into a second text message.
+- For rule 6, the spaces of `--blocks` don't count towards the 15,000. A space or a hyphen isn't an added character: it's ignored, and the code gives the right marks.
+- If a code would break rule 6, `encode` words the same groups another way, with the usual report. The marks are the same, and the code is usually a character longer at most. That can take a code into one more text message, or past the 15,000.
 - If the search fails, runs out of time or has no wording that keeps rule 6, the code lists every mark exactly, and `encode` says so on standard error and still exits with 0. That's about 9,400 characters for 200 dancers in 8 formations.
 - For rule 9, my old mark breaks a rule if it's out of tolerance, or if I'm named and it isn't exact, or if putting it back, alone, among the revised marks would break rule 3 or 4. That's judged from the sheet's marks to nine decimal places, with none of the encoder's playing safe.
 - A dancer who has to move is given a mark that lets the neighbors stay, if the search finds one. Fewer moves may still be possible.

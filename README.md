@@ -45,7 +45,7 @@ The sheet is a CSV file, or `-` for standard input, with the columns `formation`
 
 `decode` and `explain` take the code as arguments or on standard input. Case, spaces and hyphens don't matter, O counts as 0, and I and L count as 1. The exit code is 1 for a bad sheet, code, revision or dancer's number, and 2 for a bad command line or a failure to read or write.
 
-A code of up to 160 characters, not counting the spaces of `--blocks`, is refused if any one character is left out or added. That isn't promised for a longer code, or for the exact one that's printed when the search gives up. There, about one such slip in a million passes the checksum. So about 3 in 100 codes of 1,000 characters have one that does, among the 33,000 that could be made in each. Most of those describe no show and are still refused, but the rest give wrong marks.
+A code of up to 15,000 characters, not counting the spaces of `--blocks`, is refused if any one character is left out or added. That isn't promised for a longer code, for the exact one that's printed when the search gives up, or for one of over 160 that an earlier release printed. There, about one such slip in a million passes the checksum. Most of those describe no show and are still refused, but the rest give wrong marks.
 
 ## Revising a show
 Give `encode` the whole new sheet, and a file with what the dancers hold: the code, and then any revisions in order, joined by `+`. The sheet may move marks, and add or drop dancers and formations.
@@ -134,7 +134,7 @@ A revision is checked in the same way, by applying it to what the dancers hold. 
 
 That doesn't mean that few dancers move. In a block with no room to spare, correcting one mark may move nearly everyone.
 
-`encode` also tries a code of up to 160 characters with each character left out, and with each added at each place. It's proved that `decode` refuses every such slip in the text that's printed, unless `encode` goes on to say that the search gave up.
+`encode` also looks through a code of up to 15,000 characters for places where the checksum could miss a character that's left out or added, and tries those slips. It's proved that `decode` refuses every slip, at any place, in the text that's printed, unless `encode` goes on to say that the search gave up.
 
 **Only tested**
 - That the command line, and the CSV's columns and cells, are read correctly, and that each mark is rounded to its nearest millimetre. Every coordinate in whole millimetres is tried, and so are generated sheets that are untidy or more precise, through the command itself.
@@ -160,7 +160,7 @@ slow/give_up.py takes about twenty minutes, so it's run by hand.
 | history | following a code and its revisions, and saying which is at fault |
 | precise, staying | the rules for a revision, to the nanometre, and whose marks have to stay |
 | revision, selection, frame | a revision's format |
-| slips | trying a code with each character left out or added |
+| slips | trying a code with a character left out or added |
 | plan, geometry | how groups expand into marks, in whole numbers |
 | layout, curve_search, copy_search | finding patterns |
 | curve_fit, copy_fit, vector, offers | rounding a pattern into a group that keeps the rules |

@@ -75,7 +75,7 @@ fn add_character(edit text: Text, character: Char) {
   text.push_char(character)
 }
 
-pub const message_size = 160
+const message_size = 160
 
 // A text message holds only 153 characters when it's one part of a longer one.
 pub fn message_count(length: Size) -> Int {
@@ -120,11 +120,54 @@ fn to_symbol(character: Char) -> Symbol? {
   }
 }
 
-fn passes_check(symbols: [Symbol]) -> Bool {
+pub fn passes_check(symbols: [Symbol]) -> Bool {
   claim result == is_intact(symbols)
 
   end = symbols.size - check_size
   end >= 0 and symbols[end..] == check_symbols(checksum(symbols[..end]))
+}
+
+// Says for each place, up to and including the end, whether the check could miss a symbol that's
+// added or left out there. That takes a symbol which leaves the register as it was, so it's rare.
+pub fn weak_spots(sent: [Symbol]) -> List<Bool> {
+  claim result.size == sent.size + 1
+  claim every at, is_weak in result { is_weak or not is_intact(sent) or notices_slips(sent, at) }
+
+  var register = first_register, spots: List<Bool> = [can_stand_still(first_register)]
+  for done, symbol in sent {
+    invariant register == remainder(sent[..done]) and spots.size == done + 1
+    invariant every at, is_weak in spots { is_weak == can_stand_still(remainder(sent[..at])) }
+
+    register = absorb(register, symbol)
+    spots.push(can_stand_still(register))
+  }
+
+  prove every at, is_weak in spots {
+    is_weak or not is_intact(sent) or notices_slips(sent, at)
+  } by {
+    a_slip_needs_a_standstill(sent, at)
+  }
+
+  spots
+}
+
+fn can_stand_still(register: Register) -> Bool {
+  claim result == any symbol: Symbol { absorb(register, symbol) == register }
+
+  for symbol in u8(0)..32 {
+    invariant every tried: Symbol { tried >= symbol or absorb(register, tried) != register }
+
+    if absorb(register, symbol) == register { return true }
+  }
+
+  false
+}
+
+pub spec fn notices_slips(sent: [Symbol], at: Int) -> Bool {
+  require 0 <= at <= sent.size
+
+  (at == sent.size or not is_intact(sent[..at] + sent[at + 1..]))
+    and every added: Symbol { not is_intact(sent[..at] + [added] + sent[at..]) }
 }
 
 fn check_symbols(register: Register) -> [Symbol; check_size] {

@@ -58,7 +58,7 @@ pub proof fn a_kept_show_keeps_its_rows(rules: Rules, written: [Row], intended: 
 pub proof fn a_safe_code_catches_slips(sent: Str) {
   claim if slips.is_safe(symbols_in(sent)) { catches_slips(sent) }
 
-  if symbols_in(sent).size <= 160 and slips.is_safe(symbols_in(sent)) {
+  if symbols_in(sent).size <= 15_000 and slips.is_safe(symbols_in(sent)) {
     prove every typed: Str {
       if decode(typed) returns _ { not are_a_slip_apart(symbols_in(sent), symbols_in(typed)) }
     } by {
@@ -68,8 +68,8 @@ pub proof fn a_safe_code_catches_slips(sent: Str) {
 }
 
 proof fn no_slip_is_accepted(sent: [typing.Symbol], typed: [typing.Symbol]) {
-  require sent.size <= 160, slips.is_safe(sent)
-  claim if are_a_slip_apart(sent, typed) { typed.size <= 161 and not slips.is_accepted(typed) }
+  require sent.size <= 15_000, slips.is_safe(sent)
+  claim if are_a_slip_apart(sent, typed) { typed.size <= 15_001 and not slips.is_accepted(typed) }
 
   prove every at in 0..typed.size {
     if typed[..at] + typed[at + 1..] == sent { typed == sent[..at] + [typed[at]] + sent[at..] }

@@ -132,6 +132,39 @@ proof fn every_early_symbol_counts(second: Symbol, third: Symbol) {
     and absorb(after_two, third) != after_two by bits
 }
 
+proof fn a_slip_needs_a_standstill(sent: [Symbol], at: Int) {
+  require 0 <= at <= sent.size
+  claim if is_intact(sent) and not can_stand_still(remainder(sent[..at])) {
+    notices_slips(sent, at)
+  }
+
+  prove sent == sent[..at] + sent[at..]
+  prove every added: Symbol {
+    if is_intact(sent) and is_intact(sent[..at] + [added] + sent[at..]) {
+      absorb(remainder(sent[..at]), added) == remainder(sent[..at])
+    }
+  } by {
+    an_unnoticed_symbol_changes_nothing(sent[..at], added, sent[at..])
+  }
+
+  if at < sent.size {
+    prove sent == sent[..at] + [sent[at]] + sent[at + 1..]
+    an_unnoticed_symbol_changes_nothing(sent[..at], sent[at], sent[at + 1..])
+  }
+}
+
+proof fn an_unnoticed_symbol_changes_nothing(before: [Symbol], symbol: Symbol, after: [Symbol]) {
+  claim if is_intact(before + after) and is_intact(before + [symbol] + after) {
+    absorb(remainder(before), symbol) == remainder(before)
+  }
+
+  if is_intact(before + after) and is_intact(before + [symbol] + after) {
+    intact_leaves_no_remainder(before + after)
+    intact_leaves_no_remainder(before + [symbol] + after)
+    any_ending_keeps_a_difference(before + [symbol], before, after)
+  }
+}
+
 proof fn any_ending_keeps_a_difference(a: [Symbol], b: [Symbol], ending: [Symbol]) {
   claim if remainder(a + ending) == remainder(b + ending) { remainder(a) == remainder(b) }
   decreases ending.size
