@@ -438,6 +438,22 @@ test "a revision may drop a dancer and add a formation" with scenarios {
   })
 }
 
+test "a revision says which dancers and formations it drops, after its report" with scenarios {
+  (rows, changed, dropped) = each(
+    ("1,1,0,0\n1,2,1,0\n1,3,2,0\n1,4,3,0\n", "4 marks changed for 4", "formations dropped: 2\n"),
+    ("1,2,1,0\n2,2,1,2\n", "6 marks changed for 3", "dancers dropped: 1 3-4\n"),
+    ("2,2,1,2\n", "7 marks changed for 4", "dancers dropped: 1 3-4\nformations dropped: 1\n"),
+  )
+
+  with_tool(() => {
+    revised = revise(quartet, rows)
+    text = revised.stdout.trim()
+    expect revised.exit_code == 0
+    expect revised.stderr == "{changed} dancers: {text.size} characters, 1 text message\n{dropped}"
+    expect run_command("decode {quartet}+{text}").stdout == "formation,dancer,x,y\n{rows}"
+  })
+}
+
 test "partners who were sent to the same mark are parted, and only one has to move" with scenarios {
   with_tool(() => {
     revised = revise("HY3G1198J822HB", "1,1,1.04,2\n1,2,0.96,2\n")
