@@ -73,7 +73,7 @@ fn names(dancers: [Dancer], planned: Plan) -> Text {
 }
 
 // Returns the numbers in order, with runs shortened, as in "1-20 25 40-31".
-fn runs_of(numbers: [Number]) -> Text {
+pub fn runs_of(numbers: [Number]) -> Text {
   var runs = List<Text>(), start = 0
   for at, number in numbers {
     if numbers.get(at + 1) is some(next) and (next - number).abs() == 1 { continue }

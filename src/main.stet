@@ -219,6 +219,14 @@ fn run_revise(file: cli.FileOrDash, sent_file: cli.File, options: Encode) {
 
   claim if succeeds { print_code.calls.size + report_no_change.calls.size == 1 }
 
+  // Every revision is reported, for the very shows that the dancers hold before and after it.
+  claim after print_code(_) returned _ { report_revision called }
+  claim before report_revision(earlier, later, printed) {
+    print_code(printed) called and any read_parts(_) returned sent {
+      earlier == history.follow(sent).latest and later == coder.decode_revision(earlier, printed)
+    }
+  }
+
   csv = read_text(file.path())
   written = sheet.parse(csv)
   rules = options.rules()
@@ -241,6 +249,19 @@ fn run_revise(file: cli.FileOrDash, sent_file: cli.File, options: Encode) {
 
   print_code(text)
   if gave_up { report_giving_up() }
+  report_revision(held, revised, text)
+}
+
+fn report_revision(held: Show, revised: Show, text: Str) {
+  proved require show.is_valid(held), show.is_valid(revised)
+
+  // It names every dancer and formation that's dropped.
+  spec lost_dancers = show.missing_from(revised.dancers, held.dancers)
+  spec lost_formations = show.missing_from(revised.formations, held.formations)
+  claim lost_dancers.is_empty()
+    or io.print_error("dancers dropped: {explain.runs_of(lost_dancers)}") called
+  claim lost_formations.is_empty()
+    or io.print_error("formations dropped: {explain.runs_of(lost_formations)}") called
 
   changed = changes.between(held, revised)
   dancers = Set.of(changed.map(change => change.dancer)).size.with_noun("dancer")

@@ -454,6 +454,44 @@ test "a revision says which dancers and formations it drops, after its report" w
   })
 }
 
+// Returns the numbers that a list such as "1 3-4" stands for.
+fn numbers_in(runs: Str) -> List<Int> {
+  runs.split(' ').list().flat_map(run => {
+    ends = run.split('-').map(end => end.to_int() else panic("a run's ends are numbers"))
+    List.filled_by(ends[ends.size - 1] - ends[0] + 1, at => ends[0] + at)
+  })
+}
+
+test "whatever a revision drops is named, and nothing else is" (seed: Int) with scenarios {
+  // Each show is its dancers' numbers and its formations'.
+  var rng = random.new(seed)
+  shows = List.filled_by(3, _ => List.filled_by(2, _ => {
+    show.in_order(List.filled_by(rng.between(1, 12), _ => 999 * rng.below(2) + rng.below(4)))
+  }))
+
+  sheets = shows.map(numbers => {
+    numbers[1].flat_map(f => numbers[0].map(d => "{f},{d},{d % 11},{f % 11}\n")).join("")
+  })
+
+  with_tool(() => {
+    var parts = encode_rows(sheets[0]).stdout
+    for at in 1..shows.size {
+      revised = revise(parts, sheets[at])
+      if not revised.stdout.is_empty() { parts.add("+{revised.stdout}") }
+      var lines = revised.stderr.lines()[1..]
+      for kind, title in ["dancers", "formations"] {
+        dropped = shows[at - 1][kind].filter(number => not shows[at][kind].has(number))
+        if dropped.is_empty() { continue }
+        expect lines.first()?.strip_prefix("{title} dropped: ") is some(runs)
+          and numbers_in(runs) == dropped
+        lines = lines[1..]
+      }
+
+      expect revised.exit_code == 0 and lines.is_empty()
+    }
+  })
+}
+
 test "partners who were sent to the same mark are parted, and only one has to move" with scenarios {
   with_tool(() => {
     revised = revise("HY3G1198J822HB", "1,1,1.04,2\n1,2,0.96,2\n")

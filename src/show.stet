@@ -66,6 +66,12 @@ pub fn position_of(numbers: [Number], wanted: Number) -> Size? {
 
 // Returns those of the others that aren't among the ascending numbers.
 pub fn missing_from(numbers: [Number], others: [Number]) -> List<Number> {
+  claim if ascends(numbers) {
+    every number: Number {
+      result.has(number) == (others.has(number) and not numbers.has(number))
+    }
+  }
+
   others.filter(other => position_of(numbers, other) is none)
 }
 
