@@ -16,6 +16,7 @@ None.
 10. After any number of revisions, my marks keep rules 1 to 4 for the latest sheet, at that run's tolerance and spacing.
 11. Every valid sheet can be sent as a revision of any good code.
 12. If I'm named with `--exact`, each of my marks is the sheet's own, to the nearest millimetre, whether it comes in a code or a revision.
+13. If my revision drops a dancer or a formation, `encode` tells me which.
 
 ## Other rules
 - The tolerance and the spacing default to 0.1 m and 0.5 m. Both options take at most three decimal places, from 0 to 1000 m.
@@ -40,7 +41,7 @@ None.
 - `--exact` may be given more than once, and then names everyone in any of its lists.
 - A number for `--exact` is plain digits, and may have leading zeros. One with a sign or a space, or above 999,999,999, is a bad command line.
 - A coordinate that's exactly halfway between two millimetres has the even one as its nearest.
-- Dancers and formations are matched from one sheet to the next by their numbers. So one that's renumbered is dropped and added.
+- Dancers and formations are matched from one sheet to the next by their numbers. So one that's renumbered is dropped and added, and `encode` reports its old number as dropped.
 - If the search for a revision fails or runs out of time, the revision lists every mark of the revised show, and `encode` says so and exits with 0. It still keeps rule 9.
 - A refusal counts the parts from 1, so the first revision is part 2. A part is "mistyped or incomplete" if it has a character that no code has, or describes no show.
 - Without `--changes`, `--dancer` refuses a dancer who isn't in the show as the last revision leaves it.

@@ -61,6 +61,8 @@ Give `encode` the whole new sheet, and a file with what the dancers hold: the co
 
 A sent mark stays exactly as it is, unless it's out of tolerance, or putting it back, alone, among the revised marks would break a rule of spacing. If the sent marks keep every rule already, `encode` prints no revision and says "no marks changed".
 
+If the revision drops anyone or anything, the report goes on with a line such as `dancers dropped: 1 3-4`, and then one such as `formations dropped: 2`. The revision is still printed, and the exit code is still 0.
+
 `decode` prints the show as the last revision leaves it, and `explain` lists each revision's groups after the code's. With `--changes`, an added mark has no `was_x` and `was_y`, and a dropped one has no `x` and `y`. There, `--dancer` accepts anyone who's in the show just before or after that revision.
 
 | A refusal that says | Means that |
@@ -110,6 +112,7 @@ Moving three marks and a formation in a show of 5,000 dancers and 1,000 formatio
 **Proved**
 - **A valid sheet gets a code.** A sheet is valid if it gives each dancer one mark in each formation, is within the format's limits, and has everyone whom `--exact` names. Any other is refused. If the search for patterns gives no code, or one that breaks a rule, `encode` prints a longer one that lists every mark, and that one always decodes to the sheet's marks, to the nearest millimetre.
 - **A valid sheet can be sent as a revision of any good code,** after any number of others. If the search gives none, or one that breaks a rule, `encode` prints a longer one that lists every mark, and that one always passes the check below. It says "no marks changed" exactly when the sent marks keep every rule already.
+- **`encode` names every dancer and formation that its revision drops.** Writing those numbers as runs, such as `3-4`, is only tested.
 - **`decode` prints the code's own marks,** as its revisions leave them when each is applied in turn, in exact metres and under their own numbers. With `--dancer` it prints just that dancer's rows of the same list, and it accepts everyone who's in the code. For a code that's refused, it prints no rows.
 - **`--changes` lists every mark that the last revision moved, added or dropped,** once each, in order, and no other. It accepts everyone who's in the show just before or after.
 - **A typo is refused,** in a code or a revision: one wrong character, two neighbors swapped, or up to four in a row replaced by as many others. So is a character that no code has. Case, spaces, hyphens, O for 0 and I or L for 1 make no difference, so typing a space or a hyphen in place of a character counts as leaving it out.
@@ -140,7 +143,7 @@ That doesn't mean that few dancers move. In a block with no room to spare, corre
 - That the command line, and the CSV's columns and cells, are read correctly, and that each mark is rounded to its nearest millimetre. Every coordinate in whole millimetres is tried, and so are generated sheets that are untidy or more precise, through the command itself.
 - That a `+` which is left out, added or mistyped is refused, and which words and part a refusal names.
 - That a revision is refused for any show but its own, apart from the one in a million.
-- The numbers in `encode`'s report, and which number it names when `--exact` has some that aren't in the sheet.
+- The counts in `encode`'s report and the order of its lines, and which number it names when `--exact` has some that aren't in the sheet.
 - That a search which panics or runs too long is stopped, so that the longer code can be printed.
 - That other damage is refused, such as two typos far apart, a lost start or middle, or a character that's left out of a longer code or added to it. About once in a million times such damage passes the checksum, and it may then give wrong marks.
 - That a code which lets a slip through has another wording that doesn't. There are three to try, and no sheet is known for which they all fail.

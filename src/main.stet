@@ -266,6 +266,15 @@ fn report_revision(held: Show, revised: Show, text: Str) {
   changed = changes.between(held, revised)
   dancers = Set.of(changed.map(change => change.dancer)).size.with_noun("dancer")
   io.print_error("{changed.size.with_noun("mark")} changed for {dancers}: {length_of(text)}")
+  report_dropped("dancers", held.dancers, revised.dancers)
+  report_dropped("formations", held.formations, revised.formations)
+}
+
+fn report_dropped(title: Str, sent: [Number], revised: [Number]) {
+  dropped = show.missing_from(revised, sent)
+  if not dropped.is_empty() {
+    io.print_error("{title} dropped: {explain.runs_of(dropped)}")
+  }
 }
 
 fn length_of(text: Str) -> Text {
