@@ -623,6 +623,15 @@ test "a revision corrects the named dancers' marks, and no others" with scenario
   })
 }
 
+test "correcting a lead in a block with no room to spare moves only a row and a column"
+    with scenarios {
+  rows = List.filled_by(200, at => "1,{at + 1},{at % 20 * 50 + 3}e-2,{at / 20 * 50 + 3}e-2\n")
+  with_tool(() => {
+    revised = revise("3BZ1T02E9534WG02RG8RXA", rows.join(""), "--exact 1")
+    expect revised.exit_code == 0 and revised.stderr.starts_with("29 marks changed for 29 dancers:")
+  })
+}
+
 test "there's no revision if the named dancers' marks are exact already" with scenarios {
   with_tool(() => {
     expect revise(quartet, loose_rows, "--exact 1,4")
