@@ -1,3 +1,4 @@
+import random
 import ./staging { crowd, jittered, row, sheet_of, usual }
 
 fn reserve(sent: [Mark], meant: List<Mark>, rules: Rules = usual) -> Reservation {
@@ -41,4 +42,24 @@ test "the reserved marks keep the rules in any crush" (seed: Int, tolerance: u8,
   meant = jittered(sent, reach, seed +% 1)
   given = staging.show_of([reserve(sent, meant, rules).marks])
   expect staying.accept(rules, sheet_of([meant]), staging.show_of([sent]), given)
+}
+
+// Returns the rows of a block, one after another.
+fn block(width: Size, depth: Size, step: Int) -> List<Mark> {
+  List.filled_by(depth, at => row(width, (0, at * step), (step, 0))).join([])
+}
+
+test "whoever is named in a tight block of 20 by 10, 29 marks change at most" {
+  sent = block(20, 10, 500)
+  rules = staging.naming([each(1..=200)])
+  expect movers(reserve(sent, staging.moved(sent, 30, 30), rules)).size <= 29
+}
+
+test "a correction in any block moves at most the lead's row and column" (seed: Int) {
+  var rng = random.new(seed)
+  (width, depth, spacing) = (rng.between(1, 12), rng.between(1, 8), rng.between(300, 900))
+  sent = block(width, depth, spacing + rng.below(3) * rng.below(15))
+  meant = staging.moved(sent, rng.between(-70, 70), rng.between(-70, 70))
+  rules = staging.naming([rng.between(1, sent.size)], Rules { ..usual, spacing })
+  expect movers(reserve(sent, meant, rules)).size <= width + depth - 1
 }
