@@ -36,7 +36,7 @@ None.
 - If a code would break rule 6, `encode` words the same groups another way, with the usual report. The marks are the same, and the code is usually a character longer at most. That can take a code into one more text message, or past the 15,000.
 - If the search fails, runs out of time or has no wording that keeps rule 6, the code lists every mark exactly, and `encode` says so on standard error and still exits with 0. That's about 9,400 characters for 200 dancers in 8 formations.
 - For rule 9, my old mark breaks a rule if it's out of tolerance, or if I'm named and it isn't exact, or if putting it back, alone, among the revised marks would break rule 3 or 4. That's judged from the sheet's marks to nine decimal places, with none of the encoder's playing safe.
-- A dancer who has to move is given a mark that lets the neighbors stay, if the search finds one. Fewer moves may still be possible.
+- A dancer who has to move is given a mark that lets the neighbors stay, if the search finds one. If not, a neighbor who's pushed slides straight away from the push, when that moves fewer dancers in all, even if the revision is longer for it. Fewer moves may still be possible.
 - A named dancer never steps aside. So a neighbor whose learned mark is too close to the exact one has to move, by rules 3 and 4.
 - `--exact` may be given more than once, and then names everyone in any of its lists.
 - A number for `--exact` is plain digits, and may have leading zeros. One with a sign or a space, or above 999,999,999, is a bad command line.

@@ -135,7 +135,7 @@ A revision is checked in the same way, by applying it to what the dancers hold. 
 - is a named dancer's and isn't exact, or
 - would break a rule of spacing if it alone were put back among the revised marks
 
-That doesn't mean that few dancers move. In a block with no room to spare, correcting one mark may move nearly everyone.
+That doesn't mean that the fewest dancers move. If a block is square to the stage and its sent marks are all out by the same amount, correcting one lead moves at most that row and column, which is only tested. In a slanted or staggered block with no room to spare, it may still move nearly everyone.
 
 `encode` also looks through a code of up to 15,000 characters for places where the checksum could miss a character that's left out or added, and tries those slips. It's proved that `decode` refuses every slip, at any place, in the text that's printed, unless `encode` goes on to say that the search gave up.
 

@@ -5,6 +5,7 @@ import ./precise { are_spaced, is_near }
 import ./sheet { Row }
 import ./show { Dancer, Mark, Rules }
 import ./staying
+import ./vector { Vector }
 
 pub type Reservation {
   pub readonly meant: List<Row>,
@@ -18,7 +19,7 @@ pub type Reservation {
 }
 
 pub fn Reservation.new(rules: Rules, meant: [Row], sent: [Mark?]) -> Reservation {
-  marks = staying.settle(rules, meant, sent, make_room(rules, meant, sent))
+  marks = with_fewest_moves(rules, meant, sent)
   var kept: List<Mark?> = List.filled(meant.size, none)
   var displaced = List.filled(meant.size, List<(Dancer, Mark)>())
   for dancer in show.everyone(meant.size) {
@@ -57,37 +58,108 @@ fn Reservation.still_displaces(self, rules: Rules, dancer: Dancer, mark: Mark) -
   )
 }
 
-// Returns marks that keep the rules. Whoever has to move steps round the others if that's possible,
-// and otherwise takes the nearest millimetre and sends them away. Two dancers may always have their
-// nearest millimetres, so each does that at most once.
-fn make_room(rules: Rules, meant: [Row], sent: [Mark?]) -> List<Mark> {
-  var floor = Floor { rules, meant, marks: List.filled(meant.size, none) }, waiting = List<Dancer>()
-  cast = show.everyone(meant.size)
-  for dancer in cast {
+// In a tight figure, a dancer who jumps to the nearest millimetre may push neighbors two ways, so
+// the moves spread, where sliding passes a push along one line. In a crush, jumping may move fewer.
+fn with_fewest_moves(rules: Rules, meant: [Row], sent: [Mark?]) -> List<Mark> {
+  jumped = staying.settle(rules, meant, sent, make_room(rules, meant, sent, max_slides: 0))
+  if pushed_count(rules, meant, sent, jumped) == 0 { return jumped }
+
+  // A dancer may be pushed along a row, and then along a column.
+  slid = staying.settle(rules, meant, sent, make_room(rules, meant, sent, max_slides: 2))
+  if pushed_count(rules, meant, sent, slid) < pushed_count(rules, meant, sent, jumped) {
+    slid
+  } else {
+    jumped
+  }
+}
+
+// Counts those who move only to keep their distance.
+fn pushed_count(rules: Rules, meant: [Row], sent: [Mark?], marks: [Mark]) -> Int {
+  show.everyone(meant.size).count(dancer => {
+    staying.if_near(rules, meant[dancer], sent[dancer]) is some(mark) and mark != marks[dancer]
+  })
+}
+
+// Returns marks that keep the rules. Whoever has to move steps round the others if that's possible.
+// Otherwise it slides away from whoever pushed it or takes the nearest millimetre, and sends away
+// those in its way. Nobody is sent away from the nearest millimetre, so this comes to an end.
+fn make_room(rules: Rules, meant: [Row], sent: [Mark?], max_slides: Int) -> List<Mark> {
+  var floor = Floor { rules, meant, marks: List.filled(meant.size, none) }
+  var waiting = List<Mover>(), push_counts = List.filled(meant.size, 0)
+  for dancer in show.everyone(meant.size) {
     if sent[dancer] is some(mark) and floor.has_room(dancer, mark) {
       floor.marks[dancer] = mark
     } else {
-      waiting.push(dancer)
+      waiting.push(Mover { dancer, slides: [] })
     }
   }
 
-  while waiting.pop() is some(dancer) {
-    nearest = meant[dancer].mark
-    mark = marks_around(nearest, rules).first_where(choice => floor.has_room(dancer, choice))
-      else nearest
-    for other in cast.filter(other => floor.is_in_the_way(other, dancer, mark)) {
-      floor.marks[other] = none
-      waiting.push(other)
-    }
-
+  while waiting.pop() is some(Mover { dancer, slides }) {
+    mark = floor.least_disturbing(dancer, slides)
+    in_the_way = floor.in_the_way(dancer, mark)
     floor.marks[dancer] = mark
+    for other in in_the_way {
+      push_counts[other] += 1
+      may_slide = push_counts[other] <= max_slides
+      waiting.push(Mover {
+        dancer: other,
+        slides: if may_slide { floor.slides(other, dancer) } else { [] },
+      })
+
+      floor.marks[other] = none
+    }
   }
 
   floor.marks.map(mark => mark else panic("nobody is left waiting"))
 }
 
+data Mover { dancer: Dancer, slides: List<Mark> }
+
 // Those who are waiting have no mark.
 data Floor { rules: Rules, meant: [Row], marks: List<Mark?> }
+
+fn Floor.least_disturbing(self, dancer: Dancer, slides: [Mark]) -> Mark {
+  nearest = @meant[dancer].mark
+  if marks_around(nearest, @rules).first_where(choice => @has_room(dancer, choice)) is some(free) {
+    return free
+  }
+
+  var choices = slides.filter(slide => {
+    @in_the_way(dancer, slide).all(other => @marks[other] != @meant[other].mark)
+  })
+
+  choices.push(nearest)
+  choices.min_by(choice => @in_the_way(dancer, choice).size) else panic("the nearest is a choice")
+}
+
+// Returns marks that are just clear of the pusher, along the line that joins the two in the sheet.
+fn Floor.slides(self, dancer: Dancer, pusher: Dancer) -> List<Mark> {
+  (some(mine), some(theirs)) = (@marks[dancer], @marks[pusher]) else panic("both have marks")
+  line = vector.of(@meant[dancer].mark).minus(vector.of(@meant[pusher].mark))
+  (heading, gap) = (line.scaled(1.0 / line.length()), min(line.length(), F64(@rules.spacing)))
+  offset = vector.of(mine).minus(vector.of(theirs))
+  distance = (gap * gap - heading.cross(offset).powi(2)).sqrt() - heading.dot(offset)
+  marks_beside(vector.of(mine).plus(heading.scaled(distance))).filter(mark => {
+    is_near(@rules, @meant[dancer], mark) and not @is_in_the_way(pusher, dancer, mark)
+  })
+}
+
+// Returns the whole millimetres round a point. There are none if it's NaN, or off the floor.
+fn marks_beside(point: Vector) -> List<Mark> {
+  var marks = List<Mark>()
+  for x in [point.x.floor(), point.x.ceil()] {
+    for y in [point.y.floor(), point.y.ceil()] {
+      (some(across), some(along)) = (x.to_int(), y.to_int()) else continue
+      marks.push_unique(Mark.at(across, along) else continue)
+    }
+  }
+
+  marks
+}
+
+fn Floor.in_the_way(self, dancer: Dancer, mark: Mark) -> List<Dancer> {
+  show.everyone(@marks.size).filter(other => @is_in_the_way(other, dancer, mark))
+}
 
 fn Floor.has_room(self, dancer: Dancer, mark: Mark) -> Bool {
   is_near(@rules, @meant[dancer], mark)

@@ -63,3 +63,9 @@ test "a correction in any block moves at most the lead's row and column" (seed: 
   rules = staging.naming([rng.between(1, sent.size)], Rules { ..usual, spacing })
   expect movers(reserve(sent, meant, rules)).size <= width + depth - 1
 }
+
+test "two leads whose row and column cross move only their own rows and columns" {
+  sent = block(20, 10, 500)
+  rules = staging.naming(each([6, 61], [61, 106], [17, 88]))
+  expect movers(reserve(sent, staging.moved(sent, 30, 30), rules)).size <= 2 * 29
+}
