@@ -3,8 +3,9 @@
 import cmath
 import math
 import random
+from concurrent.futures import ThreadPoolExecutor
 
-from revisions import Rules, decode, encode, to_show
+from revisions import Rules, ask_for_revision, decode, encode, to_show
 
 
 def loose_ring(seed, radius=40_000, step=2000j):
@@ -17,12 +18,30 @@ def loose_ring(seed, radius=40_000, step=2000j):
     )
 
 
+def added_by_two_leads(seed):
+    """Draws a ring and its leads, and sends it as a code, or as a revision of another show."""
+    rng = random.Random(seed)
+    show = loose_ring(seed, rng.uniform(30_000, 60_000), cmath.rect(rng.uniform(0, 3000), rng.uniform(0, math.tau)))
+    rules = Rules(named=rng.sample(range(1, 201), 2))
+    sent = "" if seed % 2 else "KY7H0V4083DP8JEFSWJ"
+    ordinary, named = (
+        ask_for_revision(sent, show, asked).stdout.strip() if sent else encode(show, asked) for asked in (Rules(), rules)
+    )
+    assert rules.are_kept(show, decode(f"{sent}+{named}" if sent else named))
+    return len(named) - len(ordinary)
+
+
 def main():
     show, rules = loose_ring(56), Rules(named=(17, 88))
     code = encode(show, rules)
     print(f"the ticket's ring: {len(code)} characters")
     assert rules.are_kept(show, decode(code))
     assert len(encode(show, Rules())) == 803 and len(code) <= 1203
+
+    with ThreadPoolExecutor(4) as pool:
+        added = list(pool.map(added_by_two_leads, range(32)))
+    print("other rings, in revisions:", sorted(added[::2]), "and in codes:", sorted(added[1::2]))
+    assert max(added) <= 400
 
 
 if __name__ == "__main__":
