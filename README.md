@@ -94,7 +94,7 @@ These are for 200 dancers in 8 formations (test/full_size.py). Each takes about 
 
 So number the dancers along their figures: saying who stands where costs far more than the figures do. And leave a little more than the spacing between them. A slanted block of 200 who are exactly the spacing apart has no room to be rounded, and may take 1,000 characters in place of 30. Couples cost little if they're drawn alike: sixteen round a ring, with partners 0.4 m apart, take about 30 characters.
 
-Naming two leads adds about 50 characters if the show is drawn exactly, 100 if it has no pattern, and 150 to 350 if its marks are up to 9 cm off their figures (test/exact.py). Encoding then takes up to three times as long.
+Naming two leads adds about 50 characters if the show is drawn exactly, 100 if it has no pattern, and 130 to 280 if its marks are up to 9 cm off their figures (test/exact.py). For such a ring that isn't numbered along it, they usually add about 170, and added under 250 in each of 600 that were drawn (test/rings.py has a sample). Encoding then takes up to three times as long.
 
 The largest sheets are far slower. A block of 5,000 dancers that moves through 1,000 formations took 35 minutes and 4.6 GB to encode.
 
@@ -150,7 +150,7 @@ That doesn't mean that the fewest dancers move. If a block is square to the stag
 - That a code or a revision keeps its meaning from one release to the next. test/old_codes.py holds the built program to a frozen model of the format, on 812 codes that take every grid, unit of angle and style. test/old_revisions.py does the same for 462 revisions. They have been run on only one kind of machine.
 - All that `explain` prints. It can describe a new dancer's or formation's marks as a copy of ones that never existed (REVIEWS.md).
 - That figures are found, and that codes and revisions are short. The choice is greedy, so a shorter one may exist.
-- That two leads add at most 400 characters. That holds for the shows in the tests, but not for all: REVIEWS.md has one where they add 657.
+- That two leads add at most 400 characters. That holds for the shows in the tests, and no well-spaced show of 200 dancers in 8 formations is known where it doesn't.
 
 slow/give_up.py takes about twenty minutes, so it's run by hand.
 

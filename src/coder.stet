@@ -17,7 +17,12 @@ import ./typing
 
 // Searches for a short code. Nothing is proved of this, so what it returns has to go through
 // `encode`.
-pub fn propose(intended: Show, rules: Rules) -> Text { word(describe(intended, rules)) }
+pub fn propose(intended: Show, rules: Rules) -> Text {
+  if rules.named.is_empty() { return word(describe(intended, [rules])[0]) }
+  plans = describe(intended, [rules, rules.without_names()])
+  (fitted, mended) = (plans[0], mend(plans[1], intended, rules))
+  word(if format.write(mended).size < format.write(fitted).size { mended } else { fitted })
+}
 
 // Returns the plan's shortest code that catches every slip. If none does, `encode` turns it down.
 fn word(planned: Plan) -> Text {
@@ -136,22 +141,46 @@ pub fn read_revision(held: Show, text: Str) -> Revision {
   revision.read(held, typing.parse(text))
 }
 
-// Patterns are found among the intended marks, which rounding hasn't blurred. A copy is then fitted
-// to the marks that the earlier choices gave.
-fn describe(intended: Show, rules: Rules) -> Plan {
+// Returns a plan for each of the rules, which differ only in who's named. Patterns are found among
+// the intended marks, which rounding hasn't blurred. A copy is then fitted to the marks that the
+// earlier choices gave.
+fn describe(intended: Show, variants: [Rules]) -> List<Plan> {
   layouts = cores.map(intended.marks, marks => Layout(marks))
-  var groups = List<List<Group>>(), earlier = List<List<Mark>>()
+  var plans = variants.map(_ => Plan {
+    dancers: intended.dancers,
+    formations: intended.formations,
+    groups: [],
+  })
+
+  var earlier = variants.map(_ => List<List<Mark>>())
   for first in 0..layouts.size by formations_at_once {
     end = min(first + formations_at_once, layouts.size)
-    for leads in take find_leads(layouts[..end], first, draft.slack(rules)) {
-      goal = Goal(rules, intended.dancers, intended.marks[groups.size], earlier)
-      chosen = naming.arrange(goal, leads)
-      groups.push(chosen.groups)
-      earlier.push(chosen.marks())
+    for offset, leads in find_leads(layouts[..end], first, draft.slack(variants[0])) {
+      for at, rules in variants {
+        goal = Goal(rules, intended.dancers, intended.marks[first + offset], earlier[at])
+        chosen = naming.arrange(goal, leads)
+        plans[at].groups.push(chosen.groups)
+        earlier[at].push(chosen.marks())
+      }
     }
   }
 
-  Plan { dancers: intended.dancers, formations: intended.formations, groups }
+  plans
+}
+
+// A formation that's arranged round the named dancers may leave marks that are dear to copy later.
+// Mending an ordinary plan throughout leaves the others' marks alone, so it adds only a little.
+fn mend(ordinary: Plan, intended: Show, rules: Rules) -> Plan {
+  given = ordinary.expand() catch _ { panic("the search's plan expands") }
+  var groups = List<List<Group>>(), earlier = List<List<Mark>>()
+  for f, marks in intended.marks {
+    chosen =
+      naming.mend(ordinary.groups[f], given.marks[f], Goal(rules, intended.dancers, marks, earlier))
+    groups.push(chosen.groups)
+    earlier.push(chosen.marks())
+  }
+
+  Plan { ..ordinary, groups }
 }
 
 // That's enough to keep the cores busy, without holding all of a long show's leads in memory.

@@ -122,7 +122,7 @@ test "a proposal that lets a slip through is given up, even if it's the exact co
 }
 
 test "every wording of a plan reads back as that plan" (seed: Int, wording: format.Wording) {
-  planned = describe(show_of([crowd(9, 5000, seed), crowd(9, 5000)]), staging.usual)
+  planned = describe(show_of([crowd(9, 5000, seed), crowd(9, 5000)]), [staging.usual])[0]
   expect format.read(format.write(planned, wording)) == planned
 }
 

@@ -62,14 +62,7 @@ pub fn Goal.new(
 }
 
 pub fn Goal.without_names(self) -> Goal {
-  rules = Rules { ..@rules, named: Set() }
-  Goal { ..self, rules, is_named: List.filled(@intended.size, false) }
-}
-
-// Returns a goal that asks only for these marks again, give or take their rounding.
-pub fn Goal.retracing(self, marks: [Mark]) -> Goal {
-  rules = Rules { tolerance: 2, spacing: 0 }
-  Goal { ..@without_names(), rules, intended: marks, reservation: none }
+  Goal { ..self, rules: @rules.without_names(), is_named: List.filled(@intended.size, false) }
 }
 
 fn extent(marks: [Mark], coordinate: fn(Mark) -> Int) -> Int {

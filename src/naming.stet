@@ -3,10 +3,11 @@
 // that is always short, so three are tried.
 import ./arranger
 import ./draft { Draft, Goal }
-import ./geometry { Curve, Point, Row }
+import ./geometry { Arc, Curve, Gap, Point, Row, full_turn }
 import ./offers { Lead }
 import ./plan { Group, Original, Shape }
 import ./show { Dancer, Mark }
+import ./vector
 
 pub fn arrange(goal: Goal, take leads: List<Lead>) -> Draft {
   blank = Draft(goal)
@@ -14,8 +15,7 @@ pub fn arrange(goal: Goal, take leads: List<Lead>) -> Draft {
   if named.is_empty() { return arranger.arrange(blank, goal, leads) }
 
   ordinary = arranger.arrange(blank, goal.without_names(), leads)
-  astray = named.filter(dancer => ordinary.placed[dancer] != goal.intended[dancer])
-  if astray.is_empty() { return ordinary }
+  if named.all(dancer => ordinary.placed[dancer] == goal.intended[dancer]) { return ordinary }
 
   // Once the named dancers are placed, the rosters of the others close up over them.
   var named_first = copy blank
@@ -23,29 +23,24 @@ pub fn arrange(goal: Goal, take leads: List<Lead>) -> Draft {
   drafts: List<Draft> = [
     arranger.arrange(blank, goal, leads),
     arranger.arrange(named_first, goal, leads),
-    mend(ordinary, goal, astray),
+    mend(ordinary.groups, ordinary.marks(), goal),
   ]
 
   drafts.min_by(finished => finished.bits) else panic("there are three drafts")
 }
 
-// Gives those who are astray their very marks, and keeps as much of the ordinary draft as it can.
-// Marks near the edge of the tolerance may suit its figures, and none that's fitted afresh.
-fn mend(ordinary: Draft, goal: Goal, astray: [Dancer]) -> Draft {
-  marks = ordinary.marks()
+// Gives the named dancers their very marks, and keeps as much as it can of the groups and marks
+// that were chosen without names. Marks near the edge of the tolerance may suit those figures, and
+// none that's fitted afresh.
+pub fn mend(groups: [Group], marks: [Mark], goal: Goal) -> Draft {
   var current = Draft(goal)
+  astray = current.ready()
+    .filter(dancer => goal.is_named[dancer] and marks[dancer] != goal.intended[dancer])
   add_listed(edit current, goal, astray, goal.intended)
 
   // These stand where they would have, so that the rest of a repeat can carry on from them.
-  add_listed(edit current, goal, followers(ordinary.groups, Set.of(astray)), marks)
-  for group in ordinary.groups {
-    for piece in remains_of(group, current, goal, marks) {
-      add_if_it_fits(edit current, goal, piece)
-    }
-
-    add_listed(edit current, goal, group.members.filter(member => current.is_ready(member)), marks)
-  }
-
+  add_listed(edit current, goal, followers(groups, Set.of(astray)), marks)
+  for group in groups { current = with_remains(current, goal, group, marks) }
   current.add_stragglers(goal)
   current
 }
@@ -63,45 +58,113 @@ fn followers(groups: [Group], dancers: Set<Dancer>) -> List<Dancer> {
   found.sorted()
 }
 
-// Returns groups for the members who aren't placed yet, or for most of them.
-fn remains_of(group: Group, current: Draft, goal: Goal, marks: [Mark]) -> List<Group> {
-  left = show.everyone(group.members.size).filter(at => current.is_ready(group.members[at]))
-  if left.size == group.members.size { return [group] }
-  match group.shape {
-    :stragglers(_) => []
-    :along(curve, _) => pieces_of(curve, group.members, current, goal.retracing(marks))
-    :copied(original) => {
-      shape = Shape.copied(Original { ..original, sources: left.map(at => original.sources[at]) })
-      [Group { members: left.map(at => group.members[at]), shape }]
+// A curve either skips the members who are placed already, or is cut at each of them.
+fn with_remains(take current: Draft, goal: Goal, group: Group, marks: [Mark]) -> Draft {
+  runs = waiting_runs(group, current)
+  whole: List<List<Size>> = [runs.join([])]
+  if runs.size < 2 or group.shape is not :along(_, _) {
+    return with_parts(current, goal, group, whole, marks)
+  }
+
+  drafts = [whole, runs].map(parts => with_parts(current, goal, group, parts, marks))
+  drafts.min_by(next => next.bits_with_stragglers(goal)) else panic("there are two drafts")
+}
+
+// Returns the positions in the group of those who aren't placed yet. A ring's first cut only opens
+// it.
+fn waiting_runs(group: Group, current: Draft) -> List<List<Size>> {
+  is_ring = group.shape is :along(:arc(arc), _) and arc.is_ring()
+  first_cut = group.members.find_where(member => not current.is_ready(member))
+  start = if is_ring and first_cut is some(at) { at } else { 0 }
+  positions: List<Size> =
+    List.filled_by(group.members.size, at => (start + at) % group.members.size)
+  var runs = List<List<Size>>()
+  for run in positions.split_where(at => not current.is_ready(group.members[at])) {
+    if not run.is_empty() { runs.push(run) }
+  }
+
+  runs
+}
+
+// Adds a part of the group for each list of positions, and lists whoever is left. A part loses any
+// members whom it no longer suits, as when their sources' marks have been mended.
+fn with_parts(
+  take current: Draft,
+  goal: Goal,
+  group: Group,
+  parts: [List<Size>],
+  marks: [Mark],
+) -> Draft {
+  for positions in parts {
+    var left = copy positions
+    while part_of(group, left) is some(part) {
+      misfits = Set.of(current.misfits(goal, part))
+      if misfits.is_empty() {
+        current.add(goal, part)
+        break
+      }
+
+      left.retain(at => not misfits.has(group.members[at]))
+    }
+  }
+
+  add_listed(edit current, goal, group.members, marks)
+  current
+}
+
+// Returns a group that gives the same marks to just the members at these positions.
+fn part_of(group: Group, positions: [Size]) -> Group? {
+  if positions.is_empty() { return none }
+  if positions.size == group.members.size { return group }
+  shape: Shape = match group.shape {
+    :stragglers(marks) => :stragglers(positions.map(at => marks[at]))
+    :along(curve, gaps) => try part_along(curve, gaps, positions)
+    :copied(original) =>
+      :copied(Original { ..original, sources: positions.map(at => original.sources[at]) })
+  }
+
+  Group { members: positions.map(at => group.members[at]), shape }
+}
+
+// The marks may be rounded differently if the curve loses an end. On a ring, the positions may go
+// past the last and on from the first.
+fn part_along(curve: Curve, gaps: [Gap], positions: [Size]) -> Shape? {
+  if positions.size < 2 { return none }
+  var all_stops: List<Int> = [0]
+  for at, gap in gaps { all_stops.push(all_stops[at] + gap) }
+  total = all_stops[gaps.size]
+  stops = positions.map(at => all_stops[at] + if at < positions[0] { total + 1 } else { 0 })
+  var part_gaps = List<Gap>()
+  for at in 1..stops.size { part_gaps.push(try Gap.of(stops[at] - stops[at - 1])) }
+
+  (from, to) = (stops[0], stops[stops.size - 1])
+  match curve {
+    :row(_) =>
+      :along(:row(row_between(try curve.mark(from, total), try curve.mark(to, total))), part_gaps)
+    :arc(arc) => {
+      step = F64(arc.sweep) / F64(if arc.is_ring() { total + 1 } else { total })
+      start = (arc.start + try vector.round_to(step * F64(from), 1)).floor_mod(full_turn)
+      sweep = try vector.round_to(step * F64(to - from), 1)
+      :along(:arc(Arc { ..arc, start, sweep }), part_gaps)
     }
   }
 }
 
-// A curve is cut at each member who's placed already. A ring's first cut only opens it.
-fn pieces_of(curve: Curve, members: [Dancer], current: Draft, retracing: Goal) -> List<Group> {
-  first_cut = members.find_where(member => not current.is_ready(member)) else panic("one is placed")
-  start = if curve is :arc(arc) and arc.is_ring() { first_cut } else { 0 }
-  offers.make(:chain(members[start..] + members[..start]), retracing, current)
-    .map(offer => offer.group)
+fn row_between(a: Mark, b: Mark) -> Row {
+  Row { first: Point { x: a.x, y: a.y }, span: Point { x: b.x - a.x, y: b.y - a.y } }
 }
 
-// Lists the members' marks in this formation. Any two marks are also the ends of a row, which often
-// takes fewer bits.
-fn add_listed(edit current: Draft, goal: Goal, members: [Dancer], formation: [Mark]) {
+// Lists this formation's marks for those of the dancers who aren't placed yet. Any two marks are
+// also the ends of a row, which often takes fewer bits.
+fn add_listed(edit current: Draft, goal: Goal, dancers: [Dancer], formation: [Mark]) {
+  members = dancers.filter(dancer => current.is_ready(dancer))
   marks = members.map(member => formation[member])
   var group = Group { members, shape: :stragglers(marks) }
   if marks is [a, b] {
-    row = Row { first: Point { x: a.x, y: a.y }, span: Point { x: b.x - a.x, y: b.y - a.y } }
-    pair = Group { members, shape: :along(:row(row), [1]) }
+    pair = Group { members, shape: :along(:row(row_between(a, b)), [1]) }
     if current.price(goal, pair) < current.price(goal, group) { group = pair }
   }
 
-  add_if_it_fits(edit current, goal, group)
-}
-
-// A group that kept its spacing from a dancer's ordinary mark may be too close to the exact one.
-fn add_if_it_fits(edit current: Draft, goal: Goal, group: Group) {
-  if not group.members.is_empty() and current.misfits(goal, group).is_empty() {
-    current.add(goal, group)
-  }
+  // An ordinary mark that kept its spacing from a dancer's may be too close to the exact one.
+  if not members.is_empty() and current.misfits(goal, group).is_empty() { current.add(goal, group) }
 }

@@ -11,13 +11,36 @@ import ./plan { Group, Plan }
 import ./reservation { Reservation }
 import ./revision
 import ./sheet { Sheet }
-import ./show { Dancer, Rules, Show }
+import ./show { Dancer, Mark, Rules, Show }
 import ./typing
 
 pub fn propose(written: Sheet, asked: Rules, held: Show) -> Text {
   proved require show.is_valid(held)
 
   rules = Rules { ..asked, is_rounded: written.is_rounded }
+  fitted =
+    revision.write_patch(held, patch(written, rules, held, (_, goal) => describe(goal)).planned)
+  if rules.named.is_empty() { return typing.spell(fitted) }
+
+  // As for a code, it may be shorter to search without names, and mend every formation afterwards.
+  ordinary = patch(written, rules.without_names(), held, (_, goal) => describe(goal))
+  mending = patch(
+    written,
+    rules,
+    held,
+    (f, goal) => naming.mend(ordinary.planned.groups[f], ordinary.marks[f], goal),
+  )
+  mended = revision.write_patch(held, mending.planned)
+  typing.spell(if mended.size < fitted.size { mended } else { fitted })
+}
+
+// `marks` has each formation as the plan leaves it.
+data Patch { planned: Plan, marks: List<List<Mark>> }
+
+// `place` is called for each formation in which someone needs a new mark.
+fn patch(written: Sheet, rules: Rules, held: Show, place: fn(Size, Goal) -> Draft) -> Patch {
+  proved require show.is_valid(held)
+
   Show { dancers, formations, marks: intended } = written.routine
   var groups = List<List<Group>>(), earlier = revision.sent_originals(held, dancers)
   for f, formation in formations {
@@ -29,12 +52,15 @@ pub fn propose(written: Sheet, asked: Rules, held: Show) -> Text {
       continue
     }
 
-    chosen = describe(Goal(rules, dancers, intended[f], earlier, reserved))
+    chosen = place(f, Goal(rules, dancers, intended[f], earlier, reserved))
     groups.push(chosen.groups)
     earlier[earlier.size - 1] = chosen.marks()
   }
 
-  typing.spell(revision.write_patch(held, Plan { dancers, formations, groups }))
+  Patch {
+    planned: Plan { dancers, formations, groups },
+    marks: earlier.split_off(held.formations.size),
+  }
 }
 
 // More marks than this are nearly always shorter if they're listed together.

@@ -123,6 +123,8 @@ pub data Rules {
   named: Set<Number> = Set(),
 }
 
+pub fn Rules.without_names(self) -> Rules { Rules { ..self, named: Set() } }
+
 // How far a dancer may be from their intended mark.
 pub fn Rules.leeway(self) -> Distance {
   if @is_rounded { max(@tolerance - 1, 0) } else { @tolerance }
