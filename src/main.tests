@@ -580,6 +580,36 @@ test "each revision's groups are explained under a heading, after the code's" wi
   })
 }
 
+const finale_code =
+  "9ZKX0Y9VBW9S01CS1D82M3A7BT0QR6C482T89RHK7Y6CG" + "NS3THG7WX8TA1MPKCVQCKESZG57FAR8E880F290D0YF3B"
+
+test "a new formation or dancer is explained by its place, and not as a copy" with scenarios {
+  (sent, words) = each(
+    ("00E0C9G70R7QKR0PWX69Z", "formations added: 5\nformation 5\n    23 bits  1-24: at (-20, 0)\n"),
+    (
+      "00Y0C9G760DRG3R3YG0FMG0F0FT0F0FT040Y7",
+      """
+        dancers added: 25
+        formation 1
+            23 bits  25: at (5.2, 0)
+        formation 2
+            21 bits  25: stragglers
+        formation 3
+            23 bits  25: at (5.2, 0)
+        formation 4
+            23 bits  25: at (5.2, 0)
+
+        """,
+    ),
+  )
+
+  with_tool(() => {
+    of_code = run_command("explain {finale_code}").stdout
+    expect run_command("explain {finale_code} + {sent}")
+      == CommandResult { stdout: "{of_code}\nrevision 1\n{words}" }
+  })
+}
+
 test "a code alone has no changes to show" with scenarios {
   with_tool(() => {
     expect run_command("decode {quartet} --changes")
