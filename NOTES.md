@@ -17,6 +17,7 @@ None.
 11. Every valid sheet can be sent as a revision of any good code.
 12. If I'm named with `--exact`, each of my marks is the sheet's own, to the nearest millimetre, whether it comes in a code or a revision.
 13. If my revision drops a dancer or a formation, `encode` tells me which.
+14. `explain` never says that a mark is copied from one that didn't exist.
 
 ## Other rules
 - The tolerance and the spacing default to 0.1 m and 0.5 m. Both options take at most three decimal places, from 0 to 1000 m.
@@ -46,3 +47,4 @@ None.
 - A refusal counts the parts from 1, so the first revision is part 2. A part is "mistyped or incomplete" if it has a character that no code has, or describes no show.
 - Without `--changes`, `--dancer` refuses a dancer who isn't in the show as the last revision leaves it.
 - In `explain`, a copy is mirrored (x becomes -x), turned, scaled and moved in that order, about the origin. Angles run from +x towards +y.
+- For rule 14, a mark exists if it's in the show just before the revision. So a dancer or a formation that was dropped and comes back is new.

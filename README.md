@@ -63,7 +63,9 @@ A sent mark stays exactly as it is, unless it's out of tolerance, or putting it 
 
 If the revision drops anyone or anything, the report goes on with a line such as `dancers dropped: 1 3-4`, and then one such as `formations dropped: 2`. The revision is still printed, and the exit code is still 0.
 
-`decode` prints the show as the last revision leaves it, and `explain` lists each revision's groups after the code's. With `--changes`, an added mark has no `was_x` and `was_y`, and a dropped one has no `x` and `y`. There, `--dancer` accepts anyone who's in the show just before or after that revision.
+`decode` prints the show as the last revision leaves it, and `explain` lists each revision's groups after the code's. A revision may place new dancers or formations by a copy that has no mark to start from. `explain` gives their place, as in `1-24: at (-20, 0)`, or after the rest of the group, as in `1-12: copy of formation 1 as it was, moved by (1, 0); 13: at (1, 0)`.
+
+With `--changes`, an added mark has no `was_x` and `was_y`, and a dropped one has no `x` and `y`. There, `--dancer` accepts anyone who's in the show just before or after that revision.
 
 | A refusal that says | Means that |
 |-|-|
@@ -148,7 +150,7 @@ That doesn't mean that the fewest dancers move. If a block is square to the stag
 - That other damage is refused, such as two typos far apart, a lost start or middle, or a character that's left out of a longer code or added to it. About once in a million times such damage passes the checksum, and it may then give wrong marks.
 - That a code which lets a slip through has another wording that doesn't. There are three to try, and no sheet is known for which they all fail.
 - That a code or a revision keeps its meaning from one release to the next. test/old_codes.py holds the built program to a frozen model of the format, on 812 codes that take every grid, unit of angle and style. test/old_revisions.py does the same for 462 revisions. They have been run on only one kind of machine.
-- All that `explain` prints. It can describe a new dancer's or formation's marks as a copy of ones that never existed (REVIEWS.md).
+- All that `explain` prints. test/explain.py reads its words for 450 revisions, to see that it never copies a mark that didn't exist.
 - That figures are found, and that codes and revisions are short. The choice is greedy, so a shorter one may exist.
 - That two leads add at most 400 characters. That holds for the shows in the tests, and no well-spaced show of 200 dancers in 8 formations is known where it doesn't.
 

@@ -16,7 +16,7 @@ pub fn report(held: History) -> Text {
     text.add(describe_numbers("dancers", sent.dancers, next.planned.dancers))
     text.add(describe_numbers("formations", sent.formations, next.planned.formations))
     text.add(match next.kind {
-      :patch => describe_patch(next.planned, sent.formations)
+      :patch => describe_patch(next.planned, sent)
       :replacement => describe_code(next.planned)
     })
   }
@@ -32,40 +32,77 @@ fn describe_numbers(title: Str, sent: [Number], revised: [Number]) -> Text {
   text
 }
 
+// A formation that may be copied, and the dancers who have marks in it.
+data Earlier { name: Text, cast: [Number] }
+
 fn describe_code(planned: Plan) -> Text {
-  var text = "", earlier = List<Text>()
+  var text = "", earlier = List<Earlier>()
   for at, formation in planned.formations {
     text.add(describe_formation(planned, at, earlier))
-    earlier.push("formation {formation}")
+    earlier.push(Earlier { name: "formation {formation}", cast: planned.dancers })
   }
 
   text
 }
 
-fn describe_patch(planned: Plan, sent_formations: [Number]) -> Text {
-  var text = "", earlier = sent_formations.map(formation => "formation {formation} as it was")
+fn describe_patch(planned: Plan, sent: Plan) -> Text {
+  var text = "", earlier = sent.formations.map(formation => as_it_was(formation, sent))
   for at, formation in planned.formations {
-    earlier.push("formation {formation} as it was")
+    earlier.push(as_it_was(formation, sent))
     if not planned.groups[at].is_empty() { text.add(describe_formation(planned, at, earlier)) }
-    earlier[earlier.size - 1] = "formation {formation}"
+    earlier[earlier.size - 1] = Earlier { name: "formation {formation}", cast: planned.dancers }
   }
 
   text
 }
 
-// `earlier` has a name for each formation that this one may copy.
-fn describe_formation(planned: Plan, at: Size, earlier: [Text]) -> Text {
+fn as_it_was(formation: Number, sent: Plan) -> Earlier {
+  cast: [Number] = if sent.formations.has(formation) { sent.dancers } else { [] }
+  Earlier { name: "formation {formation} as it was", cast }
+}
+
+fn describe_formation(planned: Plan, at: Size, earlier: [Earlier]) -> Text {
   context = Context { cast_size: planned.dancers.size, formations_before: earlier.size }
   var text = "formation {planned.formations[at]}\n", waiting = plan.members_of(planned.groups[at])
   for group in planned.groups[at] {
     bits = "{format.price(group, waiting, context)}".pad_start(6)
-    text.add(
-      "{bits} bits  {names(group.members, planned)}: {group.shape.title()}{details(group, earlier, planned)}\n"
-    )
+    text.add("{bits} bits  {describe_group(group, earlier, planned)}\n")
     format.remove_members(edit waiting, group.members)
   }
 
   text
+}
+
+// A patch may copy a mark that never existed. That counts as the origin, so the shift is its place.
+fn describe_group(group: Group, earlier: [Earlier], planned: Plan) -> Text {
+  :copied(original) = group.shape else return as_written(group, earlier, planned)
+  if original.back == 0 { return as_written(group, earlier, planned) }
+  cast = earlier[earlier.size - original.back].cast
+  var copiers = List<Dancer>(), sources = List<Dancer>(), others = List<Dancer>()
+  for at, source in original.sources {
+    if show.position_of(cast, planned.dancers[source]) is none {
+      others.push(group.members[at])
+    } else {
+      copiers.push(group.members[at])
+      sources.push(source)
+    }
+  }
+
+  var clauses = List<Text>()
+  if not copiers.is_empty() {
+    copied = Group { members: copiers, shape: :copied(Original { ..original, sources }) }
+    clauses.push(as_written(copied, earlier, planned))
+  }
+
+  if not others.is_empty() {
+    clauses.push("{names(others, planned)}: at {place(original.transform.shift)}")
+  }
+
+  clauses.join("; ")
+}
+
+fn as_written(group: Group, earlier: [Earlier], planned: Plan) -> Text {
+  "{names(group.members, planned)}: {group.shape.title()}{details(group, earlier, planned)}"
 }
 
 fn names(dancers: [Dancer], planned: Plan) -> Text {
@@ -84,7 +121,7 @@ pub fn runs_of(numbers: [Number]) -> Text {
   runs.join(" ")
 }
 
-fn details(group: Group, earlier: [Text], planned: Plan) -> Text {
+fn details(group: Group, earlier: [Earlier], planned: Plan) -> Text {
   match group.shape {
     :stragglers(_) => ""
     :along(:row(row), _) => {
@@ -99,9 +136,9 @@ fn details(group: Group, earlier: [Text], planned: Plan) -> Text {
   }
 }
 
-fn origin(original: Original, members: [Dancer], earlier: [Text], planned: Plan) -> Text {
+fn origin(original: Original, members: [Dancer], earlier: [Earlier], planned: Plan) -> Text {
   if original.back == 0 { return names(original.sources, planned) }
-  formation = earlier[earlier.size - original.back]
+  formation = earlier[earlier.size - original.back].name
   if original.sources == members {
     formation
   } else {

@@ -610,6 +610,17 @@ test "a new formation or dancer is explained by its place, and not as a copy" wi
   })
 }
 
+test "a new dancer who's in a copy with the others is explained by place" with scenarios {
+  sent = crowd(12, 9000)
+  code = staging.checked_code([sent], Rules { tolerance: 0, spacing: 500 })
+  revised = staging.show_of([staging.moved(sent + [Mark { x: 0, y: 0 }], 1000, 0)])
+  with_tool(() => {
+    text = revise(code, sheet.format(revised).lines()[1..].join("\n")).stdout.trim()
+    expect run_command("explain {code} + {text}").stdout
+      .ends_with(" bits  1-12: copy of formation 1 as it was, moved by (1, 0); 13: at (1, 0)\n")
+  })
+}
+
 test "a code alone has no changes to show" with scenarios {
   with_tool(() => {
     expect run_command("decode {quartet} --changes")
