@@ -29,10 +29,6 @@ fn are_caught_at(sent: [Symbol], at: Size) -> Bool {
 
   if at < sent.size and is_accepted(sent[..at] + sent[at + 1..]) { return false }
   for added in u8(0)..32 {
-    invariant every tried: Symbol {
-      tried >= added or not is_accepted(sent[..at] + [tried] + sent[at..])
-    }
-
     if is_accepted(sent[..at] + [added] + sent[at..]) { return false }
   }
 

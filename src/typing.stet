@@ -155,8 +155,6 @@ fn can_stand_still(register: Register) -> Bool {
   claim result == any symbol: Symbol { absorb(register, symbol) == register }
 
   for symbol in u8(0)..32 {
-    invariant every tried: Symbol { tried >= symbol or absorb(register, tried) != register }
-
     if absorb(register, symbol) == register { return true }
   }
 

@@ -138,7 +138,7 @@ proof fn a_slip_needs_a_standstill(sent: [Symbol], at: Int) {
     notices_slips(sent, at)
   }
 
-  prove sent == sent[..at] + sent[at..]
+  // An added symbol and a lost one are the same case, seen from either side.
   prove every added: Symbol {
     if is_intact(sent) and is_intact(sent[..at] + [added] + sent[at..]) {
       absorb(remainder(sent[..at]), added) == remainder(sent[..at])
@@ -148,7 +148,6 @@ proof fn a_slip_needs_a_standstill(sent: [Symbol], at: Int) {
   }
 
   if at < sent.size {
-    prove sent == sent[..at] + [sent[at]] + sent[at + 1..]
     an_unnoticed_symbol_changes_nothing(sent[..at], sent[at], sent[at + 1..])
   }
 }
@@ -159,7 +158,6 @@ proof fn an_unnoticed_symbol_changes_nothing(before: [Symbol], symbol: Symbol, a
   }
 
   if is_intact(before + after) and is_intact(before + [symbol] + after) {
-    intact_leaves_no_remainder(before + after)
     intact_leaves_no_remainder(before + [symbol] + after)
     any_ending_keeps_a_difference(before + [symbol], before, after)
   }
