@@ -139,7 +139,7 @@ A revision is checked in the same way, by applying it to what the dancers hold. 
 
 That doesn't mean that the fewest dancers move. If a block is square to the stage and its sent marks are all out by the same amount, correcting one lead moves at most that row and column, which is only tested. In a slanted or staggered block with no room to spare, it may still move nearly everyone.
 
-`encode` also looks through a code of up to 15,000 characters for places where the checksum could miss a character that's left out or added, and tries those slips. It's proved that `decode` refuses every slip, at any place, in the text that's printed, unless `encode` goes on to say that the search gave up.
+`encode` also looks through a code of up to 15,000 characters for places where the checksum could miss a character that's left out or added, and tries those slips. It's proved that `decode` refuses every slip, at any place, in the very text that's printed for such a code, unless `encode` goes on to say that the search gave up.
 
 **Only tested**
 - That the command line, and the CSV's columns and cells, are read correctly, and that each mark is rounded to its nearest millimetre. Every coordinate in whole millimetres is tried, and so are generated sheets that are untidy or more precise, through the command itself.
