@@ -16,6 +16,15 @@ test "a named dancer gets the nearest millimetre in every formation" with scenar
   })
 }
 
+test "named dancers whose marks are halfway between two millimetres get a known code"
+    with scenarios {
+  with_tool(() => {
+    encoded =
+      encode_rows("1,1,0.0005,0.0015\n1,2,1.0625,0.08\n1,3,2.03,0\n1,4,3,0\n", "--exact 1,2")
+    expect encoded.exit_code == 0 and encoded.stdout == "KY3SVSG0B89P1780H6S099BJH\n"
+  })
+}
+
 test "dancers are named by their numbers, and not by their places in the cast" with scenarios {
   with_tool(() => {
     rows = "1,0,0.03,0\n1,1,5.03,1\n1,999999999,2.03,7\n"
@@ -46,6 +55,17 @@ test "correcting a lead in a block with no room to spare moves only a row and a 
   with_tool(() => {
     revised = revise("3BZ1T02E9534WG02RG8RXA", rows.join(""), "--exact 1")
     expect revised.exit_code == 0 and revised.stderr.starts_with("29 marks changed for 29 dancers:")
+  })
+}
+
+test "correcting a lead in a small, tight block gets a known revision" with scenarios {
+  rows =
+    "1,1,0.03,0.03\n1,2,0.53,0.03\n1,3,1.03,0.03\n1,4,0.03,0.53\n1,5,0.53,0.53\n1,6,1.03,0.53\n"
+  with_tool(() => {
+    expect revise("NY3G7089DD09QGY42D", rows, "--exact 1") == CommandResult {
+      stdout: "00W0E1F9069CSH1BEX83N316PG0CHMCSZ7N\n",
+      stderr: "4 marks changed for 4 dancers: 35 characters, 1 text message\n",
+    }
   })
 }
 

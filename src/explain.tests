@@ -102,6 +102,23 @@ test "a new formation or dancer is explained by its place, and not as a copy" wi
   })
 }
 
+test "a revision that copies some marks and places another is explained in full" with scenarios {
+  with_tool(() => {
+    explained = run_command("explain QY3G37SC32RHZJDRPX4WDARB370 + 00E02SDB60Q1GF034S6KR")
+    expect explained.exit_code == 0
+    expect explained.stdout == """
+      formation 1
+          97 bits  1-8: stragglers
+
+      revision 1
+      dancers added: 9
+      formation 1
+          21 bits  1-8: copy of formation 1 as it was, moved by (1, 0); 9: at (1, 0)
+
+      """
+  })
+}
+
 test "a new dancer who's in a copy with the others is explained by place" with scenarios {
   sent = crowd(12, 9000)
   code = staging.checked_code([sent], Rules { tolerance: 0, spacing: 500 })

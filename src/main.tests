@@ -36,6 +36,25 @@ test "a code in blocks can be typed without quotes" with scenarios {
   })
 }
 
+test "look-alike letters, spaces and hyphens make no difference to a dancer's marks"
+    with scenarios {
+  with_tool(() => {
+    expect run_command("decode ky7h-ov4O8 3dp8jefswj --dancer 3")
+      == CommandResult { stdout: "formation,dancer,x,y\n1,3,2,0\n2,3,2,2\n" }
+  })
+}
+
+test "a sheet from a spreadsheet gets the same code as a tidy one" with scenarios {
+  saved = "Y,note,Dancer,X,FORMATION\r\n2,,4,3,2\r\n0,\"front, left\",1,0,1\r\n,,,,\r\n"
+    + "2,,1,0,2\r\n0,,3,2,1\r\n2,,3,2,2\r\n0,,2,1,1\r\n2,,2,1,2\r\n0,,4,3,1\r\n"
+  with_tool(() => {
+    expect run_command("encode - --blocks", input: saved) == CommandResult {
+      stdout: "KY7H0 V4083 DP8JE FSWJ\n",
+      stderr: "4 dancers in 2 formations: 22 characters, 1 text message\n",
+    }
+  })
+}
+
 test "the spacing is the one that was asked for" with scenarios {
   with_tool(() => {
     // The pair starts 2.518 apart, and the usual rounding leaves them 2.5 apart.
@@ -67,6 +86,8 @@ test "bad input exits with 1, and a bad command line or file with 2" with scenar
     expect run_command("decode ABCDEFGH") == refusal(1, "the code is mistyped or incomplete")
     expect run_command("encode -", input: "{duet}3,7,0,0\n")
       == refusal(1, "dancer 12 has no mark in formation 3")
+    expect encode_rows("1,1,0,0\n1,2,1,0\n2,1,0,2\n")
+      == refusal(1, "dancer 2 has no mark in formation 2")
     expect run_command("encode -", input: [0xFF]) == refusal(1, "the input isn't UTF-8 text")
     expect run_command("encode -", input: "{duet}3,7\n").exit_code == 1
     expect run_command("encode x") == refusal(2, "\"x\": no such file or folder")

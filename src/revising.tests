@@ -131,6 +131,20 @@ test "the changes are the marks that were moved, dropped or added" with scenario
   })
 }
 
+test "a revision that was sent gives its changes, and is refused a second time" with scenarios {
+  sent = "00P0XPKZFGM8C14FV10DG0864MEQ0"
+  with_tool(() => {
+    expect run_command("decode --changes", input: "{quartet} + {sent}\n") == CommandResult {
+      stdout: "{changes_header}1,0,-1,0,,\n1,2,1,0.25,1,0\n1,4,,,3,0\n2,0,-1,2,,\n2,4,,,3,2\n",
+    }
+
+    expect run_command("decode {quartet} + {sent} + {sent}") == refusal(
+      1,
+      "part 3 is for a different code: a revision may be missing, repeated or out of order",
+    )
+  })
+}
+
 test "a code alone has no changes to show" with scenarios {
   with_tool(() => {
     expect run_command("decode {quartet} --changes")
