@@ -1,5 +1,5 @@
 import ./show { Mark, Rules }
-import ./staging { checked_code, chosen, crowd, jittered, mirrored, moved, row, shuffled, turned }
+import ./staging { block, checked_code, chosen, crowd, jittered, mirrored, moved, shuffled, turned }
 
 // These crowds have pairs that only just keep their spacing, which is tested elsewhere.
 const no_spacing = Rules { tolerance: 100, spacing: 0 }
@@ -26,7 +26,7 @@ test "a quarter is mirrored into a half, and that into the whole" {
 
 test "a block is a row and its repeats" {
   (width, depth) = each((20, 10), (40, 5))
-  marks = List.filled_by(depth, at => row(width, (-9000, 1300 * at), (900, 0))).join([])
+  marks = block(width, depth, (-9000, 0), (900, 1300))
   groups = chosen([jittered(marks, each(0, 20))])
 
   // The row may run either way.

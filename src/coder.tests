@@ -36,14 +36,14 @@ test "named dancers get their very marks, in figures, copies and a crush" (
   rules = Rules { tolerance, spacing: 500, is_rounded }
   _ = checked_code(
     [marks, moved(marks, 1000, 0), turned(marks, 30.0)],
-    staging.naming(picks.map(pick => pick % 24 + 1), rules),
+    staging.with_named(picks.map(pick => pick % 24 + 1), rules),
   )
 }
 
 test "a proposal that rounds a named dancer's mark gives way to the exact code" {
   pair = row(2, (0, 0), (1030, 0))
   intended = show_of([pair])
-  expect encode(intended, staging.naming([2]), checked_code([pair]))
+  expect encode(intended, staging.with_named([2]), checked_code([pair]))
     == Encoding { code: exact_code(intended), gave_up: true }
 }
 

@@ -18,9 +18,9 @@ test "with no tolerance, only the nearest millimetre will do" {
 }
 
 test "only the nearest millimetre will do for a named dancer" {
-  expect accepts("2.0004,0", 2000, 0, staging.naming([2]))
-  expect not accepts("2.0004,0", 2001, 0, staging.naming([2]))
-  expect accepts("2.0004,0", 2100, 0, staging.naming([1]))
+  expect accepts("2.0004,0", 2000, 0, staging.with_named([2]))
+  expect not accepts("2.0004,0", 2001, 0, staging.with_named([2]))
+  expect accepts("2.0004,0", 2100, 0, staging.with_named([1]))
 }
 
 test "a pair that has its spacing keeps it, unless both have their nearest millimetre" {

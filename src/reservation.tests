@@ -1,5 +1,5 @@
 import random
-import ./staging { crowd, jittered, row, sheet_of, usual }
+import ./staging { block, crowd, jittered, row, sheet_of, usual }
 
 fn reserve(sent: [Mark], meant: List<Mark>, rules: Rules = usual) -> Reservation {
   Reservation(rules, sheet_of([meant]).rows[0], sent.map(mark => some(mark)))
@@ -18,9 +18,9 @@ test "a dancer who has to move steps round a neighbor who needn't" {
 test "a named dancer doesn't step aside, so a neighbor who's in the way has to" {
   sent = row(3, (0, 0), (600, 0))
   meant: List<Mark> = [Mark { x: 60, y: 0 }, Mark { x: 670, y: 0 }, Mark { x: 1200, y: 0 }]
-  expect movers(reserve(sent, meant, staging.naming([1]))) == [0]
+  expect movers(reserve(sent, meant, staging.with_named([1]))) == [0]
 
-  crowded = reserve(sent, meant, staging.naming([1], Rules { ..usual, spacing: 560 }))
+  crowded = reserve(sent, meant, staging.with_named([1], Rules { ..usual, spacing: 560 }))
   expect movers(crowded) == [0, 1] and crowded.marks[0] == meant[0]
 }
 
@@ -44,28 +44,24 @@ test "the reserved marks keep the rules in any crush" (seed: Int, tolerance: u8,
   expect staying.accept(rules, sheet_of([meant]), staging.show_of([sent]), given)
 }
 
-// Returns the rows of a block, one after another.
-fn block(width: Size, depth: Size, step: Int) -> List<Mark> {
-  List.filled_by(depth, at => row(width, (0, at * step), (step, 0))).join([])
-}
-
 test "whoever is named in a tight block of 20 by 10, 29 marks change at most" {
-  sent = block(20, 10, 500)
-  rules = staging.naming([each(1..=200)])
+  sent = block(20, 10, (0, 0), (500, 500))
+  rules = staging.with_named([each(1..=200)])
   expect movers(reserve(sent, staging.moved(sent, 30, 30), rules)).size <= 29
 }
 
 test "a correction in any block moves at most the lead's row and column" (seed: Int) {
   var rng = random.new(seed)
   (width, depth, spacing) = (rng.between(1, 12), rng.between(1, 8), rng.between(300, 900))
-  sent = block(width, depth, spacing + rng.below(3) * rng.below(15))
+  step = spacing + rng.below(3) * rng.below(15)
+  sent = block(width, depth, (0, 0), (step, step))
   meant = staging.moved(sent, rng.between(-70, 70), rng.between(-70, 70))
-  rules = staging.naming([rng.between(1, sent.size)], Rules { ..usual, spacing })
+  rules = staging.with_named([rng.between(1, sent.size)], Rules { ..usual, spacing })
   expect movers(reserve(sent, meant, rules)).size <= width + depth - 1
 }
 
 test "two leads whose row and column cross move only their own rows and columns" {
-  sent = block(20, 10, 500)
-  rules = staging.naming(each([6, 61], [61, 106], [17, 88]))
+  sent = block(20, 10, (0, 0), (500, 500))
+  rules = staging.with_named(each([6, 61], [61, 106], [17, 88]))
   expect movers(reserve(sent, staging.moved(sent, 30, 30), rules)).size <= 2 * 29
 }

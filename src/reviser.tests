@@ -24,7 +24,7 @@ test "a crush can be revised for named dancers" (
   picks: List<u8>,
 ) {
   sent = crowd(20, 1200, seed)
-  rules = staging.naming(picks.map(pick => pick % 20 + 1), Rules { tolerance, spacing: 500 })
+  rules = staging.with_named(picks.map(pick => pick % 20 + 1), Rules { tolerance, spacing: 500 })
   _ = checked_revision([sent], [jittered(sent, reach, seed +% 1)], rules)
 }
 

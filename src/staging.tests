@@ -7,7 +7,7 @@ import ./show { Mark, Rules, Show }
 
 pub const usual = Rules { tolerance: 100, spacing: 500 }
 
-pub fn naming(dancers: [show.Number], rules: Rules = usual) -> Rules {
+pub fn with_named(dancers: [show.Number], rules: Rules = usual) -> Rules {
   Rules { ..rules, named: Set.of(dancers) }
 }
 
@@ -38,6 +38,11 @@ pub fn mark_at(x: F64, y: F64) -> Mark {
 
 pub fn row(count: Size, first: (Int, Int), step: (Int, Int)) -> List<Mark> {
   List.filled_by(count, at => Mark { x: first.0 + at * step.0, y: first.1 + at * step.1 })
+}
+
+// Returns a block's rows, one after another. `step` is the gap along a row and between the rows.
+pub fn block(width: Size, depth: Size, first: (Int, Int), step: (Int, Int)) -> List<Mark> {
+  List.filled_by(depth, at => row(width, (first.0, first.1 + at * step.1), (step.0, 0))).join([])
 }
 
 // Returns an arc about the origin. The angles are in degrees.

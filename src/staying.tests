@@ -27,7 +27,7 @@ test "a mark that's put back makes room for the next, whichever way they're numb
 
 test "an exact revision corrects a named dancer, and leaves the rest" {
   (held, written) = (show_of([along_x([0, 1000])]), sheet_of([along_x([50, 1050])]))
-  expect revise_exactly(staging.naming([2]), written, held).marks == [along_x([0, 1050])]
+  expect revise_exactly(staging.with_named([2]), written, held).marks == [along_x([0, 1050])]
 }
 
 test "a needless move isn't accepted, though it keeps the other rules" {
