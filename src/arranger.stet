@@ -7,24 +7,24 @@ import ./copy_search { Likeness }
 import ./draft { Draft, Goal }
 import ./format
 import ./geometry
-import ./offers { Lead, Offer }
+import ./offers { Pattern, Offer }
 import ./plan { Group, Original }
 import ./show { Dancer }
 
 const trials_per_round = 4
 
 // Places everyone whom the starting draft has left waiting.
-pub fn arrange(start: Draft, goal: Goal, take leads: List<Lead>) -> Draft {
-  var untried = List<Likeness>(), others = List<Lead>()
-  for lead in take leads {
-    if lead is :likeness(likeness) and likeness.back == 0 {
+pub fn arrange(start: Draft, goal: Goal, take patterns: List<Pattern>) -> Draft {
+  var untried = List<Likeness>(), others = List<Pattern>()
+  for pattern in take patterns {
+    if pattern is :likeness(likeness) and likeness.back == 0 {
       untried.push(likeness)
     } else {
-      others.push(lead)
+      others.push(pattern)
     }
   }
 
-  var opening = cores.map(others, lead => offers.make(lead, goal, start)).join([])
+  var opening = cores.map(others, pattern => offers.make(pattern, goal, start)).join([])
   opening.retain(offer => offer.saving(goal) > 0)
 
   var kept = List<Likeness>(), held = Set<Dancer>()

@@ -45,7 +45,7 @@ fn place_by(priority: Priority, take current: Draft, goal: Goal, opening: [Offer
   var best = copy current, fewest_bits = current.bits_with_stragglers(goal)
   while bids.pop(is_worth_more) is some(bid) and bid.worth > 0.0 {
     if bid.made_after != current.groups.size {
-      for offer in offers.make(bid.offer.lead, goal, current) {
+      for offer in offers.make(bid.offer.pattern, goal, current) {
         bids.push(priority.bid(offer, goal, current.groups.size), is_worth_more)
       }
 

@@ -6,7 +6,7 @@ import ./draft { Goal }
 import ./format
 import ./layout { Layout }
 import ./naming
-import ./offers { Lead }
+import ./offers { Pattern }
 import ./plan { Group, Plan }
 import ./revision { Revision }
 import ./sheet { Sheet }
@@ -155,10 +155,10 @@ fn describe(intended: Show, variants: [Rules]) -> List<Plan> {
   var earlier = variants.map(_ => List<List<Mark>>())
   for first in 0..layouts.size by formations_at_once {
     end = min(first + formations_at_once, layouts.size)
-    for offset, leads in find_leads(layouts[..end], first, draft.slack(variants[0])) {
+    for offset, patterns in find_patterns(layouts[..end], first, draft.slack(variants[0])) {
       for at, rules in variants {
         goal = Goal(rules, intended.dancers, intended.marks[first + offset], earlier[at])
-        chosen = naming.arrange(goal, leads)
+        chosen = naming.arrange(goal, patterns)
         plans[at].groups.push(chosen.groups)
         earlier[at].push(chosen.marks())
       }
@@ -183,11 +183,11 @@ fn mend(ordinary: Plan, intended: Show, rules: Rules) -> Plan {
   Plan { ..ordinary, groups }
 }
 
-// That's enough to keep the cores busy, without holding all of a long show's leads in memory.
+// That's enough to keep the cores busy, without holding all of a long show's patterns in memory.
 const formations_at_once = 8
 
 // Returns the patterns in each of the layouts from `first` on.
-fn find_leads(layouts: [Layout], first: Size, slack: F64) -> List<List<Lead>> {
+fn find_patterns(layouts: [Layout], first: Size, slack: F64) -> List<List<Pattern>> {
   // Each formation is two jobs, so that even a show of one has the use of two cores.
   found = cores.map(List.filled_by(2 * (layouts.size - first), job => job), job => {
     last = first + job / 2
@@ -201,12 +201,12 @@ fn find_leads(layouts: [Layout], first: Size, slack: F64) -> List<List<Lead>> {
   found.chunks(2).map(jobs => jobs.join([]))
 }
 
-fn find_chains(floor: Layout, slack: F64) -> List<Lead> {
-  curve_search.find_chains(floor, slack).map(chain => Lead.chain(chain))
+fn find_chains(floor: Layout, slack: F64) -> List<Pattern> {
+  curve_search.find_chains(floor, slack).map(chain => Pattern.chain(chain))
 }
 
 // Returns the copies in the last of the layouts.
-fn find_likenesses(layouts: [Layout], slack: F64) -> List<Lead> {
+fn find_likenesses(layouts: [Layout], slack: F64) -> List<Pattern> {
   last = layouts.size - 1
   likenesses = List.filled_by(
     layouts.size,
@@ -217,5 +217,5 @@ fn find_likenesses(layouts: [Layout], slack: F64) -> List<Lead> {
       slack,
     }.likenesses(),
   )
-  likenesses.join([]).map(likeness => Lead.likeness(likeness))
+  likenesses.join([]).map(likeness => Pattern.likeness(likeness))
 }

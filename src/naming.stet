@@ -4,25 +4,25 @@
 import ./arranger
 import ./draft { Draft, Goal }
 import ./geometry { Arc, Curve, Gap, Point, Row, full_turn }
-import ./offers { Lead }
+import ./offers { Pattern }
 import ./plan { Group, Original, Shape }
 import ./show { Dancer, Mark }
 import ./vector
 
-pub fn arrange(goal: Goal, take leads: List<Lead>) -> Draft {
+pub fn arrange(goal: Goal, take patterns: List<Pattern>) -> Draft {
   blank = Draft(goal)
   named = blank.ready().filter(dancer => goal.is_named[dancer])
-  if named.is_empty() { return arranger.arrange(blank, goal, leads) }
+  if named.is_empty() { return arranger.arrange(blank, goal, patterns) }
 
-  ordinary = arranger.arrange(blank, goal.without_names(), leads)
+  ordinary = arranger.arrange(blank, goal.without_names(), patterns)
   if named.all(dancer => ordinary.placed[dancer] == goal.intended[dancer]) { return ordinary }
 
   // Once the named dancers are placed, the rosters of the others close up over them.
   var named_first = copy blank
   add_listed(edit named_first, goal, named, goal.intended)
   drafts: List<Draft> = [
-    arranger.arrange(blank, goal, leads),
-    arranger.arrange(named_first, goal, leads),
+    arranger.arrange(blank, goal, patterns),
+    arranger.arrange(named_first, goal, patterns),
     mend(ordinary.groups, ordinary.marks(), goal),
   ]
 

@@ -10,12 +10,12 @@ import ./revision
 import ./show { Dancer }
 import ./vector
 
-// A lead is only a suggestion, and may overlap others.
+// A pattern is only a suggestion, and may overlap others.
 // In a shift, which only a revision has, the dancers all move the same way from their sent marks.
-pub type Lead = chain(List<Dancer>) | likeness(Likeness) | shift(List<Dancer>)
+pub type Pattern = chain(List<Dancer>) | likeness(Likeness) | shift(List<Dancer>)
 
-// `lead` is the part of the original lead that this group describes.
-pub data Offer { lead: Lead, group: Group, bits: Int }
+// `pattern` is the part of the one that was found which this group describes.
+pub data Offer { pattern: Pattern, group: Group, bits: Int }
 
 // Returns about how many more bits the members would take as stragglers.
 pub fn Offer.saving(self, goal: Goal) -> Int {
@@ -24,9 +24,9 @@ pub fn Offer.saving(self, goal: Goal) -> Int {
 
 pub const min_members = 3
 
-// Returns what can be made of a lead from the dancers who are ready.
-pub fn make(lead: Lead, goal: Goal, current: Draft) -> List<Offer> {
-  match lead {
+// Returns what can be made of a pattern from the dancers who are ready.
+pub fn make(pattern: Pattern, goal: Goal, current: Draft) -> List<Offer> {
+  match pattern {
     :chain(chain) => from_chain(chain, goal, current)
     :likeness(likeness) => from_likeness(likeness, goal, current)
     :shift(members) => from_shift(members, goal, current)
@@ -38,7 +38,7 @@ fn from_chain(chain: [Dancer], goal: Goal, current: Draft) -> List<Offer> {
   var made = List<Offer>(), pieces = cut(chain, dancer => not current.is_ready(dancer))
   while pieces.pop() is some(members) {
     match cheapest_curve(members, goal, current) {
-      :accepted(group, bits) => made.push(Offer { lead: :chain(members), group, bits })
+      :accepted(group, bits) => made.push(Offer { pattern: :chain(members), group, bits })
       :rejected([]) => {}
       :rejected(misfits) => {
         at_fault = Set.of(misfits)
@@ -64,7 +64,7 @@ fn from_likeness(take likeness: Likeness, goal: Goal, current: Draft) -> List<Of
   likeness.pairs.retain(pair => current.is_ready(pair.member))
   while likeness.pairs.size >= min_members {
     match cheapest_copy(likeness, goal, current) {
-      :accepted(group, bits) => return [Offer { lead: :likeness(likeness), group, bits }]
+      :accepted(group, bits) => return [Offer { pattern: :likeness(likeness), group, bits }]
       :rejected([]) => break
       :rejected(misfits) => {
         at_fault = Set.of(misfits)
@@ -81,7 +81,7 @@ fn from_shift(take members: List<Dancer>, goal: Goal, current: Draft) -> List<Of
   members.retain(member => current.is_ready(member))
   loop {
     match cheapest_shift(members, goal, current) {
-      :accepted(group, bits) => return [Offer { lead: :shift(members), group, bits }]
+      :accepted(group, bits) => return [Offer { pattern: :shift(members), group, bits }]
       :rejected([]) => return []
       :rejected(misfits) => {
         at_fault = Set.of(misfits)

@@ -6,7 +6,7 @@ import ./curve_search
 import ./draft { Draft, Goal }
 import ./layout { Layout }
 import ./naming
-import ./offers { Lead }
+import ./offers { Pattern }
 import ./plan { Group, Plan }
 import ./reservation { Reservation }
 import ./revision
@@ -68,15 +68,20 @@ const max_nudges = 8
 
 fn describe(goal: Goal) -> Draft {
   movers = Draft(goal).ready()
-  leads: List<Lead> = if movers.size < offers.min_members { [] } else { find_leads(goal, movers) }
-  arranged = naming.arrange(goal, leads)
+  patterns: List<Pattern> = if movers.size < offers.min_members {
+    []
+  } else {
+    find_patterns(goal, movers)
+  }
+
+  arranged = naming.arrange(goal, patterns)
   if movers.size > max_nudges { return arranged }
   nudged = one_by_one(goal)
   if nudged.bits < arranged.bits { nudged } else { arranged }
 }
 
 // Patterns are found in the whole formation, since those who move may copy those who stay.
-fn find_leads(goal: Goal, movers: [Dancer]) -> List<Lead> {
+fn find_patterns(goal: Goal, movers: [Dancer]) -> List<Pattern> {
   floor = Layout(goal.intended)
   backs = List.filled_by(goal.earlier.size + 1, back => back)
   var likenesses = cores.map(backs, back => find_likenesses(goal, floor, back)).join([])
@@ -87,9 +92,9 @@ fn find_leads(goal: Goal, movers: [Dancer]) -> List<Lead> {
 
   moves = Set.of(movers)
   for edit likeness in likenesses { likeness.pairs.retain(pair => moves.has(pair.member)) }
-  curve_search.find_chains(floor, goal.slack()).map(chain => Lead.chain(chain))
-    + likenesses.map(likeness => Lead.likeness(likeness))
-    + likenesses.filter(may_be_a_shift).map(likeness => Lead.shift(likeness.members()))
+  curve_search.find_chains(floor, goal.slack()).map(chain => Pattern.chain(chain))
+    + likenesses.map(likeness => Pattern.likeness(likeness))
+    + likenesses.filter(may_be_a_shift).map(likeness => Pattern.shift(likeness.members()))
 }
 
 fn may_be_a_shift(likeness: Likeness) -> Bool {
