@@ -26,6 +26,10 @@ pub data Arc { center: Point, radius: Radius, start: Bearing, sweep: Sweep }
 
 pub type Curve = row(Row) | arc(Arc)
 
+pub fn row_between(a: Mark, b: Mark) -> Row {
+  Row { first: Point { x: a.x, y: a.y }, span: Point { x: b.x - a.x, y: b.y - a.y } }
+}
+
 // Returns the mark that's `passed` of `total` along the curve, or none if that's off the floor.
 pub fn Curve.mark(self, passed: GapTotal, total: GapTotal) -> Mark? {
   require total > 0

@@ -3,11 +3,11 @@
 // that is always short, so three are tried.
 import ./arranger
 import ./draft { Draft, Goal }
-import ./geometry { Arc, Curve, Gap, Point, Row, full_turn }
+import ./geometry { row_between }
 import ./offers { Pattern }
-import ./plan { Group, Original, Shape }
+import ./plan { Group, Original }
 import ./show { Dancer, Mark }
-import ./vector
+import ./trimming
 
 pub fn arrange(goal: Goal, take patterns: List<Pattern>) -> Draft {
   blank = Draft(goal)
@@ -97,7 +97,7 @@ fn with_parts(
 ) -> Draft {
   for positions in parts {
     var left = copy positions
-    while part_of(group, left) is some(part) {
+    while trimming.part_of(group, left) is some(part) {
       misfits = Set.of(current.misfits(goal, part))
       if misfits.is_empty() {
         current.add(goal, part)
@@ -110,48 +110,6 @@ fn with_parts(
 
   add_listed(edit current, goal, group.members, marks)
   current
-}
-
-// Returns a group that gives the same marks to just the members at these positions.
-fn part_of(group: Group, positions: [Size]) -> Group? {
-  if positions.is_empty() { return none }
-  if positions.size == group.members.size { return group }
-  shape: Shape = match group.shape {
-    :stragglers(marks) => :stragglers(positions.map(at => marks[at]))
-    :along(curve, gaps) => try part_along(curve, gaps, positions)
-    :copied(original) =>
-      :copied(Original { ..original, sources: positions.map(at => original.sources[at]) })
-  }
-
-  Group { members: positions.map(at => group.members[at]), shape }
-}
-
-// The marks may be rounded differently if the curve loses an end. On a ring, the positions may go
-// past the last and on from the first.
-fn part_along(curve: Curve, gaps: [Gap], positions: [Size]) -> Shape? {
-  if positions.size < 2 { return none }
-  var all_stops: List<Int> = [0]
-  for at, gap in gaps { all_stops.push(all_stops[at] + gap) }
-  total = all_stops[gaps.size]
-  stops = positions.map(at => all_stops[at] + if at < positions[0] { total + 1 } else { 0 })
-  var part_gaps = List<Gap>()
-  for at in 1..stops.size { part_gaps.push(try Gap.of(stops[at] - stops[at - 1])) }
-
-  (from, to) = (stops[0], stops[stops.size - 1])
-  match curve {
-    :row(_) =>
-      :along(:row(row_between(try curve.mark(from, total), try curve.mark(to, total))), part_gaps)
-    :arc(arc) => {
-      step = F64(arc.sweep) / F64(if arc.is_ring() { total + 1 } else { total })
-      start = (arc.start + try vector.round_to(step * F64(from), 1)).floor_mod(full_turn)
-      sweep = try vector.round_to(step * F64(to - from), 1)
-      :along(:arc(Arc { ..arc, start, sweep }), part_gaps)
-    }
-  }
-}
-
-fn row_between(a: Mark, b: Mark) -> Row {
-  Row { first: Point { x: a.x, y: a.y }, span: Point { x: b.x - a.x, y: b.y - a.y } }
 }
 
 // Lists this formation's marks for those of the dancers who aren't placed yet. Any two marks are
