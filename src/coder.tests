@@ -121,11 +121,6 @@ test "a proposal that lets a slip through is given up, even if it's the exact co
     == Encoding { code: exact_code(intended), gave_up: true }
 }
 
-test "every wording of a plan reads back as that plan" (seed: Int, wording: format.Wording) {
-  planned = describe(show_of([crowd(9, 5000, seed), crowd(9, 5000)]), [staging.usual])[0]
-  expect format.read(format.write(planned, wording)) == planned
-}
-
 test "a proposed revision that's missing, damaged or unfair gives way to an exact one" {
   sent = row(2, (0, 0), (1000, 0))
   (held, written) = (show_of([sent]), staging.sheet_of([row(2, (50, 0), (2000, 0))]))

@@ -13,6 +13,7 @@ import ./reviser
 import ./sheet { Metres, Sheet }
 import ./show { Number, Rules, Show }
 import ./typing
+import ./composer
 
 // Compresses dancers' floor marks into a code that's short enough to send as a text message.
 data Options { command: Command }
@@ -144,7 +145,7 @@ fn run_encode(file: cli.FileOrDash, options: Encode) {
   Sheet { routine: intended, is_rounded, .. } = sheet.parse(csv)
   rules = Rules { ..options.rules(), is_rounded }
   check_named(rules, intended.dancers)
-  proposed = attempt(search_time(intended), () => coder.propose(intended, rules))
+  proposed = attempt(search_time(intended), () => composer.propose(intended, rules))
   Encoding { code, gave_up } = coder.encode(intended, rules, proposed)
   spec unblocked = code
   text = if options.blocks { typing.in_blocks(code) } else { code }

@@ -1,6 +1,7 @@
 // Helpers that stage formations and judge their codes.
 import random
 import ./coder
+import ./composer
 import ./reviser
 import ./sheet
 import ./show { Mark, Rules, Show }
@@ -87,7 +88,7 @@ fn distance(a: Mark, b: Mark) -> F64 { (F64(a.x - b.x).powi(2) + F64(a.y - b.y).
 // It has to be the search's own code, or the exact one would hide the search's bugs.
 pub fn checked_code(formations: List<List<Mark>>, rules: Rules = usual) -> Text {
   intended = show_of(formations)
-  code = coder.propose(intended, rules)
+  code = composer.propose(intended, rules)
   expect coder.encode(intended, rules, code) == coder.Encoding { code, gave_up: false }
   expect_rules_kept(formations, coder.decode(code), rules)
   code
