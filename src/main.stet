@@ -5,6 +5,7 @@ import system
 import tasks
 import ./changes
 import ./coder { Encoding }
+import ./composer
 import ./explain
 import ./history { History }
 import ./precise
@@ -13,7 +14,6 @@ import ./reviser
 import ./sheet { Metres, Sheet }
 import ./show { Number, Rules, Show }
 import ./typing
-import ./composer
 
 // Compresses dancers' floor marks into a code that's short enough to send as a text message.
 data Options { command: Command }

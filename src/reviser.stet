@@ -7,84 +7,60 @@ import ./draft { Draft, Goal }
 import ./layout { Layout }
 import ./naming
 import ./offers { Pattern }
-import ./plan { Group, Plan }
+import ./planner { Attempt, Formation, Planner }
 import ./reservation { Reservation }
 import ./revision
-import ./sheet { Sheet }
-import ./show { Dancer, Mark, Rules, Show }
+import ./sheet { Row, Sheet }
+import ./show { Dancer, Mark, Number, Rules, Show }
 import ./typing
 
 pub fn propose(written: Sheet, asked: Rules, held: Show) -> Text {
   proved require show.is_valid(held)
 
   rules = Rules { ..asked, is_rounded: written.is_rounded }
-  fitted =
-    revision.write_patch(held, patch(written, rules, held, (_, goal) => describe(goal)).planned)
-  if rules.named.is_empty() { return typing.spell(fitted) }
-
-  // As for a code, it may be shorter to search without names, and mend every formation afterwards.
-  ordinary = patch(written, rules.without_names(), held, (_, goal) => describe(goal))
-  mending = patch(
-    written,
-    rules,
-    held,
-    (f, goal) => naming.mend(ordinary.planned.groups[f], ordinary.marks[f], goal),
-  )
-  mended = revision.write_patch(held, mending.planned)
-  typing.spell(if mended.size < fitted.size { mended } else { fitted })
-}
-
-// `marks` has each formation as the plan leaves it.
-data Patch { planned: Plan, marks: List<List<Mark>> }
-
-// `place` is called for each formation in which someone needs a new mark.
-fn patch(written: Sheet, rules: Rules, held: Show, place: fn(Size, Goal) -> Draft) -> Patch {
-  proved require show.is_valid(held)
-
-  Show { dancers, formations, marks: intended } = written.routine
-  var groups = List<List<Group>>(), earlier = revision.sent_originals(held, dancers)
+  Show { dancers, formations, marks } = written.routine
+  var planning = Planner(written.routine, rules, originals: revision.sent_originals(held, dancers))
   for f, formation in formations {
     sent = held.marks_for(formation, dancers)
-    earlier.push(revision.as_original(sent))
-    reserved = Reservation(rules, written.rows[f], sent)
-    if reserved.kept.all(mark => mark is not none) {
-      groups.push([])
-      continue
-    }
-
-    chosen = place(f, Goal(rules, dancers, intended[f], earlier, reserved))
-    groups.push(chosen.groups)
-    earlier[earlier.size - 1] = chosen.marks()
+    planning.add(Revised { dancers, intended: marks[f], meant: written.rows[f], sent })
   }
 
-  Patch {
-    planned: Plan { dancers, formations, groups },
-    marks: earlier.split_off(held.formations.size),
-  }
+  typing.spell(planning.shortest(planned => revision.write_patch(held, planned)).symbols)
 }
+
+// A formation of a revision. Its groups place only those who can't keep their sent marks.
+data Revised { dancers: [Number], intended: [Mark], meant: [Row], sent: [Mark?] }
 
 // More marks than this are nearly always shorter if they're listed together.
 const max_nudges = 8
 
-fn describe(goal: Goal) -> Draft {
-  movers = Draft(goal).ready()
-  patterns: List<Pattern> = if movers.size < offers.min_members {
-    []
-  } else {
-    find_patterns(goal, movers)
+Revised is Formation {
+  fn arrange(self, goal: Goal) -> Draft {
+    movers = Draft(goal).ready()
+    arranged = naming.arrange(goal, patterns_for(movers, goal))
+    if movers.size > max_nudges { return arranged }
+    nudged = one_by_one(goal)
+    if nudged.bits < arranged.bits { nudged } else { arranged }
   }
 
-  arranged = naming.arrange(goal, patterns)
-  if movers.size > max_nudges { return arranged }
-  nudged = one_by_one(goal)
-  if nudged.bits < arranged.bits { nudged } else { arranged }
+  fn add_to(self, edit attempt: Attempt, choose: fn(Goal) -> Draft) {
+    // The formation may copy itself as it was sent. Later ones copy it as it's revised.
+    attempt.earlier.push(revision.as_original(@sent))
+    reserved = Reservation(attempt.rules, @meant, @sent)
+    if reserved.kept.all(mark => mark is not none) { return attempt.groups.push([]) }
+
+    chosen = choose(Goal(attempt.rules, @dancers, @intended, attempt.earlier, reserved))
+    attempt.groups.push(chosen.groups)
+    attempt.earlier[attempt.earlier.size - 1] = chosen.marks()
+  }
 }
 
 // Patterns are found in the whole formation, since those who move may copy those who stay.
-fn find_patterns(goal: Goal, movers: [Dancer]) -> List<Pattern> {
+fn patterns_for(movers: [Dancer], goal: Goal) -> List<Pattern> {
+  if movers.size < offers.min_members { return [] }
   floor = Layout(goal.intended)
   backs = List.filled_by(goal.earlier.size + 1, back => back)
-  var likenesses = cores.map(backs, back => find_likenesses(goal, floor, back)).join([])
+  var likenesses = cores.map(backs, back => likenesses_from(back, goal, floor)).join([])
 
   // Those who move may all go the same way, though no two of them are neighbors.
   pairs = movers.map(mover => Pair { member: mover, source: mover })
@@ -103,7 +79,8 @@ fn may_be_a_shift(likeness: Likeness) -> Bool {
     and likeness.members() == likeness.sources()
 }
 
-fn find_likenesses(goal: Goal, floor: Layout, back: Size) -> List<Likeness> {
+// Returns the floor's copies of the marks that are `back` formations before it.
+fn likenesses_from(back: Size, goal: Goal, floor: Layout) -> List<Likeness> {
   if back == 0 {
     return Search { target: floor, source: floor, back, slack: goal.slack() }.likenesses()
   }
