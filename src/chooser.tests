@@ -35,7 +35,7 @@ test "a row that would crowd a bystander is rejected, though it's within toleran
   expect chosen([marks], Rules { ..usual, spacing: 400 }) == ["row 41", "stragglers 1"]
   expect not chosen([marks]).has("row 41")
 
-  goal = Goal(usual, staging.show_of([marks]).dancers, marks, [])
+  goal = Goal(staging.allowance_for(usual), staging.show_of([marks]).dancers, marks, [])
   whole_row = offers.make(:chain(show.everyone(41)), goal, Draft(goal))
   groups = place_ready(Draft(goal), goal, whole_row).groups
   expect groups[..2].map(group => "{group.shape.title()} {group.members.size}")
@@ -51,7 +51,7 @@ test "couples round a ring stay a figure, however they're numbered" {
   (inner, outer) = (arc(16, radius, start, 22.5), arc(16, radius + 400.0, start, 22.5))
   by_couple = List.filled_by(32, at => if at % 2 == 0 { inner[at / 2] } else { outer[at / 2] })
   marks = moved(each(inner + outer, by_couple), each(0, 1234), 0)
-  expect checked_code([marks], Rules { ..usual, is_rounded: each(false, true) }).size <= 35
+  expect checked_code([marks], is_rounded: each(false, true)).size <= 35
 }
 
 test "a slanted row that's closer than the spacing stays a row" {

@@ -3,6 +3,7 @@
 import ./format
 import ./plan { Plan }
 import ./revision { Revision }
+import ./rounded { Allowance }
 import ./sheet { Sheet }
 import ./show { Rules, Show }
 import ./slips
@@ -13,11 +14,11 @@ import ./typing
 pub data Encoding { code: Text, gave_up: Bool }
 
 // Returns the proposed code if it keeps the rules and catches slips, and otherwise the exact one.
-pub fn encode(intended: Show, rules: Rules, proposed: Text?) -> Encoding {
+pub fn encode(intended: Show, allowance: Allowance, proposed: Text?) -> Encoding {
   proved require show.is_valid(intended)
   claim never panics
   claim terminates
-  claim show.keeps_show(rules, intended, decode(result.code))
+  claim rounded.keeps_show(allowance, intended, decode(result.code))
   claim if result.gave_up {
     decode(result.code) == intended
   } else {
@@ -26,27 +27,27 @@ pub fn encode(intended: Show, rules: Rules, proposed: Text?) -> Encoding {
 
   claim if proposed is some(code)
       and decode(code) returns given
-      and show.keeps_show(rules, intended, given)
+      and rounded.keeps_show(allowance, intended, given)
       and slips.is_safe(typing.symbols_in(code)) {
     result.code == code and not result.gave_up
   }
 
-  if proposed is some(code) and keeps_rules(code, intended, rules) and slips.are_caught(code) {
+  if proposed is some(code) and keeps_rules(code, intended, allowance) and slips.are_caught(code) {
     return Encoding { code, gave_up: false }
   }
 
   exact = exact_code(intended)
 
   // It's proved that this passes. Checking it anyway also guards against a fault in the toolchain.
-  proof show.a_show_keeps_itself(rules, intended)
-  if not keeps_rules(exact, intended, rules) { panic("the exact code keeps any rules") }
+  proof rounded.a_show_keeps_itself(allowance, intended)
+  if not keeps_rules(exact, intended, allowance) { panic("the exact code keeps any rules") }
   Encoding { code: exact, gave_up: true }
 }
 
 // What's checked is the text itself, read as a dancer would read it.
-fn keeps_rules(code: Str, intended: Show, rules: Rules) -> Bool {
+fn keeps_rules(code: Str, intended: Show, allowance: Allowance) -> Bool {
   given = decode(code) catch _ { return false }
-  rules.accept(intended, given)
+  allowance.accept(intended, given)
 }
 
 // Every valid show has this code, though it's a long one.

@@ -1,23 +1,28 @@
 import ./bits
 import ./show { Mark }
-import ./staging { arc, checked_code, crowd, mirrored, moved, row, show_of, turned }
+import ./staging { allowance_for, arc, checked_code, crowd, mirrored, moved, row, show_of, turned }
 
-test "any marks get a code that keeps any rules" (first: Mark, more: List<Mark>, rules: Rules) {
+test "any marks get a code that keeps any rules" (
+  first: Mark,
+  more: List<Mark>,
+  rules: Rules,
+  is_rounded: Bool,
+) {
   marks: List<Mark> = [first] + more
-  _ = checked_code([marks, marks.reversed()], rules)
+  _ = checked_code([marks, marks.reversed()], rules, is_rounded)
 }
 
 test "a crush gets a code" (seed: Int, tolerance: u8, spacing: u8, is_rounded: Bool) {
-  _ = checked_code([crowd(30, 400, seed)], Rules { tolerance, spacing, is_rounded })
+  _ = checked_code([crowd(30, 400, seed)], Rules { tolerance, spacing }, is_rounded)
 }
 
 test "dancers who are rounded to one mark get a code, however small the spacing" {
   marks = row(3, (123, 0), (each(0, 1), 0)) + row(2, (123, 0), (0, 11))
-  _ = checked_code([marks], Rules {
-    tolerance: 100,
-    spacing: each(0..14),
+  _ = checked_code(
+    [marks],
+    Rules { tolerance: 100, spacing: each(0..14) },
     is_rounded: each(false, true),
-  })
+  )
 }
 
 test "with no tolerance, every mark comes back exactly" {
@@ -33,17 +38,18 @@ test "named dancers get their very marks, in figures, copies and a crush" (
 ) {
   side = row(8, (300, 0), (505, 20)) + crowd(4, 600, seed)
   marks = staging.jittered(side + mirrored(side), 20, seed)
-  rules = Rules { tolerance, spacing: 500, is_rounded }
+  rules = Rules { tolerance, spacing: 500 }
   _ = checked_code(
     [marks, moved(marks, 1000, 0), turned(marks, 30.0)],
     staging.with_named(picks.map(pick => pick % 24 + 1), rules),
+    is_rounded,
   )
 }
 
 test "a proposal that rounds a named dancer's mark gives way to the exact code" {
   pair = row(2, (0, 0), (1030, 0))
   intended = show_of([pair])
-  expect encode(intended, staging.with_named([2]), checked_code([pair]))
+  expect encode(intended, allowance_for(staging.with_named([2])), checked_code([pair]))
     == Encoding { code: exact_code(intended), gave_up: true }
 }
 
@@ -107,7 +113,7 @@ test "a proposal that's missing, damaged or breaks a rule gives way to the exact
     exact_code(Show { ..intended, dancers: [1, 3] }),
   )
 
-  expect encode(intended, staging.usual, proposed)
+  expect encode(intended, allowance_for(staging.usual), proposed)
     == Encoding { code: exact_code(intended), gave_up: true }
 }
 
@@ -117,7 +123,7 @@ test "a proposal that lets a slip through is given up, even if it's the exact co
 
   code = each("JY3GG96NX569DF9N70FZ2M", exact)
   intended = decode(code)
-  expect encode(intended, staging.usual, code)
+  expect encode(intended, allowance_for(staging.usual), code)
     == Encoding { code: exact_code(intended), gave_up: true }
 }
 

@@ -9,21 +9,24 @@ import ./layout { Layout }
 import ./naming
 import ./offers { Pattern }
 import ./planner { Attempt, Formation, Planner, Written }
-import ./show { Mark, Number, Rules, Show }
+import ./rounded { Allowance }
+import ./show { Mark, Number, Show }
 import ./slips
 import ./typing
 
-pub fn propose(intended: Show, rules: Rules) -> Text { word(find_plan(intended, rules)) }
+pub fn propose(intended: Show, allowance: Allowance) -> Text {
+  word(find_plan(intended, allowance))
+}
 
 // That's enough to keep the cores busy, without holding all of a long show's patterns in memory.
 const formations_at_once = 8
 
-fn find_plan(intended: Show, rules: Rules) -> Written {
+fn find_plan(intended: Show, allowance: Allowance) -> Written {
   layouts = cores.map(intended.marks, marks => Layout(marks))
-  var planning = Planner(intended, rules, originals: [])
+  var planning = Planner(intended, allowance, originals: [])
   for first in 0..layouts.size by formations_at_once {
     end = min(first + formations_at_once, layouts.size)
-    for offset, patterns in patterns_from(first, layouts[..end], draft.slack(rules)) {
+    for offset, patterns in patterns_from(first, layouts[..end], draft.slack(allowance.rules)) {
       planning.add(Fresh {
         dancers: intended.dancers,
         intended: intended.marks[first + offset],
@@ -52,7 +55,7 @@ Fresh is Formation {
   fn arrange(self, goal: Goal) -> Draft { naming.arrange(goal, @patterns) }
 
   fn add_to(self, edit attempt: Attempt, choose: fn(Goal) -> Draft) {
-    chosen = choose(Goal(attempt.rules, @dancers, @intended, attempt.earlier))
+    chosen = choose(Goal(attempt.allowance, @dancers, @intended, attempt.earlier))
     attempt.groups.push(chosen.groups)
     attempt.earlier.push(chosen.marks())
   }

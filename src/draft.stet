@@ -7,11 +7,12 @@ import ./format { Grid }
 import ./plan { Group }
 import ./precise
 import ./reservation { Reservation }
+import ./rounded { Allowance }
 import ./show { Dancer, Mark, Number, Rules }
 
 // What a formation should look like.
 pub type Goal {
-  pub readonly rules: Rules,
+  pub readonly allowance: Allowance,
   pub readonly intended: [Mark],
 
   // These are the marks as they'll be decoded, so that errors can't build up from copy to copy.
@@ -31,27 +32,29 @@ pub type Goal {
 }
 
 pub fn Goal.new(
-  rules: Rules,
+  allowance: Allowance,
   dancers: [Number],
   intended: [Mark],
   earlier: [List<Mark>],
   take reservation: Reservation? = none,
 ) -> Goal {
+  rules = allowance.rules
+
   // A revision's tolerance is measured from the marks before they were rounded.
   reach = rules.spacing + 2 * rules.tolerance + if reservation is none { 0 } else { 2 }
   cast = show.everyone(intended.size)
   at_risk = cast.map(dancer => Frozen.of(cast.filter(other => {
     intended[dancer].squared_distance(intended[other]) < reach * reach
       and other != dancer
-      and rules.constrains(intended[dancer], intended[other])
+      and allowance.constrains(intended[dancer], intended[other])
   })))
 
-  grid = straggler_grid(rules)
+  grid = straggler_grid(allowance)
   points =
     (extent(intended, mark => mark.x) / grid + 1) * (extent(intended, mark => mark.y) / grid + 1)
   is_named = dancers.map(number => rules.named.has(number))
   Goal {
-    rules,
+    allowance,
     intended,
     earlier,
     bits_per_straggler: points.bit_width(),
@@ -62,7 +65,11 @@ pub fn Goal.new(
 }
 
 pub fn Goal.without_names(self) -> Goal {
-  Goal { ..self, rules: @rules.without_names(), is_named: List.filled(@intended.size, false) }
+  Goal {
+    ..self,
+    allowance: @allowance.without_names(),
+    is_named: List.filled(@intended.size, false),
+  }
 }
 
 fn extent(marks: [Mark], coordinate: fn(Mark) -> Int) -> Int {
@@ -73,7 +80,7 @@ fn extent(marks: [Mark], coordinate: fn(Mark) -> Int) -> Int {
 // How far a search lets a mark be from a pattern. The marks are themselves rounded to millimetres.
 pub fn slack(rules: Rules) -> F64 { F64(rules.tolerance + 1) }
 
-pub fn Goal.slack(self) -> F64 { slack(@rules) }
+pub fn Goal.slack(self) -> F64 { slack(@allowance.rules) }
 
 pub fn Goal.context(self) -> format.Context {
   format.Context { cast_size: @intended.size, formations_before: @earlier.size }
@@ -85,18 +92,18 @@ fn Goal.free_mark(self, dancer: Dancer) -> Mark {
 
 fn Goal.is_near(self, dancer: Dancer, mark: Mark) -> Bool {
   if @is_named[dancer] { return mark == @intended[dancer] }
-  reserved = @reservation else return @rules.is_near(@intended[dancer], mark)
-  precise.is_near(@rules, reserved.meant[dancer], mark)
+  reserved = @reservation else return @allowance.is_near(@intended[dancer], mark)
+  precise.is_near(@allowance.rules, reserved.meant[dancer], mark)
 }
 
 fn Goal.allows(self, dancer: Dancer, mark: Mark, placed: [Mark?]) -> Bool {
   if @reservation is some(reserved) {
-    return reserved.allows(@rules, dancer, mark, @at_risk[dancer], placed)
+    return reserved.allows(@allowance.rules, dancer, mark, @at_risk[dancer], placed)
   }
 
   @is_near(dancer, mark) and @at_risk[dancer].all(other => {
     theirs = placed[other] else @intended[other]
-    @rules.accept_pair((@intended[dancer], @intended[other]), (mark, theirs))
+    @allowance.accept_pair((@intended[dancer], @intended[other]), (mark, theirs))
   })
 }
 
@@ -195,7 +202,7 @@ pub fn Draft.add(edit self, goal: Goal, take group: Group) {
 pub fn Draft.bits_with_stragglers(self, goal: Goal) -> Int {
   members = @ready()
   if members.is_empty() { return @bits }
-  grid = straggler_grid(goal.rules)
+  grid = straggler_grid(goal.allowance)
   marks = members.map(dancer => nearest_grid_point(goal.intended[dancer], grid))
   @bits + @price(goal, Group { members, shape: :stragglers(marks) })
 }
@@ -207,7 +214,7 @@ fn nearest_grid_point(mark: Mark, grid: Grid) -> Mark {
 // Lists those who are ready individually, each on the coarsest grid that has a point for them.
 pub fn Draft.add_stragglers(edit self, goal: Goal) {
   for grid in format.grids {
-    if grid > straggler_grid(goal.rules) { continue }
+    if grid > straggler_grid(goal.allowance) { continue }
     var members = List<Dancer>(), marks = List<Mark>(), after = copy @placed
     for dancer in @ready() {
       choices = grid_points_around(goal.free_mark(dancer), grid)
@@ -222,8 +229,9 @@ pub fn Draft.add_stragglers(edit self, goal: Goal) {
 }
 
 // Returns the coarsest grid that has a point within tolerance of any mark.
-fn straggler_grid(rules: Rules) -> Grid {
-  format.grids.first_where(grid => grid * grid <= 2 * rules.leeway() * rules.leeway()) else 1
+fn straggler_grid(allowance: Allowance) -> Grid {
+  format.grids.first_where(grid => grid * grid <= 2 * allowance.leeway() * allowance.leeway())
+    else 1
 }
 
 // Returns the corners of the grid's square that holds the mark, nearest first.

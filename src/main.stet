@@ -11,6 +11,7 @@ import ./history { History }
 import ./precise
 import ./promises
 import ./reviser
+import ./rounded { Allowance }
 import ./sheet { Metres, Sheet }
 import ./show { Number, Rules, Show }
 import ./typing
@@ -143,15 +144,15 @@ fn run_encode(file: cli.FileOrDash, options: Encode) {
 
   csv = read_text(file.path())
   Sheet { routine: intended, is_rounded, .. } = sheet.parse(csv)
-  rules = Rules { ..options.rules(), is_rounded }
-  check_named(rules, intended.dancers)
-  proposed = attempt(search_time(intended), () => composer.propose(intended, rules))
-  Encoding { code, gave_up } = coder.encode(intended, rules, proposed)
+  allowance = Allowance { rules: options.rules(), is_rounded }
+  check_named(allowance.rules, intended.dancers)
+  proposed = attempt(search_time(intended), () => composer.propose(intended, allowance))
+  Encoding { code, gave_up } = coder.encode(intended, allowance, proposed)
   spec unblocked = code
   text = if options.blocks { typing.in_blocks(code) } else { code }
   proof promises.only_the_symbols_matter(unblocked, text)
   proof promises.a_kept_show_keeps_its_rows(
-    rules,
+    allowance,
     sheet.read_rows(csv).0,
     intended,
     coder.decode(text),

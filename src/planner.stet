@@ -6,7 +6,8 @@
 import ./draft { Draft, Goal }
 import ./naming
 import ./plan { Group, Plan }
-import ./show { Mark, Number, Rules, Show }
+import ./rounded { Allowance }
+import ./show { Mark, Number, Show }
 import ./typing { Symbol }
 
 // One formation of a code, or of a revision.
@@ -19,7 +20,7 @@ pub trait Formation {
 }
 
 // A plan's groups so far, and the marks that its next formation may copy.
-pub data Attempt { rules: Rules, earlier: List<List<Mark>>, groups: List<List<Group>> = [] }
+pub data Attempt { allowance: Allowance, earlier: List<List<Mark>>, groups: List<List<Group>> = [] }
 
 pub type Planner {
   dancers: [Number],
@@ -36,12 +37,16 @@ pub type Planner {
 data Mending { ordinary: Attempt, mended: Attempt }
 
 // `originals` has the marks that even the first formation may copy.
-pub fn Planner.new(intended: Show, rules: Rules, take originals: List<List<Mark>>) -> Planner {
-  fitted = Attempt { rules, earlier: originals }
-  mending: Mending? = if rules.named.is_empty() {
+pub fn Planner.new(
+  intended: Show,
+  allowance: Allowance,
+  take originals: List<List<Mark>>,
+) -> Planner {
+  fitted = Attempt { allowance, earlier: originals }
+  mending: Mending? = if allowance.rules.named.is_empty() {
     none
   } else {
-    Mending { ordinary: Attempt { ..fitted, rules: rules.without_names() }, mended: fitted }
+    Mending { ordinary: Attempt { ..fitted, allowance: allowance.without_names() }, mended: fitted }
   }
 
   Planner { dancers: intended.dancers, formations: intended.formations, fitted, mending }

@@ -3,6 +3,7 @@
 part lemmas/precise
 
 import ./promises
+import ./rounded { Allowance }
 import ./sheet { Row, Sheet, nanometres_per_millimetre }
 import ./show { Mark, Rules, Show }
 

@@ -5,6 +5,7 @@ import ./coder { decode, decode_revision }
 import ./frame
 import ./grammar
 import ./precise
+import ./rounded { Allowance }
 import ./sheet { Row, Sheet, nanometres_per_millimetre }
 import ./show { Rules, Show, squared_gap }
 import ./slips

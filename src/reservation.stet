@@ -2,8 +2,9 @@
 // The search may then give them others that take fewer bits.
 import math { tau }
 import ./precise { are_spaced, is_near }
+import ./rounded { Allowance }
 import ./sheet { Row }
-import ./show { Dancer, Mark, Rules }
+import ./show { Dancer, Distance, Mark, Rules }
 import ./staying
 import ./vector { Vector }
 
@@ -18,8 +19,9 @@ pub type Reservation {
   displaced: List<List<(Dancer, Mark)>>,
 }
 
-pub fn Reservation.new(rules: Rules, meant: [Row], sent: [Mark?]) -> Reservation {
-  marks = with_fewest_moves(rules, meant, sent)
+pub fn Reservation.new(allowance: Allowance, meant: [Row], sent: [Mark?]) -> Reservation {
+  rules = allowance.rules
+  marks = with_fewest_moves(allowance, meant, sent)
   var kept: List<Mark?> = List.filled(meant.size, none)
   var displaced = List.filled(meant.size, List<(Dancer, Mark)>())
   for dancer in show.everyone(meant.size) {
@@ -60,12 +62,13 @@ fn Reservation.still_displaces(self, rules: Rules, dancer: Dancer, mark: Mark) -
 
 // In a tight figure, a dancer who jumps to the nearest millimetre may push neighbors two ways, so
 // the moves spread, where sliding passes a push along one line. In a crush, jumping may move fewer.
-fn with_fewest_moves(rules: Rules, meant: [Row], sent: [Mark?]) -> List<Mark> {
-  jumped = staying.settle(rules, meant, sent, make_room(rules, meant, sent, max_slides: 0))
+fn with_fewest_moves(allowance: Allowance, meant: [Row], sent: [Mark?]) -> List<Mark> {
+  rules = allowance.rules
+  jumped = staying.settle(rules, meant, sent, make_room(allowance, meant, sent, max_slides: 0))
   if pushed_count(rules, meant, sent, jumped) == 0 { return jumped }
 
   // A dancer may be pushed along a row, and then along a column.
-  slid = staying.settle(rules, meant, sent, make_room(rules, meant, sent, max_slides: 2))
+  slid = staying.settle(rules, meant, sent, make_room(allowance, meant, sent, max_slides: 2))
   if pushed_count(rules, meant, sent, slid) < pushed_count(rules, meant, sent, jumped) {
     slid
   } else {
@@ -83,8 +86,14 @@ fn pushed_count(rules: Rules, meant: [Row], sent: [Mark?], marks: [Mark]) -> Int
 // Returns marks that keep the rules. Whoever has to move steps round the others if that's possible.
 // Otherwise it slides away from whoever pushed it or takes the nearest millimetre, and sends away
 // those in its way. Nobody is sent away from the nearest millimetre, so this comes to an end.
-fn make_room(rules: Rules, meant: [Row], sent: [Mark?], max_slides: Int) -> List<Mark> {
-  var floor = Floor { rules, meant, marks: List.filled(meant.size, none) }
+fn make_room(allowance: Allowance, meant: [Row], sent: [Mark?], max_slides: Int) -> List<Mark> {
+  var floor = Floor {
+    rules: allowance.rules,
+    leeway: allowance.leeway(),
+    meant,
+    marks: List.filled(meant.size, none),
+  }
+
   var waiting = List<Mover>(), push_counts = List.filled(meant.size, 0)
   for dancer in show.everyone(meant.size) {
     if sent[dancer] is some(mark) and floor.has_room(dancer, mark) {
@@ -116,11 +125,11 @@ fn make_room(rules: Rules, meant: [Row], sent: [Mark?], max_slides: Int) -> List
 data Mover { dancer: Dancer, slides: List<Mark> }
 
 // Those who are waiting have no mark.
-data Floor { rules: Rules, meant: [Row], marks: List<Mark?> }
+data Floor { rules: Rules, leeway: Distance, meant: [Row], marks: List<Mark?> }
 
 fn Floor.least_disturbing(self, dancer: Dancer, slides: [Mark]) -> Mark {
   nearest = @meant[dancer].mark
-  if marks_around(nearest, @rules).first_where(choice => @has_room(dancer, choice)) is some(free) {
+  if marks_around(nearest, @leeway).first_where(choice => @has_room(dancer, choice)) is some(free) {
     return free
   }
 
@@ -174,11 +183,11 @@ fn Floor.is_in_the_way(self, other: Size, dancer: Dancer, mark: Mark) -> Bool {
 const rings = 4
 const directions = 16
 
-// Returns the mark itself, and then wider and wider rings round it, out to the tolerance.
-fn marks_around(center: Mark, rules: Rules) -> List<Mark> {
+// Returns the mark itself, and then wider and wider rings round it, out to the leeway.
+fn marks_around(center: Mark, leeway: Distance) -> List<Mark> {
   var marks: List<Mark> = [center]
   for ring in 1..=rings {
-    radius = F64(rules.leeway() * ring / rings)
+    radius = F64(leeway * ring / rings)
     for direction in 0..directions {
       angle = tau * F64(direction) / F64(directions)
       across = (radius * angle.cos()).trunc().to_int() else panic("the radius is finite")

@@ -2,7 +2,7 @@ import random
 import ./staging { block, crowd, jittered, row, sheet_of, usual }
 
 fn reserve(sent: [Mark], meant: List<Mark>, rules: Rules = usual) -> Reservation {
-  Reservation(rules, sheet_of([meant]).rows[0], sent.map(mark => some(mark)))
+  Reservation(staging.allowance_for(rules), sheet_of([meant]).rows[0], sent.map(mark => some(mark)))
 }
 
 fn movers(reserved: Reservation) -> List<Dancer> {

@@ -10,16 +10,18 @@ import ./offers { Pattern }
 import ./planner { Attempt, Formation, Planner }
 import ./reservation { Reservation }
 import ./revision
+import ./rounded { Allowance }
 import ./sheet { Row, Sheet }
 import ./show { Dancer, Mark, Number, Rules, Show }
 import ./typing
 
-pub fn propose(written: Sheet, asked: Rules, held: Show) -> Text {
+pub fn propose(written: Sheet, rules: Rules, held: Show) -> Text {
   proved require show.is_valid(held)
 
-  rules = Rules { ..asked, is_rounded: written.is_rounded }
+  allowance = Allowance { rules, is_rounded: written.is_rounded }
   Show { dancers, formations, marks } = written.routine
-  var planning = Planner(written.routine, rules, originals: revision.sent_originals(held, dancers))
+  var planning =
+    Planner(written.routine, allowance, originals: revision.sent_originals(held, dancers))
   for f, formation in formations {
     sent = held.marks_for(formation, dancers)
     planning.add(Revised { dancers, intended: marks[f], meant: written.rows[f], sent })
@@ -46,10 +48,10 @@ Revised is Formation {
   fn add_to(self, edit attempt: Attempt, choose: fn(Goal) -> Draft) {
     // The formation may copy itself as it was sent. Later ones copy it as it's revised.
     attempt.earlier.push(revision.as_original(@sent))
-    reserved = Reservation(attempt.rules, @meant, @sent)
+    reserved = Reservation(attempt.allowance, @meant, @sent)
     if reserved.kept.all(mark => mark is not none) { return attempt.groups.push([]) }
 
-    chosen = choose(Goal(attempt.rules, @dancers, @intended, attempt.earlier, reserved))
+    chosen = choose(Goal(attempt.allowance, @dancers, @intended, attempt.earlier, reserved))
     attempt.groups.push(chosen.groups)
     attempt.earlier[attempt.earlier.size - 1] = chosen.marks()
   }

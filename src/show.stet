@@ -1,5 +1,5 @@
-// A show's marks, and what it takes for one show to stand in for another. Lengths are whole
-// millimetres throughout the program.
+// A show's marks, and the rules that a user asks for. Lengths are whole millimetres throughout the
+// program.
 
 must not panic
 
@@ -112,33 +112,16 @@ pub proof fn marks_need_both_numbers(routine: Show, formation: Number, dancer: N
   }
 }
 
-// If the sheet was finer than a millimetre, the intended marks are rounded ones, and each may be up
-// to 0.71 mm from where the choreographer put it.
+// What the user asked for.
 pub data Rules {
   tolerance: Distance,
   spacing: Distance,
-  is_rounded: Bool = false,
 
   // These dancers have no tolerance at all.
   named: Set<Number> = Set(),
 }
 
 pub fn Rules.without_names(self) -> Rules { Rules { ..self, named: Set() } }
-
-// How far a dancer may be from their intended mark.
-pub fn Rules.leeway(self) -> Distance {
-  if @is_rounded { max(@tolerance - 1, 0) } else { @tolerance }
-}
-
-// A pair whose intended marks are this far apart may have had its spacing in the sheet.
-pub fn Rules.protected_gap(self) -> Distance {
-  if @is_rounded { max(@spacing - 2, 0) } else { @spacing }
-}
-
-// How much closer than its intended marks a pair may be brought, if it hasn't got its spacing.
-pub fn Rules.squeeze(self) -> Distance {
-  if @is_rounded { 8 } else { 10 }
-}
 
 pub fn everyone(count: Size) -> List<Dancer> {
   require count <= max_dancers
@@ -156,40 +139,6 @@ pub fn Mark.squared_distance(self, other: Mark) -> Int {
   across * across + along * along
 }
 
-pub fn Rules.is_near(self, intended: Mark, given: Mark) -> Bool {
-  claim result == (squared_gap(intended, given) <= @leeway() * @leeway())
-
-  intended.squared_distance(given) <= @leeway() * @leeway()
-}
-
-fn Rules.protects(self, a: Mark, b: Mark) -> Bool {
-  a.squared_distance(b) >= @protected_gap() * @protected_gap()
-}
-
-// Any other pair is meant to be so close that it may even share a mark.
-pub fn Rules.constrains(self, a: Mark, b: Mark) -> Bool {
-  claim result or every given: (Mark, Mark) { keeps_pair(self, (a, b), given) }
-
-  @protects(a, b) or a.squared_distance(b) > @squeeze() * @squeeze()
-}
-
-fn Rules.are_apart(self, a: Mark, b: Mark) -> Bool {
-  claim result == (squared_gap(a, b) >= @spacing * @spacing)
-
-  a.squared_distance(b) >= @spacing * @spacing
-}
-
-// Whether two dancers who are meant to stand on the first marks may be given the second.
-pub fn Rules.accept_pair(self, intended: (Mark, Mark), given: (Mark, Mark)) -> Bool {
-  claim result == keeps_pair(self, intended, given)
-
-  if @are_apart(given.0, given.1) { return true }
-  if @protects(intended.0, intended.1) { return given == intended }
-  after = given.0.squared_distance(given.1)
-  excess = intended.0.squared_distance(intended.1) - after - @squeeze() * @squeeze()
-  excess <= 0 or i128(excess) * excess <= 4 * @squeeze() * @squeeze() * after
-}
-
 pub spec fn squared_gap(a: Mark, b: Mark) -> Int {
   (a.x - b.x) * (a.x - b.x) + (a.y - b.y) * (a.y - b.y)
 }
@@ -198,78 +147,4 @@ pub spec fn squared_gap(a: Mark, b: Mark) -> Int {
 pub spec fn shrinks_at_most(before: Int, after: Int, loss: Int) -> Bool {
   excess = before - after - loss * loss
   excess <= 0 or excess * excess <= 4 * loss * loss * after
-}
-
-// A pair that had its spacing still has it, unless neither of them was moved. Any other pair is at
-// most a little closer than it was.
-pub spec fn keeps_pair(rules: Rules, intended: (Mark, Mark), given: (Mark, Mark)) -> Bool {
-  (before, after) = (squared_gap(intended.0, intended.1), squared_gap(given.0, given.1))
-  if before >= rules.protected_gap() * rules.protected_gap() {
-    after >= rules.spacing * rules.spacing or given == intended
-  } else {
-    shrinks_at_most(before, after, rules.squeeze())
-  }
-}
-
-// Everyone has one mark, within tolerance, and is far enough from everyone else.
-pub spec fn keeps_formation(rules: Rules, intended: [Mark], given: [Mark]) -> Bool {
-  given.size == intended.size and every a in 0..intended.size {
-    squared_gap(intended[a], given[a]) <= rules.leeway() * rules.leeway() and every b in 0..a {
-      keeps_pair(rules, (intended[a], intended[b]), (given[a], given[b]))
-    }
-  }
-}
-
-// Those who are named have their very marks.
-pub spec fn keeps_named(rules: Rules, dancers: [Number], intended: [Mark], given: [Mark]) -> Bool {
-  every d in 0..dancers.size {
-    if rules.named.has(dancers[d]) { given.get(d) == intended.get(d) }
-  }
-}
-
-pub spec fn keeps_show(rules: Rules, intended: Show, given: Show) -> Bool {
-  given.dancers == intended.dancers
-    and given.formations == intended.formations
-    and given.marks.size == intended.marks.size
-    and every f in 0..intended.marks.size {
-      keeps_formation(rules, intended.marks[f], given.marks[f])
-        and keeps_named(rules, intended.dancers, intended.marks[f], given.marks[f])
-    }
-}
-
-pub proof fn a_show_keeps_itself(rules: Rules, routine: Show) {
-  claim keeps_show(rules, routine, routine)
-}
-
-fn Rules.accept_formation(self, intended: [Mark], given: [Mark]) -> Bool {
-  claim result == keeps_formation(self, intended, given)
-
-  if given.size != intended.size { return false }
-  for a in 0..intended.size {
-    if not @is_near(intended[a], given[a]) { return false }
-    for b in 0..a {
-      if not @accept_pair((intended[a], intended[b]), (given[a], given[b])) { return false }
-    }
-  }
-
-  true
-}
-
-fn Rules.accept_named(self, dancers: [Number], intended: [Mark], given: [Mark]) -> Bool {
-  claim result == keeps_named(self, dancers, intended, given)
-
-  dancers.size.all_below(d => not @named.has(dancers[d]) or given.get(d) == intended.get(d))
-}
-
-pub fn Rules.accept(self, intended: Show, given: Show) -> Bool {
-  claim result == keeps_show(self, intended, given)
-
-  if given.dancers != intended.dancers or given.formations != intended.formations { return false }
-  if given.marks.size != intended.marks.size { return false }
-  for f in 0..intended.marks.size {
-    if not @accept_formation(intended.marks[f], given.marks[f]) { return false }
-    if not @accept_named(intended.dancers, intended.marks[f], given.marks[f]) { return false }
-  }
-
-  true
 }

@@ -3,6 +3,7 @@ import random
 import ./coder
 import ./composer
 import ./reviser
+import ./rounded { Allowance }
 import ./sheet
 import ./show { Mark, Rules, Show }
 
@@ -11,6 +12,9 @@ pub const usual = Rules { tolerance: 100, spacing: 500 }
 pub fn with_named(dancers: [show.Number], rules: Rules = usual) -> Rules {
   Rules { ..rules, named: Set.of(dancers) }
 }
+
+// For a sheet that's in whole millimetres.
+pub fn allowance_for(rules: Rules) -> Allowance { Allowance { rules, is_rounded: false } }
 
 pub fn show_of(take marks: List<List<Mark>>) -> Show {
   Show {
@@ -86,10 +90,14 @@ fn distance(a: Mark, b: Mark) -> F64 { (F64(a.x - b.x).powi(2) + F64(a.y - b.y).
 
 // Encodes the formations, and judges the code by the spec's words as well as by the coder's check.
 // It has to be the search's own code, or the exact one would hide the search's bugs.
-pub fn checked_code(formations: List<List<Mark>>, rules: Rules = usual) -> Text {
-  intended = show_of(formations)
-  code = composer.propose(intended, rules)
-  expect coder.encode(intended, rules, code) == coder.Encoding { code, gave_up: false }
+pub fn checked_code(
+  formations: List<List<Mark>>,
+  rules: Rules = usual,
+  is_rounded: Bool = false,
+) -> Text {
+  (intended, allowance) = (show_of(formations), Allowance { rules, is_rounded })
+  code = composer.propose(intended, allowance)
+  expect coder.encode(intended, allowance, code) == coder.Encoding { code, gave_up: false }
   expect_rules_kept(formations, coder.decode(code), rules)
   code
 }

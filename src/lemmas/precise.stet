@@ -45,8 +45,8 @@ pub proof fn the_nearest_marks_will_do(rules: Rules, meant: [Row], given: [Mark]
 proof fn the_nearest_pair_is_spaced(rules: Rules, a: Row, b: Row) {
   claim keeps_pair(rules, a, a.mark, b, b.mark)
 
-  careful = Rules { ..rules, is_rounded: true }
-  if promises.are_too_close(careful, a, b) {
-    promises.squeeze_is_small_enough(careful, (a, printed(a, a.mark)), (b, printed(b, b.mark)))
+  if promises.are_too_close(rules, a, b) {
+    allowance = Allowance { rules, is_rounded: true }
+    promises.squeeze_is_small_enough(allowance, (a, printed(a, a.mark)), (b, printed(b, b.mark)))
   }
 }

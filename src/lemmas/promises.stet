@@ -1,23 +1,26 @@
 part of promises
 
-pub proof fn a_kept_show_keeps_its_rows(rules: Rules, written: [Row], intended: Show, given: Show) {
+pub proof fn a_kept_show_keeps_its_rows(
+  allowance: Allowance,
+  written: [Row],
+  intended: Show,
+  given: Show,
+) {
   require sheet.is_show_of(intended, written),
-    show.keeps_show(rules, intended, given),
+    rounded.keeps_show(allowance, intended, given),
     show.is_rectangular(given)
-  require sheet.has_no_repeats(written), rules.is_rounded == sheet.has_remainders(written)
-
-  spec asked = Rules { ..rules, is_rounded: false }
-  claim keeps_rows(asked, written, sheet.rows_of(given))
+  require sheet.has_no_repeats(written), allowance.is_rounded == sheet.has_remainders(written)
+  claim keeps_rows(allowance.rules, written, sheet.rows_of(given))
 
   printed = sheet.rows_of(given)
   rows_so_far(given, given.formations.size, 0)
 
   prove every meant in written {
     every row in printed {
-      if same_numbers(meant, row) { is_within_tolerance(asked, meant, row) }
+      if same_numbers(meant, row) { is_within_tolerance(allowance.rules, meant, row) }
     }
   } by {
-    row_keeps_its_tolerance(rules, intended, given, meant, row)
+    row_keeps_its_tolerance(allowance, intended, given, meant, row)
   }
 
   prove every mine in printed {
@@ -25,16 +28,16 @@ pub proof fn a_kept_show_keeps_its_rows(rules: Rules, written: [Row], intended: 
       every my_meant in written {
         every your_meant in written {
           if mine.formation == yours.formation
-              and are_too_close(asked, mine, yours)
+              and are_too_close(allowance.rules, mine, yours)
               and same_numbers(my_meant, mine)
               and same_numbers(your_meant, yours) {
-            may_be_close(asked, (my_meant, mine), (your_meant, yours))
+            may_be_close(allowance.rules, (my_meant, mine), (your_meant, yours))
           }
         }
       }
     }
   } by {
-    rows_keep_their_spacing(rules, intended, given, (my_meant, mine), (your_meant, yours))
+    rows_keep_their_spacing(allowance, intended, given, (my_meant, mine), (your_meant, yours))
   }
 
   prove every mine in printed {
@@ -44,14 +47,14 @@ pub proof fn a_kept_show_keeps_its_rows(rules: Rules, written: [Row], intended: 
           if mine.formation == yours.formation
               and same_numbers(my_meant, mine)
               and same_numbers(your_meant, yours)
-              and are_too_close(asked, my_meant, your_meant) {
+              and are_too_close(allowance.rules, my_meant, your_meant) {
             is_hardly_closer((my_meant, mine), (your_meant, yours))
           }
         }
       }
     }
   } by {
-    rows_keep_their_spacing(rules, intended, given, (my_meant, mine), (your_meant, yours))
+    rows_keep_their_spacing(allowance, intended, given, (my_meant, mine), (your_meant, yours))
   }
 }
 
@@ -92,33 +95,39 @@ spec fn position(numbers: [show.Number], number: show.Number) -> Int {
   numbers.find_where(other => other == number) else 0
 }
 
-proof fn row_keeps_its_tolerance(rules: Rules, intended: Show, given: Show, meant: Row, row: Row) {
-  require show.keeps_show(rules, intended, given), corresponds(intended, given, meant, row)
-  require rules.is_rounded or is_whole(meant)
-  claim is_within_tolerance(rules, meant, row)
+proof fn row_keeps_its_tolerance(
+  allowance: Allowance,
+  intended: Show,
+  given: Show,
+  meant: Row,
+  row: Row,
+) {
+  require rounded.keeps_show(allowance, intended, given), corresponds(intended, given, meant, row)
+  require allowance.is_rounded or is_whole(meant)
+  claim is_within_tolerance(allowance.rules, meant, row)
 
-  leeway_is_enough(rules, meant, row)
+  leeway_is_enough(allowance, meant, row)
 }
 
-proof fn leeway_is_enough(rules: Rules, meant: Row, row: Row) {
-  require rules.is_rounded or is_whole(meant), is_whole(row)
-  require squared_gap(meant.mark, row.mark) <= rules.leeway() * rules.leeway()
-  require if rules.named.has(meant.dancer) { row.mark == meant.mark }
-  claim is_within_tolerance(rules, meant, row)
+proof fn leeway_is_enough(allowance: Allowance, meant: Row, row: Row) {
+  require allowance.is_rounded or is_whole(meant), is_whole(row)
+  require squared_gap(meant.mark, row.mark) <= allowance.leeway() * allowance.leeway()
+  require if allowance.rules.named.has(meant.dancer) { row.mark == meant.mark }
+  claim is_within_tolerance(allowance.rules, meant, row)
 
   (across, along) = (meant.mark.x - row.mark.x, meant.mark.y - row.mark.y)
-  rounding_moves_little(across, meant.x_remainder, rules.leeway(), 500_000)
-  rounding_moves_little(along, meant.y_remainder, rules.leeway(), 500_000)
+  rounding_moves_little(across, meant.x_remainder, allowance.leeway(), 500_000)
+  rounding_moves_little(along, meant.y_remainder, allowance.leeway(), 500_000)
 }
 
-proof fn protected_gap_is_enough(rules: Rules, a: Row, b: Row) {
-  require rules.is_rounded or (is_whole(a) and is_whole(b))
-  require squared_gap(a.mark, b.mark) < rules.protected_gap() * rules.protected_gap()
-  claim are_too_close(rules, a, b)
+proof fn protected_gap_is_enough(allowance: Allowance, a: Row, b: Row) {
+  require allowance.is_rounded or (is_whole(a) and is_whole(b))
+  require squared_gap(a.mark, b.mark) < allowance.protected_gap() * allowance.protected_gap()
+  claim are_too_close(allowance.rules, a, b)
 
   (across, along) = (a.mark.x - b.mark.x, a.mark.y - b.mark.y)
-  rounding_moves_little(across, a.x_remainder - b.x_remainder, rules.protected_gap(), 1_000_000)
-  rounding_moves_little(along, a.y_remainder - b.y_remainder, rules.protected_gap(), 1_000_000)
+  rounding_moves_little(across, a.x_remainder - b.x_remainder, allowance.protected_gap(), 1_000_000)
+  rounding_moves_little(along, a.y_remainder - b.y_remainder, allowance.protected_gap(), 1_000_000)
 }
 
 // Bounds the terms that a remainder adds to the square of a length.
@@ -128,60 +137,66 @@ proof fn rounding_moves_little(length: Int, remainder: Int, longest: Int, most: 
 }
 
 proof fn rows_keep_their_spacing(
-  rules: Rules,
+  allowance: Allowance,
   intended: Show,
   given: Show,
   mine: (Row, Row),
   yours: (Row, Row),
 ) {
-  require show.keeps_show(rules, intended, given), mine.1.formation == yours.1.formation
+  require rounded.keeps_show(allowance, intended, given), mine.1.formation == yours.1.formation
   require corresponds(intended, given, mine.0, mine.1),
     corresponds(intended, given, yours.0, yours.1)
-  require rules.is_rounded or (is_whole(mine.0) and is_whole(yours.0))
+  require allowance.is_rounded or (is_whole(mine.0) and is_whole(yours.0))
   require if same_numbers(mine.0, yours.0) { mine.0 == yours.0 }
-  claim if are_too_close(rules, mine.1, yours.1) { may_be_close(rules, mine, yours) }
-  claim if are_too_close(rules, mine.0, yours.0) { is_hardly_closer(mine, yours) }
+  claim if are_too_close(allowance.rules, mine.1, yours.1) {
+    may_be_close(allowance.rules, mine, yours)
+  }
+
+  claim if are_too_close(allowance.rules, mine.0, yours.0) { is_hardly_closer(mine, yours) }
 
   f = position(given.formations, mine.1.formation)
   every_pair_is_kept(
-    rules,
+    allowance,
     intended.marks[f],
     given.marks[f],
     position(given.dancers, mine.1.dancer),
     position(given.dancers, yours.1.dancer),
   )
 
-  if squared_gap(mine.0.mark, yours.0.mark) < rules.protected_gap() * rules.protected_gap() {
-    protected_gap_is_enough(rules, mine.0, yours.0)
+  if squared_gap(mine.0.mark, yours.0.mark)
+      < allowance.protected_gap() * allowance.protected_gap() {
+    protected_gap_is_enough(allowance, mine.0, yours.0)
   }
 
-  if mine.1.dancer != yours.1.dancer and are_too_close(rules, mine.0, yours.0) {
-    squeeze_is_small_enough(rules, mine, yours)
+  if mine.1.dancer != yours.1.dancer and are_too_close(allowance.rules, mine.0, yours.0) {
+    squeeze_is_small_enough(allowance, mine, yours)
   }
 }
 
 proof fn every_pair_is_kept(
-  rules: Rules,
+  allowance: Allowance,
   intended: [show.Mark],
   given: [show.Mark],
   a: Int,
   b: Int,
 ) {
-  require show.keeps_formation(rules, intended, given), 0 <= a < given.size, 0 <= b < given.size
-  claim a == b or show.keeps_pair(rules, (intended[a], intended[b]), (given[a], given[b]))
+  require rounded.keeps_formation(allowance, intended, given),
+    0 <= a < given.size,
+    0 <= b < given.size
+  claim a == b or rounded.keeps_pair(allowance, (intended[a], intended[b]), (given[a], given[b]))
 }
 
-pub proof fn squeeze_is_small_enough(rules: Rules, mine: (Row, Row), yours: (Row, Row)) {
-  require show.keeps_pair(rules, (mine.0.mark, yours.0.mark), (mine.1.mark, yours.1.mark))
-  require rules.is_rounded or (is_whole(mine.0) and is_whole(yours.0))
-  require is_whole(mine.1), is_whole(yours.1), are_too_close(rules, mine.0, yours.0)
+pub proof fn squeeze_is_small_enough(allowance: Allowance, mine: (Row, Row), yours: (Row, Row)) {
+  require rounded.keeps_pair(allowance, (mine.0.mark, yours.0.mark), (mine.1.mark, yours.1.mark))
+  require allowance.is_rounded or (is_whole(mine.0) and is_whole(yours.0))
+  require is_whole(mine.1), is_whole(yours.1), are_too_close(allowance.rules, mine.0, yours.0)
   claim is_hardly_closer(mine, yours)
 
   (before, after) = (squared_gap(mine.0.mark, yours.0.mark), squared_gap(mine.1.mark, yours.1.mark))
   prove precise_squared_gap(mine.1, yours.1) == after * 1_000_000_000_000
-  if after < rules.spacing * rules.spacing {
-    prove show.shrinks_at_most(before, after, rules.squeeze())
-    if rules.is_rounded {
+  if after < allowance.rules.spacing * allowance.rules.spacing {
+    prove show.shrinks_at_most(before, after, allowance.squeeze())
+    if allowance.is_rounded {
       // In nanometres, the pair is given `gap`, had at most 8 mm more between its rounded marks,
       // and so had at most 10 mm more in the sheet.
       gap = root(after * 1_000_000_000_000)
