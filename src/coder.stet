@@ -18,7 +18,7 @@ pub fn encode(intended: Show, allowance: Allowance, proposed: Text?) -> Encoding
   proved require show.is_valid(intended)
   claim never panics
   claim terminates
-  claim rounded.keeps_show(allowance, intended, decode(result.code))
+  claim rounded.keeps_rounded_show(allowance, intended, decode(result.code))
   claim if result.gave_up {
     decode(result.code) == intended
   } else {
@@ -27,7 +27,7 @@ pub fn encode(intended: Show, allowance: Allowance, proposed: Text?) -> Encoding
 
   claim if proposed is some(code)
       and decode(code) returns given
-      and rounded.keeps_show(allowance, intended, given)
+      and rounded.keeps_rounded_show(allowance, intended, given)
       and slips.is_safe(typing.symbols_in(code)) {
     result.code == code and not result.gave_up
   }

@@ -23,21 +23,22 @@ pub fn printed(meant: Row, given: Mark) -> Row {
   Row { formation: meant.formation, dancer: meant.dancer, mark: given }
 }
 
-pub spec fn keeps_tolerance(rules: Rules, meant: Row, given: Mark) -> Bool {
+// This and `keeps_precise_pair` apply the promises, which are about printed rows, to given marks.
+pub spec fn keeps_precise_tolerance(rules: Rules, meant: Row, given: Mark) -> Bool {
   opaque
 
   promises.is_within_tolerance(rules, meant, printed(meant, given))
 }
 
-pub spec fn keeps_pair(rules: Rules, a: Row, given_a: Mark, b: Row, given_b: Mark) -> Bool {
+pub spec fn keeps_precise_pair(rules: Rules, a: Row, given_a: Mark, b: Row, given_b: Mark) -> Bool {
   opaque
 
-  promises.keeps_pair(rules, (a, printed(a, given_a)), (b, printed(b, given_b)))
+  promises.keeps_promised_pair(rules, (a, printed(a, given_a)), (b, printed(b, given_b)))
 }
 
 pub fn is_near(rules: Rules, meant: Row, given: Mark) -> Bool {
   claim never panics
-  claim result == keeps_tolerance(rules, meant, given)
+  claim result == keeps_precise_tolerance(rules, meant, given)
 
   if rules.named.has(meant.dancer) { return given == meant.mark }
   limit = i128(rules.tolerance * rules.tolerance) * square_millimetre
@@ -48,7 +49,7 @@ pub fn is_near(rules: Rules, meant: Row, given: Mark) -> Bool {
 // Whether two dancers may be given these marks, by both rules of spacing.
 pub fn are_spaced(rules: Rules, a: Row, given_a: Mark, b: Row, given_b: Mark) -> Bool {
   claim never panics
-  claim result == keeps_pair(rules, a, given_a, b, given_b)
+  claim result == keeps_precise_pair(rules, a, given_a, b, given_b)
 
   after = given_a.squared_distance(given_b)
   if after >= rules.spacing * rules.spacing { return true }
@@ -78,15 +79,16 @@ fn is_hardly_closer(before: i128, after: Size) -> Bool {
 }
 
 // Everyone has one mark, within tolerance, and is far enough from everyone else.
-pub spec fn keeps_formation(rules: Rules, meant: [Row], given: [Mark]) -> Bool {
+pub spec fn keeps_precise_formation(rules: Rules, meant: [Row], given: [Mark]) -> Bool {
   given.size == meant.size and every a in 0..meant.size {
-    keeps_tolerance(rules, meant[a], given[a])
-      and every b in 0..a { keeps_pair(rules, meant[a], given[a], meant[b], given[b]) }
+    keeps_precise_tolerance(rules, meant[a], given[a]) and every b in 0..a {
+      keeps_precise_pair(rules, meant[a], given[a], meant[b], given[b])
+    }
   }
 }
 
 pub fn accept_formation(rules: Rules, meant: [Row], given: [Mark]) -> Bool {
-  claim result == keeps_formation(rules, meant, given)
+  claim result == keeps_precise_formation(rules, meant, given)
 
   if given.size != meant.size { return false }
   for a in 0..meant.size {
@@ -99,15 +101,17 @@ pub fn accept_formation(rules: Rules, meant: [Row], given: [Mark]) -> Bool {
   true
 }
 
-pub spec fn keeps_show(rules: Rules, written: Sheet, given: Show) -> Bool {
+pub spec fn keeps_precise_show(rules: Rules, written: Sheet, given: Show) -> Bool {
   given.dancers == written.routine.dancers
     and given.formations == written.routine.formations
     and given.marks.size == written.rows.size
-    and every f in 0..written.rows.size { keeps_formation(rules, written.rows[f], given.marks[f]) }
+    and every f in 0..written.rows.size {
+      keeps_precise_formation(rules, written.rows[f], given.marks[f])
+    }
 }
 
 pub fn accept(rules: Rules, written: Sheet, given: Show) -> Bool {
-  claim result == keeps_show(rules, written, given)
+  claim result == keeps_precise_show(rules, written, given)
 
   if given.dancers != written.routine.dancers or given.formations != written.routine.formations {
     return false

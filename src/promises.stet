@@ -1,4 +1,6 @@
 // What a dancer can count on, from the sheet to the rows that `decode` prints. None of this runs.
+// The checks that do run have spec functions of their own, `keeps_rounded_…` for a code and
+// `keeps_precise_…` for a revision, and the lemmas show that each is enough for these promises.
 part lemmas/promises, lemmas/revisions
 
 import ./coder { decode, decode_revision }
@@ -43,7 +45,7 @@ spec fn crowds_someone(rules: Rules, written: [Row], printed: [Row], mine: (Row,
       yours.formation == mine.1.formation
         and yours.dancer != mine.1.dancer
         and same_numbers(your_meant, yours)
-        and not keeps_pair(rules, mine, (your_meant, yours))
+        and not keeps_promised_pair(rules, mine, (your_meant, yours))
     }
   }
 }
@@ -147,7 +149,7 @@ spec fn is_hardly_closer(mine: (Row, Row), yours: (Row, Row)) -> Bool {
 }
 
 // Both rules of spacing, for one pair.
-pub spec fn keeps_pair(rules: Rules, mine: (Row, Row), yours: (Row, Row)) -> Bool {
+pub spec fn keeps_promised_pair(rules: Rules, mine: (Row, Row), yours: (Row, Row)) -> Bool {
   (if are_too_close(rules, mine.1, yours.1) { may_be_close(rules, mine, yours) })
     and (if are_too_close(rules, mine.0, yours.0) { is_hardly_closer(mine, yours) })
 }

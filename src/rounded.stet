@@ -41,7 +41,7 @@ fn Allowance.protects(self, a: Mark, b: Mark) -> Bool {
 
 // Any other pair is meant to be so close that it may even share a mark.
 pub fn Allowance.constrains(self, a: Mark, b: Mark) -> Bool {
-  claim result or every given: (Mark, Mark) { keeps_pair(self, (a, b), given) }
+  claim result or every given: (Mark, Mark) { keeps_rounded_pair(self, (a, b), given) }
 
   @protects(a, b) or a.squared_distance(b) > @squeeze() * @squeeze()
 }
@@ -54,7 +54,7 @@ fn Allowance.are_apart(self, a: Mark, b: Mark) -> Bool {
 
 // Whether two dancers who are meant to stand on the first marks may be given the second.
 pub fn Allowance.accept_pair(self, intended: (Mark, Mark), given: (Mark, Mark)) -> Bool {
-  claim result == keeps_pair(self, intended, given)
+  claim result == keeps_rounded_pair(self, intended, given)
 
   if @are_apart(given.0, given.1) { return true }
   if @protects(intended.0, intended.1) { return given == intended }
@@ -65,7 +65,11 @@ pub fn Allowance.accept_pair(self, intended: (Mark, Mark), given: (Mark, Mark)) 
 
 // A pair that had its spacing still has it, unless neither of them was moved. Any other pair is at
 // most a little closer than it was.
-pub spec fn keeps_pair(allowance: Allowance, intended: (Mark, Mark), given: (Mark, Mark)) -> Bool {
+pub spec fn keeps_rounded_pair(
+  allowance: Allowance,
+  intended: (Mark, Mark),
+  given: (Mark, Mark),
+) -> Bool {
   (before, after) = (squared_gap(intended.0, intended.1), squared_gap(given.0, given.1))
   if before >= allowance.protected_gap() * allowance.protected_gap() {
     after >= allowance.rules.spacing * allowance.rules.spacing or given == intended
@@ -75,11 +79,11 @@ pub spec fn keeps_pair(allowance: Allowance, intended: (Mark, Mark), given: (Mar
 }
 
 // Everyone has one mark, within tolerance, and is far enough from everyone else.
-pub spec fn keeps_formation(allowance: Allowance, intended: [Mark], given: [Mark]) -> Bool {
+pub spec fn keeps_rounded_formation(allowance: Allowance, intended: [Mark], given: [Mark]) -> Bool {
   given.size == intended.size and every a in 0..intended.size {
     squared_gap(intended[a], given[a]) <= allowance.leeway() * allowance.leeway()
       and every b in 0..a {
-        keeps_pair(allowance, (intended[a], intended[b]), (given[a], given[b]))
+        keeps_rounded_pair(allowance, (intended[a], intended[b]), (given[a], given[b]))
       }
   }
 }
@@ -91,22 +95,22 @@ pub spec fn keeps_named(rules: Rules, dancers: [Number], intended: [Mark], given
   }
 }
 
-pub spec fn keeps_show(allowance: Allowance, intended: Show, given: Show) -> Bool {
+pub spec fn keeps_rounded_show(allowance: Allowance, intended: Show, given: Show) -> Bool {
   given.dancers == intended.dancers
     and given.formations == intended.formations
     and given.marks.size == intended.marks.size
     and every f in 0..intended.marks.size {
-      keeps_formation(allowance, intended.marks[f], given.marks[f])
+      keeps_rounded_formation(allowance, intended.marks[f], given.marks[f])
         and keeps_named(allowance.rules, intended.dancers, intended.marks[f], given.marks[f])
     }
 }
 
 pub proof fn a_show_keeps_itself(allowance: Allowance, routine: Show) {
-  claim keeps_show(allowance, routine, routine)
+  claim keeps_rounded_show(allowance, routine, routine)
 }
 
 fn Allowance.accept_formation(self, intended: [Mark], given: [Mark]) -> Bool {
-  claim result == keeps_formation(self, intended, given)
+  claim result == keeps_rounded_formation(self, intended, given)
 
   if given.size != intended.size { return false }
   for a in 0..intended.size {
@@ -126,7 +130,7 @@ fn Allowance.accept_named(self, dancers: [Number], intended: [Mark], given: [Mar
 }
 
 pub fn Allowance.accept(self, intended: Show, given: Show) -> Bool {
-  claim result == keeps_show(self, intended, given)
+  claim result == keeps_rounded_show(self, intended, given)
 
   if given.dancers != intended.dancers or given.formations != intended.formations { return false }
   if given.marks.size != intended.marks.size { return false }

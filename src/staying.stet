@@ -1,7 +1,9 @@
 // Dancers have learned the marks that were sent, so each stays unless it would break a rule.
 part lemmas/staying
 
-import ./precise { are_spaced, is_near, keeps_formation, keeps_pair, keeps_tolerance }
+import ./precise {
+  are_spaced, is_near, keeps_precise_formation, keeps_precise_pair, keeps_precise_tolerance,
+}
 import ./sheet { Row, Sheet }
 import ./show { Mark, Rules, Show }
 
@@ -23,7 +25,7 @@ pub spec fn is_clear(rules: Rules, meant: [Row], marks: [Mark], dancer: Int, mar
   require marks.size == meant.size, 0 <= dancer < meant.size
 
   every other in 0..meant.size {
-    other == dancer or keeps_pair(rules, meant[dancer], mark, meant[other], marks[other])
+    other == dancer or keeps_precise_pair(rules, meant[dancer], mark, meant[other], marks[other])
   }
 }
 
@@ -49,21 +51,21 @@ pub spec fn could_stay(
 
   sent is some(mark)
     and mark != marks[dancer]
-    and keeps_tolerance(rules, meant[dancer], mark)
+    and keeps_precise_tolerance(rules, meant[dancer], mark)
     and is_clear(rules, meant, marks, dancer, mark)
 }
 
 // The marks keep the rules, and nobody's move was needless.
 pub spec fn is_settled(rules: Rules, meant: [Row], sent: [Mark?], marks: [Mark]) -> Bool {
   sent.size == meant.size
-    and keeps_formation(rules, meant, marks)
+    and keeps_precise_formation(rules, meant, marks)
     and every dancer in 0..meant.size { not could_stay(rules, meant, marks, dancer, sent[dancer]) }
 }
 
 pub spec fn is_fair_revision(rules: Rules, written: Sheet, held: Show, given: Show) -> Bool {
   require sheet.is_arranged(written)
 
-  precise.keeps_show(rules, written, given) and every f in 0..written.rows.size {
+  precise.keeps_precise_show(rules, written, given) and every f in 0..written.rows.size {
     is_settled(rules, written.rows[f], sent_for(written, held, f), given.marks[f])
   }
 }
@@ -100,7 +102,9 @@ pub fn settle(rules: Rules, meant: [Row], sent: [Mark?], take marks: List<Mark>)
   claim never panics
   claim terminates
   claim result.size == meant.size
-  claim if keeps_formation(rules, meant, old marks) { is_settled(rules, meant, sent, result) }
+  claim if keeps_precise_formation(rules, meant, old marks) {
+    is_settled(rules, meant, sent, result)
+  }
 
   loop {
     decreases moved_count(sent, marks)
@@ -146,7 +150,7 @@ pub fn revise_exactly(rules: Rules, written: Sheet, held: Show) -> Show {
 fn plain_start(rules: Rules, meant: [Row], sent: [Mark?]) -> List<Mark> {
   require sent.size == meant.size
   claim never panics
-  claim keeps_formation(rules, meant, result)
+  claim keeps_precise_formation(rules, meant, result)
 
   var hopeful = List<Mark>()
   for dancer, row in meant {

@@ -7,7 +7,7 @@ pub proof fn a_kept_show_keeps_its_rows(
   given: Show,
 ) {
   require sheet.is_show_of(intended, written),
-    rounded.keeps_show(allowance, intended, given),
+    rounded.keeps_rounded_show(allowance, intended, given),
     show.is_rectangular(given)
   require sheet.has_no_repeats(written), allowance.is_rounded == sheet.has_remainders(written)
   claim keeps_rows(allowance.rules, written, sheet.rows_of(given))
@@ -102,7 +102,8 @@ proof fn row_keeps_its_tolerance(
   meant: Row,
   row: Row,
 ) {
-  require rounded.keeps_show(allowance, intended, given), corresponds(intended, given, meant, row)
+  require rounded.keeps_rounded_show(allowance, intended, given),
+    corresponds(intended, given, meant, row)
   require allowance.is_rounded or is_whole(meant)
   claim is_within_tolerance(allowance.rules, meant, row)
 
@@ -143,7 +144,8 @@ proof fn rows_keep_their_spacing(
   mine: (Row, Row),
   yours: (Row, Row),
 ) {
-  require rounded.keeps_show(allowance, intended, given), mine.1.formation == yours.1.formation
+  require rounded.keeps_rounded_show(allowance, intended, given),
+    mine.1.formation == yours.1.formation
   require corresponds(intended, given, mine.0, mine.1),
     corresponds(intended, given, yours.0, yours.1)
   require allowance.is_rounded or (is_whole(mine.0) and is_whole(yours.0))
@@ -180,14 +182,19 @@ proof fn every_pair_is_kept(
   a: Int,
   b: Int,
 ) {
-  require rounded.keeps_formation(allowance, intended, given),
+  require rounded.keeps_rounded_formation(allowance, intended, given),
     0 <= a < given.size,
     0 <= b < given.size
-  claim a == b or rounded.keeps_pair(allowance, (intended[a], intended[b]), (given[a], given[b]))
+  claim a == b
+    or rounded.keeps_rounded_pair(allowance, (intended[a], intended[b]), (given[a], given[b]))
 }
 
 pub proof fn squeeze_is_small_enough(allowance: Allowance, mine: (Row, Row), yours: (Row, Row)) {
-  require rounded.keeps_pair(allowance, (mine.0.mark, yours.0.mark), (mine.1.mark, yours.1.mark))
+  require rounded.keeps_rounded_pair(
+    allowance,
+    (mine.0.mark, yours.0.mark),
+    (mine.1.mark, yours.1.mark),
+  )
   require allowance.is_rounded or (is_whole(mine.0) and is_whole(yours.0))
   require is_whole(mine.1), is_whole(yours.1), are_too_close(allowance.rules, mine.0, yours.0)
   claim is_hardly_closer(mine, yours)

@@ -11,7 +11,7 @@ pub spec fn is_sheet_of(written: Sheet, rows: [Row]) -> Bool {
 pub proof fn precise_marks_keep_their_rows(rules: Rules, rows: [Row], written: Sheet, given: Show) {
   require is_sheet_of(written, rows),
     show.is_valid(given),
-    precise.keeps_show(rules, written, given)
+    precise.keeps_precise_show(rules, written, given)
   claim keeps_rows(rules, rows, sheet.rows_of(given))
 
   printed = sheet.rows_of(given)
@@ -31,7 +31,7 @@ pub proof fn precise_marks_keep_their_rows(rules: Rules, rows: [Row], written: S
           if mine.formation == yours.formation
               and same_numbers(my_meant, mine)
               and same_numbers(your_meant, yours) {
-            keeps_pair(rules, (my_meant, mine), (your_meant, yours))
+            keeps_promised_pair(rules, (my_meant, mine), (your_meant, yours))
           }
         }
       }
@@ -51,11 +51,11 @@ proof fn precise_rows_keep_the_rules(
 ) {
   require is_sheet_of(written, rows),
     show.is_valid(given),
-    precise.keeps_show(rules, written, given)
+    precise.keeps_precise_show(rules, written, given)
   require rows.has(mine.0), is_printed(given, mine.1), same_numbers(mine.0, mine.1)
   require rows.has(yours.0), is_printed(given, yours.1), same_numbers(yours.0, yours.1)
   require mine.1.formation == yours.1.formation
-  claim is_within_tolerance(rules, mine.0, mine.1) and keeps_pair(rules, mine, yours)
+  claim is_within_tolerance(rules, mine.0, mine.1) and keeps_promised_pair(rules, mine, yours)
 
   f = position(given.formations, mine.1.formation)
   (a, b) = (position(given.dancers, mine.1.dancer), position(given.dancers, yours.1.dancer))
@@ -143,7 +143,7 @@ proof fn a_move_was_needed(
   prove not staying.could_stay(rules, written.rows[f], given.marks[f], d, learned.mark)
   prove every other in 0..given.dancers.size {
     if other != d
-        and not precise.keeps_pair(
+        and not precise.keeps_precise_pair(
           rules,
           meant,
           learned.mark,
@@ -163,15 +163,15 @@ pub proof fn rows_that_keep_the_rules_pass(rules: Rules, rows: [Row], written: S
   require is_sheet_of(written, rows),
     show.is_valid(given),
     keeps_rows(rules, rows, sheet.rows_of(given))
-  claim precise.keeps_show(rules, written, given)
+  claim precise.keeps_precise_show(rules, written, given)
 
   rows_so_far(given, given.formations.size, 0)
   the_same_rows_have_the_same_numbers(rows, written.routine, sheet.rows_of(given), given)
   prove every f in 0..written.rows.size {
     every a in 0..given.dancers.size {
       every b in 0..=a {
-        precise.keeps_tolerance(rules, written.rows[f][a], given.marks[f][a])
-          and precise.keeps_pair(
+        precise.keeps_precise_tolerance(rules, written.rows[f][a], given.marks[f][a])
+          and precise.keeps_precise_pair(
             rules,
             written.rows[f][a],
             given.marks[f][a],
@@ -202,8 +202,8 @@ proof fn kept_rows_pass(
   require keeps_rows(rules, rows, printed), mine.1.formation == yours.1.formation
   require rows.has(mine.0), printed.has(mine.1), mine.1 == precise.printed(mine.0, mine.1.mark)
   require rows.has(yours.0), printed.has(yours.1), yours.1 == precise.printed(yours.0, yours.1.mark)
-  claim precise.keeps_tolerance(rules, mine.0, mine.1.mark)
-  claim precise.keeps_pair(rules, mine.0, mine.1.mark, yours.0, yours.1.mark)
+  claim precise.keeps_precise_tolerance(rules, mine.0, mine.1.mark)
+  claim precise.keeps_precise_pair(rules, mine.0, mine.1.mark, yours.0, yours.1.mark)
 
   precise.the_rules_are_the_promised_ones(rules, mine.0, mine.1.mark, yours.0, yours.1.mark)
 }

@@ -24,10 +24,12 @@ proof fn putting_a_mark_back(rules: Rules, meant: [Row], marks: [Mark], dancer: 
     could_stay(rules, meant, marks, dancer, mark)
 
   spec after = marks.with_item_at(dancer, mark)
-  claim if keeps_formation(rules, meant, marks) { keeps_formation(rules, meant, after) }
+  claim if keeps_precise_formation(rules, meant, marks) {
+    keeps_precise_formation(rules, meant, after)
+  }
 
   prove every other in 0..meant.size {
-    other == dancer or keeps_pair(rules, meant[other], marks[other], meant[dancer], mark)
+    other == dancer or keeps_precise_pair(rules, meant[other], marks[other], meant[dancer], mark)
   } by {
     precise.a_pair_is_the_same_either_way(rules, meant[other], marks[other], meant[dancer], mark)
   }
