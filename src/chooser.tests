@@ -35,7 +35,7 @@ test "a row that would crowd a bystander is rejected, though it's within toleran
   expect chosen([marks], Rules { ..usual, spacing: 400 }) == ["row 41", "stragglers 1"]
   expect not chosen([marks]).has("row 41")
 
-  goal = Goal(staging.allowance_for(usual), staging.show_of([marks]).dancers, marks, [])
+  goal = Goal.for_code(staging.allowance_for(usual), staging.show_of([marks]).dancers, marks, [])
   whole_row = offers.make(:chain(show.everyone(41)), goal, Draft(goal))
   groups = place_ready(Draft(goal), goal, whole_row).groups
   expect groups[..2].map(group => "{group.shape.title()} {group.members.size}")

@@ -55,7 +55,7 @@ Fresh is Formation {
   fn arrange(self, goal: Goal) -> Draft { naming.arrange(goal, @patterns) }
 
   fn add_to(self, edit attempt: Attempt, choose: fn(Goal) -> Draft) {
-    chosen = choose(Goal(attempt.allowance, @dancers, @intended, attempt.earlier))
+    chosen = choose(Goal.for_code(attempt.allowance, @dancers, @intended, attempt.earlier))
     attempt.groups.push(chosen.groups)
     attempt.earlier.push(chosen.marks())
   }

@@ -1,19 +1,24 @@
 // One formation, as the encoder places its dancers a group at a time.
 //
-// Those still waiting are taken to stand on their intended marks, or in a revision their reserved
-// ones, and every group has to keep its spacing from them too. So that mark is always free, and a
-// draft can always be finished.
+// Those still waiting are taken to stand on their free marks, and every group has to keep its
+// spacing from them too. So a dancer can always have that mark, and a draft can always be finished.
 import ./format { Grid }
 import ./plan { Group }
 import ./precise
 import ./reservation { Reservation }
 import ./rounded { Allowance }
-import ./show { Dancer, Mark, Number, Rules }
+import ./show { Dancer, Distance, Mark, Number, Rules }
 
 // What a formation should look like.
 pub type Goal {
-  pub readonly allowance: Allowance,
   pub readonly intended: [Mark],
+
+  // For each dancer, whether only the intended mark itself will do. The search asks this too often
+  // to look up a number in the rules.
+  pub readonly is_named: List<Bool>,
+
+  // What the others are allowed. This names nobody.
+  allowance: Allowance,
 
   // These are the marks as they'll be decoded, so that errors can't build up from copy to copy.
   pub readonly earlier: [List<Mark>],
@@ -21,55 +26,81 @@ pub type Goal {
   // About what it takes to pick one point of the floor that the formation covers.
   pub readonly bits_per_straggler: Int,
 
-  // For each dancer, whether only the intended mark itself will do.
-  pub readonly is_named: List<Bool>,
+  // The marks of those whom no group has to place.
+  kept: List<Mark?>,
+
+  // A mark for each dancer, which together keep every rule.
+  free_marks: List<Mark>,
 
   // For each dancer, those who could end up too close if both were moved.
   at_risk: List<Frozen<List<Dancer>>>,
-
-  // Only a revision has this.
-  reservation: Reservation?,
+  judge: Judge,
 }
 
-pub fn Goal.new(
+// Which check the marks will have to pass: the one in rounded.stet, or the one in precise.stet.
+type Judge = rounded | precise(Reservation)
+
+// A code places everyone, and is judged from the intended marks.
+pub fn Goal.for_code(
   allowance: Allowance,
   dancers: [Number],
   intended: [Mark],
   earlier: [List<Mark>],
-  take reservation: Reservation? = none,
 ) -> Goal {
-  rules = allowance.rules
+  Goal {
+    intended,
+    is_named: dancers.map(number => allowance.rules.named.has(number)),
+    allowance: allowance.without_names(),
+    earlier,
+    bits_per_straggler: straggler_bits(allowance, intended),
+    kept: List.filled(intended.size, none),
+    free_marks: intended,
+    at_risk: find_at_risk(allowance, intended, margin: 0),
+    judge: :rounded,
+  }
+}
 
-  // A revision's tolerance is measured from the marks before they were rounded.
-  reach = rules.spacing + 2 * rules.tolerance + if reservation is none { 0 } else { 2 }
+// A revision places only those who have to move. It's judged from the marks before they were
+// rounded, so a pair that's up to 2 mm further apart is at risk too.
+pub fn Goal.for_revision(
+  allowance: Allowance,
+  dancers: [Number],
+  intended: [Mark],
+  earlier: [List<Mark>],
+  take reserved: Reservation,
+) -> Goal {
+  Goal {
+    intended,
+    is_named: dancers.map(number => allowance.rules.named.has(number)),
+    allowance: allowance.without_names(),
+    earlier,
+    bits_per_straggler: straggler_bits(allowance, intended),
+    kept: reserved.kept,
+    free_marks: reserved.marks,
+    at_risk: find_at_risk(allowance, intended, margin: 2),
+    judge: :precise(reserved),
+  }
+}
+
+fn find_at_risk(
+  allowance: Allowance,
+  intended: [Mark],
+  margin: Distance,
+) -> List<Frozen<List<Dancer>>> {
+  reach = allowance.rules.spacing + 2 * allowance.rules.tolerance + margin
   cast = show.everyone(intended.size)
-  at_risk = cast.map(dancer => Frozen.of(cast.filter(other => {
+  cast.map(dancer => Frozen.of(cast.filter(other => {
     intended[dancer].squared_distance(intended[other]) < reach * reach
       and other != dancer
       and allowance.constrains(intended[dancer], intended[other])
   })))
+}
 
+fn straggler_bits(allowance: Allowance, intended: [Mark]) -> Int {
   grid = straggler_grid(allowance)
   points =
     (extent(intended, mark => mark.x) / grid + 1) * (extent(intended, mark => mark.y) / grid + 1)
-  is_named = dancers.map(number => rules.named.has(number))
-  Goal {
-    allowance,
-    intended,
-    earlier,
-    bits_per_straggler: points.bit_width(),
-    is_named,
-    at_risk,
-    reservation,
-  }
-}
-
-pub fn Goal.without_names(self) -> Goal {
-  Goal {
-    ..self,
-    allowance: @allowance.without_names(),
-    is_named: List.filled(@intended.size, false),
-  }
+  points.bit_width()
 }
 
 fn extent(marks: [Mark], coordinate: fn(Mark) -> Int) -> Int {
@@ -86,25 +117,28 @@ pub fn Goal.context(self) -> format.Context {
   format.Context { cast_size: @intended.size, formations_before: @earlier.size }
 }
 
-fn Goal.free_mark(self, dancer: Dancer) -> Mark {
-  if @reservation is some(reserved) { reserved.marks[dancer] } else { @intended[dancer] }
+pub fn Goal.without_names(self) -> Goal {
+  Goal { ..self, is_named: List.filled(@intended.size, false) }
 }
 
 fn Goal.is_near(self, dancer: Dancer, mark: Mark) -> Bool {
   if @is_named[dancer] { return mark == @intended[dancer] }
-  reserved = @reservation else return @allowance.is_near(@intended[dancer], mark)
-  precise.is_near(@allowance.rules, reserved.meant[dancer], mark)
+  match @judge {
+    :rounded => @allowance.is_near(@intended[dancer], mark)
+    :precise(reserved) => precise.is_near(@allowance.rules, reserved.meant[dancer], mark)
+  }
 }
 
 fn Goal.allows(self, dancer: Dancer, mark: Mark, placed: [Mark?]) -> Bool {
-  if @reservation is some(reserved) {
-    return reserved.allows(@allowance.rules, dancer, mark, @at_risk[dancer], placed)
+  if not @is_near(dancer, mark) { return false }
+  match @judge {
+    :rounded => @at_risk[dancer].all(other => {
+      theirs = placed[other] else @intended[other]
+      @allowance.accept_pair((@intended[dancer], @intended[other]), (mark, theirs))
+    })
+    :precise(reserved) =>
+      reserved.suits_others(@allowance.rules, dancer, mark, @at_risk[dancer], placed)
   }
-
-  @is_near(dancer, mark) and @at_risk[dancer].all(other => {
-    theirs = placed[other] else @intended[other]
-    @allowance.accept_pair((@intended[dancer], @intended[other]), (mark, theirs))
-  })
 }
 
 pub type Draft {
@@ -122,17 +156,11 @@ pub type Draft {
 
 pub fn Draft.new(goal: Goal) -> Draft {
   size = goal.intended.size
-  placed: List<Mark?> = if goal.reservation is some(reserved) {
-    reserved.kept
-  } else {
-    List.filled(size, none)
-  }
-
   Draft {
     groups: [],
     bits: 0,
-    waiting: show.everyone(size).filter(dancer => placed[dancer] is none),
-    placed,
+    waiting: show.everyone(size).filter(dancer => goal.kept[dancer] is none),
+    placed: goal.kept,
     shares: List.filled(size, 0.0),
     is_held: List.filled(size, false),
   }
@@ -217,7 +245,7 @@ pub fn Draft.add_stragglers(edit self, goal: Goal) {
     if grid > straggler_grid(goal.allowance) { continue }
     var members = List<Dancer>(), marks = List<Mark>(), after = copy @placed
     for dancer in @ready() {
-      choices = grid_points_around(goal.free_mark(dancer), grid)
+      choices = grid_points_around(goal.free_marks[dancer], grid)
       mark = choices.first_where(choice => goal.allows(dancer, choice, after)) else continue
       after[dancer] = mark
       members.push(dancer)

@@ -36,9 +36,9 @@ pub fn Reservation.new(allowance: Allowance, meant: [Row], sent: [Mark?]) -> Res
   Reservation { meant, marks, kept, displaced }
 }
 
-// Whether the dancer may have this mark in place of the reserved one. Any of the neighbors who
-// aren't placed yet are taken to have theirs.
-pub fn Reservation.allows(
+// Whether it suits the others for the dancer to have this mark in place of the reserved one. Any of
+// the neighbors who aren't placed yet are taken to have theirs.
+pub fn Reservation.suits_others(
   self,
   rules: Rules,
   dancer: Dancer,
@@ -46,11 +46,9 @@ pub fn Reservation.allows(
   neighbors: [Dancer],
   placed: [Mark?],
 ) -> Bool {
-  is_near(rules, @meant[dancer], mark)
-    and @still_displaces(rules, dancer, mark)
-    and neighbors.all(other => {
-      are_spaced(rules, @meant[dancer], mark, @meant[other], placed[other] else @marks[other])
-    })
+  @still_displaces(rules, dancer, mark) and neighbors.all(other => {
+    are_spaced(rules, @meant[dancer], mark, @meant[other], placed[other] else @marks[other])
+  })
 }
 
 // Whether those whom a dancer displaced would still have to move, if it were given this mark.

@@ -51,7 +51,8 @@ Revised is Formation {
     reserved = Reservation(attempt.allowance, @meant, @sent)
     if reserved.kept.all(mark => mark is not none) { return attempt.groups.push([]) }
 
-    chosen = choose(Goal(attempt.allowance, @dancers, @intended, attempt.earlier, reserved))
+    chosen =
+      choose(Goal.for_revision(attempt.allowance, @dancers, @intended, attempt.earlier, reserved))
     attempt.groups.push(chosen.groups)
     attempt.earlier[attempt.earlier.size - 1] = chosen.marks()
   }
