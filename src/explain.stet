@@ -3,6 +3,7 @@ import ./format { Context }
 import ./geometry { Point, Transform, same_size }
 import ./history { History }
 import ./plan { Group, Original, Plan }
+import ./reports
 import ./sheet { metres }
 import ./show { Dancer, Number }
 
@@ -26,9 +27,8 @@ pub fn report(held: History) -> Text {
 
 fn describe_numbers(title: Str, sent: [Number], revised: [Number]) -> Text {
   var text = ""
-  (dropped, added) = (show.missing_from(revised, sent), show.missing_from(sent, revised))
-  if not dropped.is_empty() { text.add("{title} dropped: {runs_of(dropped)}\n") }
-  if not added.is_empty() { text.add("{title} added: {runs_of(added)}\n") }
+  if reports.dropped(title, sent, revised) is some(line) { text.add("{line}\n") }
+  if reports.added(title, sent, revised) is some(line) { text.add("{line}\n") }
   text
 }
 
@@ -106,19 +106,7 @@ fn as_written(group: Group, earlier: [Earlier], planned: Plan) -> Text {
 }
 
 fn names(dancers: [Dancer], planned: Plan) -> Text {
-  runs_of(dancers.map(dancer => planned.dancers[dancer]))
-}
-
-// Returns the numbers in order, with runs shortened, as in "1-20 25 40-31".
-pub fn runs_of(numbers: [Number]) -> Text {
-  var runs = List<Text>(), start = 0
-  for at, number in numbers {
-    if numbers.get(at + 1) is some(next) and (next - number).abs() == 1 { continue }
-    runs.push(if start == at { "{number}" } else { "{numbers[start]}-{number}" })
-    start = at + 1
-  }
-
-  runs.join(" ")
+  reports.runs_of(dancers.map(dancer => planned.dancers[dancer]))
 }
 
 fn details(group: Group, earlier: [Earlier], planned: Plan) -> Text {

@@ -10,6 +10,7 @@ import ./explain
 import ./history { History }
 import ./precise
 import ./promises
+import ./reports
 import ./reviser
 import ./rounded { Allowance }
 import ./sheet { Metres, Sheet }
@@ -160,10 +161,7 @@ fn run_encode(file: cli.FileOrDash, options: Encode) {
   proof promises.a_safe_code_catches_slips(text)
   print_code(text)
   if gave_up { report_giving_up() }
-
-  dancers = intended.dancers.size.with_noun("dancer")
-  formations = intended.formations.size.with_noun("formation")
-  io.print_error("{dancers} in {formations}: {length_of(text)}")
+  io.print_error(reports.for_code(intended, text))
 }
 
 fn run_revise(file: cli.FileOrDash, sent_file: cli.File, options: Encode) {
@@ -261,33 +259,22 @@ fn report_revision(held: Show, revised: Show, text: Str) {
   spec lost_dancers = show.missing_from(revised.dancers, held.dancers)
   spec lost_formations = show.missing_from(revised.formations, held.formations)
   claim lost_dancers.is_empty()
-    or io.print_error("dancers dropped: {explain.runs_of(lost_dancers)}") called
+    or io.print_error("dancers dropped: {reports.runs_of(lost_dancers)}") called
   claim lost_formations.is_empty()
-    or io.print_error("formations dropped: {explain.runs_of(lost_formations)}") called
+    or io.print_error("formations dropped: {reports.runs_of(lost_formations)}") called
 
-  changed = changes.between(held, revised)
-  dancers = Set.of(changed.map(change => change.dancer)).size.with_noun("dancer")
-  io.print_error("{changed.size.with_noun("mark")} changed for {dancers}: {length_of(text)}")
-  report_dropped("dancers", held.dancers, revised.dancers)
-  report_dropped("formations", held.formations, revised.formations)
+  io.print_error(reports.for_revision(held, revised, text))
+  report_if_any(reports.dropped("dancers", held.dancers, revised.dancers))
+  report_if_any(reports.dropped("formations", held.formations, revised.formations))
 }
 
-fn report_dropped(title: Str, sent: [Number], revised: [Number]) {
-  dropped = show.missing_from(revised, sent)
-  if not dropped.is_empty() {
-    io.print_error("{title} dropped: {explain.runs_of(dropped)}")
-  }
+fn report_if_any(line: Text?) {
+  if line is some(text) { io.print_error(text) }
 }
 
-fn length_of(text: Str) -> Text {
-  "{text.size} characters, {typing.message_count(text.size).with_noun("text message")}"
-}
+fn report_no_change() { io.print_error(reports.no_change) }
 
-fn report_no_change() { io.print_error("no marks changed") }
-
-fn report_giving_up() {
-  io.print_error("dancecode: the search gave up, so this code is a long one")
-}
+fn report_giving_up() { io.print_error(reports.giving_up) }
 
 // This is processor time. The exact code is far longer than a found one, so the limit is generous:
 // a patterned show of 5,000 dancers takes about 2.5 ms for each mark.
