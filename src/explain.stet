@@ -1,6 +1,6 @@
 // Says in words how a code and its revisions describe each formation, and where their bits go.
 import ./format { Context }
-import ./geometry { Point, Transform, same_size }
+import ./geometry { Curve, Point, Row, Transform, same_size }
 import ./history { History }
 import ./plan { Group, Original, Plan }
 import ./reports
@@ -62,75 +62,79 @@ fn as_it_was(formation: Number, sent: Plan) -> Earlier {
 }
 
 fn describe_formation(planned: Plan, at: Size, earlier: [Earlier]) -> Text {
+  scene = Scene { dancers: planned.dancers, earlier }
   context = Context { cast_size: planned.dancers.size, formations_before: earlier.size }
   var text = "formation {planned.formations[at]}\n", waiting = plan.members_of(planned.groups[at])
   for group in planned.groups[at] {
     bits = "{format.price(group, waiting, context)}".pad_start(6)
-    text.add("{bits} bits  {describe_group(group, earlier, planned)}\n")
+    text.add("{bits} bits  {scene.describe(group)}\n")
     format.remove_members(edit waiting, group.members)
   }
 
   text
 }
 
+// What one formation's groups refer to.
+data Scene { dancers: [Number], earlier: [Earlier] }
+
+fn Scene.describe(self, group: Group) -> Text {
+  title = group.shape.title()
+  match group.shape {
+    :stragglers(_) => "{@names(group.members)}: {title}"
+    :along(curve, _) => "{@names(group.members)}: {title} {course(curve)}"
+    :copied(original) => @describe_copy(title, group.members, original)
+  }
+}
+
 // A patch may copy a mark that never existed. That counts as the origin, so the shift is its place.
-fn describe_group(group: Group, earlier: [Earlier], planned: Plan) -> Text {
-  :copied(original) = group.shape else return as_written(group, earlier, planned)
-  if original.back == 0 { return as_written(group, earlier, planned) }
-  cast = earlier[earlier.size - original.back].cast
+fn Scene.describe_copy(self, title: Str, members: [Dancer], original: Original) -> Text {
+  Original { back, transform, .. } = original
   var copiers = List<Dancer>(), sources = List<Dancer>(), others = List<Dancer>()
   for at, source in original.sources {
-    if show.position_of(cast, planned.dancers[source]) is none {
-      others.push(group.members[at])
-    } else {
-      copiers.push(group.members[at])
+    if @has_mark(source, back) {
+      copiers.push(members[at])
       sources.push(source)
+    } else {
+      others.push(members[at])
     }
   }
 
   var clauses = List<Text>()
   if not copiers.is_empty() {
-    copied = Group { members: copiers, shape: :copied(Original { ..original, sources }) }
-    clauses.push(as_written(copied, earlier, planned))
+    clauses.push(
+      "{@names(copiers)}: {title} of {@origin(copiers, sources, back)}{steps(transform)}"
+    )
   }
 
   if not others.is_empty() {
-    clauses.push("{names(others, planned)}: at {place(original.transform.shift)}")
+    clauses.push("{@names(others)}: at {place(transform.shift)}")
   }
 
   clauses.join("; ")
 }
 
-fn as_written(group: Group, earlier: [Earlier], planned: Plan) -> Text {
-  "{names(group.members, planned)}: {group.shape.title()}{details(group, earlier, planned)}"
+fn Scene.has_mark(self, dancer: Dancer, back: Size) -> Bool {
+  back == 0 or show.position_of(@earlier[@earlier.size - back].cast, @dancers[dancer]) is not none
 }
 
-fn names(dancers: [Dancer], planned: Plan) -> Text {
-  reports.runs_of(dancers.map(dancer => planned.dancers[dancer]))
+fn Scene.origin(self, copiers: [Dancer], sources: [Dancer], back: Size) -> Text {
+  if back == 0 { return @names(sources) }
+  formation = @earlier[@earlier.size - back].name
+  if sources == copiers { formation } else { "{@names(sources)} in {formation}" }
 }
 
-fn details(group: Group, earlier: [Earlier], planned: Plan) -> Text {
-  match group.shape {
-    :stragglers(_) => ""
-    :along(:row(row), _) => {
-      " from {place(row.first)} to {coordinates(row.first.x + row.span.x, row.first.y + row.span.y)}"
-    }
-    :along(:arc(arc), _) => {
+fn Scene.names(self, members: [Dancer]) -> Text {
+  reports.runs_of(members.map(member => @dancers[member]))
+}
+
+fn course(curve: Curve) -> Text {
+  match curve {
+    :row(Row { first, span }) =>
+      "from {place(first)} to {coordinates(first.x + span.x, first.y + span.y)}"
+    :arc(arc) => {
       angles = "from {decimal(arc.start)}° through {decimal(arc.sweep)}°"
-      " of radius {metres(arc.radius)} about {place(arc.center)}, {angles}"
+      "of radius {metres(arc.radius)} about {place(arc.center)}, {angles}"
     }
-    :copied(original) =>
-      " of {origin(original, group.members, earlier, planned)}{steps(original.transform)}"
-  }
-}
-
-fn origin(original: Original, members: [Dancer], earlier: [Earlier], planned: Plan) -> Text {
-  if original.back == 0 { return names(original.sources, planned) }
-  formation = earlier[earlier.size - original.back].name
-  if original.sources == members {
-    formation
-  } else {
-    "{names(original.sources, planned)} in {formation}"
   }
 }
 
