@@ -164,47 +164,39 @@ fn run_encode(file: cli.FileOrDash, options: Encode) {
   io.print_error(reports.for_code(intended, text))
 }
 
+// The dancers' marks keep the rules for the sheet's rows. `source` is the sheet's text, and `sent`
+// is the code and the revisions that they hold.
+spec fn is_up_to_date(rules: Rules, source: Str, sent: Str) -> Bool {
+  sheet.read_rows(source) returns written
+    and history.follow(sent) returns held
+    and promises.keeps_rows(rules, written.0, sheet.rows_of(held.latest))
+}
+
+// The printed text turns what the dancers hold into rows that keep the rules for the sheet's rows,
+// and moves nobody who could have stayed.
+spec fn brings_up_to_date(rules: Rules, source: Str, sent: Str, printed: Str) -> Bool {
+  sheet.read_rows(source) returns written
+    and history.follow(sent) returns held
+    and coder.decode_revision(held.latest, printed) returns revised
+    and promises.revises_rows(rules, written.0, sheet.rows_of(held.latest), sheet.rows_of(revised))
+}
+
 fn run_revise(file: cli.FileOrDash, sent_file: cli.File, options: Encode) {
   spec asked = options.rules()
 
-  // The very text that's printed turns what the dancers hold into rows that keep the rules for the
-  // sheet's rows, and moves nobody who could have stayed.
+  // A revision is printed only if one is needed, and that very text does the job.
   claim before print_code(printed) {
     any read_text(_) returned source {
       any read_parts(_) returned sent {
-        promises.revises_rows(
-          asked,
-          sheet.read_rows(source).0,
-          sheet.rows_of(history.follow(sent).latest),
-          sheet.rows_of(coder.decode_revision(history.follow(sent).latest, printed)),
-        )
+        not is_up_to_date(asked, source, sent) and brings_up_to_date(asked, source, sent, printed)
       }
     }
   }
 
-  // There's no revision if the sent marks keep the rules already.
-  claim before print_code(_) {
-    any read_text(_) returned source {
-      any read_parts(_) returned sent {
-        not promises.keeps_rows(
-          asked,
-          sheet.read_rows(source).0,
-          sheet.rows_of(history.follow(sent).latest),
-        )
-      }
-    }
-  }
-
-  // It says that nothing changed only if they do.
+  // It says that nothing changed only if none is needed.
   claim before report_no_change() {
     any read_text(_) returned source {
-      any read_parts(_) returned sent {
-        promises.keeps_rows(
-          asked,
-          sheet.read_rows(source).0,
-          sheet.rows_of(history.follow(sent).latest),
-        )
-      }
+      any read_parts(_) returned sent { is_up_to_date(asked, source, sent) }
     }
   }
 
