@@ -1,11 +1,14 @@
 #!/usr/bin/env python3
-"""Reads what `explain` says of made-up revisions, which take every choice that the format has."""
+"""Reads what `explain` says of made-up revisions, which take every choice that the format has.
+
+They come from the frozen models of the format, so a show here is in whole millimetres, as theirs are.
+"""
 import collections
 import re
 
-from full_size import run
 from old_codes import Code, metres, up_to
 from old_revisions import Revision, from_sheet
+from tool import run
 
 NUMBERS = r"\d[\d -]*"
 COPY = re.compile(rf"(?:copy|mirror) of (?:({NUMBERS}) in )?formation (\d+) as it was")
@@ -53,7 +56,7 @@ def main():
             revision = Revision()
             held, show = show, revision.revise(show, kind=0)
             text += "+" + revision.text()
-            kinds += check(run(["explain"], text)[0].split("\nrevision ")[-1], held, show)
+            kinds += check(run(["explain"], text).stdout.split("\nrevision ")[-1], held, show)
 
     print(dict(kinds))
     assert min(kinds[kind] for kind in ("copy", "place", "copy and place")) >= 10

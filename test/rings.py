@@ -5,7 +5,9 @@ import math
 import random
 from concurrent.futures import ThreadPoolExecutor
 
-from revisions import Rules, ask_for_revision, decode, encode, to_show
+from figures import to_show
+from judge import Rules, checked_code
+from tool import decode, encode, joined
 
 
 def loose_ring(seed, radius=40_000, step=2000j):
@@ -23,19 +25,16 @@ def added_by_two_leads(seed):
     rng = random.Random(seed)
     show = loose_ring(seed, rng.uniform(30_000, 60_000), cmath.rect(rng.uniform(0, 3000), rng.uniform(0, math.tau)))
     rules = Rules(named=rng.sample(range(1, 201), 2))
-    sent = "" if seed % 2 else "KY7H0V4083DP8JEFSWJ"
-    ordinary, named = (
-        ask_for_revision(sent, show, asked).stdout.strip() if sent else encode(show, asked) for asked in (Rules(), rules)
-    )
-    assert rules.are_kept(show, decode(f"{sent}+{named}" if sent else named))
+    sent = None if seed % 2 else "KY7H0V4083DP8JEFSWJ"
+    ordinary, named = encode(show, Rules(), sent), encode(show, rules, sent)
+    assert rules.are_kept(show, decode(joined(sent, named)))
     return len(named) - len(ordinary)
 
 
 def main():
     show, rules = loose_ring(56), Rules(named=(17, 88))
-    code = encode(show, rules)
-    print(f"the ticket's ring: {len(code)} characters")
-    assert rules.are_kept(show, decode(code))
+    code = checked_code(show, rules)
+    print(f"a ring that's dear to arrange round its leads: {len(code)} characters")
     assert len(encode(show, Rules())) == 803 and len(code) <= 1203
 
     with ThreadPoolExecutor(4) as pool:

@@ -1,10 +1,10 @@
 #!/usr/bin/env python3
 """Types long codes into the built program with a character left out or added."""
-import os
 import random
-import subprocess
 
-from full_size import run, to_sheet
+from figures import to_show
+from judge import Rules
+from tool import run_encode, try_to_run
 
 ALPHABET = "0123456789ABCDEFGHJKMNPQRSTVWXYZ"
 POLYNOMIAL = 0x1C1ACF
@@ -38,13 +38,13 @@ def slips_that_pass_the_checksum(code):
 
 def scattered(cast_size, seed):
     rng = random.Random(seed)
-    return to_sheet([[complex(*rng.choices(range(-900_000, 900_000), k=2)) for _ in range(cast_size)] for _ in range(8)])
+    return to_show([[complex(*rng.choices(range(-900_000, 900_000), k=2)) for _ in range(cast_size)] for _ in range(8)])
 
 
 def check(cast_size, seed):
-    sheet = scattered(cast_size, seed)
-    code, seconds = min(run(["encode", "-", "--tolerance", "0"], sheet) for _ in range(3))
-    code = code.strip()
+    show = scattered(cast_size, seed)
+    quickest = min((run_encode(show, Rules(tolerance=0)) for _ in range(3)), key=lambda done: done.seconds)
+    code, seconds = quickest.stdout.strip(), quickest.seconds
     slips = list(slips_that_pass_the_checksum(code))
     print(f"{len(code)} characters, {seconds:.2f} s to encode, {len(slips)} slips pass the checksum")
     assert 13_000 <= len(code) <= 15_000 and seconds <= 2
@@ -52,8 +52,8 @@ def check(cast_size, seed):
     # A 0 at the end always passes.
     assert code + "0" in slips
     for typed in slips:
-        done = subprocess.run([os.environ["PROGRAM"], "decode"], input=typed, text=True, capture_output=True)
-        assert (done.returncode, done.stdout) == (1, "") and "mistyped or incomplete" in done.stderr
+        done = try_to_run(["decode"], typed)
+        assert (done.exit_code, done.stdout) == (1, "") and "mistyped or incomplete" in done.stderr
 
 
 if __name__ == "__main__":
