@@ -18,7 +18,6 @@
 - The sheet's columns may be in any order and any case. Other columns, even with the same heading, and empty rows are ignored. A sheet is refused if it has one of the four columns twice, or a row with more or fewer cells than the header.
 - A sheet has to be UTF-8, with commas between its cells, and any quote in a cell has to be escaped. That goes for the ignored columns too.
 - Formations are danced in the order of their numbers, whatever the order of the sheet's rows. Numbers run from 0 to 999,999,999, and may have gaps.
-- A code holds at most 5,000 dancers and 1,000 formations, with x and y within 1,000 m of the origin. The spec gives no limits, but without them a few characters could fill the decoder's memory.
 - A sheet that's finer than a millimetre isn't refused. A coordinate that's exactly halfway between two millimetres has the even one as its nearest.
 - `--tolerance` and `--spacing` take at most three decimal places, from 0 to 1,000 m.
 - `--exact` may be given more than once, and then names everyone in any of its lists. Its numbers are plain digits, and may have leading zeros. One with a sign or a space, or above 999,999,999, is a bad command line.
@@ -29,7 +28,6 @@
 - If any of a sheet's marks is finer than a millimetre, a whole code plays safe throughout: it uses 1 mm less of the tolerance, also keeps the spacing for pairs that are up to 2 mm short of it, and brings the other close pairs at most 8 mm closer than their nearest millimetres. Whether a sent mark has to move is judged with none of that playing safe.
 
 ### The search
-- Accuracy is never traded for length. A show that doesn't fit one text message gets a longer code.
 - A rejected group is tried again more precisely, and then without the dancers who were at fault.
 - If a code would break rule 6, `encode` words the same groups another way, with the usual report. The marks are the same, and the code is usually a character longer at most. That can take a code into one more text message, or past the 15,000.
 - The search gives up if it fails, if a code has no wording that keeps rule 6, or if it runs out of time. It gets 60 s of processor time, and 20 ms more for each of the sheet's marks, which is 92 s for 200 dancers in 8 formations. The code or the revision then lists every mark, and `encode` says so on standard error and still exits with 0. Such a code has everyone's nearest millimetre, and takes about 9,400 characters for that show.
